@@ -1,0 +1,33 @@
+// Places on the cloth. Lengths are in units of 0.1 mm, x runs to the right and y runs up.
+
+pub const units_per_mm = 10
+
+// The file format keeps a coordinate in 16 bits. The range is symmetric, so a mirror image fits.
+pub const max_coordinate = 32_767
+
+pub type Coordinate = Int where -max_coordinate <= it <= max_coordinate
+pub type Length = Int where 0 <= it <= 2 * max_coordinate
+
+pub data Point { x: Coordinate, y: Coordinate }
+
+pub const origin = Point { x: 0, y: 0 }
+
+// The larger of the horizontal and the vertical distance.
+pub fn Point.span_to(self, other: Point) -> Length {
+  max((other.x - @x).abs(), (other.y - @y).abs())
+}
+
+// Where a straight move has got to after `done` of its `parts` equal parts.
+pub fn Point.toward(self, to: Point, done: Length, parts: Length) -> Point {
+  require done <= parts, parts >= 1
+
+  Point { x: interpolate(@x, to.x, done, parts), y: interpolate(@y, to.y, done, parts) }
+}
+
+// Each point is worked out from the ends, and not from the one before, so rounding never builds up.
+fn interpolate(from: Coordinate, to: Coordinate, done: Length, parts: Length) -> Coordinate {
+  require done <= parts, parts >= 1
+  claim min(from, to) <= result <= max(from, to)
+
+  from + ((to - from) * done).floor_div(parts)
+}
