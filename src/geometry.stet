@@ -17,6 +17,11 @@ pub fn Point.span_to(self, other: Point) -> Length {
   max((other.x - @x).abs(), (other.y - @y).abs())
 }
 
+pub fn Point.is_within(self, limit: Length, other: Point) -> Bool {
+  (dx, dy) = (other.x - @x, other.y - @y)
+  dx * dx + dy * dy <= limit * limit
+}
+
 // Where a straight move has got to after `done` of its `parts` equal parts.
 pub fn Point.toward(self, to: Point, done: Length, parts: Length) -> Point {
   require done <= parts, parts >= 1
@@ -30,4 +35,13 @@ fn interpolate(from: Coordinate, to: Coordinate, done: Length, parts: Length) ->
   claim min(from, to) <= result <= max(from, to)
 
   from + ((to - from) * done).floor_div(parts)
+}
+
+// The area that the needle can reach, whose center is the origin.
+pub data Hoop { half_width: HalfSide, half_height: HalfSide }
+
+pub type HalfSide = Int where 1 <= it <= max_coordinate
+
+pub fn Hoop.holds(self, x: Int, y: Int) -> Bool {
+  -@half_width <= x <= @half_width and -@half_height <= y <= @half_height
 }

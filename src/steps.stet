@@ -3,8 +3,8 @@ import ./geometry { Point }
 
 pub const max_step = 127
 
-pub type Offset = Int where -max_step <= it <= max_step
-pub data Step { dx: Offset, dy: Offset }
+pub type Delta = Int where -max_step <= it <= max_step
+pub data Step { dx: Delta, dy: Delta }
 
 pub const in_place = Step { dx: 0, dy: 0 }
 

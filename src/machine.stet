@@ -1,0 +1,69 @@
+// The records that the machine obeys, and what they do. The needle starts at the origin.
+import ./design { ThreadNumber }
+import ./geometry { Hoop }
+import ./steps { Step }
+
+pub type Record =
+  | stitch(Step)  // Move, and go through the cloth.
+  | sequin(Step)  // Move, drop a sequin and sew it down.
+  | jump(Step)    // Move with the needle up.
+  | cut
+  | color(ThreadNumber)
+
+// The rest of this file is the model of the machine that the claims are about.
+
+pub spec data Offset { x: Int, y: Int }
+
+pub spec fn moved(from: Offset, record: Record) -> Offset {
+  match record {
+    :stitch(step) | :sequin(step) | :jump(step) => Offset {
+      x: from.x + step.dx,
+      y: from.y + step.dy,
+    }
+    :cut | :color(_) => from
+  }
+}
+
+pub spec fn needle_after(records: [Record]) -> Offset {
+  last = records.last() else return Offset { x: 0, y: 0 }
+  moved(needle_after(records[..records.size - 1]), last)
+}
+
+// How far the needle has dragged the thread since it was last in the cloth, or none if it's cut.
+pub spec fn loose_thread(records: [Record]) -> Offset? {
+  last = records.last() else return Offset { x: 0, y: 0 }
+  before = loose_thread(records[..records.size - 1])
+  match last {
+    :stitch(_) | :sequin(_) => Offset { x: 0, y: 0 }
+    :jump(_) => moved(try before, last)
+    :cut => none
+    :color(_) => before
+  }
+}
+
+// The needle is inside the hoop after every record.
+pub spec fn stays_in(records: [Record], hoop: Hoop) -> Bool {
+  if records.is_empty() { return true }
+  needle = needle_after(records)
+  stays_in(records[..records.size - 1], hoop)
+    and -hoop.half_width <= needle.x <= hoop.half_width
+    and -hoop.half_height <= needle.y <= hoop.half_height
+}
+
+// Uncut thread is never dragged further than the limit, however many steps a jump has.
+pub spec fn long_jumps_are_cut(records: [Record], limit: Int) -> Bool {
+  if records.is_empty() { return true }
+  long_jumps_are_cut(records[..records.size - 1], limit)
+    and not (loose_thread(records) is some(loose) and is_longer(loose, limit))
+}
+
+pub spec fn is_longer(offset: Offset, limit: Int) -> Bool {
+  offset.x * offset.x + offset.y * offset.y > limit * limit
+}
+
+// How many sequins the machine drops at one place.
+pub spec fn drops_at(records: [Record], x: Int, y: Int) -> Int {
+  last = records.last() else return 0
+  is_here = last is :sequin(_) and needle_after(records) == Offset { x, y }
+  drops_at(records[..records.size - 1], x, y) + if is_here { 1 } else { 0 }
+}
