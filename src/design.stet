@@ -1,6 +1,6 @@
 // A design as it lies on the cloth. Jumps, cuts and color changes aren't kept here. They're worked
 // out afresh whenever a file is written, so that no change to a design can leave out a cut.
-import ./geometry { Point }
+import ./geometry { Bounds, Point }
 
 pub type ThreadNumber = u16
 
@@ -10,6 +10,14 @@ pub data Hole {
   thread: ThreadNumber,
   is_joined: Bool,  // A stitch leads here from the hole before, and not a jump.
   has_sequin: Bool = false,
+}
+
+pub fn bounds_of(holes: [Hole]) -> Bounds {
+  require not holes.is_empty()
+
+  var bounds = Bounds { low: holes[0].at, high: holes[0].at }
+  for hole in holes { bounds = bounds.including(hole.at) }
+  bounds
 }
 
 // How many sequins these holes have at one place.

@@ -12,9 +12,19 @@ pub data Point { x: Coordinate, y: Coordinate }
 
 pub const origin = Point { x: 0, y: 0 }
 
+// Returns none if the format can't reach that far.
+pub fn point_at(x: Int, y: Int) -> Point? {
+  Point { x: try Coordinate.of(x), y: try Coordinate.of(y) }
+}
+
 // The larger of the horizontal and the vertical distance.
 pub fn Point.span_to(self, other: Point) -> Length {
   max((other.x - @x).abs(), (other.y - @y).abs())
+}
+
+pub fn Point.distance_to(self, other: Point) -> F64 {
+  (dx, dy) = (other.x - @x, other.y - @y)
+  F64(dx * dx + dy * dy).sqrt()
 }
 
 pub fn Point.is_within(self, limit: Length, other: Point) -> Bool {
@@ -35,6 +45,18 @@ fn interpolate(from: Coordinate, to: Coordinate, done: Length, parts: Length) ->
   claim min(from, to) <= result <= max(from, to)
 
   from + ((to - from) * done).floor_div(parts)
+}
+
+pub data Bounds { low: Point, high: Point } where low.x <= high.x, low.y <= high.y
+
+pub fn Bounds.width(self) -> Length { @high.x - @low.x }
+pub fn Bounds.height(self) -> Length { @high.y - @low.y }
+
+pub fn Bounds.including(self, point: Point) -> Bounds {
+  Bounds {
+    low: Point { x: min(@low.x, point.x), y: min(@low.y, point.y) },
+    high: Point { x: max(@high.x, point.x), y: max(@high.y, point.y) },
+  }
 }
 
 // The area that the needle can reach, whose center is the origin.

@@ -1,0 +1,64 @@
+// Follows records as the machine would, and refuses any that would be unsafe to sew.
+import ./design { Hole, ThreadNumber }
+import ./geometry { Hoop, Length, origin, point_at, units_per_mm }
+import ./machine { Record }
+
+// Besides what lies on the cloth, thread goes down each hole and back, and each cut wastes a tail.
+const thread_per_hole = 2 * units_per_mm
+const thread_per_tail = 30 * units_per_mm
+
+pub table Fault | message: Str {
+  out_of_range  | "the needle goes further than the format can reach"
+  outside_hoop  | "the needle leaves the hoop"
+  uncut_jump    | "a jump is over the limit, and has no cut before it"
+  uncut_color   | "a color change has no cut before it"
+  no_thread     | "a stitch comes before the first color"
+  no_stitches   | "there's nothing to sew"
+}
+
+pub data Sewing {
+  holes: List<Hole>,
+  thread_mm: Map<ThreadNumber, Int>,  // An estimate for each thread, in the order of first use.
+} where not holes.is_empty()
+
+pub fn play(records: [Record], jump_limit: Length, hoop: Hoop?) -> Sewing {
+  var holes = List<Hole>(), used = Map<ThreadNumber, F64>()
+  var needle = origin, last_hole = origin, is_cut = false, has_jumped = false
+  var loaded: ThreadNumber? = none
+  for record in records {
+    if record is :stitch(step) | :sequin(step) | :jump(step) {
+      needle = point_at(needle.x + step.dx, needle.y + step.dy) else fail Fault.out_of_range
+      if hoop is some(area) and not area.holds(needle.x, needle.y) { fail Fault.outside_hoop }
+    }
+
+    match record {
+      :stitch(_) | :sequin(_) => {
+        thread = loaded else fail Fault.no_thread
+        is_joined = not is_cut and not has_jumped
+        holes.push(Hole { at: needle, thread, is_joined, has_sequin: record is :sequin(_) })
+        laid = if is_cut { F64(thread_per_tail) } else { last_hole.distance_to(needle) }
+        used.get_or_insert(thread, 0.0) += laid + F64(thread_per_hole)
+        last_hole = needle
+        is_cut = false
+        has_jumped = false
+      }
+      :jump(_) => {
+        if not is_cut and not last_hole.is_within(jump_limit, needle) { fail Fault.uncut_jump }
+        has_jumped = true
+      }
+      :cut => is_cut = true
+      :color(thread) => {
+        if not is_cut { fail Fault.uncut_color }
+        loaded = thread
+      }
+    }
+  }
+
+  if holes.is_empty() { fail Fault.no_stitches }
+  Sewing { holes, thread_mm: Map.of_pairs(used.map((thread, units) => (thread, whole_mm(units)))) }
+}
+
+fn whole_mm(units: F64) -> Int {
+  (units / F64(units_per_mm)).ceil().to_int()
+    else panic("a record uses only a few meters of thread")
+}
