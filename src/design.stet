@@ -1,8 +1,31 @@
 // A design as it lies on the cloth. Jumps, cuts and color changes aren't kept here. They're worked
 // out afresh whenever a file is written, so that no change to a design can leave out a cut.
-import ./geometry { Bounds, Point }
+import ./geometry { Bounds, Hoop, Length, Point }
 
+pub data Design { setup: Setup, holes: List<Hole> } where not holes.is_empty()
+
+pub data Setup {
+  threads: Threads,
+  jump_limit: Length,
+  placement: Placement? = none,  // Only one hoop's part of a larger design has this.
+}
+
+// `center` is where the hoop goes on the whole design. A part's holes are measured from there.
+pub data Placement { hoop: Hoop, center: Point }
+
+pub data Thread { name: ThreadName, rgb: [u8; 3] }
+pub type ThreadName = Text where is_thread_name(it)
+
+pub fn is_thread_name(name: Str) -> Bool {
+  not name.is_empty() and not name.chars.any(char => char.is_unsafe_to_print())
+}
+
+// A design's threads are numbered from 1, and 0 is the basting thread for alignment marks.
 pub type ThreadNumber = u16
+pub type Threads = List<Thread> where it.size <= max_threads
+
+pub const max_threads = 65_535
+pub const basting: ThreadNumber = 0
 
 // A place where the needle goes through the cloth.
 pub data Hole {

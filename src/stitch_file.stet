@@ -1,0 +1,205 @@
+// Writes and reads the machine's files, which FORMAT.md describes.
+import crc
+import cursor { Cursor }
+import ./assembler
+import ./design { Design, Placement, Setup, Thread, bounds_of, is_thread_name, sequins_at }
+import ./geometry { HalfSide, Hoop, Length, Point, point_at }
+import ./machine { Record, drops_at, long_jumps_are_cut, stays_in }
+import ./playback { Sewing }
+import ./steps { Delta, Step }
+
+const signature = "STCH"
+const version: u8 = 1
+const checksum_size = 4
+
+pub data Invalid { reason: Text }
+
+// Each of these has been played back, so nothing unsafe is either written or read.
+pub type StitchFile {
+  pub readonly setup: Setup,
+  pub readonly records: List<Record>,
+  pub readonly sewing: Sewing,
+}
+
+fn checked(take setup: Setup, take records: List<Record>) -> StitchFile {
+  sewing = playback.play(records, setup.jump_limit, setup.placement?.hoop) catch fault {
+    fail Invalid { reason: fault.message }
+  }
+
+  if records.any(record => record is :color(thread) and thread > setup.threads.size) {
+    fail Invalid { reason: "it uses a thread that its header doesn't list" }
+  }
+
+  StitchFile { setup, records, sewing }
+}
+
+pub fn of_design(source: Design) -> StitchFile {
+  claim result.setup == source.setup
+  claim long_jumps_are_cut(result.records, source.setup.jump_limit)
+  claim every x: Int, y: Int {
+    drops_at(result.records, x, y) == sequins_at(source.holes, x, y)
+  }
+
+  claim every hoop: Hoop {
+    if source.holes.all(hole => hoop.holds(hole.at.x, hole.at.y)) { stays_in(result.records, hoop) }
+  }
+
+  checked(source.setup, assembler.assemble(source.holes, source.setup.jump_limit)) catch _ {
+    panic("a design lists its threads and fits its hoop, so its records are safe")
+  }
+}
+
+pub fn StitchFile.to_design(self) -> Design { Design { setup: @setup, holes: @sewing.holes } }
+
+// In the order of their codes in a file.
+pub type Kind = stitch | sequin | jump | cut | color
+
+table kind_of(record: Record) -> Kind {
+  :stitch(_) => :stitch
+  :sequin(_) => :sequin
+  :jump(_)   => :jump
+  :cut       => :cut
+  :color(_)  => :color
+}
+
+pub fn StitchFile.count(self, kind: Kind) -> Size {
+  @records.count(record => kind_of(record) == kind)
+}
+
+// ## Writing
+
+pub fn StitchFile.encode(self) -> List<u8> {
+  var out = copy signature.bytes
+  out.push(version)
+  put_setup(edit out, @setup)
+  out.extend(@summary_bytes())
+  for record in @records { out.extend(record_bytes(record)) }
+  out.put_le32(crc.crc32(0, out))
+  out
+}
+
+fn put_setup(edit out: List<u8>, setup: Setup) {
+  out.put_le16(u16(setup.jump_limit))
+  out.push(if setup.placement is none { 0 } else { 1 })
+  if setup.placement is some(placement) {
+    out.put_le16(u16(placement.hoop.half_width))
+    out.put_le16(u16(placement.hoop.half_height))
+    put_point(edit out, placement.center)
+  }
+
+  out.put_le16(u16(setup.threads.size))
+  for thread in setup.threads {
+    out.extend(thread.rgb)
+    cursor.put_length_prefixed(edit out, thread.name)
+  }
+}
+
+fn put_point(edit out: List<u8>, point: Point) {
+  out.put_le16(u16.wrap(point.x))
+  out.put_le16(u16.wrap(point.y))
+}
+
+// The part of the header that follows from the records: counts, bounds and thread use.
+fn StitchFile.summary_bytes(self) -> List<u8> {
+  var out = List<u8>()
+  for kind in Kind.all { out.put_le64(u64(@count(kind))) }
+  bounds = bounds_of(@sewing.holes)
+  put_point(edit out, bounds.low)
+  put_point(edit out, bounds.high)
+  for thread in 0..=@setup.threads.size {
+    out.put_le64(u64(@sewing.thread_mm.get(u16(thread)) else 0))
+  }
+
+  out
+}
+
+fn summary_size(setup: Setup) -> Int { 8 * Kind.all.size + 4 * 2 + 8 * (setup.threads.size + 1) }
+
+fn record_bytes(record: Record) -> [u8; 3] {
+  claim record_of(result) == record
+
+  code = u8(Int(kind_of(record)))
+  match record {
+    :stitch(step) | :sequin(step) | :jump(step) => [code, u8.wrap(step.dx), u8.wrap(step.dy)]
+    :cut => [code, 0, 0]
+    :color(thread) => [code, u8(thread % 256), u8(thread / 256)]
+  }
+}
+
+// ## Reading
+
+pub fn decode(bytes: [u8]) -> StitchFile {
+  if not bytes.starts_with(signature) { fail Invalid { reason: "it isn't a stitch file" } }
+  body = bytes[..bytes.size - checksum_size]
+  if bytes.le32(body.size) != crc.crc32(0, body) {
+    fail Invalid { reason: "it's damaged or cut short: its checksum is wrong" }
+  }
+
+  read_body(body) catch cursor.Error(_) { fail Invalid { reason: "it ends too soon" } }
+}
+
+fn read_body(body: [u8]) -> StitchFile {
+  var input = cursor.new(body)
+  _ = input.bytes(signature.size)
+  if input.u8() != version {
+    fail Invalid { reason: "it's in another version of the format" }
+  }
+
+  setup = read_setup(edit input) else fail Invalid { reason: "its header is invalid" }
+  summary = input.bytes(summary_size(setup))
+  var records = List<Record>()
+  while not input.is_at_end() {
+    record = record_of([input.u8(), input.u8(), input.u8()])
+      else fail Invalid { reason: "record {records.size + 1} is invalid" }
+    records.push(record)
+  }
+
+  file = checked(setup, records)
+  if file.summary_bytes() != summary {
+    fail Invalid { reason: "its header doesn't match its records" }
+  }
+
+  file
+}
+
+fn read_setup(edit input: Cursor) -> Setup? {
+  var setup = Setup { threads: [], jump_limit: try Length.of(input.le16()) }
+  match input.u8() {
+    0 => {}
+    1 => setup.placement = try read_placement(edit input)
+    else => return none
+  }
+
+  for _ in 0..input.le16() {
+    rgb = [input.u8(), input.u8(), input.u8()]
+    name = try input.length_prefixed().utf8()
+    if not is_thread_name(name) { return none }
+    setup.threads.push(Thread { name, rgb })
+  }
+
+  setup
+}
+
+fn read_placement(edit input: Cursor) -> Placement? {
+  hoop = Hoop {
+    half_width: try HalfSide.of(input.le16()),
+    half_height: try HalfSide.of(input.le16()),
+  }
+
+  Placement { hoop, center: try point_at(i16.wrap(input.le16()), i16.wrap(input.le16())) }
+}
+
+fn record_of(bytes: [u8; 3]) -> Record? {
+  [code, first, second] = bytes
+  match try Kind.all.get(code) {
+    :stitch => :stitch(try step_of(first, second))
+    :sequin => :sequin(try step_of(first, second))
+    :jump => :jump(try step_of(first, second))
+    :cut => if first == 0 and second == 0 { :cut } else { none }
+    :color => :color(u16(first) + 256 * u16(second))
+  }
+}
+
+fn step_of(dx: u8, dy: u8) -> Step? {
+  Step { dx: try Delta.of(i8.wrap(dx)), dy: try Delta.of(i8.wrap(dy)) }
+}
