@@ -1,0 +1,52 @@
+// Compiles lines that are separated by semicolons.
+fn compiled(lines: Str) -> Design { compile(lines.replace(";", "\n"), 100) }
+
+// The holes, each after > if the needle jumps to it, and before * if it has a sequin.
+fn sketch(lines: Str) -> Text {
+  compiled("thread red; {lines}").holes
+    .map(hole => {
+      jump = if hole.is_joined { "" } else { ">" }
+      sequin = if hole.has_sequin { "*" } else { "" }
+      "{jump}{hole.at.x},{hole.at.y}{sequin}"
+    })
+    .join(" ")
+}
+
+fn refusal(lines: Str) -> Text? {
+  _ = compiled(lines) catch mistake { return "{mistake.line_number else 0}: {mistake.reason}" }
+  none
+}
+
+test "a line is sewn in even stitches, with a hole at each corner" {
+  expect sketch("move 0 0; line 5 0 5 -3") == ">0,0 25,0 50,0 50,-15 50,-30"
+  expect sketch("running 9; move 1 1; line 2 1 2 2; close // a triangle")
+    == ">10,10 20,10 20,20 10,10"
+  expect sketch("running 0.7; move 0 0; line 2.1 0") == ">0,0 7,0 14,0 21,0"
+}
+
+test "a move is a jump, unless it goes nowhere" {
+  expect sketch("move 0 0; line 1 0; move 1 0; line 1 0 2 0; move 9 9; move 3 0; line 4 0")
+    == ">0,0 10,0 20,0 >30,0 40,0"
+}
+
+test "a thread is listed once, however often it's used" {
+  result =
+    compiled("thread sun #fc0; move 0 0; line 1 0; thread red; line 2 0; thread sun; line 3 0")
+  expect result.setup.threads
+    == [Thread { name: "sun", rgb: [255, 204, 0] }, Thread { name: "red", rgb: [255, 0, 0] }]
+  expect result.holes.map(hole => hole.thread) == [1, 1, 2, 2, 1, 1]
+}
+
+test "a mistake is reported with its line" {
+  expect refusal("thread red; move 1 1") == "0: there's nothing to sew"
+  expect refusal("; knit") == "2: unknown command knit"
+  expect refusal("move 0 0; line 1 1") == "2: choose a thread first"
+  expect refusal("thread red; line 1 1") == "2: a path has to start with move"
+  expect refusal("thread red; thread red blue") == "2: thread red already has another color"
+  expect refusal("thread sun") == "1: sun isn't a color, such as teal or #d4a017"
+  expect refusal("move 1") == "1: an X has no Y"
+  expect refusal("move 1 x") == "1: x isn't a number"
+  expect refusal("move 3276.7 -3276.8") == "1: -3276.8 isn't from -3276.7 to 3276.7"
+  expect refusal("move 0 {each("nan", "inf", "1e999")}")?.starts_with("1: ") == true
+  expect refusal("running {each("0", "-1", "12.8")}") == "1: a stitch has to be from 0.1 to 12.7 mm"
+}
