@@ -2,6 +2,11 @@
 
 pub const units_per_mm = 10
 
+// A length as people write it. Its `units` are ours.
+pub type Millimeters = Decimal(1)
+
+pub fn in_mm(units: Int) -> Millimeters { Millimeters.units(units) }
+
 // The file format keeps a coordinate in 16 bits. The range is symmetric, so a mirror image fits.
 pub const max_coordinate = 32_767
 
@@ -9,6 +14,8 @@ pub type Coordinate = Int where -max_coordinate <= it <= max_coordinate
 pub type Length = Int where 0 <= it <= 2 * max_coordinate
 
 pub data Point { x: Coordinate, y: Coordinate }
+
+pub fn Point.describe(self) -> Text { "({in_mm(@x)}, {in_mm(@y)})" }
 
 pub const origin = Point { x: 0, y: 0 }
 

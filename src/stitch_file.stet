@@ -54,7 +54,7 @@ pub fn StitchFile.to_design(self) -> Design { Design { setup: @setup, holes: @se
 // In the order of their codes in a file.
 pub type Kind = stitch | sequin | jump | cut | color
 
-table kind_of(record: Record) -> Kind {
+pub table kind_of(record: Record) -> Kind {
   :stitch(_) => :stitch
   :sequin(_) => :sequin
   :jump(_)   => :jump
