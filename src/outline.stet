@@ -1,4 +1,5 @@
 // The exact shape of a path, before it's rounded to the places that the needle can reach.
+import math { tau }
 import ./geometry { Point, point_at }
 
 // A place or a direction, in units of 0.1 mm.
@@ -12,6 +13,36 @@ fn Vector.toward(self, to: Vector, share: F64) -> Vector { @plus(to.minus(self).
 
 // Returns none if the format can't reach that far.
 pub fn Vector.rounded(self) -> Point? { point_at(try @x.round().to_int(), try @y.round().to_int()) }
+
+// Returns the corners of short lines that follow a cubic Bézier curve.
+pub fn curve(from: Vector, first: Vector, second: Vector, to: Vector) -> List<Vector> {
+  sides =
+    sides_for(first.minus(from).length() + second.minus(first).length() + to.minus(second).length())
+  corners = List.filled_by(sides, side => {
+    share = F64(side) / F64(sides)
+    middle = first.toward(second, share)
+    early = from.toward(first, share).toward(middle, share)
+    late = middle.toward(second.toward(to, share), share)
+    early.toward(late, share)
+  })
+
+  corners + [to]
+}
+
+// The same for a circle, counterclockwise from its rightmost point.
+pub fn circle(center: Vector, radius: F64) -> List<Vector> {
+  sides = sides_for(tau * radius)
+  List.filled_by(sides + 1, side => {
+    angle = tau * F64(side % sides) / F64(sides)
+    center.plus(Vector { x: angle.cos(), y: angle.sin() }.times(radius))
+  })
+}
+
+// A line's distance from its curve falls with the square of their number. With this many it's
+// under a tenth of a unit.
+fn sides_for(length: F64) -> Int {
+  4 + ((4.0 * length.sqrt()).to_int() else panic("a curve's points are in range"))
+}
 
 // Keeps a length that's a whole number of spacings from getting one more through rounding.
 const tolerance = 1e-9

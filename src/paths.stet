@@ -30,6 +30,7 @@ type Compiler {
 
   // The sections that have been drawn and not yet sewn. Each starts where the one before ends.
   path: List<List<Vector>> = [],
+  path_line_number: Int = 0,
 }
 
 data Pen { at: Vector, start: Vector }
@@ -55,6 +56,17 @@ fn Compiler.read_line(edit self, line: Str) {
     "line" => {
       if values.is_empty() { fail @mistake("expected line X Y ...") }
       for to in @points(values) { @draw([@pen_down().at, to]) }
+    }
+    "curve" => {
+      [first, second, to] = @points(values) else fail @mistake("expected curve X1 Y1 X2 Y2 X Y")
+      @draw(outline.curve(@pen_down().at, first, second, to))
+    }
+    "circle" => {
+      [x, y, radius] = @numbers(values) else fail @mistake("expected circle X Y RADIUS")
+      if radius <= 0.0 { fail @mistake("a radius has to be more than 0") }
+      ring = outline.circle(Vector { x, y }, radius)
+      @move_to(ring[0])
+      @draw(ring)
     }
     "close" => {
       if not values.is_empty() { fail @mistake("expected nothing after close") }
@@ -131,13 +143,18 @@ fn Compiler.pen_down(self) -> Pen {
 
 fn Compiler.draw(edit self, take section: List<Vector>) {
   @pen = Pen { ..@pen_down(), at: section[section.size - 1] }
+  if @path.is_empty() { @path_line_number = @line_number }
   @path.push(section)
 }
 
 fn Compiler.sew_path(edit self) {
   places = @path.flat_map(section => outline.spread(section, @stitch_length))
   for index, place in places {
-    at = place.rounded() else panic("a line keeps between its ends")
+    at = place.rounded() else fail Mistake {
+      line_number: @path_line_number,
+      reason: "this path goes beyond 3276.7 mm",
+    }
+
     thread = @thread else panic("nothing is drawn without a thread")
     @add_hole(Hole { at, thread, is_joined: index > 0 })
   }

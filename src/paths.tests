@@ -50,3 +50,21 @@ test "a mistake is reported with its line" {
   expect refusal("move 0 {each("nan", "inf", "1e999")}")?.starts_with("1: ") == true
   expect refusal("running {each("0", "-1", "12.8")}") == "1: a stitch has to be from 0.1 to 12.7 mm"
 }
+
+test "a curve is sewn from end to end" {
+  expect sketch("running 12; move 0 0; curve 0 10 10 10 10 0") == ">0,0 50,75 100,0"
+  expect sketch("move 0 0; curve 0 0 0 0 0 0; line 1 0") == ">0,0 10,0"
+}
+
+test "a circle is round and closed" {
+  expect sketch("running 8; circle 1 0 5") == ">60,0 10,50 -40,0 10,-50 60,0"
+  radius = each(1, 30, 3276)
+  for hole in compiled("thread red; circle 0 0 {radius}").holes {
+    expect (hole.at.distance_to(geometry.origin) - F64(radius * 10)).abs() < 0.81
+  }
+}
+
+test "a circle has to have a size, and be in range" {
+  expect refusal("thread red; circle 0 0 0") == "2: a radius has to be more than 0"
+  expect refusal("thread red; circle 3000 0 300; move 0 0") == "2: this path goes beyond 3276.7 mm"
+}
