@@ -8,6 +8,7 @@ pub data Vector { x: F64, y: F64 }
 pub fn Vector.plus(self, other: Vector) -> Vector { Vector { x: @x + other.x, y: @y + other.y } }
 pub fn Vector.minus(self, other: Vector) -> Vector { Vector { x: @x - other.x, y: @y - other.y } }
 pub fn Vector.times(self, factor: F64) -> Vector { Vector { x: @x * factor, y: @y * factor } }
+fn Vector.over(self, divisor: F64) -> Vector { Vector { x: @x / divisor, y: @y / divisor } }
 fn Vector.length(self) -> F64 { @x.hypot(@y) }
 fn Vector.toward(self, to: Vector, share: F64) -> Vector { @plus(to.minus(self).times(share)) }
 
@@ -47,9 +48,12 @@ fn sides_for(length: F64) -> Int {
 // Keeps a length that's a whole number of spacings from getting one more through rounding.
 const tolerance = 1e-9
 
-// Returns evenly spaced places along the lines through `corners`, from one end to the other, and
+// A place on a path, and the unit vector that points to the path's left there.
+pub data Station { at: Vector, left: Vector }
+
+// Returns evenly spaced stations along the lines through `corners`, from one end to the other, and
 // at most `spacing` apart. Lines of no length have none.
-pub fn spread(corners: [Vector], spacing: F64) -> List<Vector> {
+pub fn spread(corners: [Vector], spacing: F64) -> List<Station> {
   require not corners.is_empty(), spacing >= 1.0
 
   lengths =
@@ -58,7 +62,7 @@ pub fn spread(corners: [Vector], spacing: F64) -> List<Vector> {
   gaps = (total / spacing - tolerance).ceil().to_int() else panic("the corners are in range")
   if gaps == 0 { return [] }
 
-  var places = List<Vector>(), side = 0, before_side = 0.0
+  var stations = List<Station>(), side = 0, before_side = 0.0
   for gap in 0..gaps {
     distance = total * F64(gap) / F64(gaps)
     while before_side + lengths[side] <= distance {
@@ -66,8 +70,11 @@ pub fn spread(corners: [Vector], spacing: F64) -> List<Vector> {
       side += 1
     }
 
-    places.push(corners[side].toward(corners[side + 1], (distance - before_side) / lengths[side]))
+    heading = corners[side + 1].minus(corners[side]).over(lengths[side])
+    at = corners[side].plus(heading.times(distance - before_side))
+    stations.push(Station { at, left: Vector { x: -heading.y, y: heading.x } })
   }
 
-  places + [corners[corners.size - 1]]
+  stations.push(Station { at: corners[corners.size - 1], left: stations[gaps - 1].left })
+  stations
 }

@@ -1,11 +1,14 @@
 // Compiles the text of a paths file, which README.md describes, into a design.
 import colors
 import ./design { Design, Hole, Setup, Thread, ThreadNumber, Threads, is_thread_name, max_threads }
-import ./geometry { Length, max_coordinate, units_per_mm }
+import ./geometry { Length, Point, max_coordinate, units_per_mm }
 import ./outline { Vector }
 import ./steps { max_step }
 
-const default_stitch_length = 25.0
+// How a path is sewn. Its lengths are in units.
+type Style = running(length: F64) | satin(width: F64, spacing: F64) | sequins(spacing: F64)
+
+const default_style = Style.running(25.0)
 
 pub data Mistake { line_number: Int?, reason: Text }
 
@@ -24,8 +27,9 @@ type Compiler {
   line_number: Int = 0,
   threads: Threads = [],
   holes: List<Hole> = [],
+  sequins: Set<Point> = Set(),
   thread: ThreadNumber? = none,
-  stitch_length: F64 = default_stitch_length,
+  style: Style = default_style,
   pen: Pen? = none,
 
   // The sections that have been drawn and not yet sewn. Each starts where the one before ends.
@@ -46,8 +50,20 @@ fn Compiler.read_line(edit self, line: Str) {
     "thread" => @change_thread(values)
     "running" => {
       [length] = @numbers(values) else fail @mistake("expected running LENGTH")
-      @sew_path()
-      @stitch_length = @stitch_size(length)
+      @change_style(:running(@stitch_size(length)))
+    }
+    "satin" => {
+      [width, spacing] = @numbers(values) else fail @mistake("expected satin WIDTH SPACING")
+      @change_style(:satin(@stitch_size(width), @stitch_size(spacing)))
+    }
+    "sequins" => {
+      [spacing] = @numbers(values) else fail @mistake("expected sequins SPACING")
+      if spacing < 1.0 { fail @mistake("sequins have to be at least 0.1 mm apart") }
+      @change_style(:sequins(spacing))
+    }
+    "sequin" => {
+      [at] = @points(values) else fail @mistake("expected sequin X Y")
+      @drop_sequin(at)
     }
     "move" => {
       [to] = @points(values) else fail @mistake("expected move X Y")
@@ -131,13 +147,22 @@ fn Compiler.color(self, word: Str) -> [u8; 3] {
   [color.red(), color.green(), color.blue()]
 }
 
+fn Compiler.change_style(edit self, style: Style) {
+  @sew_path()
+  @style = style
+}
+
+fn Compiler.loaded_thread(self) -> ThreadNumber {
+  @thread else fail @mistake("choose a thread first")
+}
+
 fn Compiler.move_to(edit self, to: Vector) {
   @sew_path()
   @pen = Pen { at: to, start: to }
 }
 
 fn Compiler.pen_down(self) -> Pen {
-  if @thread is none { fail @mistake("choose a thread first") }
+  _ = @loaded_thread()
   @pen else fail @mistake("a path has to start with move")
 }
 
@@ -147,23 +172,50 @@ fn Compiler.draw(edit self, take section: List<Vector>) {
   @path.push(section)
 }
 
+fn Compiler.drop_sequin(edit self, place: Vector) {
+  @move_to(place)
+  at = place.rounded() else panic("its numbers were checked")
+  @add_hole(Hole { at, thread: @loaded_thread(), is_joined: false, has_sequin: true })
+}
+
 fn Compiler.sew_path(edit self) {
-  places = @path.flat_map(section => outline.spread(section, @stitch_length))
-  for index, place in places {
+  if @path.is_empty() { return }
+  has_sequin = @style is :sequins(_)
+  for index, place in @style.places(@path) {
     at = place.rounded() else fail Mistake {
       line_number: @path_line_number,
       reason: "this path goes beyond 3276.7 mm",
     }
 
-    thread = @thread else panic("nothing is drawn without a thread")
-    @add_hole(Hole { at, thread, is_joined: index > 0 })
+    @add_hole(Hole { at, thread: @loaded_thread(), is_joined: index > 0, has_sequin })
   }
 
   @path.clear()
 }
 
-// Going straight back down the same hole would only fray the thread.
+// Running stitch keeps corners sharp. Satin and sequins need even spacing along the whole path.
+fn Style.places(self, path: [List<Vector>]) -> List<Vector> {
+  corners = path.flat_map(section => section)
+  match self {
+    :running(length) =>
+      path.flat_map(section => outline.spread(section, length)).map(station => station.at)
+    :sequins(spacing) => outline.spread(corners, spacing).map(station => station.at)
+    :satin(width, spacing) => {
+      stations = outline.spread(corners, spacing)
+      List.filled_by(stations.size, index => {
+        side = if index % 2 == 0 { 0.5 } else { -0.5 }
+        stations[index].at.plus(stations[index].left.times(width * side))
+      })
+    }
+  }
+}
+
 fn Compiler.add_hole(edit self, hole: Hole) {
-  if @holes.last() is some(last) and last.at == hole.at and last.thread == hole.thread { return }
-  @holes.push(hole)
+  // Where paths meet, or a ring closes, there's room for only one sequin.
+  has_sequin = hole.has_sequin and not @sequins.has(hole.at)
+  if has_sequin { @sequins.add(hole.at) }
+
+  // Going straight back down the same hole would only fray the thread.
+  is_repeat = @holes.last() is some(last) and last.at == hole.at and last.thread == hole.thread
+  if has_sequin or not is_repeat { @holes.push(Hole { ..hole, has_sequin }) }
 }

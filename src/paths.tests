@@ -68,3 +68,21 @@ test "a circle has to have a size, and be in range" {
   expect refusal("thread red; circle 0 0 0") == "2: a radius has to be more than 0"
   expect refusal("thread red; circle 3000 0 300; move 0 0") == "2: this path goes beyond 3276.7 mm"
 }
+
+test "satin zigzags across its path" {
+  expect sketch("satin 4 0.5; move 0 0; line 1.5 0") == ">0,20 5,-20 10,20 15,-20"
+  expect refusal("thread red; satin 4 1; move 0 3276; line 9 3276")
+    == "4: this path goes beyond 3276.7 mm"
+}
+
+test "sequins are evenly spaced around corners, or dropped one at a time" {
+  expect sketch("sequins 5; move 0 0; line 1 0 7 0 7 3") == ">0,0* 50,0* 70,30*"
+  expect sketch("sequin 1 2; sequin 3 4; line 4 4; sequin 4 4") == ">10,20* >30,40* 40,40 >40,40*"
+  expect refusal("sequins 0") == "1: sequins have to be at least 0.1 mm apart"
+  expect refusal("sequin 0 0") == "1: choose a thread first"
+}
+
+test "one place never gets two sequins" {
+  expect sketch("sequins 8; circle 0 0 5") == ">50,0* 0,50* -50,0* 0,-50* 50,0"
+  expect sketch("sequins 5; move 0 0; line 5 0; move 0 0; line 0 5") == ">0,0* 50,0* >0,0 0,50*"
+}
