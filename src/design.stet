@@ -35,6 +35,12 @@ pub data Hole {
   has_sequin: Bool = false,
 }
 
+// Going straight back down the same hole would only fray the thread, unless it's for a sequin.
+pub fn push_unless_repeated(edit holes: List<Hole>, hole: Hole) {
+  is_repeat = holes.last() is some(last) and last.at == hole.at and last.thread == hole.thread
+  if hole.has_sequin or not is_repeat { holes.push(hole) }
+}
+
 pub fn bounds_of(holes: [Hole]) -> Bounds {
   require not holes.is_empty()
 

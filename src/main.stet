@@ -7,10 +7,13 @@ import ./geometry { Millimeters }
 import ./paths
 import ./report
 import ./stitch_file { StitchFile }
+import ./transform
 
 // Writes and resizes embroidery files. Lengths are in millimeters.
 type Command =
   | compile(paths: cli.File, Compile)  // turn a paths file into a stitch file
+  | mirror(file: cli.File, Mirror)     // flip a design about its origin
+  | scale(file: cli.File, Scale)       // resize a design about its origin
   | info(file: cli.File, Info)         // print a stitch file's counts, bounds and thread use
 
 data Compile {
@@ -18,14 +21,40 @@ data Compile {
   jump_limit: JumpLimit = 10,  // cut the thread before any longer jump
 }
 
+data Mirror {
+  out: cli.File,                       // the stitch file to write
+  flip: transform.Flip = :horizontal,  // horizontal swaps left and right
+  jump_limit: JumpLimit?,              // use this in place of the file's limit
+}
+
+data Scale {
+  out: cli.File,                 // the stitch file to write
+  percent: transform.Percent,    // the new size, where 100 is unchanged
+  stitch_length: StitchLength?,  // divide any stitch that ends up longer
+  jump_limit: JumpLimit?,        // use this in place of the file's limit
+}
+
 data Info {
   records: Bool,  // list every record instead
 }
 
 type JumpLimit = Millimeters where 0 <= it <= 6553.4, "has to be from 0 to 6553.4"
+type StitchLength = Millimeters where 0.1 <= it <= 12.7, "has to be from 0.1 to 12.7"
 
 Command is cli.Cli
 Compile is cli.Cli { out as "-o --out FILE", jump_limit as "--jump-limit MM" }
+
+Mirror is cli.Cli {
+  out as "-o --out FILE", flip as "--flip", jump_limit as "--jump-limit MM"
+}
+
+Scale is cli.Cli {
+  out as "-o --out FILE",
+  percent as "--percent N",
+  stitch_length as "--stitch-length MM",
+  jump_limit as "--jump-limit MM"
+}
+
 Info is cli.Cli
 
 // The input is wrong, as opposed to a file that couldn't be read or written.
@@ -46,6 +75,8 @@ fn main() -> u8 {
 fn run(command: Command) {
   match command {
     :compile(input, options) => compile(input, options)
+    :mirror(input, options) => mirror(input, options)
+    :scale(input, options) => scale(input, options)
     :info(input, options) => {
       file = load(input)
       io.with_stdout(
@@ -64,6 +95,33 @@ fn compile(input: cli.File, options: Compile) {
   }
 
   save(compiled, input, options.out)
+}
+
+fn mirror(input: cli.File, options: Mirror) {
+  source = load_whole_design(input, options.jump_limit)
+  save(transform.mirrored(source, options.flip), input, options.out)
+}
+
+fn scale(input: cli.File, options: Scale) {
+  source = load_whole_design(input, options.jump_limit)
+  resized = transform.scaled(source, options.percent) catch _ {
+    fail refuse(input, "at that size it would go beyond 3276.7 mm")
+  }
+
+  divided =
+    options.stitch_length.map(length => transform.with_stitches_divided(resized, length.units))
+  save(divided else resized, input, options.out)
+}
+
+// A changed part could leave its hoop, and would no longer line up with its neighbors.
+fn load_whole_design(input: cli.File, jump_limit: JumpLimit?) -> Design {
+  var source = load(input).to_design()
+  if source.setup.placement is not none {
+    fail refuse(input, "it's one position of a split. Change the whole design, and split that")
+  }
+
+  if jump_limit is some(limit) { source.setup.jump_limit = limit.units }
+  source
 }
 
 fn load(input: cli.File) -> StitchFile {

@@ -54,6 +54,27 @@ test "a lower jump limit adds a cut" with scenarios {
   })
 }
 
+test "mirroring twice gives the same file" with scenarios {
+  with_tool(() => {
+    expect run_command("mirror ribbon -o once --flip vertical") == CommandResult {}
+    expect run_command("info once").stdout.contains("(0.0, -8.0) to (20.0, 0.0)")
+    expect run_command("mirror once -o twice --flip vertical") == CommandResult {}
+    expect read_file_bytes("twice") == read_file_bytes("ribbon")
+  })
+}
+
+test "enlarging divides the stitches and cuts the jumps that become too long" with scenarios {
+  with_tool(() => {
+    expect run_command("scale ribbon -o out --percent 150") == CommandResult {}
+    expect run_command("info out --records").stdout
+      .contains("stitch 22.5 0.0\nstitch 30.0 0.0\ncut\njump 30.0 12.0\n")
+    expect run_command("scale ribbon -o out --percent 150 --stitch-length 3 --jump-limit 12")
+      == CommandResult {}
+    expect run_command("info out --records").stdout
+      .contains("stitch 27.0 0.0\nstitch 30.0 0.0\njump 30.0 12.0\n")
+  })
+}
+
 test "each kind of failure has its exit code, and writes nothing" with scenarios {
   with_tool(() => {
     write_file("bad", "thread red\nknit 1\n")
@@ -62,6 +83,9 @@ test "each kind of failure has its exit code, and writes nothing" with scenarios
     expect run_command("compile ribbon.paths -o ./ribbon.paths")
       == refused("./ribbon.paths: the output would replace the input")
     expect run_command("compile ribbon.paths -o out --jump-limit -1").exit_code == 2
+    expect run_command("scale ribbon -o out --percent 0").exit_code == 2
+    expect run_command("scale ribbon -o out --percent 20000")
+      == refused("ribbon: at that size it would go beyond 3276.7 mm")
     expect run_command("info x")
       == CommandResult { exit_code: 3, stderr: "stitches: \"x\": no such file or folder\n" }
     expect read_file_bytes("out") is none

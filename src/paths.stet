@@ -214,8 +214,5 @@ fn Compiler.add_hole(edit self, hole: Hole) {
   // Where paths meet, or a ring closes, there's room for only one sequin.
   has_sequin = hole.has_sequin and not @sequins.has(hole.at)
   if has_sequin { @sequins.add(hole.at) }
-
-  // Going straight back down the same hole would only fray the thread.
-  is_repeat = @holes.last() is some(last) and last.at == hole.at and last.thread == hole.thread
-  if has_sequin or not is_repeat { @holes.push(Hole { ..hole, has_sequin }) }
+  design.push_unless_repeated(edit @holes, Hole { ..hole, has_sequin })
 }

@@ -1,0 +1,35 @@
+import ./paths
+
+fn compiled(lines: Str) -> Design { paths.compile("thread red; {lines}".replace(";", "\n"), 100) }
+
+test "a mirror image has each stitch and sequin on the other side" {
+  source = compiled("move 1 2; line 3 2; sequin -3276.7 5")
+  expect mirrored(source, :horizontal) == compiled("move -1 2; line -3 2; sequin 3276.7 5")
+  expect mirrored(source, :vertical) == compiled("move 1 -2; line 3 -2; sequin -3276.7 -5")
+}
+
+test "a thousand tiny stitches are scaled without drift" {
+  holes = scaled(compiled("running 0.1; move 0 0; line 100 0"), 133.3).holes
+  expect holes.size == 1001 and holes[1000].at == Point { x: 1333, y: 0 }
+}
+
+test "holes that shrink into one are merged, but sequins are kept" {
+  holes = scaled(compiled("move 0 0; line 9 0; sequin 9 1; sequin 9 2"), 0.01).holes
+  expect holes.map(hole => hole.has_sequin) == [false, true, true]
+}
+
+test "a left and a right panel still match after scaling" (hole: Hole, flip: Flip) {
+  source = Design { ..compiled("sequin 0 0"), holes: [hole] }
+  expect scaled(mirrored(source, flip), 50) == mirrored(scaled(source, 50), flip)
+}
+
+test "a design can't grow past the format's range" {
+  expect scaled(compiled("sequin 1000 0"), 327.67) == compiled("sequin 3276.7 0")
+  expect scaled(compiled("sequin 1000 0"), 327.68) fails TooLarge {}
+  expect scaled(compiled("sequin 3000 0"), 90_000_000_000_000_000) fails TooLarge {}
+}
+
+test "enlarged stitches can be divided again, and jumps aren't" {
+  enlarged = scaled(compiled("move 0 0; line 5 0; sequin 9 9"), 300)
+  expect with_stitches_divided(enlarged, 25) == compiled("move 0 0; line 15 0; sequin 27 27")
+}
