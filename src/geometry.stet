@@ -59,6 +59,10 @@ pub data Bounds { low: Point, high: Point } where low.x <= high.x, low.y <= high
 pub fn Bounds.width(self) -> Length { @high.x - @low.x }
 pub fn Bounds.height(self) -> Length { @high.y - @low.y }
 
+pub spec fn Bounds.has(self, point: Point) -> Bool {
+  @low.x <= point.x <= @high.x and @low.y <= point.y <= @high.y
+}
+
 pub fn Bounds.including(self, point: Point) -> Bounds {
   Bounds {
     low: Point { x: min(@low.x, point.x), y: min(@low.y, point.y) },

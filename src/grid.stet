@@ -1,0 +1,79 @@
+// Lays overlapping hoop positions over a design, in rows and columns.
+import ./geometry { Bounds, Coordinate, HalfSide, Hoop, Length, Point }
+
+// Two neighbors have to share enough cloth for an alignment mark.
+pub const min_overlap = 40
+
+pub data Hooping { hoop: Hoop, overlap: Length }
+  where min_overlap <= overlap <= min(hoop.half_width, hoop.half_height)
+
+// A position's number. They count along each row, starting with the bottom one.
+pub type Cell = Size
+
+pub type Grid { columns: Axis, rows: Axis }
+
+// Returns the smallest grid that covers the bounds, centered on them.
+pub fn covering(bounds: Bounds, hooping: Hooping) -> Grid {
+  claim result.covers(bounds, hooping)
+
+  Grid {
+    columns: Axis.new(bounds.low.x, bounds.high.x, hooping.hoop.half_width, hooping.overlap),
+    rows: Axis.new(bounds.low.y, bounds.high.y, hooping.hoop.half_height, hooping.overlap),
+  }
+}
+
+pub spec fn Grid.covers(self, bounds: Bounds, hooping: Hooping) -> Bool {
+  @columns.covers(bounds.low.x, bounds.high.x, hooping.hoop.half_width, hooping.overlap)
+    and @rows.covers(bounds.low.y, bounds.high.y, hooping.hoop.half_height, hooping.overlap)
+}
+
+pub fn Grid.cell_count(self) -> Size { @columns.count * @rows.count }
+
+pub fn Grid.center(self, cell: Cell) -> Point {
+  Point { x: @columns.center(cell % @columns.count), y: @rows.center(cell / @columns.count) }
+}
+
+// The position that sews a stitch is the one whose center is nearest to the stitch's middle.
+pub fn Grid.owner(self, from: Point, to: Point) -> Cell {
+  claim result < @cell_count()
+
+  // It holds both ends of any stitch that's no longer than the overlap.
+  claim every bounds: Bounds, hooping: Hooping {
+    if @covers(bounds, hooping)
+        and bounds.has(from)
+        and bounds.has(to)
+        and from.span_to(to) <= hooping.overlap {
+      hooping.hoop.holds(from.x - @center(result).x, from.y - @center(result).y)
+        and hooping.hoop.holds(to.x - @center(result).x, to.y - @center(result).y)
+    }
+  }
+
+  @rows.nearest(from.y, to.y) * @columns.count + @columns.nearest(from.x, to.x)
+}
+
+type Positive = Length where it >= 1
+
+// The hoop's positions in one direction.
+type Axis { first_center: Coordinate, stride: Positive, count: Positive }
+
+fn Axis.new(low: Coordinate, high: Coordinate, half_side: HalfSide, overlap: Length) -> Axis {
+  require low <= high, min_overlap <= overlap <= half_side
+  claim result.covers(low, high, half_side, overlap)
+
+  stride = 2 * half_side - overlap
+  strides = max(high - low - 2 * half_side, 0).ceil_div(stride)
+  Axis { first_center: (low + high - strides * stride).floor_div(2), stride, count: strides + 1 }
+}
+
+spec fn Axis.covers(self, low: Int, high: Int, half_side: Int, overlap: Int) -> Bool {
+  @stride == 2 * half_side - overlap
+    and @first_center - half_side <= low
+    and high <= @first_center + (@count - 1) * @stride + half_side
+}
+
+fn Axis.center(self, index: Int) -> Int { @first_center + index * @stride }
+
+fn Axis.nearest(self, from: Coordinate, to: Coordinate) -> Int {
+  // The outermost positions also own the margin beyond them.
+  (from + to - 2 * @first_center + @stride).floor_div(2 * @stride).clamp(0, @count - 1)
+}
