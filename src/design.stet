@@ -43,6 +43,7 @@ pub fn push_unless_repeated(edit holes: List<Hole>, hole: Hole) {
 
 pub fn bounds_of(holes: [Hole]) -> Bounds {
   require not holes.is_empty()
+  claim holes.all(hole => result.has(hole.at))
 
   var bounds = Bounds { low: holes[0].at, high: holes[0].at }
   for hole in holes { bounds = bounds.including(hole.at) }

@@ -1,0 +1,136 @@
+// Divides a design among hoop positions. Each stitch goes whole to one of them, with its sequin.
+import ./design { Design, Hole, Placement, Setup, bounds_of, sequins_at }
+import ./geometry { Bounds, Hoop, Length, Point }
+import ./grid { Cell, Grid, Hooping }
+import ./machine { drops_at, long_jumps_are_cut, stays_in }
+import ./stitch_file { StitchFile }
+
+// A stitch crosses a seam, and reaches out of its hoop.
+pub data OverlapTooSmall {}
+
+// Returns a file for each position, in the order that they should be sewn.
+pub fn into_files(source: Design, hooping: Hooping) -> List<StitchFile> {
+  claim if succeeds {
+    every file in result { stays_in(file.records, hooping.hoop) }
+  }
+
+  claim if succeeds {
+    every file in result { long_jumps_are_cut(file.records, source.setup.jump_limit) }
+  }
+
+  // Between them, the files drop just the design's sequins at each place on the cloth.
+  claim if succeeds {
+    every x: i32, y: i32 {
+      result.sum(file => drops_on_cloth(file, x, y)) == sequins_at(source.holes, x, y)
+    }
+  }
+
+  // A design is never refused if the overlap is as long as its stitches.
+  claim if stitches_fit(source.holes, hooping.overlap) { succeeds }
+
+  layout = grid.covering(bounds_of(source.holes), hooping)
+  parts = divide(source.holes, layout, hooping.hoop)
+  var files = List<StitchFile>()
+  for done, part in parts {
+    invariant every x: i32, y: i32 {
+      files.sum(file => drops_on_cloth(file, x, y)) == sequins_in(parts[..done], x, y)
+    }
+
+    if not part.holes.is_empty() { files.push(part.to_file(source.setup)) }
+  }
+
+  files
+}
+
+spec fn stitches_fit(holes: [Hole], overlap: Length) -> Bool {
+  every index in 1..holes.size {
+    if holes[index].is_joined { holes[index - 1].at.span_to(holes[index].at) <= overlap }
+  }
+}
+
+spec fn drops_on_cloth(file: StitchFile, x: Int, y: Int) -> Int {
+  placement = file.setup.placement else return 0
+  drops_at(file.records, x - placement.center.x, y - placement.center.y)
+}
+
+// An overlap of this size is always enough.
+pub fn longest_stitch_span(holes: [Hole]) -> Length {
+  var longest: Length = 0
+  for index, hole in holes {
+    longest = max(longest, other_end(holes, index).span_to(hole.at))
+  }
+
+  longest
+}
+
+// Returns a part for each of the grid's cells.
+fn divide(holes: [Hole], layout: Grid, hoop: Hoop) -> List<Part> {
+  claim if succeeds { result.all(part => part.placement.hoop == hoop) }
+  claim if succeeds {
+    every x: i32, y: i32 { sequins_in(result, x, y) == sequins_at(holes, x, y) }
+  }
+
+  claim every bounds: Bounds, hooping: Hooping {
+    if hooping.hoop == hoop
+        and layout.covers(bounds, hooping)
+        and holes.all(hole => bounds.has(hole.at))
+        and stitches_fit(holes, hooping.overlap) {
+      succeeds
+    }
+  }
+
+  var parts = List.filled_by(layout.cell_count(), cell => Part {
+    placement: Placement { hoop, center: layout.center(cell) },
+  })
+
+  var previous_cell: Cell? = none
+  for index, hole in holes {
+    invariant parts.all(part => part.placement.hoop == hoop)
+    invariant every x: i32, y: i32 { sequins_in(parts, x, y) == sequins_at(holes[..index], x, y) }
+
+    from = other_end(holes, index)
+    cell = layout.owner(from, hole.at)
+    if index > 0 and hole.is_joined and previous_cell != cell {
+      // The path has crossed a seam, so this position takes it up where the other one left it.
+      parts[cell].add(Hole { at: from, thread: hole.thread, is_joined: false })
+    }
+
+    parts[cell].add(hole)
+    previous_cell = cell
+  }
+
+  parts
+}
+
+// A hole goes with the stitch that leads to it, or else the one that leaves it, if there is one.
+fn other_end(holes: [Hole], index: Size) -> Point {
+  if index > 0 and holes[index].is_joined { return holes[index - 1].at }
+  if holes.get(index + 1) is some(next) and next.is_joined { next.at } else { holes[index].at }
+}
+
+// What one position sews. Its holes are measured from the hoop's center.
+type Part { placement: Placement, holes: List<Hole> = [] }
+  claim @holes.all(hole => @placement.hoop.holds(hole.at.x, hole.at.y))
+
+spec fn Part.sequins_on_cloth(self, x: Int, y: Int) -> Int {
+  sequins_at(@holes, x - @placement.center.x, y - @placement.center.y)
+}
+
+spec fn sequins_in(parts: [Part], x: Int, y: Int) -> Int {
+  parts.sum(part => part.sequins_on_cloth(x, y))
+}
+
+// Takes a hole that's measured on the whole design.
+fn Part.add(edit self, hole: Hole) {
+  (x, y) = (hole.at.x - @placement.center.x, hole.at.y - @placement.center.y)
+  if not @placement.hoop.holds(x, y) { fail OverlapTooSmall {} }
+  @holes.push(Hole { ..hole, at: Point { x, y } })
+}
+
+fn Part.to_file(self, setup: Setup) -> StitchFile {
+  claim stays_in(result.records, @placement.hoop)
+  claim long_jumps_are_cut(result.records, setup.jump_limit)
+  claim every x: i32, y: i32 { drops_on_cloth(result, x, y) == @sequins_on_cloth(x, y) }
+
+  stitch_file.of_design(Design { setup: Setup { ..setup, placement: @placement }, holes: @holes })
+}
