@@ -33,6 +33,18 @@ pub fn Grid.center(self, cell: Cell) -> Point {
   Point { x: @columns.center(cell % @columns.count), y: @rows.center(cell / @columns.count) }
 }
 
+pub type Side = right | left | above | below
+
+pub fn Grid.neighbor(self, cell: Cell, side: Side) -> Cell? {
+  (column, row) = (cell % @columns.count, cell / @columns.count)
+  match side {
+    :right => if column + 1 < @columns.count { cell + 1 } else { none }
+    :left => if column > 0 { cell - 1 } else { none }
+    :above => if row + 1 < @rows.count { cell + @columns.count } else { none }
+    :below => if row > 0 { cell - @columns.count } else { none }
+  }
+}
+
 // The position that sews a stitch is the one whose center is nearest to the stitch's middle.
 pub fn Grid.owner(self, from: Point, to: Point) -> Cell {
   claim result < @cell_count()
