@@ -1,8 +1,10 @@
 // Divides a design among hoop positions. Each stitch goes whole to one of them, with its sequin.
 import ./design { Design, Hole, Placement, Setup, bounds_of, sequins_at }
 import ./geometry { Bounds, Hoop, Length, Point }
-import ./grid { Cell, Grid, Hooping }
+import ./grid { Cell, Grid, Hooping, Side }
 import ./machine { drops_at, long_jumps_are_cut, stays_in }
+import ./marks
+import ./route
 import ./stitch_file { StitchFile }
 
 // A stitch crosses a seam, and reaches out of its hoop.
@@ -29,7 +31,10 @@ pub fn into_files(source: Design, hooping: Hooping) -> List<StitchFile> {
   claim if stitches_fit(source.holes, hooping.overlap) { succeeds }
 
   layout = grid.covering(bounds_of(source.holes), hooping)
-  parts = divide(source.holes, layout, hooping.hoop)
+  var parts = divide(source.holes, layout, hooping.hoop)
+  schedule(edit parts, layout, hooping)
+  parts.sort_by(part => part.turn)
+
   var files = List<StitchFile>()
   for done, part in parts {
     invariant every x: i32, y: i32 {
@@ -108,8 +113,36 @@ fn other_end(holes: [Hole], index: Size) -> Point {
   if holes.get(index + 1) is some(next) and next.is_joined { next.at } else { holes[index].at }
 }
 
+// Gives a turn to each part that's needed, and marks for the neighbors that are needed too.
+fn schedule(edit parts: List<Part>, layout: Grid, hooping: Hooping) {
+  proved require parts.all(part => part.placement.hoop == hooping.hoop)
+  claim parts.all(part => part.placement.hoop == hooping.hoop)
+  claim every x: i32, y: i32 { sequins_in(parts, x, y) == sequins_in(old parts, x, y) }
+
+  var turns: List<Int?> = List.filled(parts.size, none)
+  for turn, cell in route.through(layout, parts.map(part => not part.holes.is_empty())) {
+    turns[cell] = turn
+  }
+
+  for cell in 0..parts.size {
+    invariant parts.all(part => part.placement.hoop == hooping.hoop)
+    invariant every x: i32, y: i32 { sequins_in(parts, x, y) == sequins_in(old parts, x, y) }
+
+    turn = turns[cell] else continue
+    parts[cell].turn = turn
+    for side in Side.all {
+      invariant parts.all(part => part.placement.hoop == hooping.hoop)
+      invariant every x: i32, y: i32 { sequins_in(parts, x, y) == sequins_in(old parts, x, y) }
+
+      if layout.neighbor(cell, side) is some(next) and turns[next] is some(next_turn) {
+        parts[cell].add_marks(side, hooping, is_on_cloth: next_turn < turn)
+      }
+    }
+  }
+}
+
 // What one position sews. Its holes are measured from the hoop's center.
-type Part { placement: Placement, holes: List<Hole> = [] }
+type Part { placement: Placement, holes: List<Hole> = [], turn: Int = 0 }
   claim @holes.all(hole => @placement.hoop.holds(hole.at.x, hole.at.y))
 
 spec fn Part.sequins_on_cloth(self, x: Int, y: Int) -> Int {
@@ -125,6 +158,16 @@ fn Part.add(edit self, hole: Hole) {
   (x, y) = (hole.at.x - @placement.center.x, hole.at.y - @placement.center.y)
   if not @placement.hoop.holds(x, y) { fail OverlapTooSmall {} }
   @holes.push(Hole { ..hole, at: Point { x, y } })
+}
+
+// Marks that are already on the cloth are matched first. New ones come last, so nothing hides them.
+fn Part.add_marks(edit self, side: Side, hooping: Hooping, is_on_cloth: Bool) {
+  proved require @placement.hoop == hooping.hoop
+  claim @placement == old @placement
+  claim every x: i32, y: i32 { @sequins_on_cloth(x, y) == (old self).sequins_on_cloth(x, y) }
+
+  crosses = marks.crosses(side, hooping)
+  @holes = if is_on_cloth { crosses + @holes } else { @holes + crosses }
 }
 
 fn Part.to_file(self, setup: Setup) -> StitchFile {

@@ -1,11 +1,11 @@
-import ./design { ThreadNumber }
+import ./design { ThreadNumber, basting }
 import ./paths
 
 const square = Hooping { hoop: Hoop { half_width: 500, half_height: 500 }, overlap: 200 }
 
 fn compiled(lines: Str) -> Design { paths.compile("thread red; {lines}".replace(";", "\n"), 100) }
 
-// What's left on the cloth, in no particular order.
+// What's left on the cloth, in no particular order, once the marks are pulled out.
 data Cloth {
   stitches: Map<(Point, Point, ThreadNumber), Int> = Map(),
   sequins: Map<(Point, ThreadNumber), Int> = Map(),
@@ -14,6 +14,7 @@ data Cloth {
 fn Cloth.sew(edit self, holes: [Hole], center: Point) {
   var last = center
   for hole in holes {
+    if hole.thread == basting { continue }
     at = Point { x: center.x + hole.at.x, y: center.y + hole.at.y }
     if hole.is_joined and at != last { @stitches.increment((last, at, hole.thread)) }
     if hole.has_sequin { @sequins.increment((at, hole.thread)) }
@@ -98,4 +99,43 @@ test "a small overlap is refused only if a stitch reaches across it" {
   expect into_files(across, narrow) fails OverlapTooSmall {}
   expect longest_stitch_span(across.holes) == 120
   expect into_files(across, Hooping { ..square, overlap: 120 }).size == 2
+}
+
+// The middle of each cross, on the whole design.
+fn crosses_in(holes: [Hole], center: Point) -> List<(Int, Int)> {
+  holes
+    .filter(hole => hole.thread == basting and not hole.is_joined)
+    .map(hole => (center.x + hole.at.x, center.y + hole.at.y))
+}
+
+test "each later position starts on two marks that are there, and every mark is used" (
+  strokes: List<Stroke>,
+  width: Spare,
+  height: Spare,
+) {
+  var sewn = Map<(Int, Int), Int>()
+  for turn, file in into_files(drawn(strokes), roomy(width, height)) {
+    if turn > 0 {
+      first = crosses_in(file.sewing.holes[..12], center_of(file))
+      expect first.size == 2 and first[0] != first[1] and first.all(mark => sewn.has(mark))
+    }
+
+    for mark in Set.of(crosses_in(file.sewing.holes, center_of(file))) { sewn.increment(mark) }
+  }
+
+  expect sewn.all((_, files) => files >= 2)
+}
+
+test "an empty position between two motifs sews only marks" {
+  files = into_files(compiled("sequin 0 0; sequin 260 0"), square)
+  expect files.map(file => file.count(:sequin)) == [1, 0, 1]
+  expect crosses_in(files[1].sewing.holes, center_of(files[1]))
+    == [(900, -250), (900, 250), (1700, -250), (1700, 250)]
+}
+
+test "a design can reach the corners of the format's range" {
+  source = compiled("sequin -3276.7 -3276.7; sequin 3276.7 3276.7")
+  half = each(5000, 32_766, 32_767)
+  hooping = Hooping { hoop: Hoop { half_width: half, half_height: half }, overlap: each(40, half) }
+  expect_same_cloth(source, into_files(source, hooping))
 }

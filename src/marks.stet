@@ -1,0 +1,49 @@
+// Alignment marks. Neighboring positions both sew the same two crosses on the seam between them,
+// so the cloth is hooped straight when the second pair falls on the first.
+import ./design { Hole, basting }
+import ./geometry { Point }
+import ./grid { Hooping, Side, min_overlap }
+
+const arm = min_overlap / 2
+
+// Where the crosses on one side go, measured from the hoop's center.
+fn centers(side: Side, hooping: Hooping) -> [Point; 2] {
+  (width, height) = (hooping.hoop.half_width, hooping.hoop.half_height)
+
+  // These add up to the overlap even if it's odd.
+  near = hooping.overlap / 2
+  far = hooping.overlap - near
+  match side {
+    :right => on_column(width - near, height / 2)
+    :left => on_column(far - width, height / 2)
+    :above => on_row(width / 2, height - near)
+    :below => on_row(width / 2, far - height)
+  }
+}
+
+fn on_column(x: Int, y: Int) -> [Point; 2] { [Point { x, y: -y }, Point { x, y }] }
+fn on_row(x: Int, y: Int) -> [Point; 2] { [Point { x: -x, y }, Point { x, y }] }
+
+pub fn crosses(side: Side, hooping: Hooping) -> List<Hole> {
+  claim result.all(hole => hooping.hoop.holds(hole.at.x, hole.at.y) and not hole.has_sequin)
+
+  [first, second] = centers(side, hooping)
+  cross(first) + cross(second)
+}
+
+// It starts in the middle, so the operator can check the needle before anything is sewn.
+fn cross(center: Point) -> List<Hole> {
+  middle = stitch_to(center.x, center.y)
+  [
+    Hole { ..middle, is_joined: false },
+    stitch_to(center.x - arm, center.y),
+    stitch_to(center.x + arm, center.y),
+    middle,
+    stitch_to(center.x, center.y - arm),
+    stitch_to(center.x, center.y + arm),
+  ]
+}
+
+fn stitch_to(x: Int, y: Int) -> Hole {
+  Hole { at: Point { x, y }, thread: basting, is_joined: true }
+}
