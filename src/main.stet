@@ -1,19 +1,24 @@
 // The command line, and all reading and writing of files.
 import cli
+import error
+import file_trees
 import io
 import system
 import ./design { Design }
-import ./geometry { Millimeters }
+import ./geometry { Hoop, Millimeters, in_mm, units_per_mm }
+import ./grid { Hooping, min_overlap }
 import ./paths
 import ./report
+import ./split
 import ./stitch_file { StitchFile }
 import ./transform
 
-// Writes and resizes embroidery files. Lengths are in millimeters.
+// Writes, resizes and splits embroidery files. Lengths are in millimeters.
 type Command =
   | compile(paths: cli.File, Compile)  // turn a paths file into a stitch file
   | mirror(file: cli.File, Mirror)     // flip a design about its origin
   | scale(file: cli.File, Scale)       // resize a design about its origin
+  | split(file: cli.File, Split)       // divide a design among overlapping hoop positions
   | info(file: cli.File, Info)         // print a stitch file's counts, bounds and thread use
 
 data Compile {
@@ -34,12 +39,42 @@ data Scale {
   jump_limit: JumpLimit?,        // use this in place of the file's limit
 }
 
+data Split {
+  out: cli.File,              // a new or empty folder for the files
+  hoop: HoopSize,             // the area that the needle can reach, such as 130x180
+  overlap: Millimeters = 15,  // how much cloth neighboring positions share
+  jump_limit: JumpLimit?,     // use this in place of the file's limit
+}
+  where min_overlap <= overlap.units <= min(hoop.width, hoop.height) * units_per_mm / 2,
+    "--overlap has to be from 4 to half of the hoop's shorter side"
+
 data Info {
   records: Bool,  // list every record instead
 }
 
 type JumpLimit = Millimeters where 0 <= it <= 6553.4, "has to be from 0 to 6553.4"
 type StitchLength = Millimeters where 0.1 <= it <= 12.7, "has to be from 0.1 to 12.7"
+type HoopSide = Int where 8 <= it <= 6553
+
+data HoopSize { width: HoopSide, height: HoopSide }
+
+HoopSize is Shown, FromText {
+  misfit = "has to be WIDTHxHEIGHT, in whole millimeters from 8 to 6553"
+
+  fn text(self) -> Text { "{@width}x{@height}" }
+
+  fn read(text: Str) -> HoopSize? {
+    (width, some(height)) = text.cut('x') else return none
+    HoopSize {
+      width: try HoopSide.of(try width.to_int()),
+      height: try HoopSide.of(try height.to_int()),
+    }
+  }
+}
+
+fn HoopSize.to_hoop(self) -> Hoop {
+  Hoop { half_width: @width * units_per_mm / 2, half_height: @height * units_per_mm / 2 }
+}
 
 Command is cli.Cli
 Compile is cli.Cli { out as "-o --out FILE", jump_limit as "--jump-limit MM" }
@@ -55,6 +90,13 @@ Scale is cli.Cli {
   jump_limit as "--jump-limit MM"
 }
 
+Split is cli.Cli {
+  out as "-o --out FOLDER",
+  hoop as "--hoop WxH",
+  overlap as "--overlap MM",
+  jump_limit as "--jump-limit MM"
+}
+
 Info is cli.Cli
 
 // The input is wrong, as opposed to a file that couldn't be read or written.
@@ -66,6 +108,7 @@ fn main() -> u8 {
     return match failure {
       Refusal(refusal) => io.report(1, "stitches: {system.unquoted_line(refusal.message)}")
       io.Error(e) => io.report(3, "stitches: {e}")
+      error.Error(e) => io.report(3, "stitches: {e}")
     }
   }
 
@@ -77,6 +120,7 @@ fn run(command: Command) {
     :compile(input, options) => compile(input, options)
     :mirror(input, options) => mirror(input, options)
     :scale(input, options) => scale(input, options)
+    :split(input, options) => split_among_hoops(input, options)
     :info(input, options) => {
       file = load(input)
       io.with_stdout(
@@ -111,6 +155,40 @@ fn scale(input: cli.File, options: Scale) {
   divided =
     options.stitch_length.map(length => transform.with_stitches_divided(resized, length.units))
   save(divided else resized, input, options.out)
+}
+
+fn split_among_hoops(input: cli.File, options: Split) {
+  source = load_whole_design(input, options.jump_limit)
+  hooping = Hooping { hoop: options.hoop.to_hoop(), overlap: options.overlap.units }
+  files = split.into_files(source, hooping) catch _ {
+    enough = in_mm(split.longest_stitch_span(source.holes))
+    fail refuse(
+      input,
+      "a stitch on a seam would leave its hoop. An overlap of {enough} mm is enough",
+    )
+  }
+
+  save_positions(files, options.out.path())
+  io.with_stdout(add => add(report.overview(files)))
+}
+
+// The folder appears whole or not at all, and never joins an earlier split's files, since a mixed
+// set would drop some sequins twice.
+fn save_positions(files: [StitchFile], folder: Path) {
+  options = system.TreeOptions {
+    max_total_bytes: Size.largest(),
+    max_entries: Size.largest(),
+    mode: 0o666,
+    allow_empty_target: true,
+  }
+
+  file_trees.save_tree_with(folder, options, (edit tree) => {
+    for index, file in files {
+      tree.add_file(report.position_name(index, files.size), add => add(file.encode()))
+    }
+
+    tree.add_file("plan.txt", add => add(report.plan(files)))
+  })
 }
 
 // A changed part could leave its hoop, and would no longer line up with its neighbors.

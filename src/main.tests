@@ -1,6 +1,7 @@
 // These tests run the real main on a simulated machine.
 import server/scenarios {
-  CommandResult, check_all_or_nothing, check_concurrent, read_file_bytes, run_command, write_file,
+  CommandResult, check_all_or_nothing, check_concurrent, read_file, read_file_bytes, run_command,
+  write_file,
 }
 
 const ribbon = "thread gold\nrunning 10\nmove 0 0\nline 20 0\nmove 20 8\nline 0 8\n"
@@ -75,6 +76,49 @@ test "enlarging divides the stitches and cuts the jumps that become too long" wi
   })
 }
 
+const split_ribbon = "split ribbon -o hoops --hoop 16x16 --overlap 4"
+
+test "split writes a file for each position, and a plan" with scenarios {
+  with_tool(() => {
+    expect run_command(split_ribbon) == printed("""
+      2 positions of a 16.0 x 16.0 mm hoop, with 0 sequins
+
+      1  2
+
+      Estimated thread in all
+        gold #ffd700       0.14 m
+        basting for marks  0.18 m
+      """)
+    second = run_command("info hoops/hoop-02.stitch").stdout
+    expect second.contains("16.0 x 16.0 mm, centered on (16.0, 4.0)")
+    expect read_file("hoops/plan.txt")?.ends_with("hoop-02.stitch\n{second}") == true
+  })
+}
+
+test "a split's files can't be changed, or mixed with another's" with scenarios {
+  with_tool(() => {
+    expect run_command(split_ribbon).exit_code == 0
+    expect run_command("split ribbon -o hoops --hoop 100x100")
+      == CommandResult { exit_code: 3, stderr: "stitches: \"hoops\": it already exists\n" }
+    for command in ["mirror", "scale --percent 200", "split --hoop 50x50"] {
+      expect run_command("{command} hoops/hoop-01.stitch -o out") == refused(
+        "hoops/hoop-01.stitch: it's one position of a split. Change the whole design, and split that"
+      )
+    }
+  })
+}
+
+test "a hoop or an overlap that can't work is refused" with scenarios {
+  with_tool(() => {
+    for options in ["130", "0x100", "100x6554", "29x100", "100x100 --overlap 3.9"] {
+      expect run_command("split ribbon -o hoops --hoop {options}").exit_code == 2
+    }
+
+    expect run_command("split ribbon -o hoops --hoop 8x8 --overlap 4")
+      == refused("ribbon: a stitch on a seam would leave its hoop. An overlap of 10.0 mm is enough")
+  })
+}
+
 test "each kind of failure has its exit code, and writes nothing" with scenarios {
   with_tool(() => {
     write_file("bad", "thread red\nknit 1\n")
@@ -95,15 +139,21 @@ test "each kind of failure has its exit code, and writes nothing" with scenarios
 table Concurrent | arguments: Str {
   compile        | "compile ribbon.paths -o ribbon --jump-limit 1"
   info           | "info ribbon"
+  split          | split_ribbon
 }
 
 test "two commands at once act as if one ran after the other" (
   first: Concurrent,
   second: Concurrent,
 ) with scenarios {
-  with_tool(() => check_concurrent(first.arguments, second.arguments))
+  with_tool(() => check_concurrent(first.arguments, second.arguments, busy: ["busy"]))
 }
 
 test "whatever fails, a file is the old one or the new one" with scenarios {
   with_tool(() => check_all_or_nothing(Concurrent.compile.arguments, reads: ["info ribbon"]))
+}
+
+test "whatever fails, a split's folder is whole or missing" with scenarios {
+  reads: List<Text> = ["info hoops/hoop-01.stitch", "info hoops/hoop-02.stitch"]
+  with_tool(() => check_all_or_nothing(split_ribbon, reads: reads))
 }
