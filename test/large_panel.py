@@ -1,0 +1,92 @@
+#!/usr/bin/env python3
+"""Takes a panel of the largest size through every command of the built program, and checks the
+files with a reader of its own, written from FORMAT.md."""
+import os
+import struct
+import subprocess
+import zlib
+from collections import Counter
+from pathlib import Path
+
+STITCH, SEQUIN, JUMP, CUT, COLOR = range(5)
+JUMP_LIMIT = 200
+HALF_HOOP = (650, 900)
+
+
+def run(arguments):
+    subprocess.run([os.environ["PROGRAM"], *arguments.split()], check=True, stdout=subprocess.DEVNULL)
+
+
+def sew(path, stitches, sequins, is_part):
+    """Checks a file, and counts its stitches and sequins by where they fall on the whole design."""
+    data = path.read_bytes()
+    assert zlib.crc32(data[:-4]) == int.from_bytes(data[-4:], "little")
+    offset = 0
+
+    def read(layout):
+        nonlocal offset
+        fields = struct.unpack_from("<" + layout, data, offset)
+        offset += struct.calcsize("<" + layout)
+        return fields
+
+    assert read("4sBHB") == (b"STCH", 1, JUMP_LIMIT, is_part)
+    center_x = center_y = 0
+    if is_part:
+        assert read("HH") == HALF_HOOP
+        center_x, center_y = read("hh")
+    (thread_count,) = read("H")
+    for _ in range(thread_count):
+        _, name_size = read("3sB")
+        read(f"{name_size}s")
+    counts, bounds, thread_use = read("5Q"), read("4h"), read(f"{thread_count + 1}Q")
+    records = data[offset:-4]
+    assert counts == tuple(records[::3].count(kind) for kind in range(5))
+
+    x = y = last_x = last_y = 0
+    is_cut, previous, xs, ys = False, None, [], []
+    for kind, dx, dy in struct.iter_unpack("Bbb", records):
+        if kind == CUT:
+            is_cut = True
+        elif kind == COLOR:
+            thread = dx
+            assert is_cut and thread_use[thread] > 0
+        else:
+            x, y = x + dx, y + dy
+            assert not is_part or (abs(x) <= HALF_HOOP[0] and abs(y) <= HALF_HOOP[1])
+        if kind == JUMP:
+            assert is_cut or (x - last_x) ** 2 + (y - last_y) ** 2 <= JUMP_LIMIT**2
+        if kind in (STITCH, SEQUIN):
+            if thread != 0 and previous in (STITCH, SEQUIN) and (dx or dy):
+                stitches[center_x + x, center_y + y, dx, dy, thread] += 1
+            if kind == SEQUIN:
+                sequins[center_x + x, center_y + y] += 1
+            last_x, last_y, is_cut = x, y, False
+            xs.append(x)
+            ys.append(y)
+        previous = kind
+    assert bounds == (min(xs), min(ys), max(xs), max(ys))
+
+
+def cloth(paths, is_part=False):
+    stitches, sequins = Counter(), Counter()
+    for path in paths:
+        sew(Path(path), stitches, sequins, is_part)
+    return stitches, sequins
+
+
+lines = ["thread gold", "sequin -1638.3 -1638.3", "sequin 1638.3 1638.3"]
+styles = ["thread gold\nsequins 5", "thread teal\nsatin 8 1", "thread red\nrunning 2"]
+for ring in range(1, 160):
+    lines += [styles[ring % 3], f"circle 30 0 {ring * 10}"]
+Path("panel.paths").write_text("\n".join(lines))
+
+run("compile panel.paths -o half --jump-limit 20")
+run("scale half -o left --percent 200")
+run("mirror left -o right")
+run("info right --records")
+run("split right -o hoops --hoop 130x180")
+
+stitches, sequins = cloth(["right"])
+assert len(stitches) > 500_000 and len(sequins) > 50_000
+assert sequins == Counter((-2 * x, 2 * y) for x, y in cloth(["half"])[1])
+assert cloth(Path("hoops").glob("*.stitch"), is_part=True) == (stitches, sequins)
