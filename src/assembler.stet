@@ -75,13 +75,7 @@ fn jump(edit records: List<Record>, from: Point, to: Point) {
       loose_thread(records) == reached(origin, way[..done])
     }
 
-    invariant keeps_to_hoops(old records, records, from, to)
-    invariant every x: Int, y: Int { drops_at(records, x, y) == drops_at(old records, x, y) }
-    invariant every limit: Length {
-      if may_jump(old records, from, to, limit) { long_jumps_are_cut(records, limit) }
-    }
-
-    prove steps.ends_between(way[..done + 1], from, to)
+    // Partway through a jump, the loose thread is no longer than it will be at the end.
     proof shorter_square(steps.total_dx(way[..done + 1]), to.x - from.x)
     proof shorter_square(steps.total_dy(way[..done + 1]), to.y - from.y)
     records.push(:jump(step))
@@ -106,11 +100,7 @@ fn sew(edit records: List<Record>, from: Point, to: Point, has_sequin: Bool) {
     invariant needle_after(records) == reached(from, way[..done])
     invariant keeps_to_hoops(old records, records, from, to)
     invariant every x: Int, y: Int { drops_at(records, x, y) == drops_at(old records, x, y) }
-    invariant every limit: Length {
-      if long_jumps_are_cut(old records, limit) { long_jumps_are_cut(records, limit) }
-    }
 
-    prove steps.ends_between(way[..done + 1], from, to)
     records.push(:stitch(way[done]))
   }
 

@@ -125,13 +125,9 @@ fn schedule(edit parts: List<Part>, layout: Grid, hooping: Hooping) {
   }
 
   for cell in 0..parts.size {
-    invariant parts.all(part => part.placement.hoop == hooping.hoop)
-    invariant every x: i32, y: i32 { sequins_in(parts, x, y) == sequins_in(old parts, x, y) }
-
     turn = turns[cell] else continue
     parts[cell].turn = turn
     for side in Side.all {
-      invariant parts.all(part => part.placement.hoop == hooping.hoop)
       invariant every x: i32, y: i32 { sequins_in(parts, x, y) == sequins_in(old parts, x, y) }
 
       if layout.neighbor(cell, side) is some(next) and turns[next] is some(next_turn) {

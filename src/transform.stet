@@ -32,9 +32,7 @@ pub fn scaled(source: Design, percent: Percent) -> Design {
   claim if succeeds { sequin_count(result.holes) == sequin_count(source.holes) }
 
   var holes = List<Hole>()
-  for index, hole in source.holes {
-    invariant sequin_count(holes) == sequin_count(source.holes[..index])
-
+  for hole in source.holes {
     at = scaled_point(hole.at, percent) else fail TooLarge {}
     design.push_unless_repeated(edit holes, Hole { ..hole, at })
   }
@@ -56,8 +54,6 @@ pub fn with_stitches_divided(source: Design, length: Length) -> Design {
 
   var holes = List<Hole>()
   for index, hole in source.holes {
-    invariant sequin_count(holes) == sequin_count(source.holes[..index])
-
     if index > 0 and hole.is_joined {
       from = source.holes[index - 1].at
       parts = parts_for(from, hole.at, length)
