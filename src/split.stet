@@ -49,7 +49,10 @@ pub fn into_files(source: Design, hooping: Hooping) -> List<StitchFile> {
 
 spec fn stitches_fit(holes: [Hole], overlap: Length) -> Bool {
   every index in 1..holes.size {
-    if holes[index].is_joined { holes[index - 1].at.span_to(holes[index].at) <= overlap }
+    if holes[index].is_joined {
+      -overlap <= holes[index].at.x - holes[index - 1].at.x <= overlap
+        and -overlap <= holes[index].at.y - holes[index - 1].at.y <= overlap
+    }
   }
 }
 
