@@ -15,14 +15,15 @@ Lengths are in millimeters. `info --records` lists every needle move, and each c
 
 `split` makes a folder with a file for each position, numbered in sewing order, and plan.txt, which has a map of the
 positions and estimates of their thread. Neighboring positions baste the same two crosses on the seam between them.
-Hoop the cloth so that a file's first crosses fall on those already there.
+Hoop the cloth so that a file's first crosses fall on those already there. Only `split` knows the hoop's size, so use
+it on a small design too, which it centers in one file.
 
 The exit code is 1 if the input is refused, 2 for a wrong command line, and 3 if a file can't be read or written.
 
 ## Paths
 
-A paths file has a command on each line, and `//` starts a comment. x runs to the right and y runs up. The needle
-starts at (0, 0), so draw around that if the design will be sewn without a split.
+A paths file has a command on each line, and `//` starts a comment. x runs to the right and y runs up.
+Mirroring and scaling are about (0, 0).
 
 | Command | What it does |
 |-|-|
@@ -49,7 +50,7 @@ These are proved of the records that a design is turned into, for any run that f
 It's also proved that mirroring a design twice restores it, that scaling keeps the number of sequins, and that each
 record's bytes read back as that record.
 
-The hoop and the jump limit are checked again on every file that's written or read.
+The jump limit, and a position's hoop, are checked again whenever a file is written or read.
 
 The rest is only tested: reading paths and placing their stitches, where mirroring and scaling put each hole, that a
 split sews each stitch once in its color, the marks and the order of positions, thread estimates, headers and
