@@ -76,6 +76,44 @@ test "enlarging divides the stitches and cuts the jumps that become too long" wi
   })
 }
 
+// The commands that rewrite a design, each with the file that it makes. All keep the ribbon's size.
+table Rewrite | arguments: Str        | output: Str {
+  mirror      | "mirror"              | "out"
+  scale       | "scale --percent 100" | "out"
+  split       | "split --hoop 50x50"  | "out/hoop-01.stitch"
+}
+
+// The ribbon's second row starts 8 mm from where its first ends.
+test "a file keeps its jump limit unless it's given another, and its cuts follow" with scenarios {
+  rewrite = each(Rewrite.all)
+  (compiled_with, option, limit, cuts) = each(
+    ("8", "", "8.0", 1),
+    ("7.9", "", "7.9", 2),
+    ("8", "--jump-limit 7.9", "7.9", 2),
+    ("7.9", "--jump-limit 8", "8.0", 1),
+    ("8", "--jump-limit 0", "0.0", 2),
+    ("0", "--jump-limit 6553.4", "6553.4", 1),
+  )
+
+  with_tool(() => {
+    expect run_command("compile ribbon.paths -o in --jump-limit {compiled_with}")
+      == CommandResult {}
+    expect run_command("{rewrite.arguments} in -o out {option}").exit_code == 0
+    summary = run_command("info {rewrite.output}").stdout
+    expect summary.contains("Cuts           {cuts}\n")
+    expect summary.contains("Jump limit     {limit} mm\n")
+  })
+}
+
+test "a jump limit that a file can't hold is refused" with scenarios {
+  rewrite = each(Rewrite.all)
+  limit = each("-0.1", "6553.5")
+  with_tool(() => {
+    expect run_command("{rewrite.arguments} ribbon -o out --jump-limit {limit}").exit_code == 2
+    expect read_file_bytes(rewrite.output) is none
+  })
+}
+
 const split_ribbon = "split ribbon -o hoops --hoop 16x16 --overlap 4"
 
 test "split writes a file for each position, and a plan" with scenarios {
@@ -92,6 +130,16 @@ test "split writes a file for each position, and a plan" with scenarios {
     second = run_command("info hoops/hoop-02.stitch").stdout
     expect second.contains("16.0 x 16.0 mm, centered on (16.0, 4.0)")
     expect read_file("hoops/plan.txt")?.ends_with("hoop-02.stitch\n{second}") == true
+  })
+}
+
+test "a split's jump limit applies to every position, and to its marks" with scenarios {
+  // Each position sews two rows and two crosses, in two threads.
+  (limit, cuts) = each(("0", 4), ("6553.4", 2))
+  file = each("hoops/hoop-01.stitch", "hoops/hoop-02.stitch")
+  with_tool(() => {
+    expect run_command("{split_ribbon} --jump-limit {limit}").exit_code == 0
+    expect run_command("info {file}").stdout.contains("Cuts           {cuts}\n")
   })
 }
 
