@@ -5,7 +5,7 @@ import file_trees
 import io
 import system
 import ./design { Design }
-import ./geometry { Hoop, Millimeters, in_mm, units_per_mm }
+import ./geometry { Hoop, Length, Millimeters, in_mm, units_per_mm }
 import ./grid { Hooping, min_overlap }
 import ./paths
 import ./report
@@ -161,15 +161,20 @@ fn split_among_hoops(input: cli.File, options: Split) {
   source = load_whole_design(input, options.jump_limit)
   hooping = Hooping { hoop: options.hoop.to_hoop(), overlap: options.overlap.units }
   files = split.into_files(source, hooping) catch _ {
-    enough = in_mm(split.longest_stitch_span(source.holes))
-    fail refuse(
-      input,
-      "a stitch on a seam would leave its hoop. An overlap of {enough} mm is enough",
-    )
+    advice = overlap_advice(split.longest_stitch_span(source.holes), options.hoop)
+    fail refuse(input, "a stitch on a seam would leave its hoop. {advice}")
   }
 
   save_positions(files, options.out.path())
   io.with_stdout(add => add(report.overview(files)))
+}
+
+// An overlap can be at most half of the hoop's shorter side, so a small hoop may have to grow too.
+fn overlap_advice(enough: Length, hoop: HoopSize) -> Text {
+  advice = "An overlap of {in_mm(enough)} mm is enough"
+  side = (2 * enough).ceil_div(units_per_mm)
+  if side <= min(hoop.width, hoop.height) { return advice }
+  "{advice}, but needs a hoop of at least {side}x{side}"
 }
 
 // The folder appears whole or not at all, and never joins an earlier split's files, since a mixed

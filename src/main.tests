@@ -156,6 +156,8 @@ test "a split's files can't be changed, or mixed with another's" with scenarios 
   })
 }
 
+const leaves_hoop = "a stitch on a seam would leave its hoop. An overlap of"
+
 test "a hoop or an overlap that can't work is refused" with scenarios {
   with_tool(() => {
     for options in ["130", "0x100", "100x6554", "29x100", "100x100 --overlap 3.9"] {
@@ -163,7 +165,21 @@ test "a hoop or an overlap that can't work is refused" with scenarios {
     }
 
     expect run_command("split ribbon -o hoops --hoop 8x8 --overlap 4")
-      == refused("ribbon: a stitch on a seam would leave its hoop. An overlap of 10.0 mm is enough")
+      == refused("ribbon: {leaves_hoop} 10.0 mm is enough, but needs a hoop of at least 20x20")
+  })
+}
+
+test "a refused split's advice works when it's followed" with scenarios {
+  with_tool(() => {
+    // Its middle stitch lies across the seam.
+    write_file("wide.paths", "thread gold\nrunning 12.1\nmove 0 0\nline 36.3 0\n")
+    expect run_command("compile wide.paths -o wide") == CommandResult {}
+    expect run_command("split wide -o hoops --overlap 4 --hoop {each("24x25", "25x24")}")
+      == refused("wide: {leaves_hoop} 12.1 mm is enough, but needs a hoop of at least 25x25")
+    expect run_command("split wide -o hoops --overlap 4 --hoop 25x25")
+      == refused("wide: {leaves_hoop} 12.1 mm is enough")
+    expect read_file("hoops/plan.txt") is none
+    expect run_command("split wide -o hoops --overlap 12.1 --hoop 25x25").exit_code == 0
   })
 }
 

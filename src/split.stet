@@ -30,6 +30,9 @@ pub fn into_files(source: Design, hooping: Hooping) -> List<StitchFile> {
   // A design is never refused if the overlap is as long as its stitches.
   claim if stitches_fit(source.holes, hooping.overlap) { succeeds }
 
+  // So the overlap that a refusal suggests really is enough.
+  claim if hooping.overlap >= longest_stitch_span(source.holes) { succeeds }
+
   layout = grid.covering(bounds_of(source.holes), hooping)
   var parts = divide(source.holes, layout, hooping.hoop)
   schedule(edit parts, layout, hooping)
@@ -63,6 +66,8 @@ spec fn drops_on_cloth(file: StitchFile, x: Int, y: Int) -> Int {
 
 // An overlap of this size is always enough.
 pub fn longest_stitch_span(holes: [Hole]) -> Length {
+  claim every overlap: Length { stitches_fit(holes, overlap) == (overlap >= result) }
+
   var longest: Length = 0
   for index, hole in holes {
     longest = max(longest, other_end(holes, index).span_to(hole.at))
