@@ -9,6 +9,7 @@ fn compiled(lines: Str) -> Design { paths.compile("thread red; {lines}".replace(
 data Cloth {
   stitches: Map<(Point, Point, ThreadNumber), Int> = Map(),
   sequins: Map<(Point, ThreadNumber), Int> = Map(),
+  holes: Set<(Point, ThreadNumber)> = Set(),  // Both sides of a seam may go down the same one.
 }
 
 fn Cloth.sew(edit self, holes: [Hole], center: Point) {
@@ -18,6 +19,7 @@ fn Cloth.sew(edit self, holes: [Hole], center: Point) {
     at = Point { x: center.x + hole.at.x, y: center.y + hole.at.y }
     if hole.is_joined and at != last { @stitches.increment((last, at, hole.thread)) }
     if hole.has_sequin { @sequins.increment((at, hole.thread)) }
+    @holes.add((at, hole.thread))
     last = at
   }
 }
@@ -63,18 +65,53 @@ fn drawn(strokes: [Stroke]) -> Design {
   compiled("sequin 0 0; {lines.join(";")}")
 }
 
-// Its overlap is as long as a stitch can be.
-fn roomy(width: Spare, height: Spare) -> Hooping {
-  Hooping { hoop: Hoop { half_width: 127 + width, half_height: 127 + height }, overlap: 127 }
+// From the least that's allowed to well over the longest stitch, which is 127.
+type Overlap = Int where 40 <= it <= 300
+
+// The hoop is this much larger than the overlap needs.
+data Sizes { overlap: Overlap, width: Spare, height: Spare }
+
+fn Sizes.hooping(self, overlap: Length) -> Hooping {
+  Hooping { hoop: Hoop { half_width: overlap + @width, half_height: overlap + @height }, overlap }
+}
+
+// If the overlap is refused, this takes the one that's advised.
+fn split_to_fit(source: Design, sizes: Sizes) -> List<StitchFile> {
+  into_files(source, sizes.hooping(sizes.overlap)) catch _ {
+    enough = longest_stitch_span(source.holes)
+    expect sizes.overlap < enough <= 127
+    into_files(source, sizes.hooping(enough))
+  }
 }
 
 test "the files sew each stitch and sequin once, in its color" (
   strokes: List<Stroke>,
-  width: Spare,
-  height: Spare,
+  sizes: Sizes,
 ) {
   source = drawn(strokes)
-  expect_same_cloth(source, into_files(source, roomy(width, height)))
+  expect_same_cloth(source, split_to_fit(source, sizes))
+}
+
+// The stitches of these holes in the order that they're sewn, leaving out marks.
+fn stitches_in_order(holes: [Hole], center: Point) -> List<(Int, Int, Int, Int)> {
+  var stitches = List<(Int, Int, Int, Int)>()
+  for index in 1..holes.size {
+    (from, to) = (holes[index - 1].at, holes[index].at)
+    if holes[index].is_joined and holes[index].thread != basting and from != to {
+      stitches.push((center.x + from.x, center.y + from.y, center.x + to.x, center.y + to.y))
+    }
+  }
+
+  stitches
+}
+
+test "each position keeps the design's order" (strokes: List<Stroke>, sizes: Sizes) {
+  source = drawn(strokes)
+  whole = stitches_in_order(source.holes, geometry.origin)
+  for file in split_to_fit(source, sizes) {
+    own = stitches_in_order(file.sewing.holes, center_of(file))
+    expect whole.filter(stitch => own.has(stitch)) == own
+  }
 }
 
 test "a sequin where four positions meet is dropped once" {
@@ -108,13 +145,9 @@ fn crosses_in(holes: [Hole], center: Point) -> List<(Int, Int)> {
     .map(hole => (center.x + hole.at.x, center.y + hole.at.y))
 }
 
-test "each later position starts on two marks that are there, and every mark is used" (
-  strokes: List<Stroke>,
-  width: Spare,
-  height: Spare,
-) {
+fn expect_lined_up(files: [StitchFile]) {
   var sewn = Map<(Int, Int), Int>()
-  for turn, file in into_files(drawn(strokes), roomy(width, height)) {
+  for turn, file in files {
     if turn > 0 {
       first = crosses_in(file.sewing.holes[..12], center_of(file))
       expect first.size == 2 and first[0] != first[1] and first.all(mark => sewn.has(mark))
@@ -123,7 +156,28 @@ test "each later position starts on two marks that are there, and every mark is 
     for mark in Set.of(crosses_in(file.sewing.holes, center_of(file))) { sewn.increment(mark) }
   }
 
-  expect sewn.all((_, files) => files >= 2)
+  expect sewn.all((_, sharing) => sharing >= 2)
+}
+
+test "each later position starts on two marks that are there, and every mark is used" (
+  strokes: List<Stroke>,
+  sizes: Sizes,
+) {
+  expect_lined_up(split_to_fit(drawn(strokes), sizes))
+}
+
+test "odd, even, least and greatest overlaps all keep the stitches and line up" {
+  source = compiled("running 4; circle 0 0 30; thread blue; sequins 4; circle 5 0 9; sequin 70 -70")
+  sizes = Sizes { overlap: each(40, 41, 127, 150), width: each(0, 1, 83), height: each(0, 1, 83) }
+  files = into_files(source, sizes.hooping(sizes.overlap))
+  expect_same_cloth(source, files)
+  expect_lined_up(files)
+}
+
+test "a mark is a 4 mm cross" {
+  files = into_files(compiled("sequin 0 0; sequin 180 0"), square)
+  expect files[1].sewing.holes[1..6].map(hole => (Int(hole.at.x), Int(hole.at.y)))
+    == [(-420, -250), (-380, -250), (-400, -250), (-400, -270), (-400, -230)]
 }
 
 test "an empty position between two motifs sews only marks" {
