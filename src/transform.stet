@@ -1,13 +1,25 @@
 // Mirrors and scales designs, about the origin.
 import ./design { Design, Hole }
-import ./geometry { Length, Point, point_at }
+import ./geometry { Length, Point, max_coordinate, point_at }
 
 pub type Flip = horizontal | vertical
 
 pub fn mirrored(source: Design, flip: Flip) -> Design {
+  // It keeps the threads and the jump limit, and each hole moves to the other side of one axis.
+  claim result.setup == source.setup
+  claim result.holes.size == source.holes.size
+  claim every index, hole in source.holes { is_mirror_image(result.holes[index], hole, flip) }
+
   Design {
     setup: source.setup,
     holes: source.holes.map(hole => Hole { ..hole, at: reflected(hole.at, flip) }),
+  }
+}
+
+spec fn is_mirror_image(image: Hole, hole: Hole, flip: Flip) -> Bool {
+  image == Hole { ..hole, at: image.at } and match flip {
+    :horizontal => image.at.x + hole.at.x == 0 and image.at.y == hole.at.y
+    :vertical => image.at.y + hole.at.y == 0 and image.at.x == hole.at.x
   }
 }
 
@@ -29,10 +41,24 @@ pub data TooLarge {}
 
 // Each hole is scaled from the origin and rounded once, so errors don't add up along a path.
 pub fn scaled(source: Design, percent: Percent) -> Design {
+  claim succeeds == source.holes.all(hole => scaled_place(hole.at, percent) is not none)
+  claim if succeeds { result.setup == source.setup }
+  claim if succeeds { result.holes == scaled_holes(source.holes, percent) }
+
+  // Merging holes never loses a sequin, or a place that the design sews.
   claim if succeeds { sequin_count(result.holes) == sequin_count(source.holes) }
+  claim if succeeds {
+    every hole in source.holes {
+      result.holes.any(
+        made => made.thread == hole.thread and made.at == scaled_place(hole.at, percent)
+      )
+    }
+  }
 
   var holes = List<Hole>()
-  for hole in source.holes {
+  for index, hole in source.holes {
+    invariant holes == scaled_holes(source.holes[..index], percent)
+
     at = scaled_point(hole.at, percent) else fail TooLarge {}
     design.push_unless_repeated(edit holes, Hole { ..hole, at })
   }
@@ -40,7 +66,32 @@ pub fn scaled(source: Design, percent: Percent) -> Design {
   Design { setup: source.setup, holes }
 }
 
+// Each hole moves to its scaled place. A plain one is left out if the hole before is there already.
+spec fn scaled_holes(holes: [Hole], percent: Percent) -> [Hole] {
+  hole = holes.last() else return []
+  before = scaled_holes(holes[..holes.size - 1], percent)
+  at = scaled_place(hole.at, percent) else return before
+  is_repeat = before.last() is some(last) and last.at == at and last.thread == hole.thread
+  if is_repeat and not hole.has_sequin { before } else { before + [Hole { ..hole, at }] }
+}
+
+// This is none if the format can't reach that far.
+spec fn scaled_place(point: Point, percent: Percent) -> Point? {
+  (x, y) = (nearest_unit(point.x * percent.units), nearest_unit(point.y * percent.units))
+  if x.abs() <= max_coordinate and y.abs() <= max_coordinate { Point { x, y } } else { none }
+}
+
+// A half goes away from the origin, so that a left and a right panel still match.
+spec fn nearest_unit(ten_thousandths: Int) -> Int {
+  claim -5000 <= result * 10_000 - ten_thousandths <= 5000
+
+  units = (ten_thousandths.abs() + 5000) / 10_000
+  if ten_thousandths < 0 { -units } else { units }
+}
+
 fn scaled_point(point: Point, percent: Percent) -> Point? {
+  claim result == scaled_place(point, percent)
+
   point_at(
     try point.x.mul_div(percent.units, 10_000, :half_up),
     try point.y.mul_div(percent.units, 10_000, :half_up),
@@ -50,15 +101,23 @@ fn scaled_point(point: Point, percent: Percent) -> Point? {
 // Divides each stitch that's longer than `length` into even ones, as an enlarged design needs.
 pub fn with_stitches_divided(source: Design, length: Length) -> Design {
   require length >= 1
+  claim result.setup == source.setup
   claim sequin_count(result.holes) == sequin_count(source.holes)
+
+  // No hole is lost, and those that are added are plain stitches.
+  claim every hole in source.holes { result.holes.has(hole) }
+  claim sequins_and_landings(result.holes) == sequins_and_landings(source.holes)
 
   var holes = List<Hole>()
   for index, hole in source.holes {
+    invariant sequins_and_landings(holes) == sequins_and_landings(source.holes[..index])
+
     if index > 0 and hole.is_joined {
       from = source.holes[index - 1].at
       parts = parts_for(from, hole.at, length)
       for done in 1..parts {
         invariant sequin_count(holes) == sequin_count(source.holes[..index])
+        invariant sequins_and_landings(holes) == sequins_and_landings(source.holes[..index])
 
         holes.push(Hole { ..hole, at: from.toward(hole.at, done, parts), has_sequin: false })
       }
@@ -77,3 +136,8 @@ fn parts_for(from: Point, to: Point, length: Length) -> Length {
 }
 
 spec fn sequin_count(holes: [Hole]) -> Int { holes.count(hole => hole.has_sequin) }
+
+// The holes that have a sequin, or that a jump lands on.
+spec fn sequins_and_landings(holes: [Hole]) -> [Hole] {
+  holes.filter(hole => hole.has_sequin or not hole.is_joined)
+}

@@ -33,3 +33,27 @@ test "enlarged stitches can be divided again, and jumps aren't" {
   enlarged = scaled(compiled("move 0 0; line 5 0; sequin 9 9"), 300)
   expect with_stitches_divided(enlarged, 25) == compiled("move 0 0; line 15 0; sequin 27 27")
 }
+
+type Near = Int where -400 <= it <= 400
+type Short = Int where 1 <= it <= 127
+
+test "a divided stitch keeps its line and its color, in the fewest parts that are short enough" (
+  from: (Near, Near),
+  to: (Near, Near),
+  length: Short,
+) {
+  first = Hole { at: Point { x: from.0, y: from.1 }, thread: 1, is_joined: false }
+  last = Hole { ..first, at: Point { x: to.0, y: to.1 }, is_joined: true }
+  holes =
+    with_stitches_divided(Design { ..compiled("sequin 0 0"), holes: [first, last] }, length).holes
+  (dx, dy, parts) = (to.0 - from.0, to.1 - from.1, holes.size - 1)
+  expect holes[0] == first and holes[parts] == last
+  expect parts == 1 or ((parts - 1) * length).pow(2) < dx * dx + dy * dy
+  expect (parts * length).pow(2) >= dx * dx + dy * dy or parts == max(dx.abs(), dy.abs())
+  for done in 1..parts {
+    expect holes[done] == Hole { ..last, at: holes[done].at }
+    expect holes[done].at != holes[done - 1].at
+    expect ((holes[done].at.x - from.0) * parts - dx * done).abs() < parts
+    expect ((holes[done].at.y - from.1) * parts - dy * done).abs() < parts
+  }
+}
