@@ -1,12 +1,18 @@
 // Turns holes into the machine's records. Every file's records come from here.
+import ./cloth { as_sewn, long_stitch, puncture }
 import ./design { Hole, sequins_at }
 import ./geometry { Hoop, Length, Point, origin }
 import ./machine {
-  Offset, Record, drops_at, long_jumps_are_cut, loose_thread, needle_after, stays_in,
+  Offset, Record, drops_at, is_in_cloth, long_jumps_are_cut, loose_thread, needle_after, punctures,
+  stays_in, thread_after,
 }
 import ./steps
 
 pub fn assemble(holes: [Hole], jump_limit: Length) -> List<Record> {
+  // The machine sews just these holes, so none is missed.
+  claim punctures(result) == as_sewn(holes)
+  claim every hole in holes { punctures(result).any(made => cloth.is_hole(made, hole)) }
+
   claim long_jumps_are_cut(result, jump_limit)
   claim every x: Int, y: Int { drops_at(result, x, y) == sequins_at(holes, x, y) }
   claim every hoop: Hoop {
@@ -16,6 +22,9 @@ pub fn assemble(holes: [Hole], jump_limit: Length) -> List<Record> {
   var records = List<Record>()
   for index, hole in holes {
     invariant is_at(records, if index == 0 { origin } else { holes[index - 1].at })
+    invariant punctures(records) == as_sewn(holes[..index])
+    invariant index == 0
+      or (is_in_cloth(records) and thread_after(records) == holes[index - 1].thread)
     invariant loose_thread(records) == Offset { x: 0, y: 0 }
     invariant long_jumps_are_cut(records, jump_limit)
     invariant every x: Int, y: Int { drops_at(records, x, y) == sequins_at(holes[..index], x, y) }
@@ -32,7 +41,7 @@ pub fn assemble(holes: [Hole], jump_limit: Length) -> List<Record> {
       from = hole.at
     }
 
-    sew(edit records, from, hole.at, hole.has_sequin)
+    sew(edit records, from, hole)
   }
 
   records
@@ -60,7 +69,9 @@ spec fn may_jump(records: [Record], from: Point, to: Point, limit: Length) -> Bo
 
 fn jump(edit records: List<Record>, from: Point, to: Point) {
   proved require is_at(records, from)
-  claim is_at(records, to)
+  claim is_at(records, to) and not is_in_cloth(records)
+  claim punctures(records) == punctures(old records)
+  claim thread_after(records) == thread_after(old records)
   claim keeps_to_hoops(old records, records, from, to)
   claim every x: Int, y: Int { drops_at(records, x, y) == drops_at(old records, x, y) }
   claim every limit: Length {
@@ -70,6 +81,9 @@ fn jump(edit records: List<Record>, from: Point, to: Point) {
   way = steps.between(from, to)
   for done, step in way {
     invariant needle_after(records) == reached(from, way[..done])
+    invariant punctures(records) == punctures(old records)
+    invariant thread_after(records) == thread_after(old records)
+    invariant done == 0 or not is_in_cloth(records)
     invariant if loose_thread(old records) is none { loose_thread(records) is none }
     invariant if loose_thread(old records) == Offset { x: 0, y: 0 } {
       loose_thread(records) == reached(origin, way[..done])
@@ -82,30 +96,45 @@ fn jump(edit records: List<Record>, from: Point, to: Point) {
   }
 }
 
-fn sew(edit records: List<Record>, from: Point, to: Point, has_sequin: Bool) {
+fn sew(edit records: List<Record>, from: Point, hole: Hole) {
   proved require is_at(records, from)
-  claim is_at(records, to) and loose_thread(records) == Offset { x: 0, y: 0 }
-  claim keeps_to_hoops(old records, records, from, to)
+  proved require thread_after(records) == hole.thread
+  proved require is_in_cloth(records) or from == hole.at
+  claim is_in_cloth(records) and thread_after(records) == hole.thread
+  claim punctures(records)
+    == punctures(old records)
+      + if is_in_cloth(old records) {
+        long_stitch(from, hole, steps.fewest_steps(from, hole.at))
+      } else {
+        [puncture(none, hole)]
+      }
+
+  claim is_at(records, hole.at) and loose_thread(records) == Offset { x: 0, y: 0 }
+  claim keeps_to_hoops(old records, records, from, hole.at)
   claim every x: Int, y: Int {
     drops_at(records, x, y)
-      == drops_at(old records, x, y) + if has_sequin and x == to.x and y == to.y { 1 } else { 0 }
+      == drops_at(old records, x, y)
+        + if hole.has_sequin and x == hole.at.x and y == hole.at.y { 1 } else { 0 }
   }
 
   claim every limit: Length {
     if long_jumps_are_cut(old records, limit) { long_jumps_are_cut(records, limit) }
   }
 
-  way = steps.between(from, to)
+  way = steps.between(from, hole.at)
   for done in 0..way.size - 1 {
     invariant needle_after(records) == reached(from, way[..done])
-    invariant keeps_to_hoops(old records, records, from, to)
+    invariant is_in_cloth(records) == is_in_cloth(old records)
+      and thread_after(records) == hole.thread
+    invariant punctures(records) == punctures(old records) + long_stitch(from, hole, done)
+    invariant keeps_to_hoops(old records, records, from, hole.at)
     invariant every x: Int, y: Int { drops_at(records, x, y) == drops_at(old records, x, y) }
 
     records.push(:stitch(way[done]))
   }
 
   last = way[way.size - 1]
-  records.push(if has_sequin { :sequin(last) } else { :stitch(last) })
+  records.push(if hole.has_sequin { :sequin(last) } else { :stitch(last) })
 }
 
 spec fn reached(from: Point, way: [steps.Step]) -> Offset {

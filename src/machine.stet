@@ -67,3 +67,37 @@ pub spec fn drops_at(records: [Record], x: Int, y: Int) -> Int {
   is_here = last is :sequin(_) and needle_after(records) == Offset { x, y }
   drops_at(records[..records.size - 1], x, y) + if is_here { 1 } else { 0 }
 }
+
+// One time that the needle goes through the cloth.
+pub spec data Puncture {
+  from: Offset?,  // Where the stitch that ends here starts, or none after a jump or a cut.
+  at: Offset,
+  thread: ThreadNumber?,
+  has_sequin: Bool,
+}
+
+// All that the machine does to the cloth, in order.
+pub spec fn punctures(records: [Record]) -> [Puncture] {
+  last = records.last() else return []
+  before = records[..records.size - 1]
+  if not goes_through(last) { return punctures(before) }
+  punctures(before) + [
+    Puncture {
+      from: if is_in_cloth(before) { needle_after(before) } else { none },
+      at: needle_after(records),
+      thread: thread_after(before),
+      has_sequin: last is :sequin(_),
+    },
+  ]
+}
+
+pub spec fn goes_through(record: Record) -> Bool { record is :stitch(_) | :sequin(_) }
+
+pub spec fn is_in_cloth(records: [Record]) -> Bool {
+  records.last() is some(last) and goes_through(last)
+}
+
+pub spec fn thread_after(records: [Record]) -> ThreadNumber? {
+  last = records.last() else return none
+  if last is :color(thread) { thread } else { thread_after(records[..records.size - 1]) }
+}

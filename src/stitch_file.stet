@@ -2,9 +2,10 @@
 import crc
 import cursor { Cursor }
 import ./assembler
+import ./cloth { as_sewn }
 import ./design { Design, Placement, Setup, Thread, bounds_of, is_thread_name, sequins_at }
 import ./geometry { HalfSide, Hoop, Length, Point, point_at }
-import ./machine { Record, drops_at, long_jumps_are_cut, stays_in }
+import ./machine { Record, drops_at, long_jumps_are_cut, punctures, stays_in }
 import ./playback { Sewing }
 import ./steps { Delta, Step }
 
@@ -35,6 +36,7 @@ fn checked(take setup: Setup, take records: List<Record>) -> StitchFile {
 
 pub fn of_design(source: Design) -> StitchFile {
   claim result.setup == source.setup
+  claim punctures(result.records) == as_sewn(source.holes)
   claim long_jumps_are_cut(result.records, source.setup.jump_limit)
   claim every x: Int, y: Int {
     drops_at(result.records, x, y) == sequins_at(source.holes, x, y)
