@@ -55,3 +55,18 @@ spec fn along(from: Point, to: Point, done: Int) -> Offset {
     y: from.y + share(to.y - from.y, done, count),
   }
 }
+
+// The holes just as they're listed, with one puncture for each.
+pub spec fn as_listed(holes: [Hole]) -> [Puncture] {
+  claim result.size == holes.size
+
+  hole = holes.last() else return []
+  before = holes[..holes.size - 1]
+  from = if before.last() is some(previous) and hole.is_joined {
+    offset_of(previous.at)
+  } else {
+    none
+  }
+
+  as_listed(before) + [puncture(from, hole)]
+}

@@ -1,6 +1,6 @@
 // The records that the machine obeys, and what they do. The needle starts at the origin.
 import ./design { ThreadNumber }
-import ./geometry { Hoop }
+import ./geometry { Hoop, max_coordinate }
 import ./steps { Step }
 
 pub type Record =
@@ -100,4 +100,33 @@ pub spec fn is_in_cloth(records: [Record]) -> Bool {
 pub spec fn thread_after(records: [Record]) -> ThreadNumber? {
   last = records.last() else return none
   if last is :color(thread) { thread } else { thread_after(records[..records.size - 1]) }
+}
+
+// Each change of color follows a cut, and nothing is sewn before the first.
+pub spec fn is_threaded(records: [Record]) -> Bool {
+  last = records.last() else return true
+  before = records[..records.size - 1]
+  is_threaded(before) and match last {
+    :stitch(_) | :sequin(_) => thread_after(before) is not none
+    :color(_) => loose_thread(before) is none
+    :jump(_) | :cut => true
+  }
+}
+
+// All that the format can reach.
+pub const whole_range = Hoop { half_width: max_coordinate, half_height: max_coordinate }
+
+pub spec fn is_safe(records: [Record], jump_limit: Int, hoop: Hoop?) -> Bool {
+  stays_in(records, hoop else whole_range)
+    and long_jumps_are_cut(records, jump_limit)
+    and is_threaded(records)
+}
+
+pub proof fn safe_from_the_start(records: [Record], count: Int, jump_limit: Int, hoop: Hoop?) {
+  require 0 <= count <= records.size
+  claim if is_safe(records, jump_limit, hoop) { is_safe(records[..count], jump_limit, hoop) }
+
+  if count < records.size {
+    safe_from_the_start(records[..records.size - 1], count, jump_limit, hoop)
+  }
 }

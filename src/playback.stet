@@ -1,7 +1,10 @@
 // Follows records as the machine would, and refuses any that would be unsafe to sew.
+import ./cloth { as_listed, offset_of }
 import ./design { Hole, ThreadNumber }
 import ./geometry { Hoop, Length, origin, point_at, units_per_mm }
-import ./machine { Record }
+import ./machine {
+  Offset, Record, is_in_cloth, is_safe, loose_thread, needle_after, punctures, thread_after,
+}
 
 // Besides what lies on the cloth, thread goes down each hole and back, and each cut wastes a tail.
 const thread_per_hole = 2 * units_per_mm
@@ -22,10 +25,30 @@ pub data Sewing {
 } where not holes.is_empty()
 
 pub fn play(records: [Record], jump_limit: Length, hoop: Hoop?) -> Sewing {
+  claim succeeds == (is_safe(records, jump_limit, hoop) and not punctures(records).is_empty())
+  claim if succeeds { as_listed(result.holes) == punctures(records) }
+
   var holes = List<Hole>(), used = Map<ThreadNumber, F64>()
   var needle = origin, last_hole = origin, is_cut = false, has_jumped = false
   var loaded: ThreadNumber? = none
-  for record in records {
+  for index, record in records {
+    spec done = records[..index]
+
+    invariant is_safe(done, jump_limit, hoop) and as_listed(holes) == punctures(done)
+    invariant needle_after(done) == offset_of(needle) and thread_after(done) == loaded
+    invariant if hoop is some(area) { area.holds(needle.x, needle.y) }
+    invariant loose_thread(done)
+      == if is_cut {
+        none
+      } else {
+        Offset { x: needle.x - last_hole.x, y: needle.y - last_hole.y }
+      }
+
+    invariant is_cut or last_hole.is_within(jump_limit, needle)
+    invariant if loaded is not none { is_in_cloth(done) == (not is_cut and not has_jumped) }
+    invariant if is_in_cloth(done) { holes.last() is some(last) and last.at == needle }
+
+    proof machine.safe_from_the_start(records, index + 1, jump_limit, hoop)
     if record is :stitch(step) | :sequin(step) | :jump(step) {
       needle = point_at(needle.x + step.dx, needle.y + step.dy) else fail Fault.out_of_range
       if hoop is some(area) and not area.holds(needle.x, needle.y) { fail Fault.outside_hoop }
@@ -43,6 +66,13 @@ pub fn play(records: [Record], jump_limit: Length, hoop: Hoop?) -> Sewing {
         has_jumped = false
       }
       :jump(_) => {
+        prove is_cut
+          or loose_thread(records[..index + 1])
+            == Offset { x: needle.x - last_hole.x, y: needle.y - last_hole.y }
+        prove if is_safe(records[..index + 1], jump_limit, hoop) {
+          is_cut or last_hole.is_within(jump_limit, needle)
+        }
+
         if not is_cut and not last_hole.is_within(jump_limit, needle) { fail Fault.uncut_jump }
         has_jumped = true
       }

@@ -2,10 +2,10 @@
 import crc
 import cursor { Cursor }
 import ./assembler
-import ./cloth { as_sewn }
+import ./cloth { as_listed, as_sewn }
 import ./design { Design, Placement, Setup, Thread, bounds_of, is_thread_name, sequins_at }
 import ./geometry { HalfSide, Hoop, Length, Point, point_at }
-import ./machine { Record, drops_at, long_jumps_are_cut, punctures, stays_in }
+import ./machine { Record, drops_at, is_safe, long_jumps_are_cut, punctures, stays_in }
 import ./playback { Sewing }
 import ./steps { Delta, Step }
 
@@ -21,6 +21,8 @@ pub type StitchFile {
   pub readonly records: List<Record>,
   pub readonly sewing: Sewing,
 }
+  claim is_safe(@records, @setup.jump_limit, @setup.placement?.hoop)
+  claim as_listed(@sewing.holes) == punctures(@records)
 
 fn checked(take setup: Setup, take records: List<Record>) -> StitchFile {
   sewing = playback.play(records, setup.jump_limit, setup.placement?.hoop) catch fault {
