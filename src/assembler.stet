@@ -1,10 +1,10 @@
 // Turns holes into the machine's records. Every file's records come from here.
 import ./cloth { as_sewn, long_stitch, puncture }
-import ./design { Hole, sequins_at }
+import ./design { Hole, sequins_at, uses_threads_up_to }
 import ./geometry { Hoop, Length, Point, origin }
 import ./machine {
-  Offset, Record, drops_at, is_in_cloth, long_jumps_are_cut, loose_thread, needle_after, punctures,
-  stays_in, thread_after,
+  Offset, Record, drops_at, is_in_cloth, is_threaded, loads_threads_up_to, long_jumps_are_cut,
+  loose_thread, needle_after, punctures, stays_in, thread_after,
 }
 import ./steps
 
@@ -12,6 +12,11 @@ pub fn assemble(holes: [Hole], jump_limit: Length) -> List<Record> {
   // The machine sews just these holes, so none is missed.
   claim punctures(result) == as_sewn(holes)
   claim every hole in holes { punctures(result).any(made => cloth.is_hole(made, hole)) }
+
+  claim is_threaded(result)
+  claim every count: Int {
+    if uses_threads_up_to(holes, count) { loads_threads_up_to(result, count) }
+  }
 
   claim long_jumps_are_cut(result, jump_limit)
   claim every x: Int, y: Int { drops_at(result, x, y) == sequins_at(holes, x, y) }
@@ -26,6 +31,11 @@ pub fn assemble(holes: [Hole], jump_limit: Length) -> List<Record> {
     invariant index == 0
       or (is_in_cloth(records) and thread_after(records) == holes[index - 1].thread)
     invariant loose_thread(records) == Offset { x: 0, y: 0 }
+    invariant is_threaded(records)
+    invariant every count: Int {
+      if uses_threads_up_to(holes, count) { loads_threads_up_to(records, count) }
+    }
+
     invariant long_jumps_are_cut(records, jump_limit)
     invariant every x: Int, y: Int { drops_at(records, x, y) == sequins_at(holes[..index], x, y) }
     invariant every hoop: Hoop {
@@ -60,6 +70,12 @@ spec fn keeps_to_hoops(before: [Record], after: [Record], from: Point, to: Point
   }
 }
 
+spec fn keeps_threading(before: [Record], after: [Record]) -> Bool {
+  is_threaded(after) == is_threaded(before) and every count: Int {
+    loads_threads_up_to(after, count) == loads_threads_up_to(before, count)
+  }
+}
+
 // No long jump has gone uncut, and the thread is either cut or slack enough to reach `to`.
 spec fn may_jump(records: [Record], from: Point, to: Point, limit: Length) -> Bool {
   loose = loose_thread(records)
@@ -72,6 +88,7 @@ fn jump(edit records: List<Record>, from: Point, to: Point) {
   claim is_at(records, to) and not is_in_cloth(records)
   claim punctures(records) == punctures(old records)
   claim thread_after(records) == thread_after(old records)
+  claim keeps_threading(old records, records)
   claim keeps_to_hoops(old records, records, from, to)
   claim every x: Int, y: Int { drops_at(records, x, y) == drops_at(old records, x, y) }
   claim every limit: Length {
@@ -83,6 +100,7 @@ fn jump(edit records: List<Record>, from: Point, to: Point) {
     invariant needle_after(records) == reached(from, way[..done])
     invariant punctures(records) == punctures(old records)
     invariant thread_after(records) == thread_after(old records)
+    invariant keeps_threading(old records, records)
     invariant done == 0 or not is_in_cloth(records)
     invariant if loose_thread(old records) is none { loose_thread(records) is none }
     invariant if loose_thread(old records) == Offset { x: 0, y: 0 } {
@@ -101,6 +119,7 @@ fn sew(edit records: List<Record>, from: Point, hole: Hole) {
   proved require thread_after(records) == hole.thread
   proved require is_in_cloth(records) or from == hole.at
   claim is_in_cloth(records) and thread_after(records) == hole.thread
+  claim keeps_threading(old records, records)
   claim punctures(records)
     == punctures(old records)
       + if is_in_cloth(old records) {
@@ -127,6 +146,7 @@ fn sew(edit records: List<Record>, from: Point, hole: Hole) {
     invariant is_in_cloth(records) == is_in_cloth(old records)
       and thread_after(records) == hole.thread
     invariant punctures(records) == punctures(old records) + long_stitch(from, hole, done)
+    invariant keeps_threading(old records, records)
     invariant keeps_to_hoops(old records, records, from, hole.at)
     invariant every x: Int, y: Int { drops_at(records, x, y) == drops_at(old records, x, y) }
 

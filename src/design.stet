@@ -4,6 +4,18 @@ import ./geometry { Bounds, Hoop, Length, Point }
 
 pub data Design { setup: Setup, holes: List<Hole> } where not holes.is_empty()
 
+// It lists the threads that it uses, and fits its hoop if it has one. Only these are written.
+pub spec fn Design.is_valid(self) -> Bool {
+  uses_threads_up_to(@holes, @setup.threads.size)
+    and (@setup.placement is none
+      or (@setup.placement is some(placement)
+        and @holes.all(hole => placement.hoop.holds(hole.at.x, hole.at.y))))
+}
+
+pub spec fn uses_threads_up_to(holes: [Hole], count: Int) -> Bool {
+  holes.all(hole => hole.thread <= count)
+}
+
 pub data Setup {
   threads: Threads,
   jump_limit: Length,

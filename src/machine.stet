@@ -130,3 +130,7 @@ pub proof fn safe_from_the_start(records: [Record], count: Int, jump_limit: Int,
     safe_from_the_start(records[..records.size - 1], count, jump_limit, hoop)
   }
 }
+
+pub spec fn loads_threads_up_to(records: [Record], count: Int) -> Bool {
+  records.all(record => not (record is :color(thread) and thread > count))
+}

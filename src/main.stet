@@ -198,6 +198,9 @@ fn save_positions(files: [StitchFile], folder: Path) {
 
 // A changed part could leave its hoop, and would no longer line up with its neighbors.
 fn load_whole_design(input: cli.File, jump_limit: JumpLimit?) -> Design {
+  claim if succeeds { result.is_valid() and result.setup.placement is none }
+  claim if succeeds and jump_limit is some(limit) { result.setup.jump_limit == limit.units }
+
   var source = load(input).to_design()
   if source.setup.placement is not none {
     fail refuse(input, "it's one position of a split. Change the whole design, and split that")
@@ -213,6 +216,8 @@ fn load(input: cli.File) -> StitchFile {
 }
 
 fn save(finished: Design, input: cli.File, out: cli.File) {
+  proved require finished.is_valid()
+
   if io.is_same_file(input.path(), out.path()) {
     fail refuse(out, "the output would replace the input")
   }

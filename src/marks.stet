@@ -26,6 +26,7 @@ fn on_row(x: Int, y: Int) -> [Point; 2] { [Point { x: -x, y }, Point { x, y }] }
 
 pub fn crosses(side: Side, hooping: Hooping) -> List<Hole> {
   claim result.all(hole => hooping.hoop.holds(hole.at.x, hole.at.y) and not hole.has_sequin)
+  claim result.all(hole => hole.thread == basting)
 
   [first, second] = centers(side, hooping)
   cross(first) + cross(second)

@@ -13,6 +13,8 @@ const default_style = Style.running(25.0)
 pub data Mistake { line_number: Int?, reason: Text }
 
 pub fn compile(text: Str, jump_limit: Length) -> Design {
+  claim if succeeds { result.is_valid() and result.setup.jump_limit == jump_limit }
+
   var compiler = Compiler {}
   for line in text.trim_prefix("\u{feff}").lines() { compiler.read_line(line) }
   compiler.sew_path()
@@ -36,6 +38,8 @@ type Compiler {
   path: List<List<Vector>> = [],
   path_line_number: Int = 0,
 }
+  claim design.uses_threads_up_to(@holes, @threads.size)
+  claim (@thread else 0) <= @threads.size
 
 data Pen { at: Vector, start: Vector }
 
@@ -211,6 +215,8 @@ fn Style.places(self, path: [List<Vector>]) -> List<Vector> {
 }
 
 fn Compiler.add_hole(edit self, hole: Hole) {
+  proved require hole.thread <= @threads.size
+
   // Where paths meet, or a ring closes, there's room for only one sequin.
   has_sequin = hole.has_sequin and not @sequins.has(hole.at)
   if has_sequin { @sequins.add(hole.at) }

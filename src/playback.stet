@@ -1,9 +1,10 @@
 // Follows records as the machine would, and refuses any that would be unsafe to sew.
 import ./cloth { as_listed, offset_of }
-import ./design { Hole, ThreadNumber }
+import ./design { Hole, ThreadNumber, uses_threads_up_to }
 import ./geometry { Hoop, Length, origin, point_at, units_per_mm }
 import ./machine {
-  Offset, Record, is_in_cloth, is_safe, loose_thread, needle_after, punctures, thread_after,
+  Offset, Record, is_in_cloth, is_safe, loads_threads_up_to, loose_thread, needle_after, punctures,
+  thread_after,
 }
 
 // Besides what lies on the cloth, thread goes down each hole and back, and each cut wastes a tail.
@@ -27,6 +28,9 @@ pub data Sewing {
 pub fn play(records: [Record], jump_limit: Length, hoop: Hoop?) -> Sewing {
   claim succeeds == (is_safe(records, jump_limit, hoop) and not punctures(records).is_empty())
   claim if succeeds { as_listed(result.holes) == punctures(records) }
+  claim every count: Int {
+    if succeeds and loads_threads_up_to(records, count) { uses_threads_up_to(result.holes, count) }
+  }
 
   var holes = List<Hole>(), used = Map<ThreadNumber, F64>()
   var needle = origin, last_hole = origin, is_cut = false, has_jumped = false
@@ -44,6 +48,14 @@ pub fn play(records: [Record], jump_limit: Length, hoop: Hoop?) -> Sewing {
         Offset { x: needle.x - last_hole.x, y: needle.y - last_hole.y }
       }
 
+    invariant every count: Int {
+      if loads_threads_up_to(records, count) {
+        uses_threads_up_to(holes, count) and not (loaded is some(thread) and thread > count)
+      }
+    }
+
+    // No record uses more than this, so an estimate always fits in an Int.
+    invariant every _, units in used { 0.0 <= units <= F64(index) * 131_072.0 }
     invariant is_cut or last_hole.is_within(jump_limit, needle)
     invariant if loaded is not none { is_in_cloth(done) == (not is_cut and not has_jumped) }
     invariant if is_in_cloth(done) { holes.last() is some(last) and last.at == needle }

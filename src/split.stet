@@ -1,5 +1,5 @@
 // Divides a design among hoop positions. Each stitch goes whole to one of them, with its sequin.
-import ./design { Design, Hole, Placement, Setup, bounds_of, sequins_at }
+import ./design { Design, Hole, Placement, Setup, bounds_of, sequins_at, uses_threads_up_to }
 import ./geometry { Bounds, Hoop, Length, Point }
 import ./grid { Cell, Grid, Hooping, Side }
 import ./machine { drops_at, long_jumps_are_cut, stays_in }
@@ -12,6 +12,7 @@ pub data OverlapTooSmall {}
 
 // Returns a file for each position, in the order that they should be sewn.
 pub fn into_files(source: Design, hooping: Hooping) -> List<StitchFile> {
+  proved require source.is_valid()
   claim if succeeds {
     every file in result { stays_in(file.records, hooping.hoop) }
   }
@@ -79,6 +80,10 @@ pub fn longest_stitch_span(holes: [Hole]) -> Length {
 // Returns a part for each of the grid's cells.
 fn divide(holes: [Hole], layout: Grid, hoop: Hoop) -> List<Part> {
   claim if succeeds { result.all(part => part.placement.hoop == hoop) }
+  claim every count: Size {
+    if succeeds and uses_threads_up_to(holes, count) { all_use_threads_up_to(result, count) }
+  }
+
   claim if succeeds {
     every x: i32, y: i32 { sequins_in(result, x, y) == sequins_at(holes, x, y) }
   }
@@ -125,6 +130,10 @@ fn other_end(holes: [Hole], index: Size) -> Point {
 fn schedule(edit parts: List<Part>, layout: Grid, hooping: Hooping) {
   proved require parts.all(part => part.placement.hoop == hooping.hoop)
   claim parts.all(part => part.placement.hoop == hooping.hoop)
+  claim every count: Size {
+    if all_use_threads_up_to(old parts, count) { all_use_threads_up_to(parts, count) }
+  }
+
   claim every x: i32, y: i32 { sequins_in(parts, x, y) == sequins_in(old parts, x, y) }
 
   var turns: List<Int?> = List.filled(parts.size, none)
@@ -157,6 +166,10 @@ spec fn sequins_in(parts: [Part], x: Int, y: Int) -> Int {
   parts.sum(part => part.sequins_on_cloth(x, y))
 }
 
+spec fn all_use_threads_up_to(parts: [Part], count: Int) -> Bool {
+  parts.all(part => uses_threads_up_to(part.holes, count))
+}
+
 // Takes a hole that's measured on the whole design.
 fn Part.add(edit self, hole: Hole) {
   (x, y) = (hole.at.x - @placement.center.x, hole.at.y - @placement.center.y)
@@ -168,6 +181,10 @@ fn Part.add(edit self, hole: Hole) {
 fn Part.add_marks(edit self, side: Side, hooping: Hooping, is_on_cloth: Bool) {
   proved require @placement.hoop == hooping.hoop
   claim @placement == old @placement
+  claim every count: Size {
+    if uses_threads_up_to(old @holes, count) { uses_threads_up_to(@holes, count) }
+  }
+
   claim every x: i32, y: i32 { @sequins_on_cloth(x, y) == (old self).sequins_on_cloth(x, y) }
 
   crosses = marks.crosses(side, hooping)
@@ -175,6 +192,7 @@ fn Part.add_marks(edit self, side: Side, hooping: Hooping, is_on_cloth: Bool) {
 }
 
 fn Part.to_file(self, setup: Setup) -> StitchFile {
+  proved require uses_threads_up_to(@holes, setup.threads.size)
   claim stays_in(result.records, @placement.hoop)
   claim long_jumps_are_cut(result.records, setup.jump_limit)
   claim every x: i32, y: i32 { drops_on_cloth(result, x, y) == @sequins_on_cloth(x, y) }

@@ -3,9 +3,13 @@ import crc
 import cursor { Cursor }
 import ./assembler
 import ./cloth { as_listed, as_sewn }
-import ./design { Design, Placement, Setup, Thread, bounds_of, is_thread_name, sequins_at }
+import ./design {
+  Design, Placement, Setup, Thread, bounds_of, is_thread_name, sequins_at, uses_threads_up_to,
+}
 import ./geometry { HalfSide, Hoop, Length, Point, point_at }
-import ./machine { Record, drops_at, is_safe, long_jumps_are_cut, punctures, stays_in }
+import ./machine {
+  Record, drops_at, is_safe, loads_threads_up_to, long_jumps_are_cut, punctures, stays_in,
+}
 import ./playback { Sewing }
 import ./steps { Delta, Step }
 
@@ -23,8 +27,14 @@ pub type StitchFile {
 }
   claim is_safe(@records, @setup.jump_limit, @setup.placement?.hoop)
   claim as_listed(@sewing.holes) == punctures(@records)
+  claim uses_threads_up_to(@sewing.holes, @setup.threads.size)
 
 fn checked(take setup: Setup, take records: List<Record>) -> StitchFile {
+  claim succeeds
+    == (is_safe(records, setup.jump_limit, setup.placement?.hoop)
+      and not punctures(records).is_empty()
+      and loads_threads_up_to(records, setup.threads.size))
+
   sewing = playback.play(records, setup.jump_limit, setup.placement?.hoop) catch fault {
     fail Invalid { reason: fault.message }
   }
@@ -37,6 +47,9 @@ fn checked(take setup: Setup, take records: List<Record>) -> StitchFile {
 }
 
 pub fn of_design(source: Design) -> StitchFile {
+  proved require source.is_valid()
+  claim never panics
+  claim terminates
   claim result.setup == source.setup
   claim punctures(result.records) == as_sewn(source.holes)
   claim long_jumps_are_cut(result.records, source.setup.jump_limit)

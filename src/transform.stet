@@ -7,6 +7,7 @@ pub type Flip = horizontal | vertical
 pub fn mirrored(source: Design, flip: Flip) -> Design {
   // It keeps the threads and the jump limit, and each hole moves to the other side of one axis.
   claim result.setup == source.setup
+  claim if source.is_valid() and source.setup.placement is none { result.is_valid() }
   claim result.holes.size == source.holes.size
   claim every index, hole in source.holes { is_mirror_image(result.holes[index], hole, flip) }
 
@@ -43,6 +44,7 @@ pub data TooLarge {}
 pub fn scaled(source: Design, percent: Percent) -> Design {
   claim succeeds == source.holes.all(hole => scaled_place(hole.at, percent) is not none)
   claim if succeeds { result.setup == source.setup }
+  claim if succeeds and source.is_valid() and source.setup.placement is none { result.is_valid() }
   claim if succeeds { result.holes == scaled_holes(source.holes, percent) }
 
   // Merging holes never loses a sequin, or a place that the design sews.
@@ -102,6 +104,7 @@ fn scaled_point(point: Point, percent: Percent) -> Point? {
 pub fn with_stitches_divided(source: Design, length: Length) -> Design {
   require length >= 1
   claim result.setup == source.setup
+  claim if source.is_valid() and source.setup.placement is none { result.is_valid() }
   claim sequin_count(result.holes) == sequin_count(source.holes)
 
   // No hole is lost, and those that are added are plain stitches.
