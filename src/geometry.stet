@@ -30,6 +30,8 @@ pub fn Point.span_to(self, other: Point) -> Length {
 }
 
 pub fn Point.distance_to(self, other: Point) -> F64 {
+  claim 0.0 <= result <= 93_000.0  // From corner to corner of the format's range.
+
   (dx, dy) = (other.x - @x, other.y - @y)
   F64(dx * dx + dy * dy).sqrt()
 }

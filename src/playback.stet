@@ -26,8 +26,13 @@ pub data Sewing {
 } where not holes.is_empty()
 
 pub fn play(records: [Record], jump_limit: Length, hoop: Hoop?) -> Sewing {
+  claim never panics
   claim succeeds == (is_safe(records, jump_limit, hoop) and not punctures(records).is_empty())
   claim if succeeds { as_listed(result.holes) == punctures(records) }
+  claim if succeeds {
+    every _, mm in result.thread_mm { mm >= 0 }
+  }
+
   claim every count: Int {
     if succeeds and loads_threads_up_to(records, count) { uses_threads_up_to(result.holes, count) }
   }
@@ -97,10 +102,15 @@ pub fn play(records: [Record], jump_limit: Length, hoop: Hoop?) -> Sewing {
   }
 
   if holes.is_empty() { fail Fault.no_stitches }
+  prove every _, units in used { 0.0 <= units <= 4e19 }
   Sewing { holes, thread_mm: Map.of_pairs(used.map((thread, units) => (thread, whole_mm(units)))) }
 }
 
 fn whole_mm(units: F64) -> Int {
+  proved require 0.0 <= units <= 4e19
+  claim never panics
+  claim result >= 0
+
   (units / F64(units_per_mm)).ceil().to_int()
     else panic("a record uses only a few meters of thread")
 }

@@ -28,6 +28,7 @@ pub type StitchFile {
   claim is_safe(@records, @setup.jump_limit, @setup.placement?.hoop)
   claim as_listed(@sewing.holes) == punctures(@records)
   claim uses_threads_up_to(@sewing.holes, @setup.threads.size)
+  claim every _, mm in @sewing.thread_mm { mm >= 0 }
 
 fn checked(take setup: Setup, take records: List<Record>) -> StitchFile {
   claim succeeds
@@ -86,6 +87,8 @@ pub fn StitchFile.count(self, kind: Kind) -> Size {
 // ## Writing
 
 pub fn StitchFile.encode(self) -> List<u8> {
+  claim never panics
+
   var out = copy signature.bytes
   out.push(version)
   put_setup(edit out, @setup)
@@ -146,6 +149,8 @@ fn record_bytes(record: Record) -> [u8; 3] {
 // ## Reading
 
 pub fn decode(bytes: [u8]) -> StitchFile {
+  claim never panics
+
   if not bytes.starts_with(signature) { fail Invalid { reason: "it isn't a stitch file" } }
   body = bytes[..bytes.size - checksum_size]
   if bytes.le32(body.size) != crc.crc32(0, body) {

@@ -5,6 +5,8 @@ import ./geometry { Length, Point, max_coordinate, point_at }
 pub type Flip = horizontal | vertical
 
 pub fn mirrored(source: Design, flip: Flip) -> Design {
+  claim never panics
+
   // It keeps the threads and the jump limit, and each hole moves to the other side of one axis.
   claim result.setup == source.setup
   claim if source.is_valid() and source.setup.placement is none { result.is_valid() }
@@ -42,6 +44,7 @@ pub data TooLarge {}
 
 // Each hole is scaled from the origin and rounded once, so errors don't add up along a path.
 pub fn scaled(source: Design, percent: Percent) -> Design {
+  claim never panics
   claim succeeds == source.holes.all(hole => scaled_place(hole.at, percent) is not none)
   claim if succeeds { result.setup == source.setup }
   claim if succeeds and source.is_valid() and source.setup.placement is none { result.is_valid() }
@@ -103,6 +106,7 @@ fn scaled_point(point: Point, percent: Percent) -> Point? {
 // Divides each stitch that's longer than `length` into even ones, as an enlarged design needs.
 pub fn with_stitches_divided(source: Design, length: Length) -> Design {
   require length >= 1
+  claim never panics
   claim result.setup == source.setup
   claim if source.is_valid() and source.setup.placement is none { result.is_valid() }
   claim sequin_count(result.holes) == sequin_count(source.holes)
