@@ -1,8 +1,8 @@
 // What a design's holes should leave on the cloth. Claims compare this with what the machine does.
-import ./design { Hole }
+import ./design { Hole, ThreadNumber }
 import ./geometry { Point }
 import ./machine { Offset, Puncture }
-import ./steps { fewest_steps, share }
+import ./steps { fewest_steps, max_step, share }
 
 // Each hole in order, in its color and with its sequin, after either a stitch or a jump.
 pub spec fn as_sewn(holes: [Hole]) -> [Puncture] {
@@ -69,4 +69,72 @@ pub spec fn as_listed(holes: [Hole]) -> [Puncture] {
   }
 
   as_listed(before) + [puncture(from, hole)]
+}
+
+// Each stitch is of one color, and takes one step of the machine. A file's holes are like this.
+pub spec fn in_single_steps(holes: [Hole]) -> Bool {
+  every index, hole in holes {
+    if hole.is_joined { index > 0 and is_single_step(holes[index - 1], hole) }
+  }
+}
+
+pub spec fn is_single_step(previous: Hole, hole: Hole) -> Bool {
+  previous.thread == hole.thread
+    and -max_step <= hole.at.x - previous.at.x <= max_step
+    and -max_step <= hole.at.y - previous.at.y <= max_step
+}
+
+// Something that shows on the cloth, measured on the whole design.
+pub spec data Work { piece: Piece, thread: ThreadNumber }
+pub spec type Piece = stitch(from: Offset, to: Offset) | sequin(at: Offset)
+
+// How often these punctures do it, when the hoop's center is at `center`.
+pub spec fn times_done(work: Work, made: [Puncture], center: Point) -> Int {
+  made.count(each => does(work, each, center))
+}
+
+pub spec fn does(work: Work, made: Puncture, center: Point) -> Bool {
+  made.thread == work.thread and match work.piece {
+    :stitch(from, to) => from != to
+      and made.from is some(start)
+      and on_cloth(start, center) == from
+      and on_cloth(made.at, center) == to
+    :sequin(at) => made.has_sequin and on_cloth(made.at, center) == at
+  }
+}
+
+pub spec fn on_cloth(offset: Offset, center: Point) -> Offset {
+  Offset { x: center.x + offset.x, y: center.y + offset.y }
+}
+
+pub spec fn times_listed(work: Work, holes: [Hole], center: Point) -> Int {
+  times_done(work, as_listed(holes), center)
+}
+
+pub proof fn single_steps_are_sewn_as_listed(work: Work, holes: [Hole], center: Point) {
+  require in_single_steps(holes)
+  claim times_done(work, as_sewn(holes), center) == times_listed(work, holes, center)
+
+  if holes.last() is some(hole) {
+    before = holes[..holes.size - 1]
+    single_steps_are_sewn_as_listed(work, before, center)
+    if before.last() is some(previous) and is_stitched(previous, hole) {
+      prove fewest_steps(previous.at, hole.at) == 1
+      prove long_stitch(previous.at, hole, 1) == [puncture(offset_of(previous.at), hole)]
+    }
+  }
+}
+
+// No stitch joins the two lists, so each keeps its own work.
+pub proof fn work_adds_up(work: Work, first: [Hole], second: [Hole], center: Point) {
+  require in_single_steps(second)
+  claim times_listed(work, first + second, center)
+    == times_listed(work, first, center) + times_listed(work, second, center)
+
+  if not second.is_empty() { work_adds_up(work, first, second[..second.size - 1], center) }
+}
+
+pub proof fn other_threads_do_none(work: Work, holes: [Hole], center: Point) {
+  require holes.all(hole => hole.thread != work.thread)
+  claim times_listed(work, holes, center) == 0
 }

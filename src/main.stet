@@ -4,6 +4,7 @@ import error
 import file_trees
 import io
 import system
+import ./cloth { in_single_steps }
 import ./design { Design }
 import ./geometry { Hoop, Length, Millimeters, in_mm, units_per_mm }
 import ./grid { Hooping, min_overlap }
@@ -158,6 +159,9 @@ fn scale(input: cli.File, options: Scale) {
 }
 
 fn split_among_hoops(input: cli.File, options: Split) {
+  // So the claim that a split sews each stitch once covers every file that it's given.
+  claim before split.into_files(given, _) { in_single_steps(given.holes) }
+
   source = load_whole_design(input, options.jump_limit)
   hooping = Hooping { hoop: options.hoop.to_hoop(), overlap: options.overlap.units }
   files = split.into_files(source, hooping) catch _ {

@@ -1,5 +1,6 @@
 // Alignment marks. Neighboring positions both sew the same two crosses on the seam between them,
 // so the cloth is hooped straight when the second pair falls on the first.
+import ./cloth
 import ./design { Hole, basting }
 import ./geometry { Point }
 import ./grid { Hooping, Side, min_overlap }
@@ -26,7 +27,7 @@ fn on_row(x: Int, y: Int) -> [Point; 2] { [Point { x: -x, y }, Point { x, y }] }
 
 pub fn crosses(side: Side, hooping: Hooping) -> List<Hole> {
   claim result.all(hole => hooping.hoop.holds(hole.at.x, hole.at.y) and not hole.has_sequin)
-  claim result.all(hole => hole.thread == basting)
+  claim result.all(hole => hole.thread == basting) and cloth.in_single_steps(result)
 
   [first, second] = centers(side, hooping)
   cross(first) + cross(second)

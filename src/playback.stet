@@ -1,5 +1,5 @@
 // Follows records as the machine would, and refuses any that would be unsafe to sew.
-import ./cloth { as_listed, offset_of }
+import ./cloth { as_listed, in_single_steps, offset_of }
 import ./design { Hole, ThreadNumber, uses_threads_up_to }
 import ./geometry { Hoop, Length, origin, point_at, units_per_mm }
 import ./machine {
@@ -28,7 +28,10 @@ pub data Sewing {
 pub fn play(records: [Record], jump_limit: Length, hoop: Hoop?) -> Sewing {
   claim never panics
   claim succeeds == (is_safe(records, jump_limit, hoop) and not punctures(records).is_empty())
-  claim if succeeds { as_listed(result.holes) == punctures(records) }
+  claim if succeeds {
+    as_listed(result.holes) == punctures(records) and in_single_steps(result.holes)
+  }
+
   claim if succeeds {
     every _, mm in result.thread_mm { mm >= 0 }
   }
@@ -63,7 +66,11 @@ pub fn play(records: [Record], jump_limit: Length, hoop: Hoop?) -> Sewing {
     invariant every _, units in used { 0.0 <= units <= F64(index) * 131_072.0 }
     invariant is_cut or last_hole.is_within(jump_limit, needle)
     invariant if loaded is not none { is_in_cloth(done) == (not is_cut and not has_jumped) }
-    invariant if is_in_cloth(done) { holes.last() is some(last) and last.at == needle }
+    invariant if is_in_cloth(done) {
+      holes.last() is some(last) and last.at == needle and last.thread == loaded
+    }
+
+    invariant in_single_steps(holes)
 
     proof machine.safe_from_the_start(records, index + 1, jump_limit, hoop)
     if record is :stitch(step) | :sequin(step) | :jump(step) {

@@ -1,8 +1,11 @@
 // Divides a design among hoop positions. Each stitch goes whole to one of them, with its sequin.
-import ./design { Design, Hole, Placement, Setup, bounds_of, sequins_at, uses_threads_up_to }
-import ./geometry { Bounds, Hoop, Length, Point }
+import ./cloth { Work, in_single_steps, times_done, times_listed }
+import ./design {
+  Design, Hole, Placement, Setup, basting, bounds_of, sequins_at, uses_threads_up_to,
+}
+import ./geometry { Bounds, Hoop, Length, Point, origin }
 import ./grid { Cell, Grid, Hooping, Side }
-import ./machine { drops_at, long_jumps_are_cut, stays_in }
+import ./machine { drops_at, long_jumps_are_cut, punctures, stays_in }
 import ./marks
 import ./route
 import ./stitch_file { StitchFile }
@@ -28,6 +31,14 @@ pub fn into_files(source: Design, hooping: Hooping) -> List<StitchFile> {
     }
   }
 
+  // They sew each of its stitches and sequins once, in its color, and add nothing but basting.
+  claim if succeeds and in_single_steps(source.holes) {
+    every work: Work {
+      work.thread == basting
+        or result.sum(file => times_sewn(work, file)) == times_listed(work, source.holes, origin)
+    }
+  }
+
   // A design is never refused if the overlap is as long as its stitches.
   claim if stitches_fit(source.holes, hooping.overlap) { succeeds }
 
@@ -43,6 +54,12 @@ pub fn into_files(source: Design, hooping: Hooping) -> List<StitchFile> {
   for done, part in parts {
     invariant every x: i32, y: i32 {
       files.sum(file => drops_on_cloth(file, x, y)) == sequins_in(parts[..done], x, y)
+    }
+
+    invariant if in_single_steps(source.holes) {
+      every work: Work {
+        files.sum(file => times_sewn(work, file)) == times_in(work, parts[..done])
+      }
     }
 
     if not part.holes.is_empty() { files.push(part.to_file(source.setup)) }
@@ -63,6 +80,11 @@ spec fn stitches_fit(holes: [Hole], overlap: Length) -> Bool {
 spec fn drops_on_cloth(file: StitchFile, x: Int, y: Int) -> Int {
   placement = file.setup.placement else return 0
   drops_at(file.records, x - placement.center.x, y - placement.center.y)
+}
+
+spec fn times_sewn(work: Work, file: StitchFile) -> Int {
+  placement = file.setup.placement else return 0
+  times_done(work, punctures(file.records), placement.center)
 }
 
 // An overlap of this size is always enough.
@@ -88,6 +110,8 @@ fn divide(holes: [Hole], layout: Grid, hoop: Hoop) -> List<Part> {
     every x: i32, y: i32 { sequins_in(result, x, y) == sequins_at(holes, x, y) }
   }
 
+  claim if succeeds and in_single_steps(holes) { shares_out(result, holes) }
+
   claim every bounds: Bounds, hooping: Hooping {
     if hooping.hoop == hoop
         and layout.covers(bounds, hooping)
@@ -106,6 +130,11 @@ fn divide(holes: [Hole], layout: Grid, hoop: Hoop) -> List<Part> {
     invariant parts.all(part => part.placement.hoop == hoop)
     invariant every x: i32, y: i32 { sequins_in(parts, x, y) == sequins_at(holes[..index], x, y) }
 
+    invariant if in_single_steps(holes) { shares_out(parts, holes[..index]) }
+    invariant if previous_cell is some(cell) {
+      index > 0 and cell < parts.size and parts[cell].ends_at(holes[index - 1])
+    }
+
     from = other_end(holes, index)
     cell = layout.owner(from, hole.at)
     if index > 0 and hole.is_joined and previous_cell != cell {
@@ -118,6 +147,13 @@ fn divide(holes: [Hole], layout: Grid, hoop: Hoop) -> List<Part> {
   }
 
   parts
+}
+
+// Between them, the parts have just the work of these holes, besides any basting.
+spec fn shares_out(parts: [Part], holes: [Hole]) -> Bool {
+  parts.all(part => in_single_steps(part.holes)) and every work: Work {
+    work.thread == basting or times_in(work, parts) == times_listed(work, holes, origin)
+  }
 }
 
 // A hole goes with the stitch that leads to it, or else the one that leaves it, if there is one.
@@ -135,6 +171,7 @@ fn schedule(edit parts: List<Part>, layout: Grid, hooping: Hooping) {
   }
 
   claim every x: i32, y: i32 { sequins_in(parts, x, y) == sequins_in(old parts, x, y) }
+  claim keeps_work(old parts, parts)
 
   var turns: List<Int?> = List.filled(parts.size, none)
   for turn, cell in route.through(layout, parts.map(part => not part.holes.is_empty())) {
@@ -142,15 +179,28 @@ fn schedule(edit parts: List<Part>, layout: Grid, hooping: Hooping) {
   }
 
   for cell in 0..parts.size {
+    invariant keeps_work(old parts, parts)
+
     turn = turns[cell] else continue
     parts[cell].turn = turn
     for side in Side.all {
+      invariant keeps_work(old parts, parts)
       invariant every x: i32, y: i32 { sequins_in(parts, x, y) == sequins_in(old parts, x, y) }
 
       if layout.neighbor(cell, side) is some(next) and turns[next] is some(next_turn) {
         parts[cell].add_marks(side, hooping, is_on_cloth: next_turn < turn)
       }
     }
+  }
+}
+
+spec fn keeps_work(before: [Part], after: [Part]) -> Bool {
+  if before.all(part => in_single_steps(part.holes)) {
+    after.all(part => in_single_steps(part.holes)) and every work: Work {
+      work.thread == basting or times_in(work, after) == times_in(work, before)
+    }
+  } else {
+    true
   }
 }
 
@@ -164,6 +214,16 @@ spec fn Part.sequins_on_cloth(self, x: Int, y: Int) -> Int {
 
 spec fn sequins_in(parts: [Part], x: Int, y: Int) -> Int {
   parts.sum(part => part.sequins_on_cloth(x, y))
+}
+
+spec fn Part.times(self, work: Work) -> Int { times_listed(work, @holes, @placement.center) }
+spec fn times_in(work: Work, parts: [Part]) -> Int { parts.sum(part => part.times(work)) }
+
+spec fn Part.ends_at(self, hole: Hole) -> Bool {
+  @holes.last() is some(last)
+    and last.thread == hole.thread
+    and @placement.center.x + last.at.x == hole.at.x
+    and @placement.center.y + last.at.y == hole.at.y
 }
 
 spec fn all_use_threads_up_to(parts: [Part], count: Int) -> Bool {
@@ -186,8 +246,24 @@ fn Part.add_marks(edit self, side: Side, hooping: Hooping, is_on_cloth: Bool) {
   }
 
   claim every x: i32, y: i32 { @sequins_on_cloth(x, y) == (old self).sequins_on_cloth(x, y) }
+  claim if in_single_steps(old @holes) {
+    in_single_steps(@holes) and every work: Work {
+      work.thread == basting or @times(work) == (old self).times(work)
+    }
+  }
 
   crosses = marks.crosses(side, hooping)
+  prove every work: Work {
+    if work.thread != basting and in_single_steps(@holes) {
+      times_listed(work, crosses + @holes, @placement.center) == @times(work)
+        and times_listed(work, @holes + crosses, @placement.center) == @times(work)
+    }
+  } by {
+    cloth.other_threads_do_none(work, crosses, @placement.center)
+    cloth.work_adds_up(work, crosses, @holes, @placement.center)
+    cloth.work_adds_up(work, @holes, crosses, @placement.center)
+  }
+
   @holes = if is_on_cloth { crosses + @holes } else { @holes + crosses }
 }
 
@@ -196,6 +272,11 @@ fn Part.to_file(self, setup: Setup) -> StitchFile {
   claim stays_in(result.records, @placement.hoop)
   claim long_jumps_are_cut(result.records, setup.jump_limit)
   claim every x: i32, y: i32 { drops_on_cloth(result, x, y) == @sequins_on_cloth(x, y) }
+  claim every work: Work {
+    if in_single_steps(@holes) { times_sewn(work, result) == @times(work) }
+  } by {
+    cloth.single_steps_are_sewn_as_listed(work, @holes, @placement.center)
+  }
 
   stitch_file.of_design(Design { setup: Setup { ..setup, placement: @placement }, holes: @holes })
 }

@@ -2,7 +2,7 @@
 import crc
 import cursor { Cursor }
 import ./assembler
-import ./cloth { as_listed, as_sewn }
+import ./cloth { as_listed, as_sewn, in_single_steps }
 import ./design {
   Design, Placement, Setup, Thread, bounds_of, is_thread_name, sequins_at, uses_threads_up_to,
 }
@@ -26,7 +26,7 @@ pub type StitchFile {
   pub readonly sewing: Sewing,
 }
   claim is_safe(@records, @setup.jump_limit, @setup.placement?.hoop)
-  claim as_listed(@sewing.holes) == punctures(@records)
+  claim as_listed(@sewing.holes) == punctures(@records) and in_single_steps(@sewing.holes)
   claim uses_threads_up_to(@sewing.holes, @setup.threads.size)
   claim every _, mm in @sewing.thread_mm { mm >= 0 }
 
