@@ -1,5 +1,5 @@
 // Lays overlapping hoop positions over a design, in rows and columns.
-import ./geometry { Bounds, Coordinate, HalfSide, Hoop, Length, Point }
+import ./geometry { Bounds, Coordinate, HalfSide, Hoop, Length, Point, max_coordinate }
 
 // Two neighbors have to share enough cloth for an alignment mark.
 pub const min_overlap = 40
@@ -30,12 +30,19 @@ pub spec fn Grid.covers(self, bounds: Bounds, hooping: Hooping) -> Bool {
 pub fn Grid.cell_count(self) -> Size { @columns.count * @rows.count }
 
 pub fn Grid.center(self, cell: Cell) -> Point {
+  require cell < @cell_count()
+  claim never panics
+
   Point { x: @columns.center(cell % @columns.count), y: @rows.center(cell / @columns.count) }
 }
 
 pub type Side = right | left | above | below
 
 pub fn Grid.neighbor(self, cell: Cell, side: Side) -> Cell? {
+  require cell < @cell_count()
+  claim never panics
+  claim if result is some(next) { next < @cell_count() }
+
   (column, row) = (cell % @columns.count, cell / @columns.count)
   match side {
     :right => if column + 1 < @columns.count { cell + 1 } else { none }
@@ -43,6 +50,37 @@ pub fn Grid.neighbor(self, cell: Cell, side: Side) -> Cell? {
     :above => if row + 1 < @rows.count { cell + @columns.count } else { none }
     :below => if row > 0 { cell - @columns.count } else { none }
   }
+}
+
+pub spec fn Side.opposite(self) -> Side {
+  match self {
+    :right => :left
+    :left => :right
+    :above => :below
+    :below => :above
+  }
+}
+
+pub spec fn Grid.touches(self, cell: Cell, other: Cell) -> Bool {
+  if cell >= @cell_count() { return false }
+  @neighbor(cell, :right) == other
+    or @neighbor(cell, :left) == other
+    or @neighbor(cell, :above) == other
+    or @neighbor(cell, :below) == other
+}
+
+pub proof fn neighbors_face_each_other(layout: Grid, cell: Cell, side: Side) {
+  require cell < layout.cell_count()
+  claim if layout.neighbor(cell, side) is some(next) {
+    layout.neighbor(next, side.opposite()) == cell
+  }
+}
+
+// So every cell is connected to the first.
+pub proof fn has_lower_neighbor(layout: Grid, cell: Cell) {
+  require 0 < cell < layout.cell_count()
+  claim (layout.neighbor(cell, :left) is some(next) and next < cell)
+    or (layout.neighbor(cell, :below) is some(next) and next < cell)
 }
 
 // The position that sews a stitch is the one whose center is nearest to the stitch's middle.
@@ -67,6 +105,7 @@ type Positive = Length where it >= 1
 
 // The hoop's positions in one direction.
 type Axis { first_center: Coordinate, stride: Positive, count: Positive }
+  claim @first_center + (@count - 1) * @stride <= max_coordinate
 
 fn Axis.new(low: Coordinate, high: Coordinate, half_side: HalfSide, overlap: Length) -> Axis {
   require low <= high, min_overlap <= overlap <= half_side
