@@ -111,6 +111,24 @@ pub spec fn times_listed(work: Work, holes: [Hole], center: Point) -> Int {
   times_done(work, as_listed(holes), center)
 }
 
+pub spec fn are_holes(made: [Puncture], holes: [Hole]) -> Bool {
+  made.size == holes.size and every index, hole in holes { is_hole(made[index], hole) }
+}
+
+pub proof fn single_steps_add_no_holes(holes: [Hole]) {
+  require in_single_steps(holes)
+  claim are_holes(as_sewn(holes), holes)
+
+  if holes.last() is some(hole) {
+    before = holes[..holes.size - 1]
+    single_steps_add_no_holes(before)
+    if before.last() is some(previous) and is_stitched(previous, hole) {
+      prove fewest_steps(previous.at, hole.at) == 1
+      prove long_stitch(previous.at, hole, 1) == [puncture(offset_of(previous.at), hole)]
+    }
+  }
+}
+
 pub proof fn single_steps_are_sewn_as_listed(work: Work, holes: [Hole], center: Point) {
   require in_single_steps(holes)
   claim times_done(work, as_sewn(holes), center) == times_listed(work, holes, center)

@@ -27,6 +27,11 @@ pub spec fn Grid.covers(self, bounds: Bounds, hooping: Hooping) -> Bool {
     and @rows.covers(bounds.low.y, bounds.high.y, hooping.hoop.half_height, hooping.overlap)
 }
 
+pub spec fn Grid.is_spaced_for(self, hooping: Hooping) -> Bool {
+  @columns.stride == 2 * hooping.hoop.half_width - hooping.overlap
+    and @rows.stride == 2 * hooping.hoop.half_height - hooping.overlap
+}
+
 pub fn Grid.cell_count(self) -> Size { @columns.count * @rows.count }
 
 pub fn Grid.center(self, cell: Cell) -> Point {
@@ -73,6 +78,25 @@ pub proof fn neighbors_face_each_other(layout: Grid, cell: Cell, side: Side) {
   require cell < layout.cell_count()
   claim if layout.neighbor(cell, side) is some(next) {
     layout.neighbor(next, side.opposite()) == cell
+  }
+}
+
+pub proof fn neighbors_overlap(layout: Grid, hooping: Hooping, cell: Cell, side: Side) {
+  require layout.is_spaced_for(hooping), cell < layout.cell_count()
+  claim if layout.neighbor(cell, side) is some(next) {
+    are_a_stride_apart(layout.center(cell), layout.center(next), side, hooping)
+  }
+}
+
+// A hoop at `to` is on that side of one at `from`, and they share just the overlap.
+pub spec fn are_a_stride_apart(from: Point, to: Point, side: Side, hooping: Hooping) -> Bool {
+  across = 2 * hooping.hoop.half_width - hooping.overlap
+  up = 2 * hooping.hoop.half_height - hooping.overlap
+  (to.x - from.x, to.y - from.y) == match side {
+    :right => (across, 0)
+    :left => (-across, 0)
+    :above => (0, up)
+    :below => (0, -up)
   }
 }
 

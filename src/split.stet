@@ -1,12 +1,14 @@
 // Divides a design among hoop positions. Each stitch goes whole to one of them, with its sequin.
-import ./cloth { Work, in_single_steps, times_done, times_listed }
+part proofs/split
+
+import ./cloth { Work, in_single_steps, offset_of, on_cloth, times_done, times_listed }
 import ./design {
   Design, Hole, Placement, Setup, basting, bounds_of, sequins_at, uses_threads_up_to,
 }
 import ./geometry { Bounds, Hoop, Length, Point, origin }
 import ./grid { Cell, Grid, Hooping, Side }
-import ./machine { drops_at, long_jumps_are_cut, punctures, stays_in }
-import ./marks
+import ./machine { Offset, drops_at, long_jumps_are_cut, punctures, stays_in }
+import ./marks { are_well_apart, holes_in_a_cross, holes_on_a_side }
 import ./route
 import ./stitch_file { StitchFile }
 
@@ -39,6 +41,9 @@ pub fn into_files(source: Design, hooping: Hooping) -> List<StitchFile> {
     }
   }
 
+  // Each file after the first can be lined up with one that comes before it.
+  claim if succeeds and in_single_steps(source.holes) { can_be_lined_up(result) }
+
   // A design is never refused if the overlap is as long as its stitches.
   claim if stitches_fit(source.holes, hooping.overlap) { succeeds }
 
@@ -48,7 +53,9 @@ pub fn into_files(source: Design, hooping: Hooping) -> List<StitchFile> {
   layout = grid.covering(bounds_of(source.holes), hooping)
   var parts = divide(source.holes, layout, hooping.hoop)
   schedule(edit parts, layout, hooping)
+  spec unsorted = parts
   parts.sort_by(part => part.turn)
+  proof sorting_puts_marks_first(unsorted, parts)
 
   var files = List<StitchFile>()
   for done, part in parts {
@@ -62,7 +69,16 @@ pub fn into_files(source: Design, hooping: Hooping) -> List<StitchFile> {
       }
     }
 
-    if not part.holes.is_empty() { files.push(part.to_file(source.setup)) }
+    invariant files.is_empty() == parts[..done].all(earlier => earlier.holes.is_empty())
+    invariant if in_single_steps(source.holes) {
+      can_be_lined_up(files) and have_files(parts[..done], files)
+    }
+
+    if not part.holes.is_empty() {
+      file = part.to_file(source.setup)
+      proof next_file_lines_up(parts, done, files, file)
+      files.push(file)
+    }
   }
 
   files
@@ -87,6 +103,29 @@ spec fn times_sewn(work: Work, file: StitchFile) -> Int {
   times_done(work, punctures(file.records), placement.center)
 }
 
+spec fn can_be_lined_up(files: [StitchFile]) -> Bool {
+  every turn in 1..files.size {
+    any earlier in 0..turn { starts_on_marks_of(files[turn], files[earlier]) }
+  }
+}
+
+// Before anything else, it bastes two marks, wholly in holes that the earlier file has basted.
+spec fn starts_on_marks_of(file: StitchFile, earlier: StitchFile) -> Bool {
+  here = file.setup.placement else return false
+  made = punctures(file.records)
+  made.size >= holes_on_a_side
+    and are_well_apart(made[0].at, made[holes_in_a_cross].at, here.hoop)
+    and every index in 0..holes_on_a_side {
+      made[index].thread == basting and bastes(earlier, on_cloth(made[index].at, here.center))
+    }
+}
+
+spec fn bastes(file: StitchFile, place: Offset) -> Bool {
+  placement = file.setup.placement else return false
+  punctures(file.records)
+    .any(made => made.thread == basting and on_cloth(made.at, placement.center) == place)
+}
+
 // An overlap of this size is always enough.
 pub fn longest_stitch_span(holes: [Hole]) -> Length {
   claim every overlap: Length { stitches_fit(holes, overlap) == (overlap >= result) }
@@ -101,7 +140,10 @@ pub fn longest_stitch_span(holes: [Hole]) -> Length {
 
 // Returns a part for each of the grid's cells.
 fn divide(holes: [Hole], layout: Grid, hoop: Hoop) -> List<Part> {
-  claim if succeeds { result.all(part => part.placement.hoop == hoop) }
+  claim if succeeds {
+    result.all(part => part.placement.hoop == hoop) and fill_grid(result, layout)
+  }
+
   claim every count: Size {
     if succeeds and uses_threads_up_to(holes, count) { all_use_threads_up_to(result, count) }
   }
@@ -127,7 +169,7 @@ fn divide(holes: [Hole], layout: Grid, hoop: Hoop) -> List<Part> {
 
   var previous_cell: Cell? = none
   for index, hole in holes {
-    invariant parts.all(part => part.placement.hoop == hoop)
+    invariant parts.all(part => part.placement.hoop == hoop) and fill_grid(parts, layout)
     invariant every x: i32, y: i32 { sequins_in(parts, x, y) == sequins_at(holes[..index], x, y) }
 
     invariant if in_single_steps(holes) { shares_out(parts, holes[..index]) }
@@ -165,6 +207,8 @@ fn other_end(holes: [Hole], index: Size) -> Point {
 // Gives a turn to each part that's needed, and marks for the neighbors that are needed too.
 fn schedule(edit parts: List<Part>, layout: Grid, hooping: Hooping) {
   proved require parts.all(part => part.placement.hoop == hooping.hoop)
+  proved require fill_grid(parts, layout) and layout.is_spaced_for(hooping)
+  claim is_schedule(parts)
   claim parts.all(part => part.placement.hoop == hooping.hoop)
   claim every count: Size {
     if all_use_threads_up_to(old parts, count) { all_use_threads_up_to(parts, count) }
@@ -174,16 +218,38 @@ fn schedule(edit parts: List<Part>, layout: Grid, hooping: Hooping) {
   claim keeps_work(old parts, parts)
 
   var turns: List<Int?> = List.filled(parts.size, none)
-  for turn, cell in route.through(layout, parts.map(part => not part.holes.is_empty())) {
+  order = route.through(layout, parts.map(part => not part.holes.is_empty()))
+  for turn, cell in order {
+    invariant are_turns_of(turns, order[..turn])
+
     turns[cell] = turn
   }
 
   for cell in 0..parts.size {
+    invariant parts.size == turns.size and fill_grid(parts, layout)
+    invariant every other in 0..parts.size {
+      turns[other] is not none or parts[other].holes.is_empty()
+    }
+
+    invariant every done in 0..cell {
+      is_marked(parts[done], done, Side.all, turns, layout, hooping)
+    }
+
     invariant keeps_work(old parts, parts)
 
     turn = turns[cell] else continue
     parts[cell].turn = turn
-    for side in Side.all {
+    for tried, side in Side.all {
+      invariant parts.size == turns.size and fill_grid(parts, layout)
+      invariant every other in 0..parts.size {
+        turns[other] is not none or parts[other].holes.is_empty()
+      }
+
+      invariant every done in 0..cell {
+        is_marked(parts[done], done, Side.all, turns, layout, hooping)
+      }
+
+      invariant is_marked(parts[cell], cell, Side.all[..tried], turns, layout, hooping)
       invariant keeps_work(old parts, parts)
       invariant every x: i32, y: i32 { sequins_in(parts, x, y) == sequins_in(old parts, x, y) }
 
@@ -192,6 +258,8 @@ fn schedule(edit parts: List<Part>, layout: Grid, hooping: Hooping) {
       }
     }
   }
+
+  proof marks_make_a_schedule(parts, order, turns, layout, hooping)
 }
 
 spec fn keeps_work(before: [Part], after: [Part]) -> Bool {
@@ -240,7 +308,15 @@ fn Part.add(edit self, hole: Hole) {
 // Marks that are already on the cloth are matched first. New ones come last, so nothing hides them.
 fn Part.add_marks(edit self, side: Side, hooping: Hooping, is_on_cloth: Bool) {
   proved require @placement.hoop == hooping.hoop
-  claim @placement == old @placement
+  claim @placement == old @placement and @turn == old @turn
+  claim @has_marks(side, hooping) and (@starts_on_marks(side, hooping) or not is_on_cloth)
+  claim every other: Side {
+    (@has_marks(other, hooping) or not (old self).has_marks(other, hooping))
+      and (@starts_on_marks(other, hooping)
+        or is_on_cloth
+        or not (old self).starts_on_marks(other, hooping))
+  }
+
   claim every count: Size {
     if uses_threads_up_to(old @holes, count) { uses_threads_up_to(@holes, count) }
   }
@@ -269,6 +345,7 @@ fn Part.add_marks(edit self, side: Side, hooping: Hooping, is_on_cloth: Bool) {
 
 fn Part.to_file(self, setup: Setup) -> StitchFile {
   proved require uses_threads_up_to(@holes, setup.threads.size)
+  claim if in_single_steps(@holes) { is_file_of(result, self) }
   claim stays_in(result.records, @placement.hoop)
   claim long_jumps_are_cut(result.records, setup.jump_limit)
   claim every x: i32, y: i32 { drops_on_cloth(result, x, y) == @sequins_on_cloth(x, y) }
@@ -276,6 +353,10 @@ fn Part.to_file(self, setup: Setup) -> StitchFile {
     if in_single_steps(@holes) { times_sewn(work, result) == @times(work) }
   } by {
     cloth.single_steps_are_sewn_as_listed(work, @holes, @placement.center)
+  }
+
+  prove if in_single_steps(@holes) { cloth.are_holes(cloth.as_sewn(@holes), @holes) } by {
+    cloth.single_steps_add_no_holes(@holes)
   }
 
   stitch_file.of_design(Design { setup: Setup { ..setup, placement: @placement }, holes: @holes })
