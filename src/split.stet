@@ -18,6 +18,7 @@ pub data OverlapTooSmall {}
 // Returns a file for each position, in the order that they should be sewn.
 pub fn into_files(source: Design, hooping: Hooping) -> List<StitchFile> {
   proved require source.is_valid()
+  claim never panics
   claim if succeeds {
     every file in result { stays_in(file.records, hooping.hoop) }
   }
