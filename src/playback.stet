@@ -27,6 +27,7 @@ pub data Sewing {
 
 pub fn play(records: [Record], jump_limit: Length, hoop: Hoop?) -> Sewing {
   claim never panics
+  claim terminates
   claim succeeds == (is_safe(records, jump_limit, hoop) and not punctures(records).is_empty())
   claim if succeeds {
     as_listed(result.holes) == punctures(records) and in_single_steps(result.holes)

@@ -1,10 +1,14 @@
 // Writes and reads the machine's files, which FORMAT.md describes.
+part proofs/stitch_file
+
 import crc
 import cursor { Cursor }
+import leb128
 import ./assembler
 import ./cloth { as_listed, as_sewn, in_single_steps }
 import ./design {
-  Design, Placement, Setup, Thread, bounds_of, is_thread_name, sequins_at, uses_threads_up_to,
+  Design, Placement, Setup, Thread, Threads, bounds_of, is_thread_name, sequins_at,
+  uses_threads_up_to,
 }
 import ./geometry { HalfSide, Hoop, Length, Point, point_at }
 import ./machine {
@@ -28,6 +32,10 @@ pub type StitchFile {
   claim is_safe(@records, @setup.jump_limit, @setup.placement?.hoop)
   claim as_listed(@sewing.holes) == punctures(@records) and in_single_steps(@sewing.holes)
   claim uses_threads_up_to(@sewing.holes, @setup.threads.size)
+  claim loads_threads_up_to(@records, @setup.threads.size)
+  claim if playback.play(@records, @setup.jump_limit, @setup.placement?.hoop) returns played {
+    identical(@sewing, played)
+  }
   claim every _, mm in @sewing.thread_mm { mm >= 0 }
 
 fn checked(take setup: Setup, take records: List<Record>) -> StitchFile {
@@ -69,6 +77,8 @@ pub fn of_design(source: Design) -> StitchFile {
 
 pub fn StitchFile.to_design(self) -> Design { Design { setup: @setup, holes: @sewing.holes } }
 
+pub proof fn reads_back_as_written(file: StitchFile) { claim decode(file.encode()) == file }
+
 // In the order of their codes in a file.
 pub type Kind = stitch | sequin | jump | cut | color
 
@@ -88,17 +98,26 @@ pub fn StitchFile.count(self, kind: Kind) -> Size {
 
 pub fn StitchFile.encode(self) -> List<u8> {
   claim never panics
+  claim terminates
+  claim is_sealed(result) and is_body_of(result[..result.size - checksum_size], self)
 
   var out = copy signature.bytes
   out.push(version)
   put_setup(edit out, @setup)
   out.extend(@summary_bytes())
-  for record in @records { out.extend(record_bytes(record)) }
+  for index, record in @records {
+    invariant out == header_bytes(@setup, @summary_bytes()) + records_bytes(@records[..index])
+
+    out.extend(record_bytes(record))
+  }
+
   out.put_le32(crc.crc32(0, out))
   out
 }
 
 fn put_setup(edit out: List<u8>, setup: Setup) {
+  claim out == old out + setup_bytes(setup)
+
   out.put_le16(u16(setup.jump_limit))
   out.push(if setup.placement is none { 0 } else { 1 })
   if setup.placement is some(placement) {
@@ -108,7 +127,10 @@ fn put_setup(edit out: List<u8>, setup: Setup) {
   }
 
   out.put_le16(u16(setup.threads.size))
-  for thread in setup.threads {
+  spec before = out
+  for index, thread in setup.threads {
+    invariant out == before + threads_bytes(setup.threads[..index])
+
     out.extend(thread.rgb)
     cursor.put_length_prefixed(edit out, thread.name)
   }
@@ -121,6 +143,9 @@ fn put_point(edit out: List<u8>, point: Point) {
 
 // The part of the header that follows from the records: counts, bounds and thread use.
 fn StitchFile.summary_bytes(self) -> List<u8> {
+  claim never panics
+  claim result.size == summary_size(@setup)
+
   var out = List<u8>()
   for kind in Kind.all { out.put_le64(u64(@count(kind))) }
   bounds = bounds_of(@sewing.holes)
@@ -150,33 +175,61 @@ fn record_bytes(record: Record) -> [u8; 3] {
 
 pub fn decode(bytes: [u8]) -> StitchFile {
   claim never panics
+  claim terminates
+  claim if succeeds { is_sealed(bytes) }
+  claim every file: StitchFile {
+    if is_sealed(bytes) and is_body_of(bytes[..bytes.size - checksum_size], file) {
+      succeeds and result == file
+    }
+  }
 
   if not bytes.starts_with(signature) { fail Invalid { reason: "it isn't a stitch file" } }
-  body = bytes[..bytes.size - checksum_size]
-  if bytes.le32(body.size) != crc.crc32(0, body) {
+  if not is_sealed(bytes) {
     fail Invalid { reason: "it's damaged or cut short: its checksum is wrong" }
   }
 
+  body = bytes[..bytes.size - checksum_size]
   read_body(body) catch cursor.Error(_) { fail Invalid { reason: "it ends too soon" } }
 }
 
+// It ends in the checksum of all that comes before.
+fn is_sealed(bytes: [u8]) -> Bool {
+  size = bytes.size - checksum_size
+  size >= 0 and bytes.le32(size) == crc.crc32(0, bytes[..size])
+}
+
 fn read_body(body: [u8]) -> StitchFile {
+  claim every file: StitchFile {
+    if is_body_of(body, file) { succeeds and result == file }
+  }
+
   var input = cursor.new(body)
   _ = input.bytes(signature.size)
   if input.u8() != version {
     fail Invalid { reason: "it's in another version of the format" }
   }
 
-  setup = read_setup(edit input) else fail Invalid { reason: "its header is invalid" }
-  summary = input.bytes(summary_size(setup))
-  var records = List<Record>()
-  while not input.is_at_end() {
-    record = record_of([input.u8(), input.u8(), input.u8()])
-      else fail Invalid { reason: "record {records.size + 1} is invalid" }
-    records.push(record)
+  prove every file: StitchFile {
+    if is_body_of(body, file) {
+      input.rest == setup_bytes(file.setup) + (file.summary_bytes() + records_bytes(file.records))
+    }
   }
 
-  file = checked(setup, records)
+  setup = read_setup(edit input) else fail Invalid { reason: "its header is invalid" }
+  prove every file: StitchFile {
+    if is_body_of(body, file) {
+      setup == file.setup and input.rest == file.summary_bytes() + records_bytes(file.records)
+    }
+  }
+
+  summary = input.bytes(summary_size(setup))
+  prove every file: StitchFile {
+    if is_body_of(body, file) {
+      summary == file.summary_bytes() and input.rest == records_bytes(file.records)
+    }
+  }
+
+  file = checked(setup, read_records(edit input))
   if file.summary_bytes() != summary {
     fail Invalid { reason: "its header doesn't match its records" }
   }
@@ -184,7 +237,34 @@ fn read_body(body: [u8]) -> StitchFile {
   file
 }
 
+fn read_records(edit input: Cursor) -> List<Record> {
+  claim every written: List<Record> {
+    if old input.rest == records_bytes(written) { succeeds and result == written }
+  }
+
+  var records = List<Record>()
+  while not input.is_at_end() {
+    invariant every written: List<Record> {
+      if old input.rest == records_bytes(written) {
+        records.is_prefix_of(written) and input.rest == records_bytes(written[records.size..])
+      }
+    }
+
+    record = record_of([input.u8(), input.u8(), input.u8()])
+      else fail Invalid { reason: "record {records.size + 1} is invalid" }
+    records.push(record)
+  }
+
+  records
+}
+
 fn read_setup(edit input: Cursor) -> Setup? {
+  claim every written: Setup {
+    if (old input.rest).starts_with(setup_bytes(written)) {
+      succeeds and result == written and old input.rest == setup_bytes(written) + input.rest
+    }
+  }
+
   var setup = Setup { threads: [], jump_limit: try Length.of(input.le16()) }
   match input.u8() {
     0 => {}
@@ -192,17 +272,57 @@ fn read_setup(edit input: Cursor) -> Setup? {
     else => return none
   }
 
-  for _ in 0..input.le16() {
-    rgb = [input.u8(), input.u8(), input.u8()]
-    name = try input.length_prefixed().utf8()
-    if not is_thread_name(name) { return none }
-    setup.threads.push(Thread { name, rgb })
-  }
-
+  setup.threads = try read_threads(edit input)
   setup
 }
 
+fn read_threads(edit input: Cursor) -> Threads? {
+  claim every written: Threads {
+    if (old input.rest).starts_with(two_bytes(written.size) + threads_bytes(written)) {
+      succeeds
+        and result == written
+        and old input.rest == two_bytes(written.size) + threads_bytes(written) + input.rest
+    }
+  }
+
+  count = input.le16()
+  var threads: Threads = []
+  for index in 0..count {
+    invariant threads.size == index
+    invariant every written: Threads {
+      if (old input.rest).starts_with(two_bytes(written.size) + threads_bytes(written)) {
+        count == written.size
+          and threads == written[..index]
+          and old input.rest == two_bytes(count) + threads_bytes(threads) + input.rest
+      }
+    }
+
+    threads.push(try read_thread(edit input))
+  }
+
+  threads
+}
+
+fn read_thread(edit input: Cursor) -> Thread? {
+  claim every written: Thread {
+    if (old input.rest).starts_with(thread_bytes(written)) {
+      succeeds and result == written and old input.rest == thread_bytes(written) + input.rest
+    }
+  }
+
+  rgb = [input.u8(), input.u8(), input.u8()]
+  name = try input.length_prefixed().utf8()
+  if not is_thread_name(name) { return none }
+  Thread { name, rgb }
+}
+
 fn read_placement(edit input: Cursor) -> Placement? {
+  claim every written: Placement {
+    if (old input.rest).starts_with(placement_bytes(written)) {
+      succeeds and result == written and old input.rest == placement_bytes(written) + input.rest
+    }
+  }
+
   hoop = Hoop {
     half_width: try HalfSide.of(input.le16()),
     half_height: try HalfSide.of(input.le16()),

@@ -49,6 +49,19 @@ test "a file reads back as it was written" (
   expect decode(file.encode()) == file
 }
 
+test "a header holds the most threads, and a name of any length" {
+  var threads = List.filled(design.max_threads, gold)
+  threads[256] = Thread { ..gold, name: "é".repeat(each(63, 64, 9000)) }
+  holes = [u16(255), 256, 257, 65_535].map(thread => Hole {
+    at: geometry.origin,
+    thread,
+    is_joined: false,
+  })
+
+  file = decode(of_design(Design { setup: Setup { threads, jump_limit: 0 }, holes }).encode())
+  expect file.setup.threads == threads and file.sewing.holes == holes
+}
+
 test "a file with a changed bit or a missing end is refused" {
   bytes = sample()
   for at in 0..bytes.size {
