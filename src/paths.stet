@@ -1,6 +1,9 @@
 // Compiles the text of a paths file, which README.md describes, into a design.
 import colors
-import ./design { Design, Hole, Setup, Thread, ThreadNumber, Threads, is_thread_name, max_threads }
+import ./design {
+  Design, Hole, Setup, Thread, ThreadNumber, Threads, is_thread_name, max_threads, sequins_at,
+  uses_threads_up_to,
+}
 import ./geometry { Length, Point, max_coordinate, units_per_mm }
 import ./outline { Vector }
 import ./steps { max_step }
@@ -14,6 +17,9 @@ pub data Mistake { line_number: Int?, reason: Text }
 
 pub fn compile(text: Str, jump_limit: Length) -> Design {
   claim if succeeds { result.is_valid() and result.setup.jump_limit == jump_limit }
+  claim if succeeds {
+    every at: Point { sequins_at(result.holes, at.x, at.y) <= 1 }
+  }
 
   var compiler = Compiler {}
   for line in text.trim_prefix("\u{feff}").lines() { compiler.read_line(line) }
@@ -38,8 +44,11 @@ type Compiler {
   path: List<List<Vector>> = [],
   path_line_number: Int = 0,
 }
-  claim design.uses_threads_up_to(@holes, @threads.size)
+  claim uses_threads_up_to(@holes, @threads.size)
   claim (@thread else 0) <= @threads.size
+  claim every at: Point {
+    sequins_at(@holes, at.x, at.y) == if @sequins.has(at) { 1 } else { 0 }
+  }
 
 data Pen { at: Vector, start: Vector }
 

@@ -51,6 +51,38 @@ test "a mistake is reported with its line" {
   expect refusal("running {each("0", "-1", "12.8")}") == "1: a stitch has to be from 0.1 to 12.7 mm"
 }
 
+test "a command with the wrong number of values is refused" {
+  (line, usage) = each(
+    ("thread", "thread NAME COLOR"),
+    ("thread sun red blue", "thread NAME COLOR"),
+    ("running 1 2", "running LENGTH"),
+    ("satin 4", "satin WIDTH SPACING"),
+    ("sequins", "sequins SPACING"),
+    ("sequin 1 1 2 2", "sequin X Y"),
+    ("move 1 1 2 2", "move X Y"),
+    ("line", "line X Y ..."),
+    ("curve 1 1 2 2", "curve X1 Y1 X2 Y2 X Y"),
+    ("circle 1 1", "circle X Y RADIUS"),
+    ("close 1", "nothing after close"),
+  )
+
+  expect refusal("thread red; move 0 0; {line}") == "3: expected {usage}"
+}
+
+test "a thread's name can't hide a terminal's control codes" {
+  expect refusal("thread a\u{1b}b red") == "1: a thread's name can't have control characters"
+}
+
+test "the last thread that a file can list is accepted, and the next is refused" {
+  var compiler = Compiler { threads: List.filled(65_534, Thread { name: "red", rgb: [255, 0, 0] }) }
+  compiler.read_line("thread teal")
+  expect compiler.thread == 65_535
+  expect compiler.read_line("thread gold") fails Mistake {
+    line_number: 2,
+    reason: "a file can't list more than 65535 threads",
+  }
+}
+
 test "a curve is sewn from end to end" {
   expect sketch("running 12; move 0 0; curve 0 10 10 10 10 0") == ">0,0 50,75 100,0"
   expect sketch("move 0 0; curve 0 0 0 0 0 0; line 1 0") == ">0,0 10,0"
