@@ -123,7 +123,6 @@ pub proof fn single_steps_add_no_holes(holes: [Hole]) {
     before = holes[..holes.size - 1]
     single_steps_add_no_holes(before)
     if before.last() is some(previous) and is_stitched(previous, hole) {
-      prove fewest_steps(previous.at, hole.at) == 1
       prove long_stitch(previous.at, hole, 1) == [puncture(offset_of(previous.at), hole)]
     }
   }

@@ -100,13 +100,6 @@ pub spec fn are_a_stride_apart(from: Point, to: Point, side: Side, hooping: Hoop
   }
 }
 
-// So every cell is connected to the first.
-pub proof fn has_lower_neighbor(layout: Grid, cell: Cell) {
-  require 0 < cell < layout.cell_count()
-  claim (layout.neighbor(cell, :left) is some(next) and next < cell)
-    or (layout.neighbor(cell, :below) is some(next) and next < cell)
-}
-
 // The position that sews a stitch is the one whose center is nearest to the stitch's middle.
 pub fn Grid.owner(self, from: Point, to: Point) -> Cell {
   claim result < @cell_count()

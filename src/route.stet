@@ -54,7 +54,6 @@ pub fn through(layout: Grid, has_work: [Bool]) -> List<Cell> {
     for tried, side in Side.all {
       invariant leads_back(layout, reached_from, depth, start) and is_reached(reached_from, cell)
       invariant are_accounted_for(reached_from, busy.items(), empty.items(), visited + [cell])
-      invariant every at in visited { is_surrounded(layout, reached_from, at) }
       invariant every way in Side.all[..tried] {
         is_reached(reached_from, layout.neighbor(cell, way))
       }

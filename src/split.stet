@@ -34,7 +34,7 @@ pub fn into_files(source: Design, hooping: Hooping) -> List<StitchFile> {
     }
   }
 
-  // They sew each of its stitches and sequins once, in its color, and add nothing but basting.
+  // They sew each of its stitches and sequins once, in its color, and add none but basting.
   claim if succeeds and in_single_steps(source.holes) {
     every work: Work {
       work.thread == basting
@@ -227,21 +227,14 @@ fn schedule(edit parts: List<Part>, layout: Grid, hooping: Hooping) {
   }
 
   for cell in 0..parts.size {
-    invariant parts.size == turns.size and fill_grid(parts, layout)
-    invariant every other in 0..parts.size {
-      turns[other] is not none or parts[other].holes.is_empty()
-    }
-
+    // Each part so far has its turn, and its marks on every side.
     invariant every done in 0..cell {
       is_marked(parts[done], done, Side.all, turns, layout, hooping)
     }
 
-    invariant keeps_work(old parts, parts)
-
     turn = turns[cell] else continue
     parts[cell].turn = turn
     for tried, side in Side.all {
-      invariant parts.size == turns.size and fill_grid(parts, layout)
       invariant every other in 0..parts.size {
         turns[other] is not none or parts[other].holes.is_empty()
       }
@@ -338,7 +331,6 @@ fn Part.add_marks(edit self, side: Side, hooping: Hooping, is_on_cloth: Bool) {
   } by {
     cloth.other_threads_do_none(work, crosses, @placement.center)
     cloth.work_adds_up(work, crosses, @holes, @placement.center)
-    cloth.work_adds_up(work, @holes, crosses, @placement.center)
   }
 
   @holes = if is_on_cloth { crosses + @holes } else { @holes + crosses }

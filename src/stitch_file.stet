@@ -209,12 +209,6 @@ fn read_body(body: [u8]) -> StitchFile {
     fail Invalid { reason: "it's in another version of the format" }
   }
 
-  prove every file: StitchFile {
-    if is_body_of(body, file) {
-      input.rest == setup_bytes(file.setup) + (file.summary_bytes() + records_bytes(file.records))
-    }
-  }
-
   setup = read_setup(edit input) else fail Invalid { reason: "its header is invalid" }
   prove every file: StitchFile {
     if is_body_of(body, file) {

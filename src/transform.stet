@@ -61,9 +61,7 @@ pub fn scaled(source: Design, percent: Percent) -> Design {
   }
 
   var holes = List<Hole>()
-  for index, hole in source.holes {
-    invariant holes == scaled_holes(source.holes[..index], percent)
-
+  for hole in source.holes {
     at = scaled_point(hole.at, percent) else fail TooLarge {}
     design.push_unless_repeated(edit holes, Hole { ..hole, at })
   }

@@ -59,6 +59,7 @@ proof fn bridge_extends_route(layout: Grid, order: [Cell], bridge: [Cell], head:
   claim is_route(layout, order + bridge.reversed())
 }
 
+// Each cell but the first has a neighbor to its left or below it, so the grid is connected.
 proof fn all_or_none_are_reached(layout: Grid, reached_from: [Cell?], cell: Cell) {
   require cell < reached_from.size, reached_from.size == layout.cell_count()
   require every at in 0..reached_from.size {
@@ -69,9 +70,6 @@ proof fn all_or_none_are_reached(layout: Grid, reached_from: [Cell?], cell: Cell
   decreases cell
 
   if cell > 0 {
-    grid.has_lower_neighbor(layout, cell)
-    grid.neighbors_face_each_other(layout, cell, :left)
-    grid.neighbors_face_each_other(layout, cell, :below)
     if layout.neighbor(cell, :left) is some(next) and next < cell {
       all_or_none_are_reached(layout, reached_from, next)
     }

@@ -168,11 +168,6 @@ proof fn sorting_puts_marks_first(unsorted: [Part], parts: [Part]) {
   }
 
   claim are_in_order(parts)
-
-  prove is_schedule(parts)
-  prove every at, part in parts {
-    if goes_first(part) { parts[..at].count(other => goes_first(other)) == 0 }
-  }
 }
 
 // ## Files
@@ -187,16 +182,6 @@ spec fn have_files(parts: [Part], files: [StitchFile]) -> Bool {
   }
 }
 
-proof fn file_bastes_as_part_does(file: StitchFile, part: Part, place: Offset) {
-  require is_file_of(file, part), part.bastes(place)
-  claim bastes(file, place)
-
-  if part.holes.find_where(hole => hole.thread == basting and part.place_of(hole) == place)
-      is some(index) {
-    prove cloth.is_hole(punctures(file.records)[index], part.holes[index])
-  }
-}
-
 proof fn files_follow_as_parts_do(
   file: StitchFile,
   part: Part,
@@ -205,12 +190,6 @@ proof fn files_follow_as_parts_do(
 ) {
   require is_file_of(file, part), is_file_of(earlier_file, earlier), part.follows(earlier)
   claim starts_on_marks_of(file, earlier_file)
-
-  prove every index in 0..holes_on_a_side {
-    bastes(earlier_file, part.place_of(part.holes[index]))
-  } by {
-    file_bastes_as_part_does(earlier_file, earlier, part.place_of(part.holes[index]))
-  }
 }
 
 proof fn next_file_lines_up(parts: [Part], done: Int, files: [StitchFile], file: StitchFile) {
