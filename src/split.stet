@@ -27,6 +27,14 @@ pub fn into_files(source: Design, hooping: Hooping) -> List<StitchFile> {
     every file in result { long_jumps_are_cut(file.records, source.setup.jump_limit) }
   }
 
+  // Each file names its hoop, and keeps the design's threads and jump limit.
+  claim if succeeds {
+    every file in result {
+      file.setup == Setup { ..source.setup, placement: file.setup.placement }
+        and file.setup.placement?.hoop == hooping.hoop
+    }
+  }
+
   // Between them, the files drop just the design's sequins at each place on the cloth.
   claim if succeeds {
     every x: i32, y: i32 {
@@ -338,6 +346,7 @@ fn Part.add_marks(edit self, side: Side, hooping: Hooping, is_on_cloth: Bool) {
 
 fn Part.to_file(self, setup: Setup) -> StitchFile {
   proved require uses_threads_up_to(@holes, setup.threads.size)
+  claim result.setup == Setup { ..setup, placement: @placement }
   claim if in_single_steps(@holes) { is_file_of(result, self) }
   claim stays_in(result.records, @placement.hoop)
   claim long_jumps_are_cut(result.records, setup.jump_limit)
