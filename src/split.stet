@@ -200,13 +200,6 @@ fn divide(holes: [Hole], layout: Grid, hoop: Hoop) -> List<Part> {
   parts
 }
 
-// Between them, the parts have just the work of these holes, besides any basting.
-spec fn shares_out(parts: [Part], holes: [Hole]) -> Bool {
-  parts.all(part => in_single_steps(part.holes)) and every work: Work {
-    work.thread == basting or times_in(work, parts) == times_listed(work, holes, origin)
-  }
-}
-
 // A hole goes with the stitch that leads to it, or else the one that leaves it, if there is one.
 fn other_end(holes: [Hole], index: Size) -> Point {
   if index > 0 and holes[index].is_joined { return holes[index - 1].at }
@@ -264,16 +257,6 @@ fn schedule(edit parts: List<Part>, layout: Grid, hooping: Hooping) {
   proof marks_make_a_schedule(parts, order, turns, layout, hooping)
 }
 
-spec fn keeps_work(before: [Part], after: [Part]) -> Bool {
-  if before.all(part => in_single_steps(part.holes)) {
-    after.all(part => in_single_steps(part.holes)) and every work: Work {
-      work.thread == basting or times_in(work, after) == times_in(work, before)
-    }
-  } else {
-    true
-  }
-}
-
 // What one position sews. Its holes are measured from the hoop's center.
 type Part { placement: Placement, holes: List<Hole> = [], turn: Int = 0 }
   claim @holes.all(hole => @placement.hoop.holds(hole.at.x, hole.at.y))
@@ -284,20 +267,6 @@ spec fn Part.sequins_on_cloth(self, x: Int, y: Int) -> Int {
 
 spec fn sequins_in(parts: [Part], x: Int, y: Int) -> Int {
   parts.sum(part => part.sequins_on_cloth(x, y))
-}
-
-spec fn Part.times(self, work: Work) -> Int { times_listed(work, @holes, @placement.center) }
-spec fn times_in(work: Work, parts: [Part]) -> Int { parts.sum(part => part.times(work)) }
-
-spec fn Part.ends_at(self, hole: Hole) -> Bool {
-  @holes.last() is some(last)
-    and last.thread == hole.thread
-    and @placement.center.x + last.at.x == hole.at.x
-    and @placement.center.y + last.at.y == hole.at.y
-}
-
-spec fn all_use_threads_up_to(parts: [Part], count: Int) -> Bool {
-  parts.all(part => uses_threads_up_to(part.holes, count))
 }
 
 // Takes a hole that's measured on the whole design.

@@ -1,9 +1,39 @@
-// Why each position after the first can be lined up.
+// Why a split sews each stitch once, and why each position after the first can be lined up.
 part of split
 
 spec fn fill_grid(parts: [Part], layout: Grid) -> Bool {
   parts.size == layout.cell_count()
     and every cell, part in parts { part.placement.center == layout.center(cell) }
+}
+
+// ## Work
+
+spec fn Part.times(self, work: Work) -> Int { times_listed(work, @holes, @placement.center) }
+spec fn times_in(work: Work, parts: [Part]) -> Int { parts.sum(part => part.times(work)) }
+
+spec fn Part.ends_at(self, hole: Hole) -> Bool {
+  @holes.last() is some(last)
+    and last.thread == hole.thread
+    and @placement.center.x + last.at.x == hole.at.x
+    and @placement.center.y + last.at.y == hole.at.y
+}
+
+spec fn all_use_threads_up_to(parts: [Part], count: Int) -> Bool {
+  parts.all(part => uses_threads_up_to(part.holes, count))
+}
+
+// Between them, the parts have just the work of these holes, besides any basting.
+spec fn shares_out(parts: [Part], holes: [Hole]) -> Bool {
+  parts.all(part => in_single_steps(part.holes)) and every work: Work {
+    work.thread == basting or times_in(work, parts) == times_listed(work, holes, origin)
+  }
+}
+
+spec fn keeps_work(before: [Part], after: [Part]) -> Bool {
+  if not before.all(part => in_single_steps(part.holes)) { return true }
+  after.all(part => in_single_steps(part.holes)) and every work: Work {
+    work.thread == basting or times_in(work, after) == times_in(work, before)
+  }
 }
 
 // ## Marks
