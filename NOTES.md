@@ -16,13 +16,14 @@
 7. A file reads back as it was written, and a damaged one is refused.
 
 ## Other rules
-- A jump is measured in a straight line from the last hole. One of exactly the limit isn't cut.
+- A jump is measured in a straight line from the last hole. One of exactly the limit isn't cut, and one that goes nowhere is left out.
 - A file remembers its jump limit. `mirror`, `scale` and `split` keep it unless they're given another, and work out the cuts again.
 - Every file starts with a cut and a color change, and its counts include those.
 - `compile` gives a place only one sequin, however many paths meet there. It doesn't know a sequin's size, so near ones may overlap.
 - `scale` keeps every sequin, even if two shrink into one place, and doesn't respace sequins or satin. It merges other holes that coincide in a row.
 - Holes are rounded to 0.1 mm, so a stitch can be slightly longer than was asked. One of over 12.7 mm on either axis is always divided.
 - A stitch and its sequin go to the position whose center is nearest to the stitch's middle. Each position keeps the design's order, but within half a stitch of a seam, the later position's stitches lie on top.
+- A split that's refused suggests an overlap as long as the longest stitch, and a larger hoop if that overlap needs one.
 - Positions with nothing to sew are left out, unless they bridge a gap in the design. Those sew only marks.
 - Marks are 4 mm crosses at a quarter and three quarters of each shared side, whatever the design has there. A design that fits one hoop gets none.
 - One position's file can't be mirrored, scaled or split, since it would no longer line up with the others.

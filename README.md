@@ -40,19 +40,45 @@ Mirroring and scaling are about (0, 0).
 
 ## What's proved, and what's tested
 
-These are proved of the records that a design is turned into, for any run that finishes:
-- In each file of a split the needle stays inside the hoop, including jumps and marks. The split tests each hole, and
-  refuses the design if one is outside, but it never does so when the overlap is as long as the longest stitch.
-- The steps of a long move add up to it exactly.
-- Between them, a split's files drop each of the design's sequins once, in its place, and no others.
+The proofs are about a model of the machine, in src/machine.stet, and cover any run that finishes.
+
+**Writing a design**
+- The machine goes through each of the design's holes, in order, in its color and with its sequin. A stitch stays a
+  stitch and a jump stays a jump, except that a jump which goes nowhere is left out, and no stitch joins two colors.
+- A long move is made of steps that add up to it exactly. The only holes that are added are those of a long stitch's
+  steps, which are as few as can be and keep to its line.
 - Every jump longer than the limit has a cut before it.
+- The records of every design that a command makes pass the checks below, and turning them into bytes never crashes.
 
-It's also proved that mirroring a design twice restores it, that scaling keeps the number of sequins, and that each
-record's bytes read back as that record.
+**Splitting**
+- In each file the needle stays inside the hoop, including jumps and marks. The split tests each hole, and refuses the
+  design if one is outside, but it never does so when the overlap is as long as the longest stitch. That's the overlap
+  that a refusal suggests. The size of hoop that it suggests is only tested.
+- Between them, the files drop each of the design's sequins once, in its place, and no others.
+- They sew each of its stitches and sequins once, in its color, and no others. This leaves out the basting thread, and
+  holes that have neither a sequin nor a stitch of any length. Those holes, and the order of a position's stitches, are
+  only tested.
+- Each file after the first starts by basting two marks, wholly in holes that an earlier file has basted. They're at
+  least half the hoop's shorter side apart, less 0.1 mm. Their shape is only tested.
+- Each file keeps the design's threads and jump limit, and working the files out never crashes.
 
-The jump limit, and a position's hoop, are checked again whenever a file is written or read.
+**Mirroring and scaling**
+- Mirroring moves each hole to the other side of the chosen axis, and changes nothing else.
+- Scaling moves each hole to the nearest 0.1 mm of its scaled place, and only leaves out a plain hole that repeats the
+  one before. It's refused just when a hole would be out of range.
+- `--stitch-length` loses no hole, and adds no sequin or jump. Where it puts the new holes is only tested.
+- All of these keep the threads and the jump limit, and never crash.
 
-The rest is only tested: reading paths and placing their stitches, where mirroring and scaling put each hole, that a
-split sews each stitch once in its color, the marks and the order of positions, thread estimates, headers and
-checksums, the command line, and that a crash leaves no partial output. test/large_panel.py, which needs Python 3,
-checks a 6.5 m panel with a separate reader. Nothing has been sewn on a real machine.
+**Reading**
+- A file's bytes read back as that file, and no bytes can crash the reader.
+- Records are accepted just when they sew something, the needle stays in its hoop and in range, long jumps and color
+  changes have cuts, and each stitch has a listed thread. That's checked whenever a file is written or read.
+- The holes that are read from a file are those that the machine would make.
+- A file with a wrong checksum is refused. That the checksum notices damage is only tested.
+
+It's also proved that `compile` never gives one place two sequins.
+
+The rest is only tested: reading paths and placing their stitches, thread estimates, the header's counts and bounds,
+that the bytes are laid out as FORMAT.md says, what's printed, that each command passes its options on and saves what
+it worked out, and that a crash leaves no partial output. test/large_panel.py, which needs Python 3, checks a 6.5 m
+panel with a separate reader. Nothing has been sewn on a real machine.
