@@ -55,9 +55,8 @@ The proofs are about a model of the machine, in src/machine.stet, and cover any 
   design if one is outside, but it never does so when the overlap is as long as the longest stitch. That's the overlap
   that a refusal suggests. The size of hoop that it suggests is only tested.
 - Between them, the files drop each of the design's sequins once, in its place, and no others.
-- They sew each of its stitches and sequins once, in its color, and no others. This leaves out the basting thread, and
-  holes that have neither a sequin nor a stitch of any length. Those holes, and the order of a position's stitches, are
-  only tested.
+- They sew each of its stitches and sequins once, in its color, and no others. This says nothing of the basting
+  thread, or of a stitch that goes nowhere. Lone holes, and the order of a position's stitches, are only tested.
 - Each file after the first starts by basting two marks, wholly in holes that an earlier file has basted. They're at
   least half the hoop's shorter side apart, less 0.1 mm. Their shape is only tested.
 - Each file keeps the design's threads and jump limit, and working the files out never crashes.
@@ -66,7 +65,7 @@ The proofs are about a model of the machine, in src/machine.stet, and cover any 
 - Mirroring moves each hole to the other side of the chosen axis, and changes nothing else.
 - Scaling moves each hole to the nearest 0.1 mm of its scaled place, and only leaves out a plain hole that repeats the
   one before. It's refused just when a hole would be out of range.
-- `--stitch-length` loses no hole, and adds no sequin or jump. Where it puts the new holes is only tested.
+- `--stitch-length` loses no hole, and adds no sequin or jump. That it divides stitches, and where, is only tested.
 - All of these keep the threads and the jump limit, and never crash.
 
 **Reading**
