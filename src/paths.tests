@@ -118,3 +118,8 @@ test "one place never gets two sequins" {
   expect sketch("sequins 8; circle 0 0 5") == ">50,0* 0,50* -50,0* 0,-50* 50,0"
   expect sketch("sequins 5; move 0 0; line 5 0; move 0 0; line 0 5") == ">0,0* 50,0* >0,0 0,50*"
 }
+
+test "rows that cross halfway between two holes share one sequin" {
+  expect sketch("sequins 5; move 0 0; line 13.2 10.9; move 0 10.9; line 13.2 0")
+    == ">0,0* 33,27* 66,55* 99,82* 132,109* >0,109* 33,82* 66,55 99,27* 132,0*"
+}
