@@ -1,3 +1,5 @@
+import ./geometry { in_mm }
+
 // Compiles lines that are separated by semicolons.
 fn compiled(lines: Str) -> Design { compile(lines.replace(";", "\n"), 100) }
 
@@ -122,4 +124,38 @@ test "one place never gets two sequins" {
 test "rows that cross halfway between two holes share one sequin" {
   expect sketch("sequins 5; move 0 0; line 13.2 10.9; move 0 10.9; line 13.2 0")
     == ">0,0* 33,27* 66,55* 99,82* 132,109* >0,109* 33,82* 66,55 99,27* 132,0*"
+}
+
+type Near = Int where -400 <= it <= 400
+type Far = Int where -30_000 <= it <= 30_000
+type StitchSize = Int where 1 <= it <= 127
+
+// Four corners or control points, anywhere on the cloth.
+data Shape { center: (Far, Far), offsets: [(Near, Near); 4] }
+
+// Each of them as a paths file gives it.
+fn Shape.points(self) -> List<Text> {
+  @offsets.map(((x, y)) => "{in_mm(@center.0 + x)} {in_mm(@center.1 + y)}")
+}
+
+fn sequin_places(lines: Str) -> List<Point> {
+  compiled("thread red; sequin 0 0; {lines}").holes
+    .filter(hole => hole.has_sequin)
+    .map(hole => hole.at)
+}
+
+test "a path that comes to the same places by another way adds no sequin" (
+  shape: Shape,
+  spacing: StitchSize,
+) {
+  (there, back) = (shape.points(), shape.points().reversed())
+  for (command, count) in [("line", 2), ("line", 4), ("curve", 4)] {
+    first = "sequins {in_mm(spacing)}; {path_through(command, there.first_items(count))}"
+    second = path_through(command, back.last_items(count))
+    expect sequin_places("{first}; {second}") == sequin_places(first)
+  }
+}
+
+fn path_through(command: Str, points: [Text]) -> Text {
+  "move {points[0]}; {command} {points[1..].join(" ")}"
 }
