@@ -13,7 +13,14 @@ fn Vector.length(self) -> F64 { @x.hypot(@y) }
 fn Vector.toward(self, to: Vector, share: F64) -> Vector { @plus(to.minus(self).times(share)) }
 
 // Returns none if the format can't reach that far.
-pub fn Vector.rounded(self) -> Point? { point_at(try @x.round().to_int(), try @y.round().to_int()) }
+pub fn Vector.rounded(self) -> Point? { point_at(try nearest_unit(@x), try nearest_unit(@y)) }
+
+// Paths often meet halfway between two units, each with its own floating-point error. Rounding to
+// a much finer grid first removes that error, so they all go down the same hole.
+fn nearest_unit(units: F64) -> Int? {
+  fine_steps = F64(1 << 20)
+  ((units * fine_steps).round() / fine_steps).round().to_int()
+}
 
 // Returns the corners of short lines that follow a cubic Bézier curve.
 pub fn curve(from: Vector, first: Vector, second: Vector, to: Vector) -> List<Vector> {
