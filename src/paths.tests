@@ -109,6 +109,10 @@ test "satin zigzags across its path" {
     == "4: this path goes beyond 3276.7 mm"
 }
 
+test "satin that turns within its last stitch still ends beside its path" {
+  expect sketch("satin 4 5; move 0 0; line 7 0 7 3") == ">0,20 50,-20 50,30"
+}
+
 test "sequins are evenly spaced around corners, or dropped one at a time" {
   expect sketch("sequins 5; move 0 0; line 1 0 7 0 7 3") == ">0,0* 50,0* 70,30*"
   expect sketch("sequin 1 2; sequin 3 4; line 4 4; sequin 4 4") == ">10,20* >30,40* 40,40 >40,40*"
