@@ -163,3 +163,53 @@ test "a path that comes to the same places by another way adds no sequin" (
 fn path_through(command: Str, points: [Text]) -> Text {
   "move {points[0]}; {command} {points[1..].join(" ")}"
 }
+
+// Where a hole may go that's `distance` along these lines and `aside` to their left. A corner has
+// two such places, one for each of its lines.
+fn places_beside(corners: [Vector], distance: F64, aside: F64) -> List<Vector> {
+  var places = List<Vector>(), along = distance
+  for index in 1..corners.size {
+    line = corners[index].minus(corners[index - 1])
+    length = line.x.hypot(line.y)
+    if length > 0.0 and -1e-6 <= along <= length + 1e-6 {
+      (angle, reach) = (line.y.atan2(line.x) + aside.atan2(along), along.hypot(aside))
+      places.push(corners[index - 1].plus(Vector { x: angle.cos(), y: angle.sin() }.times(reach)))
+    }
+
+    along -= length
+  }
+
+  places
+}
+
+fn rounds_to(place: Vector, at: Point) -> Bool {
+  (place.x - F64(at.x)).abs() < 0.501 and (place.y - F64(at.y)).abs() < 0.501
+}
+
+test "each satin hole is half the width from its path, and square to it" (
+  shape: Shape,
+  width: StitchSize,
+  spacing: StitchSize,
+) {
+  corners =
+    shape.offsets.map(((x, y)) => Vector { x: F64(shape.center.0 + x), y: F64(shape.center.1 + y) })
+  lines = List.filled_by(3, index => corners[index + 1].minus(corners[index]))
+  length = lines.sum(line => line.x.hypot(line.y))
+  places = Style.satin(F64(width), F64(spacing)).places([corners])
+  expect places.is_empty() == (length == 0.0)
+  for index, place in places {
+    advance = length / F64(places.size - 1)
+    aside = F64(if index % 2 == 0 { width } else { -width }) / 2.0
+    at = place.rounded() else panic("a shape is in range")
+    expect advance <= F64(spacing) + 1e-6
+    expect places_beside(corners, advance * F64(index), aside).any(right => rounds_to(right, at))
+  }
+}
+
+test "each hole of a satin ring is on its inner or its outer edge" {
+  (radius, spacing) = (each(5, 26, 300), each("0.4", "4", "12.7"))
+  for index, hole in compiled("thread red; satin 6 {spacing}; circle 0 0 {radius}").holes {
+    edge = 10 * radius + if index % 2 == 0 { -30 } else { 30 }
+    expect (hole.at.distance_to(geometry.origin) - F64(edge)).abs() < 0.81
+  }
+}
