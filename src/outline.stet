@@ -10,6 +10,7 @@ pub fn Vector.minus(self, other: Vector) -> Vector { Vector { x: @x - other.x, y
 pub fn Vector.times(self, factor: F64) -> Vector { Vector { x: @x * factor, y: @y * factor } }
 fn Vector.over(self, divisor: F64) -> Vector { Vector { x: @x / divisor, y: @y / divisor } }
 fn Vector.length(self) -> F64 { @x.hypot(@y) }
+fn Vector.turned_left(self) -> Vector { Vector { x: -@y, y: @x } }
 fn Vector.toward(self, to: Vector, share: F64) -> Vector { @plus(to.minus(self).times(share)) }
 
 // Returns none if the format can't reach that far.
@@ -79,9 +80,11 @@ pub fn spread(corners: [Vector], spacing: F64) -> List<Station> {
 
     heading = corners[side + 1].minus(corners[side]).over(lengths[side])
     at = corners[side].plus(heading.times(distance - before_side))
-    stations.push(Station { at, left: Vector { x: -heading.y, y: heading.x } })
+    stations.push(Station { at, left: heading.turned_left() })
   }
 
-  stations.push(Station { at: corners[corners.size - 1], left: stations[gaps - 1].left })
+  last = lengths.find_last_where(length => length > 0.0) else panic("the lines have a length")
+  final_heading = corners[last + 1].minus(corners[last]).over(lengths[last])
+  stations.push(Station { at: corners[last + 1], left: final_heading.turned_left() })
   stations
 }
