@@ -45,3 +45,8 @@ test "assembled records make every hole, in order and in its color" (
 
   expect found == holes.size
 }
+
+test "a long jump can't escape its cut by making its last step with a stitch" {
+  landing = Record.stitch(Step { dx: 127, dy: 0 })
+  expect play(start + [:jump(right), landing], 100, none) fails :uncut_jump
+}
