@@ -50,3 +50,31 @@ test "a long jump can't escape its cut by making its last step with a stitch" {
   landing = Record.stitch(Step { dx: 127, dy: 0 })
   expect play(start + [:jump(right), landing], 100, none) fails :uncut_jump
 }
+
+type FewSteps = List<Step> where it.size <= 3
+type Limit = Int where 0 <= it <= 300
+
+test "an uncut jump is refused just when its thread passes the limit, up to its next hole" (
+  first: Step,
+  rest: FewSteps,
+  landing: Step,
+  has_sequin: Bool,
+  limit: Limit,
+) {
+  jumps = [first] + rest
+  var x = 0, y = 0, is_too_long = false
+  for step in jumps + [landing] {
+    x += step.dx
+    y += step.dy
+    if x * x + y * y > limit * limit { is_too_long = true }
+  }
+
+  var records = jumps.map(step => Record.jump(step))
+  records.push(if has_sequin { :sequin(landing) } else { :stitch(landing) })
+  expect play(start + [:cut] + records, limit, none).holes[1].at == Point { x, y }
+  if is_too_long {
+    expect play(start + records, limit, none) fails :uncut_jump
+  } else {
+    expect play(start + records, limit, none).holes[1].at == Point { x, y }
+  }
+}
