@@ -32,4 +32,5 @@ A thread's estimate is the length of its stitches and uncut jumps, plus 2 mm for
 that it starts after a cut, rounded up.
 
 A file is refused if its checksum is wrong, if its counts, bounds or thread use don't match its records, if the
-needle leaves its hoop, or if a jump over its limit has no cut before it.
+needle leaves its hoop, or if a jump over its limit has no cut before it. A jump is measured from the last hole,
+after each of its records and after the move of the stitch or sequin that ends it.

@@ -52,13 +52,19 @@ pub spec fn stays_in(records: [Record], hoop: Hoop) -> Bool {
 
 // Uncut thread is never dragged further than the limit, however many steps a jump has.
 pub spec fn long_jumps_are_cut(records: [Record], limit: Int) -> Bool {
+  claim if result and loose_thread(records) is some(loose) { not is_longer(loose, limit) }
+
   last = records.last() else return true
   before = records[..records.size - 1]
-
-  // A stitch moves before it sews, so one that follows a jump makes that jump's last step.
-  is_jumping = last is :jump(_) or (goes_through(last) and not is_in_cloth(before))
   long_jumps_are_cut(before, limit)
-    and not (is_jumping and loose_thread(before) is some(loose) and is_longer(moved(loose, last), limit))
+    and not (is_jumping(before, last)
+      and loose_thread(before) is some(loose)
+      and is_longer(moved(loose, last), limit))
+}
+
+// A stitch moves before it sews, so one that follows a jump makes that jump's last step.
+pub spec fn is_jumping(before: [Record], next: Record) -> Bool {
+  next is :jump(_) or (goes_through(next) and not is_in_cloth(before))
 }
 
 pub spec fn is_longer(offset: Offset, limit: Int) -> Bool {

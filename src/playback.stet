@@ -1,10 +1,10 @@
 // Follows records as the machine would, and refuses any that would be unsafe to sew.
 import ./cloth { as_listed, in_single_steps, offset_of }
 import ./design { Hole, ThreadNumber, uses_threads_up_to }
-import ./geometry { Hoop, Length, origin, point_at, units_per_mm }
+import ./geometry { Hoop, Length, Point, origin, point_at, units_per_mm }
 import ./machine {
-  Offset, Record, is_in_cloth, is_safe, loads_threads_up_to, loose_thread, needle_after, punctures,
-  thread_after,
+  Offset, Record, is_in_cloth, is_jumping, is_safe, loads_threads_up_to, long_jumps_are_cut,
+  loose_thread, moved, needle_after, punctures, thread_after,
 }
 
 // Besides what lies on the cloth, thread goes down each hole and back, and each cut wastes a tail.
@@ -82,22 +82,24 @@ pub fn play(records: [Record], jump_limit: Length, hoop: Hoop?) -> Sewing {
     match record {
       :stitch(_) | :sequin(_) => {
         thread = loaded else fail Fault.no_thread
+
+        // This record's move is the last step of any jump before it.
+        if has_jumped and not is_cut {
+          proof jump_is_safe_in_reach(records, index, jump_limit, last_hole, needle)
+          if not last_hole.is_within(jump_limit, needle) { fail Fault.uncut_jump }
+        }
+
         is_joined = not is_cut and not has_jumped
         holes.push(Hole { at: needle, thread, is_joined, has_sequin: record is :sequin(_) })
         laid = if is_cut { F64(thread_per_tail) } else { last_hole.distance_to(needle) }
+        proof one_more_record_fits(used.get(thread) else 0.0, laid + F64(thread_per_hole), index)
         used.get_or_insert(thread, 0.0) += laid + F64(thread_per_hole)
         last_hole = needle
         is_cut = false
         has_jumped = false
       }
       :jump(_) => {
-        prove is_cut
-          or loose_thread(records[..index + 1])
-            == Offset { x: needle.x - last_hole.x, y: needle.y - last_hole.y }
-        prove if is_safe(records[..index + 1], jump_limit, hoop) {
-          is_cut or last_hole.is_within(jump_limit, needle)
-        }
-
+        proof jump_is_safe_in_reach(records, index, jump_limit, last_hole, needle)
         if not is_cut and not last_hole.is_within(jump_limit, needle) { fail Fault.uncut_jump }
         has_jumped = true
       }
@@ -112,6 +114,30 @@ pub fn play(records: [Record], jump_limit: Length, hoop: Hoop?) -> Sewing {
   if holes.is_empty() { fail Fault.no_stitches }
   prove every _, units in used { 0.0 <= units <= 4e19 }
   Sewing { holes, thread_mm: Map.of_pairs(used.map((thread, units) => (thread, whole_mm(units)))) }
+}
+
+// A record that carries an uncut jump on is safe just when it ends in reach of the last hole.
+proof fn jump_is_safe_in_reach(
+  records: [Record],
+  index: Int,
+  limit: Length,
+  last_hole: Point,
+  needle: Point,
+) {
+  require 0 <= index < records.size
+  claim if long_jumps_are_cut(records[..index], limit)
+      and is_jumping(records[..index], records[index])
+      and loose_thread(records[..index]) is some(loose)
+      and moved(loose, records[index])
+        == Offset { x: needle.x - last_hole.x, y: needle.y - last_hole.y } {
+    long_jumps_are_cut(records[..index + 1], limit) == last_hole.is_within(limit, needle)
+  }
+}
+
+// The margin between the two bounds covers rounding.
+proof fn one_more_record_fits(used: F64, more: F64, count: Size) {
+  require count < 1 << 48, 0.0 <= used <= F64(count) * 131_072.0, 0.0 <= more <= 100_000.0
+  claim 0.0 <= used + more <= F64(count + 1) * 131_072.0
 }
 
 fn whole_mm(units: F64) -> Int {
