@@ -187,6 +187,14 @@ test "an empty position between two motifs sews only marks" {
     == [(900, -250), (900, 250), (1700, -250), (1700, 250)]
 }
 
+test "far motifs that are near each other share one bridge" {
+  source = compiled("sequin 0 0; sequin 600 600; sequin 500 700; sequin 400 800")
+  files = into_files(source, Hooping { ..square, overlap: 150 })
+
+  // The nearest is 13 positions from the first, and each of the others is 2 more.
+  expect files.size == 18
+}
+
 test "a design can reach the corners of the format's range" {
   source = compiled("sequin -3276.7 -3276.7; sequin 3276.7 3276.7")
   half = each(5000, 32_766, 32_767)
