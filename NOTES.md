@@ -24,7 +24,7 @@
 - Holes are rounded to 0.1 mm, so a stitch can be slightly longer than was asked. One of over 12.7 mm on either axis is always divided.
 - A stitch and its sequin go to the position whose center is nearest to the stitch's middle. Each position keeps the design's order, but within half a stitch of a seam, the later position's stitches lie on top.
 - A split that's refused suggests an overlap as long as the longest stitch, and a larger hoop if that overlap needs one.
-- Positions with nothing to sew are left out, unless they bridge a gap in the design. Those sew only marks.
+- Positions with nothing to sew are left out, unless they bridge a gap in the design. Those sew only marks. Each bridge is a shortest way from the positions so far to the nearest work that's left.
 - Marks are 4 mm crosses at a quarter and three quarters of each shared side, whatever the design has there. A design that fits one hoop gets none.
 - One position's file can't be mirrored, scaled or split, since it would no longer line up with the others.
 - An output file is replaced if it exists, unless it's the input. A split's folder has to be new or empty.

@@ -19,16 +19,19 @@ pub fn through(layout: Grid, has_work: [Bool]) -> List<Cell> {
   var reached_from: List<Cell?> = List.filled(has_work.size, none)
   is_ordered[start] = true
   reached_from[start] = start
-  spec var depth = List.filled(has_work.size, 0)
   spec var visited = List<Cell>()
 
-  // This is a breadth-first search that only crosses empty cloth when it runs out of work.
-  var busy = Deque<Cell>(), empty = Deque<Cell>()
+  // How many moves each cell that has been reached is from the route so far.
+  var distance = List.filled(has_work.size, 0)
+
+  // The search only crosses empty cloth when it runs out of work, and then tries the nearest first.
+  var busy = Deque<Cell>(), empty = Heap<Waiting>()
   busy.push_back(start)
-  while (busy.pop_front() else empty.pop_front()) is some(cell) {
+  while (busy.pop_front() else empty.pop(is_nearer)?.cell) is some(cell) {
     invariant is_route(layout, order) and order.has(start)
     invariant every at in 0..has_work.size { is_ordered[at] == order.has(at) }
-    invariant leads_back(layout, reached_from, depth, start)
+    invariant leads_back(layout, reached_from, distance, order)
+    invariant is_reached(reached_from, start) and are_within_reach(distance, reached_from)
     invariant are_accounted_for(reached_from, busy.items(), empty.items(), visited)
     invariant every at in visited { is_surrounded(layout, reached_from, at) }
     invariant every at in visited { is_ordered[at] or not has_work[at] }
@@ -37,7 +40,10 @@ pub fn through(layout: Grid, has_work: [Bool]) -> List<Cell> {
       var bridge = List<Cell>(), at = cell
       while not is_ordered[at] {
         invariant is_reached(reached_from, at) and is_bridge(layout, order, bridge, cell, at)
-        invariant every each in bridge { depth[each] > depth[at] }
+        invariant every each in bridge {
+          is_reached(reached_from, each) and distance[each] > distance[at]
+        }
+
         invariant every each in 0..has_work.size {
           is_ordered[each] == (order.has(each) or bridge.has(each))
         }
@@ -49,20 +55,36 @@ pub fn through(layout: Grid, has_work: [Bool]) -> List<Cell> {
 
       proof bridge_extends_route(layout, order, bridge, cell, at)
       order.append(bridge.reversed())
+
+      // A later bridge can start from any part of this one, so the search spreads from it again.
+      for joined in bridge {
+        invariant leads_back(layout, reached_from, distance, order)
+        invariant are_within_reach(distance, reached_from)
+        invariant are_accounted_for(reached_from, busy.items(), empty.items(), visited + [cell])
+
+        distance[joined] = 0
+        if not has_work[joined] { empty.push(Waiting { distance: 0, cell: joined }, is_nearer) }
+      }
     }
 
     for tried, side in Side.all {
-      invariant leads_back(layout, reached_from, depth, start) and is_reached(reached_from, cell)
+      invariant leads_back(layout, reached_from, distance, order) and is_reached(reached_from, cell)
+      invariant is_reached(reached_from, start) and are_within_reach(distance, reached_from)
       invariant are_accounted_for(reached_from, busy.items(), empty.items(), visited + [cell])
       invariant every way in Side.all[..tried] {
         is_reached(reached_from, layout.neighbor(cell, way))
       }
 
       proof grid.neighbors_face_each_other(layout, cell, side)
-      if layout.neighbor(cell, side) is some(next) and reached_from[next] is none {
+      if layout.neighbor(cell, side) is some(next)
+          and (reached_from[next] is none or distance[cell] + 1 < distance[next]) {
         reached_from[next] = cell
-        spec depth = depth.with_item_at(next, depth[cell] + 1)
-        if has_work[next] { busy.push_back(next) } else { empty.push_back(next) }
+        distance[next] = distance[cell] + 1
+        if has_work[next] {
+          busy.push_back(next)
+        } else {
+          empty.push(Waiting { distance: distance[next], cell: next }, is_nearer)
+        }
       }
     }
 
@@ -76,6 +98,13 @@ pub fn through(layout: Grid, has_work: [Bool]) -> List<Cell> {
   }
 
   order
+}
+
+// An empty cell that the search has yet to spread from.
+data Waiting { distance: Int, cell: Cell }
+
+fn is_nearer(first: Waiting, second: Waiting) -> Bool {
+  (first.distance, first.cell) < (second.distance, second.cell)
 }
 
 // No cell comes twice, and each one after the first touches an earlier one.

@@ -1,32 +1,36 @@
 // Why the search in `through` gives a route, and misses no work.
 part of route
 
-// Each cell was reached from a neighbor that's nearer to the start, so no bridge goes in a circle.
-spec fn leads_back(layout: Grid, reached_from: [Cell?], depth: [Int], start: Cell) -> Bool {
-  depth.size == reached_from.size
-    and start < depth.size
-    and reached_from[start] is not none
-    and every cell in 0..reached_from.size {
-      if cell != start and reached_from[cell] is some(from) {
-        from < depth.size
-          and reached_from[from] is not none
-          and depth[from] < depth[cell]
-          and layout.touches(cell, from)
-      }
+// Each cell was reached from a neighbor that's nearer to the route, so no bridge goes in a circle.
+spec fn leads_back(layout: Grid, reached_from: [Cell?], distance: [Int], order: [Cell]) -> Bool {
+  distance.size == reached_from.size and every cell in 0..reached_from.size {
+    if not order.has(cell) and reached_from[cell] is some(from) {
+      from < distance.size
+        and reached_from[from] is not none
+        and distance[from] < distance[cell]
+        and layout.touches(cell, from)
     }
+  }
+}
+
+// No way is longer than the number of cells that have been reached, so a distance can't overflow.
+spec fn are_within_reach(distance: [Int], reached_from: [Cell?]) -> Bool {
+  every moves in distance { 0 <= moves <= reached_from.count(from => from is not none) }
 }
 
 // The cells that have been reached are those that are waiting and those that have been visited.
 spec fn are_accounted_for(
   reached_from: [Cell?],
   busy: [Cell],
-  empty: [Cell],
+  empty: [Waiting],
   visited: [Cell],
 ) -> Bool {
   busy.all(cell => is_reached(reached_from, cell))
-    and empty.all(cell => is_reached(reached_from, cell))
+    and empty.all(entry => is_reached(reached_from, entry.cell))
     and every cell in 0..reached_from.size {
-      if reached_from[cell] is not none { busy.has(cell) or empty.has(cell) or visited.has(cell) }
+      if reached_from[cell] is not none {
+        busy.has(cell) or empty.any(entry => entry.cell == cell) or visited.has(cell)
+      }
     }
 }
 
