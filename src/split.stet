@@ -45,8 +45,11 @@ pub fn into_files(source: Design, hooping: Hooping) -> List<StitchFile> {
   // They sew each of its stitches and sequins once, in its color, and add none but basting.
   claim if succeeds and in_single_steps(source.holes) {
     every work: Work {
-      work.thread == basting
-        or result.sum(file => times_sewn(work, file)) == times_listed(work, source.holes, origin)
+      is_kept(
+        work,
+        times_listed(work, source.holes, origin),
+        result.sum(file => times_sewn(work, file)),
+      )
     }
   }
 
@@ -110,6 +113,11 @@ spec fn drops_on_cloth(file: StitchFile, x: Int, y: Int) -> Int {
 spec fn times_sewn(work: Work, file: StitchFile) -> Int {
   placement = file.setup.placement else return 0
   times_done(work, punctures(file.records), placement.center)
+}
+
+// A design may use the basting thread itself. None of that is lost, but a mark could repeat it.
+spec fn is_kept(work: Work, times_before: Int, times_after: Int) -> Bool {
+  if work.thread == basting { times_after >= times_before } else { times_after == times_before }
 }
 
 spec fn can_be_lined_up(files: [StitchFile]) -> Bool {
@@ -294,20 +302,23 @@ fn Part.add_marks(edit self, side: Side, hooping: Hooping, is_on_cloth: Bool) {
 
   claim every x: i32, y: i32 { @sequins_on_cloth(x, y) == (old self).sequins_on_cloth(x, y) }
   claim if in_single_steps(old @holes) {
-    in_single_steps(@holes) and every work: Work {
-      work.thread == basting or @times(work) == (old self).times(work)
-    }
+    in_single_steps(@holes)
+      and every work: Work { is_kept(work, (old self).times(work), @times(work)) }
   }
 
   crosses = marks.crosses(side, hooping)
   prove every work: Work {
-    if work.thread != basting and in_single_steps(@holes) {
-      times_listed(work, crosses + @holes, @placement.center) == @times(work)
-        and times_listed(work, @holes + crosses, @placement.center) == @times(work)
+    if in_single_steps(@holes) {
+      is_kept(work, @times(work), times_listed(work, crosses + @holes, @placement.center))
+        and is_kept(work, @times(work), times_listed(work, @holes + crosses, @placement.center))
     }
   } by {
-    cloth.other_threads_do_none(work, crosses, @placement.center)
+    if work.thread != basting {
+      cloth.other_threads_do_none(work, crosses, @placement.center)
+    }
+
     cloth.work_adds_up(work, crosses, @holes, @placement.center)
+    cloth.work_adds_up(work, @holes, crosses, @placement.center)
   }
 
   @holes = if is_on_cloth { crosses + @holes } else { @holes + crosses }

@@ -22,18 +22,16 @@ spec fn all_use_threads_up_to(parts: [Part], count: Int) -> Bool {
   parts.all(part => uses_threads_up_to(part.holes, count))
 }
 
-// Between them, the parts have just the work of these holes, besides any basting.
+// Between them, the parts have just the work of these holes.
 spec fn shares_out(parts: [Part], holes: [Hole]) -> Bool {
-  parts.all(part => in_single_steps(part.holes)) and every work: Work {
-    work.thread == basting or times_in(work, parts) == times_listed(work, holes, origin)
-  }
+  parts.all(part => in_single_steps(part.holes))
+    and every work: Work { times_in(work, parts) == times_listed(work, holes, origin) }
 }
 
 spec fn keeps_work(before: [Part], after: [Part]) -> Bool {
   if not before.all(part => in_single_steps(part.holes)) { return true }
-  after.all(part => in_single_steps(part.holes)) and every work: Work {
-    work.thread == basting or times_in(work, after) == times_in(work, before)
-  }
+  after.all(part => in_single_steps(part.holes))
+    and every work: Work { is_kept(work, times_in(work, before), times_in(work, after)) }
 }
 
 // ## Marks
