@@ -176,7 +176,12 @@ fn record_bytes(record: Record) -> [u8; 3] {
 pub fn decode(bytes: [u8]) -> StitchFile {
   claim never panics
   claim terminates
-  claim if succeeds { is_sealed(bytes) }
+
+  // This doesn't call `is_sealed`, since a slip there would then change the claim too.
+  claim if succeeds {
+    bytes.size >= 4 and bytes.le32(bytes.size - 4) == crc.crc32(0, bytes[..bytes.size - 4])
+  }
+
   claim every file: StitchFile {
     if is_sealed(bytes) and is_body_of(bytes[..bytes.size - checksum_size], file) {
       succeeds and result == file
