@@ -162,6 +162,12 @@ fn split_among_hoops(input: cli.File, options: Split) {
   // So the claim that a split sews each stitch once covers every file that it's given.
   claim before split.into_files(given, _) { in_single_steps(given.holes) }
 
+  // So the hoop that the needle stays in is the one on the command line, the right way up.
+  claim before split.into_files(_, used) {
+    2 * used.hoop.half_width == options.hoop.width * units_per_mm
+      and 2 * used.hoop.half_height == options.hoop.height * units_per_mm
+  }
+
   source = load_whole_design(input, options.jump_limit)
   hooping = Hooping { hoop: options.hoop.to_hoop(), overlap: options.overlap.units }
   files = split.into_files(source, hooping) catch _ {
