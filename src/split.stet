@@ -318,7 +318,6 @@ fn Part.add_marks(edit self, side: Side, hooping: Hooping, is_on_cloth: Bool) {
     }
 
     cloth.work_adds_up(work, crosses, @holes, @placement.center)
-    cloth.work_adds_up(work, @holes, crosses, @placement.center)
   }
 
   @holes = if is_on_cloth { crosses + @holes } else { @holes + crosses }
