@@ -1,6 +1,10 @@
 # Notes
 
 ## Open questions
+- **May a mark be basted through a sequin?** Marks ignore the design, and new ones are sewn last, so the needle can hit a sequin. Splitting examples/fan.paths for a 100x100 hoop bastes within 2.5 mm of one's center. Sliding marks clear would need the sequins' size, and sewing them first could bury them.
+- **Is there always cloth under the marks?** We take it that cloth fills the hoop. A straight line in a 130x180 hoop gets marks 45 mm to each side, which would miss a narrow strip. Closer marks would line up less exactly.
+- **Should `scale` stack sequins?** It keeps every one, even if two shrink into one place. It could merge them, or refuse.
+- **May a whole design use the basting thread?** `compile` never does, but a hand-made file can. A split keeps those stitches, and counts their thread with the marks'. It could refuse the file.
 - **What is the workshop's jump limit?** SPEC.md gives no number. It's 10 mm unless `--jump-limit` says otherwise.
 - **How large can a panel be?** The format reaches 3,276.7 mm each way from the origin, so about 6.5 m across.
 - **Does the machine tie off when it cuts, and sew down each sequin that it drops?** We take it that it does, and add no lock or tack stitches.
@@ -16,15 +20,16 @@
 7. A file reads back as it was written, and a damaged one is refused.
 
 ## Other rules
-- A jump is measured in a straight line from the last hole. One of exactly the limit isn't cut, and one that goes nowhere is left out.
+- A jump is measured in a straight line from the last hole to the next. One of exactly the limit isn't cut, and one that goes nowhere is left out.
 - A file remembers its jump limit. `mirror`, `scale` and `split` keep it unless they're given another, and work out the cuts again.
 - Every file starts with a cut and a color change, and its counts include those.
+- In a paths file, `sequin` and `circle` start a new path, as `move` does. A `line` after one goes on from there.
 - `compile` gives a place only one sequin, however many paths meet there. It doesn't know a sequin's size, so near ones may overlap.
-- `scale` keeps every sequin, even if two shrink into one place, and doesn't respace sequins or satin. It merges other holes that coincide in a row.
-- Holes are rounded to 0.1 mm, so a stitch can be slightly longer than was asked. One of over 12.7 mm on either axis is always divided.
+- `scale` doesn't respace sequins or satin. It merges plain holes that coincide in a row.
+- Holes are rounded to 0.1 mm, so a stitch can be slightly longer than was asked. One of over 12.7 mm on either axis is always divided, so the widest satin can get holes down its middle.
 - A stitch and its sequin go to the position whose center is nearest to the stitch's middle. Each position keeps the design's order, but within half a stitch of a seam, the later position's stitches lie on top.
 - A split that's refused suggests an overlap as long as the longest stitch, and a larger hoop if that overlap needs one.
 - Positions with nothing to sew are left out, unless they bridge a gap in the design. Those sew only marks. Each bridge is a shortest way from the positions so far to the nearest work that's left.
 - Marks are 4 mm crosses at a quarter and three quarters of each shared side, whatever the design has there. A design that fits one hoop gets none.
 - One position's file can't be mirrored, scaled or split, since it would no longer line up with the others.
-- An output file is replaced if it exists, unless it's the input. A split's folder has to be new or empty.
+- An output file is replaced if it exists, unless it's the input. A split's folder has to be new or empty, and can't be given as `.` or as a link.

@@ -47,7 +47,7 @@ The proofs are about a model of the machine, in src/machine.stet, and cover any 
   stitch and a jump stays a jump, except that a jump which goes nowhere is left out, and no stitch joins two colors.
 - A long move is made of steps that add up to it exactly. The only holes that are added are those of a long stitch's
   steps, which are as few as can be and keep to its line.
-- Every jump longer than the limit has a cut before it.
+- Every jump longer than the limit, from one hole to the next, has a cut before it.
 - The records of every design that a command makes pass the checks below, and turning them into bytes never crashes.
 
 **Splitting**
@@ -55,10 +55,12 @@ The proofs are about a model of the machine, in src/machine.stet, and cover any 
   design if one is outside, but it never does so when the overlap is as long as the longest stitch. That's the overlap
   that a refusal suggests. The size of hoop that it suggests is only tested.
 - Between them, the files drop each of the design's sequins once, in its place, and no others.
-- They sew each of its stitches and sequins once, in its color, and no others. This says nothing of the basting
-  thread, or of a stitch that goes nowhere. Lone holes, and the order of a position's stitches, are only tested.
+- They sew each of its stitches and sequins once, in its color, and add none but basting. Any basting of the
+  design's own is sewn at least once. This says nothing of a stitch that goes nowhere. Lone holes, and the order of a
+  position's stitches, are only tested.
 - Each file after the first starts by basting two marks, wholly in holes that an earlier file has basted. They're at
-  least half the hoop's shorter side apart, less 0.1 mm. Their shape is only tested.
+  least half the hoop's shorter side apart, less 0.1 mm. Their shape is only tested, and so is that gaps are bridged
+  by the shortest way.
 - Each file keeps the design's threads and jump limit, and working the files out never crashes.
 
 **Mirroring and scaling**
@@ -75,7 +77,8 @@ The proofs are about a model of the machine, in src/machine.stet, and cover any 
 - The holes that are read from a file are those that the machine would make.
 - A file with a wrong checksum is refused. That the checksum notices damage is only tested.
 
-It's also proved that `compile` never gives one place two sequins.
+It's also proved that `compile` never gives one hole two sequins. That paths which meet go down the same hole is only
+tested.
 
 The rest is only tested: reading paths and placing their stitches, thread estimates, the header's counts and bounds,
 that the bytes are laid out as FORMAT.md says, what's printed, that each command passes its options on and saves what
