@@ -141,8 +141,9 @@ test "a small overlap is refused only if a stitch reaches across it" {
 // The middle of each cross, on the whole design.
 fn crosses_in(holes: [Hole], center: Point) -> List<(Int, Int)> {
   holes
-    .filter(hole => hole.thread == basting and not hole.is_joined)
-    .map(hole => (center.x + hole.at.x, center.y + hole.at.y))
+    .filter(hole => hole.thread == basting)
+    .chunks(holes_in_a_cross)
+    .map(cross => (center.x + cross[0].at.x, center.y + cross[0].at.y))
 }
 
 fn expect_lined_up(files: [StitchFile]) {
@@ -151,6 +152,12 @@ fn expect_lined_up(files: [StitchFile]) {
     if turn > 0 {
       first = crosses_in(file.sewing.holes[..12], center_of(file))
       expect first.size == 2 and first[0] != first[1] and first.all(mark => sewn.has(mark))
+    }
+
+    // No stitch leads to a cross, though the needle may be there already.
+    basted = file.sewing.holes.filter(hole => hole.thread == basting)
+    for start in holes_in_a_cross..basted.size by holes_in_a_cross {
+      expect not basted[start].is_joined or basted[start].at == basted[start - 1].at
     }
 
     for mark in Set.of(crosses_in(file.sewing.holes, center_of(file))) { sewn.increment(mark) }
@@ -171,6 +178,18 @@ test "odd, even, least and greatest overlaps all keep the stitches and line up" 
   sizes = Sizes { overlap: each(40, 41, 127, 150), width: each(0, 1, 83), height: each(0, 1, 83) }
   files = into_files(source, sizes.hooping(sizes.overlap))
   expect_same_cloth(source, files)
+  expect_lined_up(files)
+}
+
+test "positions line up even if one cross ends in the middle of the next" {
+  hooping = Hooping { hoop: Hoop { half_width: 40, half_height: 79 }, overlap: 40 }
+  files = into_files(compiled("sequin 0 0; sequin 9 16"), hooping)
+  expect files.any(
+    file => file.sewing.holes
+      .filter(hole => hole.thread == basting)
+      .chunks(holes_in_a_cross)
+      .any(cross => cross[0].is_joined)
+  )
   expect_lined_up(files)
 }
 
