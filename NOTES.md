@@ -2,13 +2,6 @@
 
 ## Open questions
 - **May a mark be basted through a sequin?** Marks ignore the design, and new ones are sewn last, so the needle can hit a sequin. Splitting examples/fan.paths for a 100x100 hoop bastes within 2.5 mm of one's center. Sliding marks clear would need the sequins' size, and sewing them first could bury them.
-- **Is there always cloth under the marks?** We take it that cloth fills the hoop. A straight line in a 130x180 hoop gets marks 45 mm to each side, which would miss a narrow strip. Closer marks would line up less exactly.
-- **Should `scale` stack sequins?** It keeps every one, even if two shrink into one place. It could merge them, or refuse.
-- **May a whole design use the basting thread?** `compile` never does, but a hand-made file can. A split keeps those stitches, and counts their thread with the marks'. It could refuse the file.
-- **What is the workshop's jump limit?** SPEC.md gives no number. It's 10 mm unless `--jump-limit` says otherwise.
-- **How large can a panel be?** The format reaches 3,276.7 mm each way from the origin, so about 6.5 m across.
-- **Does the machine tie off when it cuts, and sew down each sequin that it drops?** We take it that it does, and add no lock or tack stitches.
-- **How much thread does the workshop's cloth take up?** The allowances in the estimate are guesses, and should be compared with a real spool.
 
 ## Rules that must always hold
 1. The needle never leaves the hoop, even in the middle of a jump.

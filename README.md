@@ -38,6 +38,16 @@ Mirroring and scaling are about (0, 0).
 | `circle X Y RADIUS` | Sews a circle |
 | `sequin X Y` | Drops one sequin |
 
+## Limits and assumptions
+
+- Cloth is taken to fill the hoop, since marks can lie far from the design. A narrow strip needs a backing under it.
+- `scale` keeps every sequin, even where shrinking makes them overlap or share a hole.
+- A hand-made design may use the basting thread. A split keeps those stitches, and counts their thread with the marks'.
+- The jump limit is 10 mm unless `--jump-limit` gives another.
+- A design can reach 3,276.7 mm each way from (0, 0).
+- The machine is taken to tie off at a cut and to sew down each sequin, so no lock or tack stitches are added.
+- The allowances in a thread estimate, which FORMAT.md gives, are estimates themselves.
+
 ## What's proved, and what's tested
 
 The proofs are about a model of the machine, in src/machine.stet, and cover any run that finishes.
