@@ -156,6 +156,13 @@ test "a split's files can't be changed, or mixed with another's" with scenarios 
   })
 }
 
+test "a split into . says what to give instead" with scenarios {
+  with_tool(() => {
+    result = run_command("split ribbon -o . --hoop 100x100")
+    expect result.exit_code == 3 and result.stderr.contains("new or empty folder")
+  })
+}
+
 const leaves_hoop = "a stitch on a seam would leave its hoop. An overlap of"
 
 test "a hoop or an overlap that can't work is refused" with scenarios {
