@@ -1,4 +1,5 @@
 // These tests run the real main on a simulated machine.
+import file_details
 import server/scenarios {
   CommandResult, check_all_or_nothing, check_concurrent, read_file, read_file_bytes, run_command,
   write_file,
@@ -160,6 +161,36 @@ test "a split into . says what to give instead" with scenarios {
   with_tool(() => {
     result = run_command("split ribbon -o . --hoop 100x100")
     expect result.exit_code == 3 and result.stderr.contains("new or empty folder")
+  })
+}
+
+const folder_advice = "give a new or empty folder by its own name, and not as . or a link"
+
+fn make_folders_and_links() {
+  io.make_folders("empty")
+  write_file("full/notes", "keep")
+  file_details.make_symlink("empty", "to_empty")
+  file_details.make_symlink("full", "to_full")
+  file_details.make_symlink("missing", "to_missing")
+}
+
+test "every folder that can't be used gets advice, which works if it's followed" with scenarios {
+  name =
+    each(".", "..", "empty/.", "empty/..", "to_empty", "to_full", "to_missing", "full", "ribbon")
+  out = each("", "./", "/here/") + name + each("", "/")
+  with_tool(() => {
+    make_folders_and_links()
+    expect run_command("split ribbon -o {out} --hoop 100x100")
+      == CommandResult { exit_code: 3, stderr: "stitches: \"{out}\": {folder_advice}\n" }
+    expect io.list_names("empty").is_empty() and io.list_names("full") == ["notes"]
+    expect run_command("split ribbon -o {each("empty", "new")} --hoop 100x100").exit_code == 0
+  })
+}
+
+test "a folder that can't be made for another reason keeps that reason" with scenarios {
+  with_tool(() => {
+    expect run_command("split ribbon -o no/hoops --hoop 100x100")
+      == CommandResult { exit_code: 3, stderr: "stitches: \"no/hoops\": no such file or folder\n" }
   })
 }
 
