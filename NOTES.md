@@ -25,4 +25,4 @@
 - Positions with nothing to sew are left out, unless they bridge a gap in the design. Those sew only marks. Each bridge is a shortest way from the positions so far to the nearest work that's left.
 - Marks are 4 mm crosses at a quarter and three quarters of each shared side, whatever the design has there. A design that fits one hoop gets none.
 - One position's file can't be mirrored, scaled or split, since it would no longer line up with the others.
-- An output file is replaced if it exists, unless it's the input. A split's folder has to be new or empty, and can't be given as `.` or as a link.
+- An output file is replaced if it exists, unless it's the input. A split's folder has to be new or empty, and can't be given as `.` or as a link. Its refusal says so, and exits with 3.

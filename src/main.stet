@@ -103,11 +103,18 @@ Info is cli.Cli
 // The input is wrong, as opposed to a file that couldn't be read or written.
 data Refusal { message: Text }
 
+// A split's folder can't take the place of what has this name.
+data UnusableFolder { name: Text }
+
+const folder_advice: LogLine = "give a new or empty folder by its own name, and not as . or a link"
+
 fn main() -> u8 {
   command = cli.read<Command>("stitches") catch e { return cli.report(e) }
   run(command) catch failure {
     return match failure {
       Refusal(refusal) => io.report(1, "stitches: {system.unquoted_line(refusal.message)}")
+      UnusableFolder(folder) =>
+        io.report(3, "stitches: \"{system.unquoted_line(folder.name)}\": {folder_advice}")
       io.Error(e) => io.report(3, "stitches: {e}")
       error.Error(e) => io.report(3, "stitches: {e}")
     }
@@ -175,8 +182,21 @@ fn split_among_hoops(input: cli.File, options: Split) {
     fail refuse(input, "a stitch on a seam would leave its hoop. {advice}")
   }
 
-  save_positions(files, options.out.path())
+  save_positions(files, options.out.path()) catch e {
+    // A disk that can't sync is "invalid" too, and another folder there wouldn't help.
+    if e.code == "exists" or (e.code == "invalid" and lacks_own_name(options.out.text())) {
+      fail UnusableFolder { name: options.out.text() }
+    }
+
+    fail e
+  }
+
   io.with_stdout(add => add(report.overview(files)))
+}
+
+// As in . or a/.. or /
+fn lacks_own_name(path: Str) -> Bool {
+  path.split('/').filter(name => not name.is_empty()).last() is none | some("." | "..")
 }
 
 // An overlap can be at most half of the hoop's shorter side, so a small hoop may have to grow too.

@@ -1,8 +1,8 @@
 // These tests run the real main on a simulated machine.
 import file_details
 import server/scenarios {
-  CommandResult, check_all_or_nothing, check_concurrent, read_file, read_file_bytes, run_command,
-  write_file,
+  CommandResult, check_all_or_nothing, check_concurrent, main_host, read_file, read_file_bytes,
+  run_command, write_file,
 }
 
 const ribbon = "thread gold\nrunning 10\nmove 0 0\nline 20 0\nmove 20 8\nline 0 8\n"
@@ -115,6 +115,7 @@ test "a jump limit that a file can't hold is refused" with scenarios {
   })
 }
 
+const give_a_folder = "give a new or empty folder by its own name, and not as . or a link"
 const split_ribbon = "split ribbon -o hoops --hoop 16x16 --overlap 4"
 
 test "split writes a file for each position, and a plan" with scenarios {
@@ -148,7 +149,7 @@ test "a split's files can't be changed, or mixed with another's" with scenarios 
   with_tool(() => {
     expect run_command(split_ribbon).exit_code == 0
     expect run_command("split ribbon -o hoops --hoop 100x100")
-      == CommandResult { exit_code: 3, stderr: "stitches: \"hoops\": it already exists\n" }
+      == CommandResult { exit_code: 3, stderr: "stitches: \"hoops\": {give_a_folder}\n" }
     for command in ["mirror", "scale --percent 200", "split --hoop 50x50"] {
       expect run_command("{command} hoops/hoop-01.stitch -o out") == refused(
         "hoops/hoop-01.stitch: it's one position of a split. Change the whole design, and split that"
@@ -164,8 +165,6 @@ test "a split into . says what to give instead" with scenarios {
   })
 }
 
-const folder_advice = "give a new or empty folder by its own name, and not as . or a link"
-
 fn make_folders_and_links() {
   io.make_folders("empty")
   write_file("full/notes", "keep")
@@ -180,8 +179,15 @@ test "every folder that can't be used gets advice, which works if it's followed"
   out = each("", "./", "/here/") + name + each("", "/")
   with_tool(() => {
     make_folders_and_links()
+    if out.ends_with("empty/./") {
+      // This spelling names the empty folder itself.
+      expect run_command("split ribbon -o {out} --hoop 100x100").exit_code == 0
+      expect io.list_names("empty") == ["hoop-01.stitch", "plan.txt"]
+      return
+    }
+
     expect run_command("split ribbon -o {out} --hoop 100x100")
-      == CommandResult { exit_code: 3, stderr: "stitches: \"{out}\": {folder_advice}\n" }
+      == CommandResult { exit_code: 3, stderr: "stitches: \"{out}\": {give_a_folder}\n" }
     expect io.list_names("empty").is_empty() and io.list_names("full") == ["notes"]
     expect run_command("split ribbon -o {each("empty", "new")} --hoop 100x100").exit_code == 0
   })
@@ -191,6 +197,9 @@ test "a folder that can't be made for another reason keeps that reason" with sce
   with_tool(() => {
     expect run_command("split ribbon -o no/hoops --hoop 100x100")
       == CommandResult { exit_code: 3, stderr: "stitches: \"no/hoops\": no such file or folder\n" }
+    main_host().edit_disk(disk => { disk.free_bytes = 0 })
+    full = run_command("split ribbon -o hoops --hoop 100x100")
+    expect full.exit_code == 3 and not full.stderr.contains(give_a_folder)
   })
 }
 
