@@ -199,6 +199,20 @@ test "a mark is a 4 mm cross" {
     == [(-420, -250), (-380, -250), (-400, -250), (-400, -270), (-400, -230)]
 }
 
+const fan: [u8] = embed "../examples/fan.paths"
+
+test "no mark is basted through one of the fan's sequins" {
+  source = paths.compile(fan.utf8() else panic("it's text"), 100)
+  sequins = source.holes.filter(hole => hole.has_sequin)
+  for file in into_files(source, Hooping { ..square, overlap: 150 }) {
+    center = center_of(file)
+    for hole in file.sewing.holes.filter(hole => hole.thread == basting) {
+      at = Point { x: center.x + hole.at.x, y: center.y + hole.at.y }
+      for sequin in sequins { expect at.distance_to(sequin.at) >= 30.0 }
+    }
+  }
+}
+
 test "an empty position between two motifs sews only marks" {
   files = into_files(compiled("sequin 0 0; sequin 260 0"), square)
   expect files.map(file => file.count(:sequin)) == [1, 0, 1]
