@@ -107,6 +107,14 @@ pub spec fn on_cloth(offset: Offset, center: Point) -> Offset {
   Offset { x: center.x + offset.x, y: center.y + offset.y }
 }
 
+// It's at least that far, in a straight line, from the center of each of these holes' sequins.
+pub spec fn is_off_sequins(place: Offset, holes: [Hole], clearance: Int) -> Bool {
+  every hole in holes {
+    (dx, dy) = (place.x - hole.at.x, place.y - hole.at.y)
+    not hole.has_sequin or dx * dx + dy * dy >= clearance * clearance
+  }
+}
+
 pub spec fn times_listed(work: Work, holes: [Hole], center: Point) -> Int {
   times_done(work, as_listed(holes), center)
 }

@@ -8,6 +8,9 @@ import ./machine { Offset }
 
 const arm = min_overlap / 2
 
+// How far a mark's holes have to be from the center of every sequin.
+pub const default_clearance = 30
+
 pub const holes_in_a_cross = 6
 pub const holes_on_a_side = 2 * holes_in_a_cross
 

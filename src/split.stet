@@ -56,6 +56,13 @@ pub fn into_files(source: Design, hooping: Hooping) -> List<StitchFile> {
   // Each file after the first can be lined up with one that comes before it.
   claim if succeeds and in_single_steps(source.holes) { can_be_lined_up(result) }
 
+  // No mark has a hole too near a sequin, whichever file drops it.
+  claim if succeeds and in_single_steps(source.holes) {
+    every file in result {
+      marks_miss_sequins(file, source.holes, marks.default_clearance)
+    }
+  }
+
   // A design is never refused if the overlap is as long as its stitches.
   claim if stitches_fit(source.holes, hooping.overlap) { succeeds }
 
@@ -141,6 +148,21 @@ spec fn bastes(file: StitchFile, place: Offset) -> Bool {
   placement = file.setup.placement else return false
   punctures(file.records)
     .any(made => made.thread == basting and on_cloth(made.at, placement.center) == place)
+}
+
+spec fn marks_miss_sequins(file: StitchFile, holes: [Hole], clearance: Int) -> Bool {
+  placement = file.setup.placement else return false
+  every made in punctures(file.records) {
+    if made.thread == basting {
+      may_baste(on_cloth(made.at, placement.center), holes, clearance)
+    }
+  }
+}
+
+// A design's own basting stays where it is. Any other is a mark's.
+spec fn may_baste(place: Offset, holes: [Hole], clearance: Int) -> Bool {
+  holes.any(own => own.thread == basting and offset_of(own.at) == place)
+    or cloth.is_off_sequins(place, holes, clearance)
 }
 
 // An overlap of this size is always enough.
