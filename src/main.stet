@@ -8,6 +8,7 @@ import ./cloth { in_single_steps }
 import ./design { Design }
 import ./geometry { Hoop, Length, Millimeters, in_mm, units_per_mm }
 import ./grid { Hooping, min_overlap }
+import ./marks
 import ./paths
 import ./report
 import ./split
@@ -41,10 +42,11 @@ data Scale {
 }
 
 data Split {
-  out: cli.File,              // a new or empty folder for the files
-  hoop: HoopSize,             // the area that the needle can reach, such as 130x180
-  overlap: Millimeters = 15,  // how much cloth neighboring positions share
-  jump_limit: JumpLimit?,     // use this in place of the file's limit
+  out: cli.File,                      // a new or empty folder for the files
+  hoop: HoopSize,                     // the area that the needle can reach, such as 130x180
+  overlap: Millimeters = 15,          // how much cloth neighboring positions share
+  mark_clearance: MarkClearance = 3,  // how far marks keep from the center of every sequin
+  jump_limit: JumpLimit?,             // use this in place of the file's limit
 }
   where min_overlap <= overlap.units <= min(hoop.width, hoop.height) * units_per_mm / 2,
     "--overlap has to be from 4 to half of the hoop's shorter side"
@@ -55,6 +57,7 @@ data Info {
 
 type JumpLimit = Millimeters where 0 <= it <= 6553.4, "has to be from 0 to 6553.4"
 type StitchLength = Millimeters where 0.1 <= it <= 12.7, "has to be from 0.1 to 12.7"
+type MarkClearance = Millimeters where 0 <= it <= 20, "has to be from 0 to 20"
 type HoopSide = Int where 8 <= it <= 6553
 
 data HoopSize { width: HoopSide, height: HoopSide }
@@ -95,6 +98,7 @@ Split is cli.Cli {
   out as "-o --out FOLDER",
   hoop as "--hoop WxH",
   overlap as "--overlap MM",
+  mark_clearance as "--mark-clearance MM",
   jump_limit as "--jump-limit MM"
 }
 
@@ -167,19 +171,27 @@ fn scale(input: cli.File, options: Scale) {
 
 fn split_among_hoops(input: cli.File, options: Split) {
   // So the claim that a split sews each stitch once covers every file that it's given.
-  claim before split.into_files(given, _) { in_single_steps(given.holes) }
+  claim before split.into_files(given, _, _) { in_single_steps(given.holes) }
 
   // So the hoop that the needle stays in is the one on the command line, the right way up.
-  claim before split.into_files(_, used) {
+  claim before split.into_files(_, used, _) {
     2 * used.hoop.half_width == options.hoop.width * units_per_mm
       and 2 * used.hoop.half_height == options.hoop.height * units_per_mm
   }
 
+  // And so is the clearance that the marks keep.
+  claim before split.into_files(_, _, kept) { kept == options.mark_clearance.units }
+
   source = load_whole_design(input, options.jump_limit)
   hooping = Hooping { hoop: options.hoop.to_hoop(), overlap: options.overlap.units }
-  files = split.into_files(source, hooping) catch _ {
-    advice = overlap_advice(split.longest_stitch_span(source.holes), options.hoop)
-    fail refuse(input, "a stitch on a seam would leave its hoop. {advice}")
+  files = split.into_files(source, hooping, options.mark_clearance.units) catch e {
+    fail refuse(input, match e {
+      split.OverlapTooSmall(_) => "a stitch on a seam would leave its hoop. "
+        + overlap_advice(split.longest_stitch_span(source.holes), options.hoop)
+      marks.NoClearPlace(cross) =>
+        "the mark at {cross.describe()} can't be moved clear of the sequins. "
+          + "Leave a gap in the sequins there, or give a larger --overlap or a smaller --mark-clearance"
+    })
   }
 
   save_positions(files, options.out.path()) catch e {

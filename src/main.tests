@@ -230,6 +230,101 @@ test "a refused split's advice works when it's followed" with scenarios {
   })
 }
 
+// The middle sequin is where the upper cross usually goes.
+fn with_three_sequins(scene: fn()) {
+  with_tool(() => {
+    write_file("a.paths", "thread gold\nsequin -80 -25\nsequin 0 25\nsequin 80 25\n")
+    expect run_command("compile a.paths -o a") == CommandResult {}
+    scene()
+  })
+}
+
+const two_positions = """
+  2 positions of a 100.0 x 100.0 mm hoop, with 3 sequins
+
+  1  2
+
+  Estimated thread in all
+    gold #ffd700       0.10 m
+    basting for marks  0.23 m
+  """
+
+test "a cross moves off a sequin, to the same place in both files" with scenarios {
+  with_three_sequins(() => {
+    expect run_command("split a -o clear --hoop 100x100") == printed(two_positions)
+    expect run_command("info clear/hoop-01.stitch") == printed("""
+      Size           82.0 x 56.9 mm
+      Bounds         (-37.5, -27.0) to (44.5, 29.9)
+      Stitches       12
+      Sequins        1
+      Jump steps     15
+      Cuts           3
+      Color changes  2
+      Jump limit     10.0 mm
+      Hoop           100.0 x 100.0 mm, centered on (-42.5, 0.0)
+      Estimated thread
+        gold #ffd700       0.04 m
+        basting for marks  0.12 m
+      """)
+    expect run_command("info clear/hoop-02.stitch") == printed("""
+      Size           84.9 x 56.9 mm
+      Bounds         (-47.4, -27.0) to (37.5, 29.9)
+      Stitches       12
+      Sequins        2
+      Jump steps     17
+      Cuts           4
+      Color changes  2
+      Jump limit     10.0 mm
+      Hoop           100.0 x 100.0 mm, centered on (42.5, 0.0)
+      Estimated thread
+        basting for marks  0.12 m
+        gold #ffd700       0.07 m
+      """)
+  })
+}
+
+test "with no clearance, a cross stays on a sequin" with scenarios {
+  with_three_sequins(() => {
+    expect run_command("split a -o plain --hoop 100x100 --mark-clearance 0")
+      == printed(two_positions)
+    expect run_command("info plain/hoop-02.stitch") == printed("""
+      Size           82.0 x 54.0 mm
+      Bounds         (-44.5, -27.0) to (37.5, 27.0)
+      Stitches       12
+      Sequins        2
+      Jump steps     16
+      Cuts           4
+      Color changes  2
+      Jump limit     10.0 mm
+      Hoop           100.0 x 100.0 mm, centered on (42.5, 0.0)
+      Estimated thread
+        basting for marks  0.12 m
+        gold #ffd700       0.07 m
+      """)
+  })
+}
+
+test "a cross with no clear place is refused, with advice that works" with scenarios {
+  with_three_sequins(() => {
+    expect run_command("split a -o tight --hoop 100x60 --mark-clearance 10") == refused(
+      "a: the mark at (0.0, 15.0) can't be moved clear of the sequins. Leave a gap in the sequins "
+        + "there, or give a larger --overlap or a smaller --mark-clearance"
+    )
+    expect not io.exists("tight")
+    advised = each("--mark-clearance 10 --overlap 30", "--mark-clearance 8")
+    expect run_command("split a -o tight --hoop 100x60 {advised}").exit_code == 0
+  })
+}
+
+test "a clearance is from 0 to 20, in steps of 0.1" with scenarios {
+  (clearance, exit_code) =
+    each(("0.1", 0), ("20", 0), ("-0.1", 2), ("20.1", 2), ("2.55", 2), ("wide", 2))
+  with_tool(() => {
+    expect run_command("{split_ribbon} --mark-clearance {clearance}").exit_code == exit_code
+    expect io.exists("hoops") == (exit_code == 0)
+  })
+}
+
 test "each kind of failure has its exit code, and writes nothing" with scenarios {
   with_tool(() => {
     write_file("bad", "thread red\nknit 1\n")

@@ -8,7 +8,9 @@ import ./design {
 import ./geometry { Bounds, Hoop, Length, Point, origin }
 import ./grid { Cell, Grid, Hooping, Side }
 import ./machine { Offset, drops_at, long_jumps_are_cut, punctures, stays_in }
-import ./marks { are_well_apart, holes_in_a_cross, holes_on_a_side }
+import ./marks {
+  Clearance, NoClearPlace, Sequins, are_well_apart, holes_in_a_cross, holes_on_a_side,
+}
 import ./route
 import ./stitch_file { StitchFile }
 
@@ -16,7 +18,7 @@ import ./stitch_file { StitchFile }
 pub data OverlapTooSmall {}
 
 // Returns a file for each position, in the order that they should be sewn.
-pub fn into_files(source: Design, hooping: Hooping) -> List<StitchFile> {
+pub fn into_files(source: Design, hooping: Hooping, clearance: Clearance) -> List<StitchFile> {
   proved require source.is_valid()
   claim never panics
   claim if succeeds {
@@ -58,20 +60,20 @@ pub fn into_files(source: Design, hooping: Hooping) -> List<StitchFile> {
 
   // No mark has a hole too near a sequin, whichever file drops it.
   claim if succeeds and in_single_steps(source.holes) {
-    every file in result {
-      marks_miss_sequins(file, source.holes, marks.default_clearance)
-    }
+    every file in result { marks_miss_sequins(file, source.holes, clearance) }
   }
 
-  // A design is never refused if the overlap is as long as its stitches.
-  claim if stitches_fit(source.holes, hooping.overlap) { succeeds }
+  // If the overlap is as long as its stitches, a design can only be refused for its marks.
+  claim if stitches_fit(source.holes, hooping.overlap) { succeeds or fails NoClearPlace { .. } }
 
   // So the overlap that a refusal suggests really is enough.
-  claim if hooping.overlap >= longest_stitch_span(source.holes) { succeeds }
+  claim if hooping.overlap >= longest_stitch_span(source.holes) {
+    succeeds or fails NoClearPlace { .. }
+  }
 
   layout = grid.covering(bounds_of(source.holes), hooping)
   var parts = divide(source.holes, layout, hooping.hoop)
-  schedule(edit parts, layout, hooping)
+  schedule(edit parts, layout, hooping, Sequins(source.holes, clearance))
   spec unsorted = parts
   parts.sort_by(part => part.turn)
   proof sorting_puts_marks_first(unsorted, parts)
@@ -237,10 +239,10 @@ fn other_end(holes: [Hole], index: Size) -> Point {
 }
 
 // Gives a turn to each part that's needed, and marks for the neighbors that are needed too.
-fn schedule(edit parts: List<Part>, layout: Grid, hooping: Hooping) {
+fn schedule(edit parts: List<Part>, layout: Grid, hooping: Hooping, sequins: Sequins) {
   proved require parts.all(part => part.placement.hoop == hooping.hoop)
   proved require fill_grid(parts, layout) and layout.is_spaced_for(hooping)
-  claim is_schedule(parts)
+  claim if succeeds { is_schedule(parts) }
   claim parts.all(part => part.placement.hoop == hooping.hoop)
   claim every count: Size {
     if all_use_threads_up_to(old parts, count) { all_use_threads_up_to(parts, count) }
@@ -260,7 +262,7 @@ fn schedule(edit parts: List<Part>, layout: Grid, hooping: Hooping) {
   for cell in 0..parts.size {
     // Each part so far has its turn, and its marks on every side.
     invariant every done in 0..cell {
-      is_marked(parts[done], done, Side.all, turns, layout, hooping)
+      is_marked(parts[done], done, Side.all, turns, layout, hooping, sequins)
     }
 
     turn = turns[cell] else continue
@@ -271,20 +273,20 @@ fn schedule(edit parts: List<Part>, layout: Grid, hooping: Hooping) {
       }
 
       invariant every done in 0..cell {
-        is_marked(parts[done], done, Side.all, turns, layout, hooping)
+        is_marked(parts[done], done, Side.all, turns, layout, hooping, sequins)
       }
 
-      invariant is_marked(parts[cell], cell, Side.all[..tried], turns, layout, hooping)
+      invariant is_marked(parts[cell], cell, Side.all[..tried], turns, layout, hooping, sequins)
       invariant keeps_work(old parts, parts)
       invariant every x: i32, y: i32 { sequins_in(parts, x, y) == sequins_in(old parts, x, y) }
 
       if layout.neighbor(cell, side) is some(next) and turns[next] is some(next_turn) {
-        parts[cell].add_marks(side, hooping, is_on_cloth: next_turn < turn)
+        parts[cell].add_marks(side, hooping, sequins, is_on_cloth: next_turn < turn)
       }
     }
   }
 
-  proof marks_make_a_schedule(parts, order, turns, layout, hooping)
+  proof marks_make_a_schedule(parts, order, turns, layout, hooping, sequins)
 }
 
 // What one position sews. Its holes are measured from the hoop's center.
@@ -307,15 +309,19 @@ fn Part.add(edit self, hole: Hole) {
 }
 
 // Marks that are already on the cloth are matched first. New ones come last, so nothing hides them.
-fn Part.add_marks(edit self, side: Side, hooping: Hooping, is_on_cloth: Bool) {
+fn Part.add_marks(edit self, side: Side, hooping: Hooping, sequins: Sequins, is_on_cloth: Bool) {
   proved require @placement.hoop == hooping.hoop
   claim @placement == old @placement and @turn == old @turn
-  claim @has_marks(side, hooping) and (@starts_on_marks(side, hooping) or not is_on_cloth)
+  claim if succeeds {
+    @has_marks(side, hooping, sequins)
+      and (@starts_on_marks(side, hooping, sequins) or not is_on_cloth)
+  }
+
   claim every other: Side {
-    (@has_marks(other, hooping) or not (old self).has_marks(other, hooping))
-      and (@starts_on_marks(other, hooping)
+    (@has_marks(other, hooping, sequins) or not (old self).has_marks(other, hooping, sequins))
+      and (@starts_on_marks(other, hooping, sequins)
         or is_on_cloth
-        or not (old self).starts_on_marks(other, hooping))
+        or not (old self).starts_on_marks(other, hooping, sequins))
   }
 
   claim every count: Size {
@@ -328,7 +334,7 @@ fn Part.add_marks(edit self, side: Side, hooping: Hooping, is_on_cloth: Bool) {
       and every work: Work { is_kept(work, (old self).times(work), @times(work)) }
   }
 
-  crosses = marks.crosses(side, hooping)
+  crosses = marks.crosses(@placement.center, side, hooping, sequins)
   prove every work: Work {
     if in_single_steps(@holes) {
       is_kept(work, @times(work), times_listed(work, crosses + @holes, @placement.center))

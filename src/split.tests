@@ -2,6 +2,7 @@ import ./design { ThreadNumber, basting }
 import ./paths
 
 const square = Hooping { hoop: Hoop { half_width: 500, half_height: 500 }, overlap: 200 }
+const clearance = 30
 
 fn compiled(lines: Str) -> Design { paths.compile("thread red; {lines}".replace(";", "\n"), 100) }
 
@@ -69,19 +70,30 @@ fn drawn(strokes: [Stroke]) -> Design {
 type Overlap = Int where 40 <= it <= 300
 
 // The hoop is this much larger than the overlap needs.
-data Sizes { overlap: Overlap, width: Spare, height: Spare }
+data Sizes { overlap: Overlap, width: Spare, height: Spare, clearance: Clearance = 30 }
 
 fn Sizes.hooping(self, overlap: Length) -> Hooping {
   Hooping { hoop: Hoop { half_width: overlap + @width, half_height: overlap + @height }, overlap }
 }
 
 // If the overlap is refused, this takes the one that's advised.
-fn split_to_fit(source: Design, sizes: Sizes) -> List<StitchFile> {
-  into_files(source, sizes.hooping(sizes.overlap)) catch _ {
+fn workable_hooping(source: Design, sizes: Sizes) -> Hooping {
+  _ = into_files(source, sizes.hooping(sizes.overlap), 0) catch OverlapTooSmall(_) {
     enough = longest_stitch_span(source.holes)
     expect sizes.overlap < enough <= 127
-    into_files(source, sizes.hooping(enough))
+    return sizes.hooping(enough)
   }
+
+  sizes.hooping(sizes.overlap)
+}
+
+// If a mark has no clear place, this does without a clearance.
+fn split_if_clear(source: Design, hooping: Hooping, wanted: Clearance) -> List<StitchFile> {
+  into_files(source, hooping, wanted) catch NoClearPlace(_) { into_files(source, hooping, 0) }
+}
+
+fn split_to_fit(source: Design, sizes: Sizes) -> List<StitchFile> {
+  split_if_clear(source, workable_hooping(source, sizes), sizes.clearance)
 }
 
 test "the files sew each stitch and sequin once, in its color" (
@@ -116,14 +128,14 @@ test "each position keeps the design's order" (strokes: List<Stroke>, sizes: Siz
 
 test "a sequin where four positions meet is dropped once" {
   source = compiled("sequins 10; move 0 90; line 180 90; move 90 0; line 90 180")
-  files = into_files(source, square)
+  files = into_files(source, square, clearance)
   expect files.sum(file => file.count(:sequin)) == 37
   expect_same_cloth(source, files)
 }
 
 test "a design that fits is centered in one hoop" {
-  [file] =
-    into_files(compiled("move 200 200; line 300 300"), square) else panic("expected one file")
+  [file] = into_files(compiled("move 200 200; line 300 300"), square, clearance)
+    else panic("expected one file")
   expect center_of(file) == Point { x: 2500, y: 2500 }
   expect file.sewing.holes[0].at == Point { x: -500, y: -500 }
 }
@@ -131,11 +143,11 @@ test "a design that fits is centered in one hoop" {
 test "a small overlap is refused only if a stitch reaches across it" {
   narrow = Hooping { ..square, overlap: 40 }
   ends = "sequin 0 0; sequin 180 0; running 12"
-  expect into_files(compiled("{ends}; move 14 0; line 26 0"), narrow).size == 2
+  expect into_files(compiled("{ends}; move 14 0; line 26 0"), narrow, clearance).size == 2
   across = compiled("{ends}; move 84 0; line 96 0")
-  expect into_files(across, narrow) fails OverlapTooSmall {}
+  expect into_files(across, narrow, clearance) fails OverlapTooSmall {}
   expect longest_stitch_span(across.holes) == 120
-  expect into_files(across, Hooping { ..square, overlap: 120 }).size == 2
+  expect into_files(across, Hooping { ..square, overlap: 120 }, clearance).size == 2
 }
 
 // The middle of each cross, on the whole design.
@@ -176,14 +188,14 @@ test "each later position starts on two marks that are there, and every mark is 
 test "odd, even, least and greatest overlaps all keep the stitches and line up" {
   source = compiled("running 4; circle 0 0 30; thread blue; sequins 4; circle 5 0 9; sequin 70 -70")
   sizes = Sizes { overlap: each(40, 41, 127, 150), width: each(0, 1, 83), height: each(0, 1, 83) }
-  files = into_files(source, sizes.hooping(sizes.overlap))
+  files = split_if_clear(source, sizes.hooping(sizes.overlap), each(0, clearance))
   expect_same_cloth(source, files)
   expect_lined_up(files)
 }
 
 test "positions line up even if one cross ends in the middle of the next" {
   hooping = Hooping { hoop: Hoop { half_width: 40, half_height: 79 }, overlap: 40 }
-  files = into_files(compiled("sequin 0 0; sequin 9 16"), hooping)
+  files = into_files(compiled("sequin 0 0; sequin 9 16"), hooping, clearance)
   expect files.any(
     file => file.sewing.holes
       .filter(hole => hole.thread == basting)
@@ -194,7 +206,7 @@ test "positions line up even if one cross ends in the middle of the next" {
 }
 
 test "a mark is a 4 mm cross" {
-  files = into_files(compiled("sequin 0 0; sequin 180 0"), square)
+  files = into_files(compiled("sequin 0 0; sequin 180 0"), square, clearance)
   expect files[1].sewing.holes[1..6].map(hole => (Int(hole.at.x), Int(hole.at.y)))
     == [(-420, -250), (-380, -250), (-400, -250), (-400, -270), (-400, -230)]
 }
@@ -204,7 +216,7 @@ const fan: [u8] = embed "../examples/fan.paths"
 test "no mark is basted through one of the fan's sequins" {
   source = paths.compile(fan.utf8() else panic("it's text"), 100)
   sequins = source.holes.filter(hole => hole.has_sequin)
-  for file in into_files(source, Hooping { ..square, overlap: 150 }) {
+  for file in into_files(source, Hooping { ..square, overlap: 150 }, clearance) {
     center = center_of(file)
     for hole in file.sewing.holes.filter(hole => hole.thread == basting) {
       at = Point { x: center.x + hole.at.x, y: center.y + hole.at.y }
@@ -214,7 +226,7 @@ test "no mark is basted through one of the fan's sequins" {
 }
 
 test "an empty position between two motifs sews only marks" {
-  files = into_files(compiled("sequin 0 0; sequin 260 0"), square)
+  files = into_files(compiled("sequin 0 0; sequin 260 0"), square, clearance)
   expect files.map(file => file.count(:sequin)) == [1, 0, 1]
   expect crosses_in(files[1].sewing.holes, center_of(files[1]))
     == [(900, -250), (900, 250), (1700, -250), (1700, 250)]
@@ -222,7 +234,7 @@ test "an empty position between two motifs sews only marks" {
 
 test "far motifs that are near each other share one bridge" {
   source = compiled("sequin 0 0; sequin 600 600; sequin 500 700; sequin 400 800")
-  files = into_files(source, Hooping { ..square, overlap: 150 })
+  files = into_files(source, Hooping { ..square, overlap: 150 }, clearance)
 
   // The nearest is 13 positions from the first, and each of the others is 2 more.
   expect files.size == 18
@@ -232,5 +244,5 @@ test "a design can reach the corners of the format's range" {
   source = compiled("sequin -3276.7 -3276.7; sequin 3276.7 3276.7")
   half = each(5000, 32_766, 32_767)
   hooping = Hooping { hoop: Hoop { half_width: half, half_height: half }, overlap: each(40, half) }
-  expect_same_cloth(source, into_files(source, hooping))
+  expect_same_cloth(source, into_files(source, hooping, clearance))
 }

@@ -36,12 +36,14 @@ spec fn keeps_work(before: [Part], after: [Part]) -> Bool {
 
 // ## Marks
 
-spec fn Part.has_marks(self, side: Side, hooping: Hooping) -> Bool {
-  every hole in marks.crosses(side, hooping) { @holes.has(hole) }
+spec fn Part.has_marks(self, side: Side, hooping: Hooping, sequins: Sequins) -> Bool {
+  marks.crosses(@placement.center, side, hooping, sequins) returns crosses
+    and every hole in crosses { @holes.has(hole) }
 }
 
-spec fn Part.starts_on_marks(self, side: Side, hooping: Hooping) -> Bool {
-  marks.crosses(side, hooping).is_prefix_of(@holes)
+spec fn Part.starts_on_marks(self, side: Side, hooping: Hooping, sequins: Sequins) -> Bool {
+  marks.crosses(@placement.center, side, hooping, sequins) returns crosses
+    and crosses.is_prefix_of(@holes)
 }
 
 // This is `starts_on_marks_of`, for parts.
@@ -65,14 +67,21 @@ spec fn Part.place_of(self, hole: Hole) -> Offset {
   on_cloth(offset_of(hole.at), @placement.center)
 }
 
-proof fn shared_marks_line_up(part: Part, earlier: Part, side: Side, hooping: Hooping) {
+proof fn shared_marks_line_up(
+  part: Part,
+  earlier: Part,
+  side: Side,
+  hooping: Hooping,
+  sequins: Sequins,
+) {
   require part.placement.hoop == hooping.hoop
   require grid.are_a_stride_apart(part.placement.center, earlier.placement.center, side, hooping)
-  require part.starts_on_marks(side, hooping), earlier.has_marks(side.opposite(), hooping)
+  require part.starts_on_marks(side, hooping, sequins),
+    earlier.has_marks(side.opposite(), hooping, sequins)
   claim part.follows(earlier) and not earlier.holes.is_empty()
 
   marks.neighbors_sew_the_same_crosses(
-    part.placement.center, earlier.placement.center, side, hooping,
+    part.placement.center, earlier.placement.center, side, hooping, sequins,
   )
 }
 
@@ -98,15 +107,16 @@ spec fn is_marked(
   turns: [Int?],
   layout: Grid,
   hooping: Hooping,
+  sequins: Sequins,
 ) -> Bool {
   turn = (turns.get(cell) else none) else return true
   part.turn == turn and every side in sides {
     if turn_beside(cell, side, turns, layout) is some(other_turn) {
-      part.has_marks(side, hooping)
+      part.has_marks(side, hooping, sequins)
         and (other_turn >= turn or any first in Side.all {
           turn_beside(cell, first, turns, layout) is some(first_turn)
             and first_turn < turn
-            and part.starts_on_marks(first, hooping)
+            and part.starts_on_marks(first, hooping, sequins)
         })
     }
   }
@@ -132,13 +142,14 @@ proof fn marks_make_a_schedule(
   turns: [Int?],
   layout: Grid,
   hooping: Hooping,
+  sequins: Sequins,
 ) {
   require fill_grid(parts, layout), layout.is_spaced_for(hooping), turns.size == parts.size
   require route.is_route(layout, order), are_turns_of(turns, order)
   require every cell, part in parts {
     part.placement.hoop == hooping.hoop
       and (turns[cell] is not none or part.holes.is_empty())
-      and is_marked(part, cell, Side.all, turns, layout, hooping)
+      and is_marked(part, cell, Side.all, turns, layout, hooping, sequins)
   }
 
   claim is_schedule(parts)
@@ -161,12 +172,12 @@ proof fn marks_make_a_schedule(
     if Side.all.first_where(
       side => turn_beside(cell, side, turns, layout) is some(turn)
         and turn < part.turn
-        and part.starts_on_marks(side, hooping)
+        and part.starts_on_marks(side, hooping, sequins)
     ) is some(side) and layout.neighbor(cell, side) is some(next) {
       grid.neighbors_face_each_other(layout, cell, side)
       grid.neighbors_overlap(layout, hooping, cell, side)
       prove turn_beside(next, side.opposite(), turns, layout) == part.turn
-      shared_marks_line_up(part, parts[next], side, hooping)
+      shared_marks_line_up(part, parts[next], side, hooping, sequins)
       prove comes_after(part, parts[next])
     }
   }
