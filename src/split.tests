@@ -246,3 +246,151 @@ test "a design can reach the corners of the format's range" {
   hooping = Hooping { hoop: Hoop { half_width: half, half_height: half }, overlap: each(40, half) }
   expect_same_cloth(source, into_files(source, hooping, clearance))
 }
+
+// ## A slow model of where the crosses go. All of its places are on the whole design.
+
+type Place = (Int, Int)
+
+fn holes_of_cross(middle: Place) -> List<Place> {
+  (x, y) = middle
+  [(x, y), (x - 20, y), (x + 20, y), (x, y), (x, y - 20), (x, y + 20)]
+}
+
+fn squared_distance(from: Place, to: Place) -> Int {
+  (to.0 - from.0).pow(2) + (to.1 - from.1).pow(2)
+}
+
+// One of the crosses between the hoops at `here` and `there`.
+data Mark { usual: Place, here: Point, there: Point }
+
+// Each file's marks in sewing order, for positions at these centers.
+fn usual_marks(centers: [Point], hooping: Hooping) -> List<List<Mark>> {
+  (width, height) = (hooping.hoop.half_width, hooping.hoop.half_height)
+  (across, up) = (2 * width - hooping.overlap, 2 * height - hooping.overlap)
+  List.filled_by(centers.size, turn => {
+    here = centers[turn]
+    var own = List<Mark>()
+    for (dx, dy) in [(across, 0), (-across, 0), (0, up), (0, -up)] {
+      other = centers.find_where(at => at.x == here.x + dx and at.y == here.y + dy) else continue
+      (x, y) = (here.x + (dx + 1).floor_div(2), here.y + (dy + 1).floor_div(2))
+      pair = [-1, 1].map(sign => Mark {
+        usual: if dy == 0 { (x, y + sign * (height / 2)) } else { (x + sign * (width / 2), y) },
+        here,
+        there: centers[other],
+      })
+
+      own = if other < turn { pair + own } else { own + pair }
+    }
+
+    own
+  })
+}
+
+fn Mark.allows(self, middle: Place, hoop: Hoop) -> Bool {
+  (usual, moved) = if @here.y == @there.y {
+    (@usual.1 - @here.y, middle.1 - @here.y)
+  } else {
+    (@usual.0 - @here.x, middle.0 - @here.x)
+  }
+
+  moved.sign() == usual.sign()
+    and moved.abs() >= usual.abs()
+    and holes_of_cross(middle).all(
+      ((x, y)) => hoop.holds(x - @here.x, y - @here.y) and hoop.holds(x - @there.x, y - @there.y)
+    )
+}
+
+// Tries every place that the two hoops share.
+fn Mark.best_place(self, hoop: Hoop, sequins: [Place], wanted: Int) -> Place? {
+  var best: Place? = none
+  for y in max(@here.y, @there.y) - hoop.half_height..min(@here.y, @there.y) + hoop.half_height {
+    for x in max(@here.x, @there.x) - hoop.half_width..min(@here.x, @there.x) + hoop.half_width {
+      is_nearer = best is none
+        or (best is some(found)
+          and squared_distance(@usual, (x, y)) < squared_distance(@usual, found))
+      if is_nearer
+          and @allows((x, y), hoop)
+          and holes_of_cross((x, y))
+            .all(hole => sequins.all(sequin => squared_distance(hole, sequin) >= wanted * wanted)) {
+        best = (x, y)
+      }
+    }
+  }
+
+  best
+}
+
+// Where each file goes, and what it sews apart from marks.
+fn without_marks(files: [StitchFile]) -> List<(Point, List<Hole>)> {
+  files.map(file => (center_of(file), file.sewing.holes.filter(hole => hole.thread != basting)))
+}
+
+fn expect_modeled_marks(source: Design, hooping: Hooping, wanted: Clearance) {
+  plain = into_files(source, hooping, 0)
+  sequins: List<Place> =
+    source.holes.filter(hole => hole.has_sequin).map(hole => (Int(hole.at.x), Int(hole.at.y)))
+  usual = usual_marks(plain.map(center_of), hooping)
+  files = into_files(source, hooping, wanted) catch NoClearPlace(stuck) {
+    place = (stuck.position.x + stuck.usual.x, stuck.position.y + stuck.usual.y)
+    expect usual.any(
+      own => own.any(
+        mark => mark.usual == place and mark.best_place(hooping.hoop, sequins, wanted) is none
+      )
+    )
+    return
+  }
+
+  expect without_marks(files) == without_marks(plain)
+  for turn, file in files {
+    expect crosses_in(plain[turn].sewing.holes, center_of(file))
+      == usual[turn].map(mark => mark.usual)
+    center = center_of(file)
+    basted = file.sewing.holes
+      .filter(hole => hole.thread == basting)
+      .map(hole => (center.x + hole.at.x, center.y + hole.at.y))
+    expect basted == usual[turn].flat_map(
+      mark => holes_of_cross(
+        mark.best_place(hooping.hoop, sequins, wanted) else panic("it should have been refused")
+      )
+    )
+  }
+}
+
+type Close = Int where -15 <= it <= 15
+type SmallOverlap = Int where 40 <= it <= 90
+type SmallSpare = Int where 0 <= it <= 60
+type SmallClearance = Int where 0 <= it <= 50
+
+test "each cross goes where the model puts it, or the model has no place for it either" (
+  sequins: List<(Close, Close)>,
+  overlap: SmallOverlap,
+  spare: (SmallSpare, SmallSpare),
+  wanted: SmallClearance,
+) {
+  source = drawn(sequins.map(((x, y)) => Stroke.sequin(x, y)))
+  expect_modeled_marks(
+    source,
+    Sizes { overlap, width: spare.0, height: spare.1 }.hooping(overlap),
+    wanted,
+  )
+}
+
+test "the fan's crosses go where the model puts them" {
+  source = paths.compile(fan.utf8() else panic("it's text"), 100)
+  expect_modeled_marks(source, Hooping { ..square, overlap: each(150, 151) }, each(30, 55, 200))
+}
+
+test "a cross avoids a sequin that a later position drops, and that neither of its hoops holds" {
+  // The lower hoops end at y = 30, and share a cross at (15, 22.5).
+  source = compiled("sequin -10 0; sequin 40 0; sequin 15 30.1; sequin 15 50")
+  hooping = Hooping { hoop: Hoop { half_width: 150, half_height: 150 }, overlap: 100 }
+  files = into_files(source, hooping, 60)
+  expect crosses_in(files[0].sewing.holes, center_of(files[0])).has((128, 225))
+  expect_modeled_marks(source, hooping, 60)
+}
+
+test "a stitch that leaves its hoop is reported before a mark that has no place" {
+  source = compiled("sequin 0 -37; sequin 180 0; sequin 90 37; running 12; move 84 0; line 96 0")
+  expect into_files(source, Hooping { ..square, overlap: 40 }, 200) fails OverlapTooSmall {}
+  expect into_files(source, Hooping { ..square, overlap: 120 }, 200) fails NoClearPlace { .. }
+}
