@@ -74,6 +74,13 @@ pub spec fn Grid.touches(self, cell: Cell, other: Cell) -> Bool {
     or @neighbor(cell, :below) == other
 }
 
+// One of its positions is at `center`, and has a neighbor on that side.
+pub spec fn Grid.has_seam(self, center: Point, side: Side) -> Bool {
+  any cell in 0..@cell_count() {
+    @center(cell) == center and @neighbor(cell, side) is not none
+  }
+}
+
 pub proof fn neighbors_face_each_other(layout: Grid, cell: Cell, side: Side) {
   require cell < layout.cell_count()
   claim if layout.neighbor(cell, side) is some(next) {
@@ -90,9 +97,13 @@ pub proof fn neighbors_overlap(layout: Grid, hooping: Hooping, cell: Cell, side:
 
 // A hoop at `to` is on that side of one at `from`, and they share just the overlap.
 pub spec fn are_a_stride_apart(from: Point, to: Point, side: Side, hooping: Hooping) -> Bool {
+  (to.x - from.x, to.y - from.y) == stride_toward(side, hooping)
+}
+
+pub spec fn stride_toward(side: Side, hooping: Hooping) -> (Int, Int) {
   across = 2 * hooping.hoop.half_width - hooping.overlap
   up = 2 * hooping.hoop.half_height - hooping.overlap
-  (to.x - from.x, to.y - from.y) == match side {
+  match side {
     :right => (across, 0)
     :left => (-across, 0)
     :above => (0, up)

@@ -1,6 +1,9 @@
 // Alignment marks. Neighboring positions both sew the same two crosses on the seam between them,
-// so the cloth is hooped straight when the second pair falls on the first.
-import ./cloth { offset_of, on_cloth }
+// so the cloth is hooped straight when the second pair falls on the first. A cross moves out
+// of the way of any sequins.
+part proofs/marks
+
+import ./cloth { is_off_sequins, offset_of, on_cloth }
 import ./design { Hole, basting }
 import ./gaps
 import ./geometry { Bounds, Hoop, Point, in_mm, origin }
@@ -56,33 +59,80 @@ fn room_of(left: Int, right: Int, bottom: Int, top: Int) -> Bounds {
 
 // What the marks have to keep away from. The centers are on the whole design, sorted by height.
 pub type Sequins { centers: List<Point>, clearance: Clearance }
+  claim gaps.is_rising(@centers)
 
 pub fn Sequins.new(holes: [Hole], clearance: Clearance) -> Sequins {
+  claim result.are_those_of(holes, clearance)
+
   var centers = holes.filter_map(hole => if hole.has_sequin { hole.at } else { none })
   centers.sort_by_int(center => center.y)
   Sequins { centers, clearance }
 }
 
+pub spec fn Sequins.are_those_of(self, holes: [Hole], clearance: Int) -> Bool {
+  @clearance == clearance
+    and holes.all(hole => not hole.has_sequin or @centers.has(hole.at))
+    and @centers.all(center => holes.any(hole => hole.has_sequin and hole.at == center))
+}
+
+pub spec fn Sequins.miss(self, place: Offset) -> Bool {
+  gaps.is_gap(place.x, place.y, @centers, @clearance)
+}
+
 // The least move that clears a cross at (x, y) on the whole design. It doesn't depend on which hoop
 // asks, so neighbors agree.
-fn Sequins.least_move(self, x: Int, y: Int, room: Bounds) -> Point? {
-  reach = @clearance + arm
-  var discs = List<Point>()
-  for sequin in gaps.in_rows(@centers, y + room.low.y - reach, y + room.high.y + reach) {
-    if x + room.low.x - reach <= sequin.x <= x + room.high.x + reach {
-      // Each of these moves would put one of the cross's holes on the sequin's center.
-      (dx, dy) = (sequin.x - x, sequin.y - y)
-      discs.extend([
-        Point { x: dx, y: dy },
-        Point { x: dx - arm, y: dy },
-        Point { x: dx + arm, y: dy },
-        Point { x: dx, y: dy - arm },
-        Point { x: dx, y: dy + arm },
-      ])
+fn Sequins.least_move(self, x: i32, y: i32, room: Bounds) -> Point? {
+  proved require is_room(room)
+  claim never panics
+  claim if result is some(move) { room.has(move) and @miss_cross(x + move.x, y + move.y) }
+  claim every other: Point {
+    if room.has(other) and @miss_cross(x + other.x, y + other.y) {
+      result is some(move) and gaps.rank(move) <= gaps.rank(other)
     }
   }
 
+  reach = @clearance + arm
+  nearby = gaps.in_rows(@centers, y + room.low.y - reach, y + room.high.y + reach)
+    .filter(sequin => x + room.low.x - reach <= sequin.x <= x + room.high.x + reach)
+  discs = moves_onto(nearby, x, y, @clearance)
+  prove every move: Point {
+    if room.has(move) {
+      misses_cross(nearby, x + move.x, y + move.y, @clearance)
+        == @miss_cross(x + move.x, y + move.y)
+    }
+  } by {
+    far_sequins_are_missed(@centers, nearby, x + move.x, y + move.y, @clearance)
+  }
+
   gaps.nearest(room, discs, @clearance)
+}
+
+// The moves that would put a hole of the cross at (x, y) on the center of one of these sequins.
+fn moves_onto(sequins: [Point], x: i32, y: i32, clearance: Clearance) -> List<Point> {
+  proved require sequins.all(
+    sequin => (sequin.x - x).abs() <= 20_000 and (sequin.y - y).abs() <= 20_000
+  )
+  claim every move: Point {
+    gaps.is_gap(move.x, move.y, result, clearance)
+      == misses_cross(sequins, x + move.x, y + move.y, clearance)
+  }
+
+  var moves = List<Point>()
+  for done, sequin in sequins {
+    invariant every move: Point {
+      gaps.is_gap(move.x, move.y, moves, clearance)
+        == misses_cross(sequins[..done], x + move.x, y + move.y, clearance)
+    }
+
+    (dx, dy) = (sequin.x - x, sequin.y - y)
+    moves.push(Point { x: dx, y: dy })
+    moves.push(Point { x: dx - arm, y: dy })
+    moves.push(Point { x: dx + arm, y: dy })
+    moves.push(Point { x: dx, y: dy - arm })
+    moves.push(Point { x: dx, y: dy + arm })
+  }
+
+  moves
 }
 
 // Sequins are in the way wherever this cross may go. `usual` is measured from `position`.
@@ -91,6 +141,50 @@ pub data NoClearPlace { position: Point, side: Side, usual: Point }
 // Marks can lie beyond the format's range, so this place on the whole design needn't be a Point.
 pub fn NoClearPlace.describe(self) -> Text {
   "({in_mm(@position.x + @usual.x)}, {in_mm(@position.y + @usual.y)})"
+}
+
+// It's one of that side's crosses, and has a hole too near a sequin wherever it may go.
+pub spec fn NoClearPlace.is_justified(
+  self,
+  hooping: Hooping,
+  holes: [Hole],
+  clearance: Int,
+) -> Bool {
+  centers(@side, hooping).has(@usual) and every middle: Point {
+    if may_go(middle, @usual, @side, hooping) {
+      not is_clear(@position.x + middle.x, @position.y + middle.y, holes, clearance)
+    }
+  }
+}
+
+// This is `is_justified`, for the sequins that have been gathered.
+pub spec fn NoClearPlace.is_blocked_by(self, sequins: Sequins, hooping: Hooping) -> Bool {
+  centers(@side, hooping).has(@usual) and every middle: Point {
+    if may_go(middle, @usual, @side, hooping) {
+      not sequins.miss_cross(@position.x + middle.x, @position.y + middle.y)
+    }
+  }
+}
+
+// It's wholly inside both hoops, and at least as far out along their shared side as usual.
+spec fn may_go(middle: Point, usual: Point, side: Side, hooping: Hooping) -> Bool {
+  (across, up) = grid.stride_toward(side, hooping)
+  (along, least) = if side is :right | :left { (middle.y, usual.y) } else { (middle.x, usual.x) }
+  holds_cross(hooping.hoop, middle.x, middle.y)
+    and holds_cross(hooping.hoop, middle.x - across, middle.y - up)
+    and if least < 0 { along <= least } else { along >= least }
+}
+
+spec fn holds_cross(hoop: Hoop, x: Int, y: Int) -> Bool {
+  x.abs() + arm <= hoop.half_width and y.abs() + arm <= hoop.half_height
+}
+
+spec fn is_clear(x: Int, y: Int, holes: [Hole], clearance: Int) -> Bool {
+  is_off_sequins(Offset { x, y }, holes, clearance)
+    and is_off_sequins(Offset { x: x - arm, y }, holes, clearance)
+    and is_off_sequins(Offset { x: x + arm, y }, holes, clearance)
+    and is_off_sequins(Offset { x, y: y - arm }, holes, clearance)
+    and is_off_sequins(Offset { x, y: y + arm }, holes, clearance)
 }
 
 // The crosses on one side of the hoop at `position`, measured from there.
@@ -103,19 +197,60 @@ pub fn crosses(position: Point, side: Side, hooping: Hooping, sequins: Sequins) 
         offset_of(result[holes_in_a_cross].at),
         hooping.hoop,
       )
-      and result.all(hole => hooping.hoop.holds(hole.at.x, hole.at.y) and not hole.has_sequin)
       and result.all(hole => hole.thread == basting)
+      and result.all(hole => hooping.hoop.holds(hole.at.x, hole.at.y) and not hole.has_sequin)
       and cloth.in_single_steps(result)
   }
 
-  [first, second] = centers(side, hooping)
-  [first_room, second_room] = rooms(side, hooping)
-  first_move = sequins.least_move(position.x + first.x, position.y + first.y, first_room)
-    else fail NoClearPlace { position, side, usual: first }
-  second_move = sequins.least_move(position.x + second.x, position.y + second.y, second_room)
-    else fail NoClearPlace { position, side, usual: second }
-  cross(Point { x: first.x + first_move.x, y: first.y + first_move.y })
-    + cross(Point { x: second.x + second_move.x, y: second.y + second_move.y })
+  claim if succeeds {
+    every hole in result { sequins.miss(on_cloth(offset_of(hole.at), position)) }
+  }
+
+  claim if fails NoClearPlace(stuck) {
+    stuck.position == position and stuck.side == side and stuck.is_blocked_by(sequins, hooping)
+  }
+
+  cross(middle_of(0, position, side, hooping, sequins))
+    + cross(middle_of(1, position, side, hooping, sequins))
+}
+
+// Which of a side's two crosses.
+type Which = Int where 0 <= it <= 1
+
+fn middle_of(
+  which: Which,
+  position: Point,
+  side: Side,
+  hooping: Hooping,
+  sequins: Sequins,
+) -> Point {
+  claim never panics
+  claim if succeeds {
+    may_go(result, centers(side, hooping)[which], side, hooping)
+      and sequins.miss_cross(position.x + result.x, position.y + result.y)
+  }
+
+  claim if fails NoClearPlace(stuck) {
+    stuck.position == position and stuck.side == side and stuck.is_blocked_by(sequins, hooping)
+  }
+
+  usual = centers(side, hooping)[which]
+  room = rooms(side, hooping)[which]
+  move = sequins.least_move(i32(position.x + usual.x), i32(position.y + usual.y), room) else {
+    prove every middle: Point {
+      if may_go(middle, usual, side, hooping) {
+        not sequins.miss_cross(position.x + middle.x, position.y + middle.y)
+      }
+    } by {
+      spec other = Point { x: middle.x - usual.x, y: middle.y - usual.y }
+      prove room.has(other)
+      prove not sequins.miss_cross(position.x + usual.x + other.x, position.y + usual.y + other.y)
+    }
+
+    fail NoClearPlace { position, side, usual }
+  }
+
+  Point { x: usual.x + move.x, y: usual.y + move.y }
 }
 
 // Two marks have to be apart to show the cloth's angle. These are half the hoop's shorter side

@@ -63,8 +63,20 @@ pub fn into_files(source: Design, hooping: Hooping, clearance: Clearance) -> Lis
     every file in result { marks_miss_sequins(file, source.holes, clearance) }
   }
 
+  // It's only refused for its marks if a cross on one of the seams has no clear place.
+  claim if fails NoClearPlace(stuck) {
+    stuck.is_justified(hooping, source.holes, clearance)
+      and grid.covering(bounds_of(source.holes), hooping).has_seam(stuck.position, stuck.side)
+  }
+
   // If the overlap is as long as its stitches, a design can only be refused for its marks.
   claim if stitches_fit(source.holes, hooping.overlap) { succeeds or fails NoClearPlace { .. } }
+
+  // And not even for those, if there's nothing to keep them from.
+  claim if stitches_fit(source.holes, hooping.overlap)
+      and (clearance == 0 or not source.holes.any(hole => hole.has_sequin)) {
+    succeeds
+  }
 
   // So the overlap that a refusal suggests really is enough.
   claim if hooping.overlap >= longest_stitch_span(source.holes) {
@@ -73,7 +85,13 @@ pub fn into_files(source: Design, hooping: Hooping, clearance: Clearance) -> Lis
 
   layout = grid.covering(bounds_of(source.holes), hooping)
   var parts = divide(source.holes, layout, hooping.hoop)
-  schedule(edit parts, layout, hooping, Sequins(source.holes, clearance))
+  sequins = Sequins(source.holes, clearance)
+  proof marks.sequins_stand_for_holes(sequins, source.holes, clearance, hooping)
+  schedule(edit parts, layout, hooping, sequins)
+  prove if in_single_steps(source.holes) {
+    parts.all(part => part.marks_miss_sequins(source.holes, clearance))
+  }
+
   spec unsorted = parts
   parts.sort_by(part => part.turn)
   proof sorting_puts_marks_first(unsorted, parts)
@@ -95,9 +113,15 @@ pub fn into_files(source: Design, hooping: Hooping, clearance: Clearance) -> Lis
       can_be_lined_up(files) and have_files(parts[..done], files)
     }
 
+    invariant if in_single_steps(source.holes) {
+      every file in files { marks_miss_sequins(file, source.holes, clearance) }
+    }
+
     if not part.holes.is_empty() {
       file = part.to_file(source.setup)
       proof next_file_lines_up(parts, done, files, file)
+      prove if in_single_steps(source.holes) { part.marks_miss_sequins(source.holes, clearance) }
+      proof file_misses_sequins(file, part, source.holes, clearance)
       files.push(file)
     }
   }
@@ -194,6 +218,7 @@ fn divide(holes: [Hole], layout: Grid, hoop: Hoop) -> List<Part> {
   }
 
   claim if succeeds and in_single_steps(holes) { shares_out(result, holes) }
+  claim if succeeds and in_single_steps(holes) { result.all(part => part.bastes_only(holes)) }
 
   claim every bounds: Bounds, hooping: Hooping {
     if hooping.hoop == hoop
@@ -214,6 +239,7 @@ fn divide(holes: [Hole], layout: Grid, hoop: Hoop) -> List<Part> {
     invariant every x: i32, y: i32 { sequins_in(parts, x, y) == sequins_at(holes[..index], x, y) }
 
     invariant if in_single_steps(holes) { shares_out(parts, holes[..index]) }
+    invariant if in_single_steps(holes) { parts.all(part => part.bastes_only(holes)) }
     invariant if previous_cell is some(cell) {
       index > 0 and cell < parts.size and parts[cell].ends_at(holes[index - 1])
     }
@@ -250,6 +276,10 @@ fn schedule(edit parts: List<Part>, layout: Grid, hooping: Hooping, sequins: Seq
 
   claim every x: i32, y: i32 { sequins_in(parts, x, y) == sequins_in(old parts, x, y) }
   claim keeps_work(old parts, parts)
+  claim gain_clear_holes(old parts, parts, sequins)
+  claim if fails NoClearPlace(stuck) {
+    stuck.is_blocked_by(sequins, hooping) and layout.has_seam(stuck.position, stuck.side)
+  }
 
   var turns: List<Int?> = List.filled(parts.size, none)
   order = route.through(layout, parts.map(part => not part.holes.is_empty()))
@@ -260,6 +290,8 @@ fn schedule(edit parts: List<Part>, layout: Grid, hooping: Hooping, sequins: Seq
   }
 
   for cell in 0..parts.size {
+    invariant gain_clear_holes(old parts, parts, sequins)
+
     // Each part so far has its turn, and its marks on every side.
     invariant every done in 0..cell {
       is_marked(parts[done], done, Side.all, turns, layout, hooping, sequins)
@@ -278,6 +310,7 @@ fn schedule(edit parts: List<Part>, layout: Grid, hooping: Hooping, sequins: Seq
 
       invariant is_marked(parts[cell], cell, Side.all[..tried], turns, layout, hooping, sequins)
       invariant keeps_work(old parts, parts)
+      invariant gain_clear_holes(old parts, parts, sequins)
       invariant every x: i32, y: i32 { sequins_in(parts, x, y) == sequins_in(old parts, x, y) }
 
       if layout.neighbor(cell, side) is some(next) and turns[next] is some(next_turn) {
@@ -312,6 +345,13 @@ fn Part.add(edit self, hole: Hole) {
 fn Part.add_marks(edit self, side: Side, hooping: Hooping, sequins: Sequins, is_on_cloth: Bool) {
   proved require @placement.hoop == hooping.hoop
   claim @placement == old @placement and @turn == old @turn
+  claim @gains_clear_holes(old self, sequins)
+  claim if fails NoClearPlace(stuck) {
+    stuck.position == @placement.center
+      and stuck.side == side
+      and stuck.is_blocked_by(sequins, hooping)
+  }
+
   claim if succeeds {
     @has_marks(side, hooping, sequins)
       and (@starts_on_marks(side, hooping, sequins) or not is_on_cloth)

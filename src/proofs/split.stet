@@ -37,13 +37,19 @@ spec fn keeps_work(before: [Part], after: [Part]) -> Bool {
 // ## Marks
 
 spec fn Part.has_marks(self, side: Side, hooping: Hooping, sequins: Sequins) -> Bool {
-  marks.crosses(@placement.center, side, hooping, sequins) returns crosses
-    and every hole in crosses { @holes.has(hole) }
+  if marks.crosses(@placement.center, side, hooping, sequins) returns crosses {
+    return every hole in crosses { @holes.has(hole) }
+  }
+
+  false
 }
 
 spec fn Part.starts_on_marks(self, side: Side, hooping: Hooping, sequins: Sequins) -> Bool {
-  marks.crosses(@placement.center, side, hooping, sequins) returns crosses
-    and crosses.is_prefix_of(@holes)
+  if marks.crosses(@placement.center, side, hooping, sequins) returns crosses {
+    return crosses.is_prefix_of(@holes)
+  }
+
+  false
 }
 
 // This is `starts_on_marks_of`, for parts.
@@ -83,6 +89,38 @@ proof fn shared_marks_line_up(
   marks.neighbors_sew_the_same_crosses(
     part.placement.center, earlier.placement.center, side, hooping, sequins,
   )
+}
+
+// ## Sequins
+
+// It bastes nowhere but in the design's own basted holes.
+spec fn Part.bastes_only(self, holes: [Hole]) -> Bool {
+  every hole in @holes {
+    hole.thread != basting
+      or holes.any(own => own.thread == basting and offset_of(own.at) == @place_of(hole))
+  }
+}
+
+spec fn Part.gains_clear_holes(self, before: Part, sequins: Sequins) -> Bool {
+  @placement == before.placement
+    and every hole in @holes { before.holes.has(hole) or sequins.miss(@place_of(hole)) }
+}
+
+spec fn gain_clear_holes(before: [Part], after: [Part], sequins: Sequins) -> Bool {
+  after.size == before.size
+    and every cell, part in after { part.gains_clear_holes(before[cell], sequins) }
+}
+
+spec fn Part.marks_miss_sequins(self, holes: [Hole], clearance: Int) -> Bool {
+  every hole in @holes {
+    hole.thread != basting or may_baste(@place_of(hole), holes, clearance)
+  }
+}
+
+proof fn file_misses_sequins(file: StitchFile, part: Part, holes: [Hole], clearance: Int) {
+  claim if is_file_of(file, part) and part.marks_miss_sequins(holes, clearance) {
+    marks_miss_sequins(file, holes, clearance)
+  }
 }
 
 // ## Turns

@@ -1,0 +1,69 @@
+// Why a moved cross misses every sequin, and why one is only refused if it has no clear place.
+part of marks
+
+// A cross can always stay where it is, and never moves more than a quarter of the largest hoop.
+spec fn is_room(room: Bounds) -> Bool {
+  -16_384 <= room.low.x <= 0 <= room.high.x <= 16_384
+    and -16_384 <= room.low.y <= 0 <= room.high.y <= 16_384
+}
+
+spec fn Sequins.miss_cross(self, x: Int, y: Int) -> Bool {
+  misses_cross(@centers, x, y, @clearance)
+}
+
+spec fn misses_cross(sequins: [Point], x: Int, y: Int, clearance: Int) -> Bool {
+  gaps.is_gap(x, y, sequins, clearance)
+    and gaps.is_gap(x - arm, y, sequins, clearance)
+    and gaps.is_gap(x + arm, y, sequins, clearance)
+    and gaps.is_gap(x, y - arm, sequins, clearance)
+    and gaps.is_gap(x, y + arm, sequins, clearance)
+}
+
+proof fn far_sequins_are_missed(
+  sequins: [Point],
+  nearby: [Point],
+  x: Int,
+  y: Int,
+  clearance: Clearance,
+) {
+  require every sequin in nearby { sequins.has(sequin) }
+  require every sequin in sequins {
+    nearby.has(sequin)
+      or (sequin.x - x).abs() > clearance + arm
+      or (sequin.y - y).abs() > clearance + arm
+  }
+
+  claim misses_cross(nearby, x, y, clearance) == misses_cross(sequins, x, y, clearance)
+
+  prove every sequin in sequins {
+    if not nearby.has(sequin) { misses_cross([sequin], x, y, clearance) }
+  } by {
+    gaps.far_is_outside(x, y, sequin, clearance)
+    gaps.far_is_outside(x - arm, y, sequin, clearance)
+    gaps.far_is_outside(x + arm, y, sequin, clearance)
+    gaps.far_is_outside(x, y - arm, sequin, clearance)
+    gaps.far_is_outside(x, y + arm, sequin, clearance)
+  }
+}
+
+pub proof fn sequins_stand_for_holes(
+  sequins: Sequins,
+  holes: [Hole],
+  clearance: Clearance,
+  hooping: Hooping,
+) {
+  require sequins.are_those_of(holes, clearance)
+  claim every place: Offset {
+    sequins.miss(place) == is_off_sequins(place, holes, clearance)
+  }
+
+  claim every stuck: NoClearPlace {
+    if stuck.is_blocked_by(sequins, hooping) {
+      stuck.is_justified(hooping, holes, clearance)
+        and clearance > 0
+        and holes.any(hole => hole.has_sequin)
+    }
+  } by {
+    prove may_go(stuck.usual, stuck.usual, stuck.side, hooping)
+  }
+}
