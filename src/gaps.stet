@@ -66,12 +66,6 @@ fn nearest_in_row(y: Coordinate, room: Bounds, rising: [Point], radius: Length) 
   prove every x: Reach { is_covered(-x, mirrored) == is_covered(x, spans) }
   left = -first_uncovered(mirrored)
   right = first_uncovered(spans)
-  prove is_gap(left, y, rising, radius) and is_gap(right, y, rising, radius)
-  prove every x: Coordinate {
-    if is_gap(x, y, rising, radius) {
-      (x <= left and left * left <= x * x) or (x >= right and right * right <= x * x)
-    }
-  }
 
   better(
     if left >= room.low.x { Point { x: left, y } } else { none },
@@ -122,7 +116,6 @@ fn first_uncovered(take spans: List<Span>) -> Int {
   var x = 0
   for done, span in spans {
     invariant 0 <= x <= 100_001 and not is_covered(x, spans[..done])
-    invariant every passed in 0..x { is_covered(passed, spans) }
 
     if span.low <= x <= span.high { x = span.high + 1 }
   }

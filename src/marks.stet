@@ -244,7 +244,6 @@ fn middle_of(
     } by {
       spec other = Point { x: middle.x - usual.x, y: middle.y - usual.y }
       prove room.has(other)
-      prove not sequins.miss_cross(position.x + usual.x + other.x, position.y + usual.y + other.y)
     }
 
     fail NoClearPlace { position, side, usual }

@@ -35,6 +35,7 @@ proof fn far_sequins_are_missed(
 
   claim misses_cross(nearby, x, y, clearance) == misses_cross(sequins, x, y, clearance)
 
+  // Any other sequin is too far from each of the cross's five holes on one axis alone.
   prove every sequin in sequins {
     if not nearby.has(sequin) { misses_cross([sequin], x, y, clearance) }
   } by {

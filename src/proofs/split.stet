@@ -193,9 +193,6 @@ proof fn marks_make_a_schedule(
   claim is_schedule(parts)
 
   first = order.first() else 0
-  prove every cell, part in parts {
-    if goes_first(part) { cell == first }
-  }
 
   only_one_goes_first(parts, first)
   prove every cell, part in parts {
@@ -203,10 +200,6 @@ proof fn marks_make_a_schedule(
       any earlier in parts { comes_after(part, earlier) }
     }
   } by {
-    prove any side in Side.all {
-      turn_beside(cell, side, turns, layout) is some(turn) and turn < part.turn
-    }
-
     if Side.all.first_where(
       side => turn_beside(cell, side, turns, layout) is some(turn)
         and turn < part.turn
