@@ -1,24 +1,27 @@
 #!/usr/bin/env python3
 """Takes a panel of the largest size through every command of the built program, and checks the
-files with a reader of its own, written from FORMAT.md."""
+files with a reader of its own, written from FORMAT.md. Then it splits one that's covered in sequins."""
 import os
 import struct
 import subprocess
 import zlib
-from collections import Counter
+from collections import Counter, defaultdict
+from itertools import product
 from pathlib import Path
 
 STITCH, SEQUIN, JUMP, CUT, COLOR = range(5)
 JUMP_LIMIT = 200
+CLEARANCE = 30
 HALF_HOOP = (650, 900)
 
 
-def run(arguments):
-    subprocess.run([os.environ["PROGRAM"], *arguments.split()], check=True, stdout=subprocess.DEVNULL)
+def run(arguments, exit_code=0):
+    result = subprocess.run([os.environ["PROGRAM"], *arguments.split()], capture_output=True, timeout=60)
+    assert result.returncode == exit_code, result.stderr
 
 
-def sew(path, stitches, sequins, is_part):
-    """Checks a file, and counts its stitches and sequins by where they fall on the whole design."""
+def sew(path, stitches, sequins, marks, is_part):
+    """Checks a file, and counts its stitches, sequins and marks' holes by where they fall on the whole design."""
     data = path.read_bytes()
     assert zlib.crc32(data[:-4]) == int.from_bytes(data[-4:], "little")
     offset = 0
@@ -60,6 +63,8 @@ def sew(path, stitches, sequins, is_part):
                 stitches[center_x + x, center_y + y, dx, dy, thread] += 1
             if kind == SEQUIN:
                 sequins[center_x + x, center_y + y] += 1
+            if thread == 0:
+                marks[center_x + x, center_y + y] += 1
             last_x, last_y, is_cut = x, y, False
             xs.append(x)
             ys.append(y)
@@ -67,10 +72,24 @@ def sew(path, stitches, sequins, is_part):
     assert bounds == (min(xs), min(ys), max(xs), max(ys))
 
 
+def check_marks(marks, sequins):
+    """Checks that two positions baste each hole, and that none is too near a sequin."""
+    squares = defaultdict(list)
+    for x, y in sequins:
+        squares[x // CLEARANCE, y // CLEARANCE].append((x, y))
+    for (x, y), times in marks.items():
+        assert times % 2 == 0
+        for dx, dy in product((-1, 0, 1), repeat=2):
+            for sequin_x, sequin_y in squares[x // CLEARANCE + dx, y // CLEARANCE + dy]:
+                assert (x - sequin_x) ** 2 + (y - sequin_y) ** 2 >= CLEARANCE**2
+
+
 def cloth(paths, is_part=False):
-    stitches, sequins = Counter(), Counter()
+    stitches, sequins, marks = Counter(), Counter(), Counter()
     for path in paths:
-        sew(Path(path), stitches, sequins, is_part)
+        sew(Path(path), stitches, sequins, marks, is_part)
+    assert bool(marks) == is_part
+    check_marks(marks, sequins)
     return stitches, sequins
 
 
@@ -90,3 +109,14 @@ stitches, sequins = cloth(["right"])
 assert len(stitches) > 500_000 and len(sequins) > 50_000
 assert sequins == Counter((-2 * x, 2 * y) for x, y in cloth(["half"])[1])
 assert cloth(Path("hoops").glob("*.stitch"), is_part=True) == (stitches, sequins)
+
+# A 3 m panel with a sequin every 6 mm leaves a cross only just enough room.
+rows = [f"move -1500 {y}\nline 1500 {y}" for y in range(-1500, 1501, 6)]
+Path("covered.paths").write_text("\n".join(["thread gold", "sequins 6", *rows]))
+run("compile covered.paths -o covered --jump-limit 20")
+run("split covered -o covered-hoops --hoop 130x180")
+assert len(cloth(Path("covered-hoops").glob("*.stitch"), is_part=True)[1]) == 501 * 501
+
+# Here a cross has over 100 million places to rule out.
+run("split covered -o refused --hoop 2999x2999 --overlap 1499 --mark-clearance 20", exit_code=1)
+assert not Path("refused").exists()
