@@ -1,7 +1,7 @@
 # Notes
 
 ## Open questions
-- **May a mark be basted through a sequin?** Marks ignore the design, and new ones are sewn last, so the needle can hit a sequin. Splitting examples/fan.paths for a 100x100 hoop bastes within 2.5 mm of one's center. Sliding marks clear would need the sequins' size, and sewing them first could bury them.
+None.
 
 ## Rules that must always hold
 1. The needle never leaves the hoop, even in the middle of a jump.
@@ -9,8 +9,10 @@
 3. Every sequin is dropped once, in its own place, across all the files of a split.
 4. A jump longer than the workshop's limit always has a thread cut before it, however many steps it takes.
 5. A split sews every stitch of the design once, in its own color.
-6. Every hoop position after the first can be lined up with marks that are already on the cloth.
+6. Every hoop position after the first starts on two well-separated crosses that are already on the cloth.
 7. A file reads back as it was written, and a damaged one is refused.
+8. No hole of a mark is nearer to a sequin's center than the clearance, in any file of a split.
+9. A split is refused for its marks only when some cross really has no clear place.
 
 ## Other rules
 - A jump is measured in a straight line from the last hole to the next. One of exactly the limit isn't cut, and one that goes nowhere is left out.
@@ -21,8 +23,11 @@
 - `scale` doesn't respace sequins or satin. It merges plain holes that coincide in a row.
 - Holes are rounded to 0.1 mm, so a stitch can be slightly longer than was asked. One of over 12.7 mm on either axis is always divided, so the widest satin can get holes down its middle.
 - A stitch and its sequin go to the position whose center is nearest to the stitch's middle. Each position keeps the design's order, but within half a stitch of a seam, the later position's stitches lie on top.
-- A split that's refused suggests an overlap as long as the longest stitch, and a larger hoop if that overlap needs one.
+- A split that's refused for a stitch on a seam suggests an overlap as long as the longest stitch, and a larger hoop if that overlap needs one.
 - Positions with nothing to sew are left out, unless they bridge a gap in the design. Those sew only marks. Each bridge is a shortest way from the positions so far to the nearest work that's left.
-- Marks are 4 mm crosses at a quarter and three quarters of each shared side, whatever the design has there. A design that fits one hoop gets none.
+- Marks are 4 mm crosses, whose usual places are at a quarter and three quarters of each shared side. A design that fits one hoop gets none.
+- A cross that moves keeps to its own half of the shared side, so the two never come closer together along it. Of equally near clear places it takes the lowest, and then the leftmost.
+- Only a cross's holes have to be clear, and only of sequins. Its thread may pass nearer, and it may lie on other stitching or on another cross.
+- A stitch that leaves its hoop is reported before a cross with no clear place. If several crosses have none, the message names one.
 - One position's file can't be mirrored, scaled or split, since it would no longer line up with the others.
 - An output file is replaced if it exists, unless it's the input. A split's folder has to be new or empty, and can't be given as `.` or as a link. Its refusal says so, and exits with 3.

@@ -13,10 +13,15 @@ design among overlapping hoop positions. [FORMAT.md](FORMAT.md) describes the fi
 
 Lengths are in millimeters. `info --records` lists every needle move, and each command has a `--help`.
 
-`split` makes a folder with a file for each position, numbered in sewing order, and plan.txt, which has a map of the
-positions and estimates of their thread. Neighboring positions baste the same two crosses on the seam between them.
-Hoop the cloth so that a file's first crosses fall on those already there. Only `split` knows the hoop's size, so use
-it on a small design too, which it centers in one file.
+`split` fills a new or empty folder with a file for each position, numbered in sewing order, and plan.txt, which has a
+map of the positions and estimates of their thread. Neighboring positions baste the same two crosses on the seam between
+them. Hoop the cloth so that a file's first crosses fall on those already there. Only `split` knows the hoop's size, so
+use it on a small design too, which it centers in one file.
+
+Each hole of a cross keeps 3 mm from the center of every sequin, or whatever `--mark-clearance` gives, from 0 to 20.
+A cross that would be nearer moves to the nearest clear place that's inside both hoops, on its own half of their shared
+side and no closer to the middle of it. If it has no such place, the split is refused. Leave a gap in the sequins where
+the message says, or give a larger `--overlap` or a smaller `--mark-clearance`.
 
 The exit code is 1 if the input is refused, 2 for a wrong command line, and 3 if a file can't be read or written.
 
@@ -64,6 +69,13 @@ The proofs are about a model of the machine, in src/machine.stet, and cover any 
 - In each file the needle stays inside the hoop, including jumps and marks. The split tests each hole, and refuses the
   design if one is outside, but it never does so when the overlap is as long as the longest stitch. That's the overlap
   that a refusal suggests. The size of hoop that it suggests is only tested.
+- So a long enough overlap is never refused, with one exception: a cross that has no clear place. A split is only
+  refused for that if the cross that it names, on a seam between two of the grid's positions, has a hole too near a
+  sequin wherever it may go. That both of those positions are used is only tested. With a clearance of 0, or no
+  sequins, there's no exception.
+- No hole of a mark, in any file, is nearer than the clearance to the center of any of the design's sequins. Basting
+  in a hole where a hand-made design has its own doesn't count as a mark. That a cross takes the nearest clear place,
+  and so stays put if it's clear already, is proved of the search, and only tested of the files.
 - Between them, the files drop each of the design's sequins once, in its place, and no others.
 - They sew each of its stitches and sequins once, in its color, and add none but basting. Any basting of the
   design's own is sewn at least once. This says nothing of a stitch that goes nowhere. Lone holes, and the order of a
@@ -91,6 +103,6 @@ It's also proved that `compile` never gives one hole two sequins. That paths whi
 tested.
 
 The rest is only tested: reading paths and placing their stitches, thread estimates, the header's counts and bounds,
-that the bytes are laid out as FORMAT.md says, what's printed, that each command passes its options on and saves what
-it worked out, and that a crash leaves no partial output. test/large_panel.py, which needs Python 3, checks a 6.5 m
-panel with a separate reader. Nothing has been sewn on a real machine.
+that the bytes are laid out as FORMAT.md says, what's printed, that each command passes its options on and saves what it
+worked out, and that a crash leaves no partial output. test/large_panel.py, which needs Python 3, checks a 6.5 m panel,
+and a 3 m one that's covered in sequins, with a separate reader. Nothing has been sewn on a real machine.
