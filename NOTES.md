@@ -13,14 +13,24 @@ None.
 7. A file reads back as it was written, and a damaged one is refused.
 8. No hole of a mark is nearer to a sequin's center than the clearance, in any file of a split.
 9. A split is refused for its marks only when some cross really has no clear place.
+10. No hole of a fill is more than 0.1 mm outside its shape, or more than 0.1 mm inside a cutout.
+11. Every run of a fill is sewn exactly once, so there's no bare or doubled row.
 
 ## Other rules
 - A jump is measured in a straight line from the last hole to the next. One of exactly the limit isn't cut, and one that goes nowhere is left out.
 - A file remembers its jump limit. `mirror`, `scale` and `split` keep it unless they're given another, and work out the cuts again.
 - Every file starts with a cut and a color change, and its counts include those.
 - In a paths file, `sequin` and `circle` start a new path, as `move` does. A `line` after one goes on from there.
+- A `move` with nothing drawn from it isn't a path, so it's neither a shape nor a cutout, and doesn't end a shape.
+- A `cutout` has no path after it if anything is drawn before a `move` or a `circle`, or if another `cutout` or the shape's end comes first. The refusal names the cutout's line.
+- A refused shape is named by the first line that draws it. One that reaches beyond 3276.7 mm is only refused if a hole does.
+- A row that's on a corner is broken there if a gap opens just above it. A slit or a cutout with no width breaks nothing.
+- Two runs share some x even if only their ends do.
+- A sequin keeps MARGIN from every part of the paths: the line that closes one, a star's inner strokes, and a cutout that's outside the shape.
+- Only a fill's holes keep out of its cutouts. A stitch to the next row, or between neighboring sequins, may pass over one, and so may a jump.
+- The limit of 10,000,000 holes is for each shape, and not for the design.
 - `compile` gives a place only one sequin, however many paths meet there. It doesn't know a sequin's size, so near ones may overlap.
-- `scale` doesn't respace sequins or satin. It merges plain holes that coincide in a row.
+- `scale` doesn't respace sequins, satin or fills. It merges plain holes that coincide in a row.
 - Holes are rounded to 0.1 mm, so a stitch can be slightly longer than was asked. One of over 12.7 mm on either axis is always divided, so the widest satin can get holes down its middle.
 - A stitch and its sequin go to the position whose center is nearest to the stitch's middle. Each position keeps the design's order, but within half a stitch of a seam, the later position's stitches lie on top.
 - A split that's refused for a stitch on a seam suggests an overlap as long as the longest stitch, and a larger hoop if that overlap needs one.
