@@ -13,15 +13,27 @@ fn Vector.length(self) -> F64 { @x.hypot(@y) }
 fn Vector.turned_left(self) -> Vector { Vector { x: -@y, y: @x } }
 fn Vector.toward(self, to: Vector, share: F64) -> Vector { @plus(to.minus(self).times(share)) }
 
+// Counterclockwise about (0, 0).
+pub fn Vector.turned(self, degrees: F64) -> Vector {
+  angle = degrees.to_radians()
+  @times(angle.cos()).plus(@turned_left().times(angle.sin()))
+}
+
 // Returns none if the format can't reach that far.
 pub fn Vector.rounded(self) -> Point? { point_at(try nearest_unit(@x), try nearest_unit(@y)) }
 
 // Paths often meet halfway between two units, each with its own floating-point error. Rounding to
 // a much finer grid first removes that error, so they all go down the same hole.
-fn nearest_unit(units: F64) -> Int? {
-  fine_steps = F64(1 << 20)
-  ((units * fine_steps).round() / fine_steps).round().to_int()
+fn nearest_unit(units: F64) -> Int? { ((units * fine_steps).round() / fine_steps).round().to_int() }
+
+const fine_steps = F64(1 << 20)
+
+// Measures on that finer grid, where lengths that should be equal are.
+pub fn to_fine(units: F64) -> Int {
+  (units * fine_steps).round().to_int() else panic("a path's numbers are in range")
 }
+
+pub fn from_fine(steps: Int) -> F64 { F64(steps) / fine_steps }
 
 // Returns the corners of short lines that follow a cubic Bézier curve.
 pub fn curve(from: Vector, first: Vector, second: Vector, to: Vector) -> List<Vector> {
