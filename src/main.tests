@@ -56,6 +56,69 @@ test "a lower jump limit adds a cut" with scenarios {
   })
 }
 
+fn expect_records(paths_text: Str, records: Str) {
+  with_tool(() => {
+    write_file("filled.paths", paths_text)
+    expect run_command("compile filled.paths -o filled") == CommandResult {}
+    expect run_command("info filled --records") == printed(records)
+  })
+}
+
+test "a star in one stroke is filled solid, and an angle turns the rows" with scenarios {
+  paths_text = """
+    thread red
+    fill 4 10 90
+    move 0 10
+    line 6 -8 -9.5 3 9.5 3 -6 -8
+    fill 2 4 30
+    move 20 0
+    line 26 0 26 6 20 6
+    """
+  expect_records(paths_text, """
+    cut
+    color red #ff0000
+    jump 8.0 1.9
+    stitch 8.0 1.9
+    stitch 8.0 3.0
+    stitch 4.0 3.0
+    stitch 4.0 -0.9
+    stitch 0.0 -3.7
+    stitch 0.0 0.0
+    stitch 0.0 10.0
+    stitch -4.0 3.0
+    stitch -4.0 2.5
+    stitch -4.0 -0.9
+    stitch -8.0 1.9
+    stitch -8.0 3.0
+    cut
+    jump 4.0 -6.6
+    stitch 4.0 -6.6
+    stitch 4.0 -2.5
+    stitch 4.0 -2.0
+    jump -4.0 -6.6
+    stitch -4.0 -6.6
+    stitch -4.0 -2.0
+    cut
+    jump 5.3 -1.4
+    jump 14.6 -0.7
+    jump 24.0 0.0
+    stitch 24.0 0.0
+    stitch 25.1 0.6
+    stitch 26.0 1.2
+    stitch 26.0 3.5
+    stitch 24.9 2.8
+    stitch 21.5 0.8
+    stitch 20.0 0.0
+    stitch 20.0 2.3
+    stitch 21.3 3.1
+    stitch 24.8 5.1
+    stitch 26.0 5.8
+    stitch 22.4 6.0
+    stitch 21.2 5.3
+    stitch 20.0 4.6
+    """)
+}
+
 test "mirroring twice gives the same file" with scenarios {
   with_tool(() => {
     expect run_command("mirror ribbon -o once --flip vertical") == CommandResult {}

@@ -4,14 +4,17 @@ import ./design {
   Design, Hole, Setup, Thread, ThreadNumber, Threads, is_thread_name, max_threads, sequins_at,
   uses_threads_up_to,
 }
+import ./fill { Pattern }
 import ./geometry { Length, Point, max_coordinate, units_per_mm }
 import ./outline { Vector }
+import ./shape { Path, Rows, Shape }
 import ./steps { max_step }
 
 // How a path is sewn. Its lengths are in units.
-type Style = running(length: F64) | satin(width: F64, spacing: F64) | sequins(spacing: F64)
+type Style = along(Stroke) | inside(Pattern)
+type Stroke = running(length: F64) | satin(width: F64, spacing: F64) | sequins(spacing: F64)
 
-const default_style = Style.running(25.0)
+const default_style = Style.along(:running(25.0))
 
 pub data Mistake { line_number: Int?, reason: Text }
 
@@ -40,8 +43,8 @@ type Compiler {
   style: Style = default_style,
   pen: Pen? = none,
 
-  // The sections that have been drawn and not yet sewn. Each starts where the one before ends.
-  path: List<List<Vector>> = [],
+  // The sections that have been drawn and not yet sewn.
+  path: Path = [],
   path_line_number: Int = 0,
 }
   claim uses_threads_up_to(@holes, @threads.size)
@@ -63,16 +66,23 @@ fn Compiler.read_line(edit self, line: Str) {
     "thread" => @change_thread(values)
     "running" => {
       [length] = @numbers(values) else fail @mistake("expected running LENGTH")
-      @change_style(:running(@stitch_size(length)))
+      @change_style(:along(:running(@stitch_size(length))))
     }
     "satin" => {
       [width, spacing] = @numbers(values) else fail @mistake("expected satin WIDTH SPACING")
-      @change_style(:satin(@stitch_size(width), @stitch_size(spacing)))
+      @change_style(:along(:satin(@stitch_size(width), @stitch_size(spacing))))
     }
     "sequins" => {
       [spacing] = @numbers(values) else fail @mistake("expected sequins SPACING")
       if spacing < 1.0 { fail @mistake("sequins have to be at least 0.1 mm apart") }
-      @change_style(:sequins(spacing))
+      @change_style(:along(:sequins(spacing)))
+    }
+    "fill" => {
+      if not (2 <= values.size <= 3) { fail @mistake("expected fill SPACING LENGTH ANGLE") }
+      spacing = @length_in("SPACING", values[0], 0.2, 10.0)
+      length = @length_in("LENGTH", values[1], 1.0, 10.0)
+      angle = @number_in("ANGLE", values.get(2) else "0", -180.0, 180.0)
+      @change_style(:inside(:stitches(Rows { spacing, angle }, length)))
     }
     "sequin" => {
       [at] = @points(values) else fail @mistake("expected sequin X Y")
@@ -109,14 +119,28 @@ fn Compiler.read_line(edit self, line: Str) {
 // Reads millimeters, and returns units.
 fn Compiler.numbers(self, words: [Str]) -> List<F64> {
   words.map(word => {
-    mm = word.to_float() else fail @mistake("{word} isn't a number")
-    units = mm * F64(units_per_mm)
+    units = @number(word) * F64(units_per_mm)
     if not (units.abs() <= F64(max_coordinate)) {
       fail @mistake("{word} isn't from -3276.7 to 3276.7")
     }
 
     units
   })
+}
+
+fn Compiler.number(self, word: Str) -> F64 {
+  word.to_float() else fail @mistake("{word} isn't a number")
+}
+
+fn Compiler.number_in(self, name: Str, word: Str, low: F64, high: F64) -> F64 {
+  number = @number(word)
+  if not (low <= number <= high) { fail @mistake("{name} has to be from {low} to {high}") }
+  number
+}
+
+// Reads millimeters, and returns units.
+fn Compiler.length_in(self, name: Str, word: Str, low_mm: F64, high_mm: F64) -> F64 {
+  @number_in(name, word, low_mm, high_mm) * F64(units_per_mm)
 }
 
 fn Compiler.points(self, words: [Str]) -> List<Vector> {
@@ -193,21 +217,43 @@ fn Compiler.drop_sequin(edit self, place: Vector) {
 
 fn Compiler.sew_path(edit self) {
   if @path.is_empty() { return }
-  has_sequin = @style is :sequins(_)
-  for index, place in @style.places(@path) {
-    at = place.rounded() else fail Mistake {
-      line_number: @path_line_number,
-      reason: "this path goes beyond 3276.7 mm",
-    }
+  path = replace(edit @path, [])
+  match @style {
+    :along(stroke) => @sew_along(path, stroke)
+    :inside(pattern) => @sew_inside(Shape { outline: path }, pattern)
+  }
+}
 
+const beyond_range = "this path goes beyond 3276.7 mm"
+
+fn Compiler.path_mistake(self, reason: Str) -> Mistake {
+  Mistake { line_number: @path_line_number, reason }
+}
+
+fn Compiler.sew_along(edit self, path: Path, stroke: Stroke) {
+  has_sequin = stroke is :sequins(_)
+  for index, place in stroke.places(path) {
+    at = place.rounded() else fail @path_mistake(beyond_range)
     @add_hole(Hole { at, thread: @loaded_thread(), is_joined: index > 0, has_sequin })
   }
+}
 
-  @path.clear()
+fn Compiler.sew_inside(edit self, area: Shape, pattern: Pattern) {
+  places = pattern.places(area) catch refusal {
+    fail @path_mistake(match refusal {
+      :nothing_to_fill => "there's nothing to fill in this shape"
+      :too_many_holes => "this shape needs more than {fill.max_holes.with_commas()} holes"
+      :out_of_range => beyond_range
+    })
+  }
+
+  for place in places {
+    @add_hole(Hole { at: place.at, thread: @loaded_thread(), is_joined: place.is_joined })
+  }
 }
 
 // Running stitch keeps corners sharp. Satin and sequins need even spacing along the whole path.
-fn Style.places(self, path: [List<Vector>]) -> List<Vector> {
+fn Stroke.places(self, path: [List<Vector>]) -> List<Vector> {
   corners = path.flat_map(section => section)
   match self {
     :running(length) =>

@@ -60,6 +60,8 @@ test "a command with the wrong number of values is refused" {
     ("running 1 2", "running LENGTH"),
     ("satin 4", "satin WIDTH SPACING"),
     ("sequins", "sequins SPACING"),
+    ("fill 1", "fill SPACING LENGTH ANGLE"),
+    ("fill 1 2 3 4", "fill SPACING LENGTH ANGLE"),
     ("sequin 1 1 2 2", "sequin X Y"),
     ("move 1 1 2 2", "move X Y"),
     ("line", "line X Y ..."),
@@ -135,10 +137,10 @@ type Far = Int where -30_000 <= it <= 30_000
 type StitchSize = Int where 1 <= it <= 127
 
 // Four corners or control points, anywhere on the cloth.
-data Shape { center: (Far, Far), offsets: [(Near, Near); 4] }
+data Figure { center: (Far, Far), offsets: [(Near, Near); 4] }
 
 // Each of them as a paths file gives it.
-fn Shape.points(self) -> List<Text> {
+fn Figure.points(self) -> List<Text> {
   @offsets.map(((x, y)) => "{in_mm(@center.0 + x)} {in_mm(@center.1 + y)}")
 }
 
@@ -149,10 +151,10 @@ fn sequin_places(lines: Str) -> List<Point> {
 }
 
 test "a path that comes to the same places by another way adds no sequin" (
-  shape: Shape,
+  figure: Figure,
   spacing: StitchSize,
 ) {
-  (there, back) = (shape.points(), shape.points().reversed())
+  (there, back) = (figure.points(), figure.points().reversed())
   for (command, count) in [("line", 2), ("line", 4), ("curve", 4)] {
     first = "sequins {in_mm(spacing)}; {path_through(command, there.first_items(count))}"
     second = path_through(command, back.last_items(count))
@@ -187,20 +189,23 @@ fn rounds_to(place: Vector, at: Point) -> Bool {
 }
 
 test "each satin hole is half the width from its path, and square to it" (
-  shape: Shape,
+  figure: Figure,
   width: StitchSize,
   spacing: StitchSize,
 ) {
-  corners =
-    shape.offsets.map(((x, y)) => Vector { x: F64(shape.center.0 + x), y: F64(shape.center.1 + y) })
+  corners = figure.offsets.map(((x, y)) => Vector {
+    x: F64(figure.center.0 + x),
+    y: F64(figure.center.1 + y),
+  })
+
   lines = List.filled_by(3, index => corners[index + 1].minus(corners[index]))
   length = lines.sum(line => line.x.hypot(line.y))
-  places = Style.satin(F64(width), F64(spacing)).places([corners])
+  places = Stroke.satin(F64(width), F64(spacing)).places([corners])
   expect places.is_empty() == (length == 0.0)
   for index, place in places {
     advance = length / F64(places.size - 1)
     aside = F64(if index % 2 == 0 { width } else { -width }) / 2.0
-    at = place.rounded() else panic("a shape is in range")
+    at = place.rounded() else panic("a figure is in range")
     expect advance <= F64(spacing) + 1e-6
     expect places_beside(corners, advance * F64(index), aside).any(right => rounds_to(right, at))
   }
@@ -212,4 +217,56 @@ test "each hole of a satin ring is on its inner or its outer edge" {
     edge = 10 * radius + if index % 2 == 0 { -30 } else { 30 }
     expect (hole.at.distance_to(geometry.origin) - F64(edge)).abs() < 0.81
   }
+}
+
+test "a fill is sewn back and forth, in rows whose holes are staggered" {
+  expect sketch("fill 2 4; move 0 -2; line 6 -2 6 4 0 4{each("", "; close")}")
+    == ">0,-20 30,-20 60,-20 60,0 40,0 0,0 0,20 10,20 50,20 60,20"
+}
+
+test "a run, and the stitch at each end of it, is at least 0.5 mm long" {
+  expect sketch("fill 2 4; move 0.33 0; line 0.83 0 0.83 1 0.33 1") == ">3,0 8,0"
+  expect sketch("fill 2 1.11; move 0.61 0; line 2.72 0 2.72 1 0.61 1") == ">6,0 11,0 22,0 27,0"
+  expect sketch("fill 2 1.11; move 0.62 0; line 2.71 0 2.71 1 0.62 1") == ">6,0 27,0"
+}
+
+test "the next row is reached by a stitch if it's within LENGTH after rounding" {
+  expect sketch("fill 3 5; move 0 0; line 4.54 0 0.46 3 0.46 4 -1 4 -1 3")
+    == ">0,0 45,0 5,30 -10,30"
+  expect sketch("fill 3 5; move 0 0; line 4.55 0 0.54 3 0.54 4 -1 4 -1 3")
+    == ">0,0 46,0 >5,30 -10,30"
+}
+
+test "each path is a shape of its own, and a lone move is none" {
+  (right, left) = ("move 5 0; line 6 0 6 1 5 1", "move 0 0; line 1 0 1 1 0 1")
+  expect sketch("fill 2 4; {right}; move 9 9; {left}; running 9; line 0 5")
+    == ">50,0 60,0 >0,0 10,0 >0,10 0,50"
+}
+
+test "a fill's numbers have to be in range" {
+  (values, rule) = each(
+    ("0.19 3", "SPACING has to be from 0.2 to 10"),
+    ("10.01 3", "SPACING has to be from 0.2 to 10"),
+    ("1 0.99", "LENGTH has to be from 1 to 10"),
+    ("1 10.01", "LENGTH has to be from 1 to 10"),
+    ("1 3 -180.1", "ANGLE has to be from -180 to 180"),
+    ("1 3 9999", "ANGLE has to be from -180 to 180"),
+    ("1 3 steep", "steep isn't a number"),
+  )
+
+  expect refusal("thread red; fill {values}") == "2: {rule}"
+  expect refusal("fill 1 3 {each("nan", "inf")}")?.starts_with("1: ") == true
+  expect refusal("thread red; fill {each("0.2 1 -180", "10 10 180")}; circle 0 0 6") is none
+}
+
+test "a shape that gets no hole is refused" {
+  path = each("line 0.49 0 0.49 9 0 9", "line 9 0", "line 9 9", "close", "line 9 -1 0 -1")
+  expect refusal("thread red; fill 2 4; circle 0 0 9; move 0 0; {path}; circle 0 0 9")
+    == "5: there's nothing to fill in this shape"
+}
+
+test "a shape is refused if it's too large, or has a hole out of range" {
+  expect refusal("thread red; fill 0.2 1; circle 0 0 3276")
+    == "3: this shape needs more than 10,000,000 holes"
+  expect refusal("thread red; fill 2 4; circle 3270 0 7") == "3: this path goes beyond 3276.7 mm"
 }

@@ -36,7 +36,7 @@ pub fn Shape.each_stretch<E>(self, rows: Rows, visit: fn(Run) fails E) {
   }
 }
 
-fn Rows.height(self, row: Int) -> F64 { F64(row) * @spacing }
+pub fn Rows.height(self, row: Int) -> F64 { F64(row) * @spacing }
 
 fn Rows.nearest(self, y: F64) -> Int {
   (y / @spacing).round().to_int() else panic("a path's numbers are in range")

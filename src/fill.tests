@@ -1,0 +1,10 @@
+fn polygon(corners: [(Int, Int)]) -> shape.Path {
+  [corners.map(((x, y)) => Vector { x: F64(x), y: F64(y) })]
+}
+
+test "a shape may have as many holes as the limit, and no more" {
+  square = Shape { outline: polygon([(0, 0), (60, 0), (60, 60), (0, 60)]) }
+  pattern = Pattern.stitches(Rows { spacing: 20.0, angle: 0.0 }, 40.0)
+  expect pattern.places(square, hole_limit: 10).size == 10
+  expect pattern.places(square, hole_limit: 9) fails :too_many_holes
+}
