@@ -119,6 +119,59 @@ test "a star in one stroke is filled solid, and an angle turns the rows" with sc
     """)
 }
 
+test "a frame is filled up one side of its cutout, and then up the other" with scenarios {
+  paths_text = """
+    thread teal
+    fill 2 4
+    move 0 0
+    line 20.2 0 20.2 8 0 8
+    cutout
+    move 6 2
+    line 14 2 14 6 6 6
+    close
+    """
+  expect_records(paths_text, """
+    cut
+    color teal #008080
+    stitch 0.0 0.0
+    stitch 4.0 0.0
+    stitch 8.0 0.0
+    stitch 12.0 0.0
+    stitch 16.0 0.0
+    stitch 20.2 0.0
+    stitch 20.2 2.0
+    stitch 17.0 2.0
+    stitch 14.0 2.0
+    stitch 14.0 4.0
+    stitch 18.0 4.0
+    stitch 20.2 4.0
+    stitch 20.2 6.0
+    stitch 19.0 6.0
+    stitch 15.0 6.0
+    stitch 11.0 6.0
+    stitch 7.0 6.0
+    stitch 3.0 6.0
+    stitch 0.0 6.0
+    jump 0.0 2.0
+    stitch 0.0 2.0
+    stitch 1.0 2.0
+    stitch 5.0 2.0
+    stitch 6.0 2.0
+    stitch 6.0 4.0
+    stitch 2.0 4.0
+    stitch 0.0 4.0
+    """)
+}
+
+test "a cutout with no shape is refused, and nothing is written" with scenarios {
+  with_tool(() => {
+    write_file("lost", "thread red\nfill 0.4 3\ncircle 0 0 20\nthread teal\ncutout\ncircle 0 0 5\n")
+    expect run_command("compile lost -o out")
+      == refused("lost: line 5: a cutout needs a filled shape before it")
+    expect not io.exists("out")
+  })
+}
+
 test "mirroring twice gives the same file" with scenarios {
   with_tool(() => {
     expect run_command("mirror ribbon -o once --flip vertical") == CommandResult {}

@@ -26,7 +26,7 @@ pub fn compile(text: Str, jump_limit: Length) -> Design {
 
   var compiler = Compiler {}
   for line in text.trim_prefix("\u{feff}").lines() { compiler.read_line(line) }
-  compiler.sew_path()
+  compiler.finish_drawing()
   if compiler.holes.is_empty() {
     fail Mistake { line_number: none, reason: "there's nothing to sew" }
   }
@@ -45,7 +45,11 @@ type Compiler {
 
   // The sections that have been drawn and not yet sewn.
   path: Path = [],
-  path_line_number: Int = 0,
+  path_line_number: Int = 0,  // A cutout leaves this as its shape's.
+
+  // Under a fill, a finished path waits here for any cutouts.
+  shape: Shape? = none,
+  cutout_line_number: Int? = none,  // This `cutout` is waiting for its path.
 }
   claim uses_threads_up_to(@holes, @threads.size)
   claim (@thread else 0) <= @threads.size
@@ -112,6 +116,10 @@ fn Compiler.read_line(edit self, line: Str) {
       pen = @pen_down()
       @draw([pen.at, pen.start])
     }
+    "cutout" => {
+      if not values.is_empty() { fail @mistake("expected nothing after cutout") }
+      @begin_cutout()
+    }
     else => fail @mistake("unknown command {command}")
   }
 }
@@ -175,7 +183,7 @@ fn Compiler.change_thread(edit self, words: [Str]) {
     fail @mistake("thread {name} already has another color")
   }
 
-  @sew_path()
+  @finish_drawing()
   @thread = u16(index + 1)
 }
 
@@ -185,7 +193,7 @@ fn Compiler.color(self, word: Str) -> [u8; 3] {
 }
 
 fn Compiler.change_style(edit self, style: Style) {
-  @sew_path()
+  @finish_drawing()
   @style = style
 }
 
@@ -194,33 +202,65 @@ fn Compiler.loaded_thread(self) -> ThreadNumber {
 }
 
 fn Compiler.move_to(edit self, to: Vector) {
-  @sew_path()
+  @end_path()
   @pen = Pen { at: to, start: to }
 }
 
 fn Compiler.pen_down(self) -> Pen {
   _ = @loaded_thread()
+  if @pen is none { @refuse_waiting_cutout() }
   @pen else fail @mistake("a path has to start with move")
 }
 
 fn Compiler.draw(edit self, take section: List<Vector>) {
   @pen = Pen { ..@pen_down(), at: section[section.size - 1] }
-  if @path.is_empty() { @path_line_number = @line_number }
+  if @path.is_empty() and @cutout_line_number is none {
+    @sew_shape()
+    @path_line_number = @line_number
+  }
+
+  @cutout_line_number = none
   @path.push(section)
 }
 
+fn Compiler.begin_cutout(edit self) {
+  @refuse_waiting_cutout()
+  @end_path()
+  if @shape is none { fail @mistake("a cutout needs a filled shape before it") }
+  @cutout_line_number = @line_number
+  @pen = none  // Its path can't go on from the one before.
+}
+
+fn Compiler.refuse_waiting_cutout(self) {
+  line_number = @cutout_line_number else return
+  fail Mistake { line_number, reason: "a cutout needs a path after it, begun by move or circle" }
+}
+
 fn Compiler.drop_sequin(edit self, place: Vector) {
+  @finish_drawing()
   @move_to(place)
   at = place.rounded() else panic("its numbers were checked")
   @add_hole(Hole { at, thread: @loaded_thread(), is_joined: false, has_sequin: true })
 }
 
-fn Compiler.sew_path(edit self) {
+// Sews all that's been drawn.
+fn Compiler.finish_drawing(edit self) {
+  @refuse_waiting_cutout()
+  @end_path()
+  @sew_shape()
+}
+
+fn Compiler.end_path(edit self) {
   if @path.is_empty() { return }
   path = replace(edit @path, [])
   match @style {
     :along(stroke) => @sew_along(path, stroke)
-    :inside(pattern) => @sew_inside(Shape { outline: path }, pattern)
+    // Any shape that this path isn't a cutout of was sewn when the path began.
+    :inside(_) => if edit @shape is some(area) {
+      area.cutouts.push(path)
+    } else {
+      @shape = Shape { outline: path }
+    }
   }
 }
 
@@ -238,7 +278,9 @@ fn Compiler.sew_along(edit self, path: Path, stroke: Stroke) {
   }
 }
 
-fn Compiler.sew_inside(edit self, area: Shape, pattern: Pattern) {
+fn Compiler.sew_shape(edit self) {
+  area = @shape.take() else return
+  :inside(pattern) = @style else panic("a change of style ends the shape")
   places = pattern.places(area) catch refusal {
     fail @path_mistake(match refusal {
       :nothing_to_fill => "there's nothing to fill in this shape"

@@ -68,6 +68,7 @@ test "a command with the wrong number of values is refused" {
     ("curve 1 1 2 2", "curve X1 Y1 X2 Y2 X Y"),
     ("circle 1 1", "circle X Y RADIUS"),
     ("close 1", "nothing after close"),
+    ("cutout 1", "nothing after cutout"),
   )
 
   expect refusal("thread red; move 0 0; {line}") == "3: expected {usage}"
@@ -269,4 +270,56 @@ test "a shape is refused if it's too large, or has a hole out of range" {
   expect refusal("thread red; fill 0.2 1; circle 0 0 3276")
     == "3: this shape needs more than 10,000,000 holes"
   expect refusal("thread red; fill 2 4; circle 3270 0 7") == "3: this path goes beyond 3276.7 mm"
+}
+
+// A box that only row 0 of a coarse fill crosses, as two lines of a paths file.
+fn strip(left: Int, right: Int) -> Text { "move {left} -1; line {right} -1 {right} 1 {left} 1" }
+
+test "a cutout is a bare patch in the shape before it, and in no other" {
+  expect sketch("fill 5 10; {strip(0, 9)}; cutout; {strip(2, 4)}; cutout; {strip(12, 7)}")
+    == ">0,0 20,0 >40,0 70,0"
+  expect sketch("fill 5 10; {strip(0, 9)}; cutout; {strip(2, 4)}; {strip(1, 5)}")
+    == ">0,0 20,0 >40,0 90,0 >10,0 50,0"
+  expect sketch("fill 5 10; {strip(0, 9)}; {strip(1, 5)}; cutout; circle 3 0 1")
+    == ">0,0 90,0 >10,0 20,0 >40,0 50,0"
+}
+
+test "a lone move neither ends a shape nor uses up a cutout" {
+  expect sketch("fill 5 10; {strip(0, 9)}; move 7 7; cutout; move 8 8; {strip(2, 4)}")
+    == ">0,0 20,0 >40,0 90,0"
+}
+
+test "a shape is sewn before the thread, style or sequin that ends it" {
+  expect sketch("fill 5 10; {strip(0, 9)}; sequin 1 1; {strip(0, 2)}; fill 5 1; {strip(0, 2)}")
+    == ">0,0 90,0 >10,10* >0,0 20,0 >0,0 10,0 20,0"
+  expect compiled("thread red; fill 5 10; {strip(0, 9)}; thread teal; {strip(0, 9)}").holes
+      .map(hole => hole.thread)
+    == [1, 1, 2, 2]
+}
+
+test "a cutout needs a shape before it" {
+  before = each(
+    "running 2; circle 0 0 9; move 0 0",
+    "fill 1 3; ; move 0 0",
+    "fill 1 3; circle 0 0 9; {each("thread red", "fill 1 3", "satin 2 1", "sequin 0 0")}",
+  )
+
+  expect refusal("thread red; {before}; cutout; circle 0 0 1")
+    == "5: a cutout needs a filled shape before it"
+}
+
+test "a cutout needs a path after it" {
+  after = each(
+    "",
+    "move 1 1",
+    "{each("cutout", "thread red", "fill 1 3", "sequin 0 0", "line 1 1", "close")}; circle 0 0 1",
+  )
+
+  expect refusal("thread red; fill 1 3; circle 0 0 9; cutout; {after}")
+    == "4: a cutout needs a path after it, begun by move or circle"
+}
+
+test "a shape that its cutouts cover is refused, by its own line" {
+  expect refusal("thread red; fill 1 3; circle 0 0 9; cutout; circle 0 0 10")
+    == "3: there's nothing to fill in this shape"
 }
