@@ -26,7 +26,7 @@ None.
 - A refused shape is named by the first line that draws it. One that reaches beyond 3276.7 mm is only refused if a hole does.
 - A row that's on a corner is broken there if a gap opens just above it. A slit or a cutout with no width breaks nothing.
 - Two runs share some x even if only their ends do.
-- A sequin keeps MARGIN from every part of the paths: the line that closes one, a star's inner strokes, and a cutout that's outside the shape.
+- A sequin keeps MARGIN from every part of the paths, including the line that closes one and a star's inner strokes.
 - Only a fill's holes keep out of its cutouts. A stitch to the next row, or between neighboring sequins, may pass over one, and so may a jump.
 - The limit of 10,000,000 holes is for each shape, and not for the design.
 - `compile` gives a place only one sequin, however many paths meet there. It doesn't know a sequin's size, so near ones may overlap.

@@ -163,6 +163,57 @@ test "a frame is filled up one side of its cutout, and then up the other" with s
     """)
 }
 
+test "a ring of sequins keeps its margin, and the next shape adds none twice" with scenarios {
+  paths_text = """
+    thread gold
+    sequin-fill 6 2.5
+    circle 0 0 15
+    cutout
+    circle 0 0 3
+    move -9.5 -2.5
+    line -20.5 -2.5 -20.5 2.5 -9.5 2.5
+    """
+  expect_records(paths_text, """
+    cut
+    color gold #ffd700
+    jump 0.0 -12.0
+    sequin 0.0 -12.0
+    jump 6.0 -6.0
+    sequin 6.0 -6.0
+    sequin 0.0 -6.0
+    sequin -6.0 -6.0
+    jump -12.0 0.0
+    sequin -12.0 0.0
+    sequin -6.0 0.0
+    cut
+    jump 6.0 6.0
+    sequin 6.0 6.0
+    sequin 0.0 6.0
+    sequin -6.0 6.0
+    jump 0.0 12.0
+    sequin 0.0 12.0
+    cut
+    jump 6.0 0.0
+    sequin 6.0 0.0
+    sequin 12.0 0.0
+    cut
+    jump 2.0 0.0
+    jump -8.0 0.0
+    jump -18.0 0.0
+    sequin -18.0 0.0
+    stitch -12.0 0.0
+    """)
+}
+
+test "a shape with nothing to fill is refused, and nothing is written" with scenarios {
+  with_tool(() => {
+    write_file("tiny", "thread gold\nsequin-fill 6 2.5\ncircle 0 0 15\ncircle 33 3 4\n")
+    expect run_command("compile tiny -o out")
+      == refused("tiny: line 4: there's nothing to fill in this shape")
+    expect not io.exists("out")
+  })
+}
+
 test "a cutout with no shape is refused, and nothing is written" with scenarios {
   with_tool(() => {
     write_file("lost", "thread red\nfill 0.4 3\ncircle 0 0 20\nthread teal\ncutout\ncircle 0 0 5\n")

@@ -13,6 +13,9 @@ fn Vector.length(self) -> F64 { @x.hypot(@y) }
 fn Vector.turned_left(self) -> Vector { Vector { x: -@y, y: @x } }
 fn Vector.toward(self, to: Vector, share: F64) -> Vector { @plus(to.minus(self).times(share)) }
 
+// The unit vector that points to its left.
+pub fn Vector.left(self) -> Vector { @over(@length()).turned_left() }
+
 // Counterclockwise about (0, 0).
 pub fn Vector.turned(self, degrees: F64) -> Vector {
   angle = degrees.to_radians()

@@ -88,6 +88,12 @@ fn Compiler.read_line(edit self, line: Str) {
       angle = @number_in("ANGLE", values.get(2) else "0", -180.0, 180.0)
       @change_style(:inside(:stitches(Rows { spacing, angle }, length)))
     }
+    "sequin-fill" => {
+      if values.size != 2 { fail @mistake("expected sequin-fill SPACING MARGIN") }
+      spacing = @length_in("SPACING", values[0], 1.0, 12.7)
+      margin = @length_in("MARGIN", values[1], 0.1, 20.0)
+      @change_style(:inside(:sequins(spacing, margin)))
+    }
     "sequin" => {
       [at] = @points(values) else fail @mistake("expected sequin X Y")
       @drop_sequin(at)
@@ -289,8 +295,14 @@ fn Compiler.sew_shape(edit self) {
     })
   }
 
+  has_sequin = pattern is :sequins(_, _)
   for place in places {
-    @add_hole(Hole { at: place.at, thread: @loaded_thread(), is_joined: place.is_joined })
+    @add_hole(Hole {
+      at: place.at,
+      thread: @loaded_thread(),
+      is_joined: place.is_joined,
+      has_sequin,
+    })
   }
 }
 

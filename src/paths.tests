@@ -62,6 +62,8 @@ test "a command with the wrong number of values is refused" {
     ("sequins", "sequins SPACING"),
     ("fill 1", "fill SPACING LENGTH ANGLE"),
     ("fill 1 2 3 4", "fill SPACING LENGTH ANGLE"),
+    ("sequin-fill 6", "sequin-fill SPACING MARGIN"),
+    ("sequin-fill 6 2 0", "sequin-fill SPACING MARGIN"),
     ("sequin 1 1 2 2", "sequin X Y"),
     ("move 1 1 2 2", "move X Y"),
     ("line", "line X Y ..."),
@@ -267,7 +269,7 @@ test "a shape that gets no hole is refused" {
 }
 
 test "a shape is refused if it's too large, or has a hole out of range" {
-  expect refusal("thread red; fill 0.2 1; circle 0 0 3276")
+  expect refusal("thread red; {each("fill 0.2 1", "sequin-fill 1 0.1")}; circle 0 0 3276")
     == "3: this shape needs more than 10,000,000 holes"
   expect refusal("thread red; fill 2 4; circle 3270 0 7") == "3: this path goes beyond 3276.7 mm"
 }
@@ -322,4 +324,29 @@ test "a cutout needs a path after it" {
 test "a shape that its cutouts cover is refused, by its own line" {
   expect refusal("thread red; fill 1 3; circle 0 0 9; cutout; circle 0 0 10")
     == "3: there's nothing to fill in this shape"
+}
+
+test "sequins may be exactly MARGIN from a path, and a stitch only goes straight up" {
+  expect sketch("sequin-fill 3.3 3.3; move 0 0; line 9.9 0 9.9 9.9 0 9.9")
+    == ">33,33* 66,33* 66,66* 33,66*"
+  expect sketch("sequin-fill 2 0.1; move 1 1; line 5 1 7 5 1 5")
+    == ">20,20* 40,20* >60,40* 40,40* 20,40*"
+  expect refusal("thread red; sequin-fill 3.3 3.3001; move 0 0; line 9.9 0 9.9 9.9 0 9.9")
+    == "4: there's nothing to fill in this shape"
+}
+
+test "a cutout only breaks a run of sequins if it takes one away" {
+  expect sketch("sequin-fill 4 0.5; {strip(-1, 9)}; cutout; {strip(1, 3)}") == ">0,0* 40,0* 80,0*"
+  expect sketch("sequin-fill 4 0.5; {strip(-1, 9)}; cutout; {strip(1, 4)}") == ">0,0* >80,0*"
+}
+
+test "sequins keep their margin from a stroke that's inside the shape" {
+  expect sketch("sequin-fill 4 1; {strip(-1, 9)}; line -1 -1 4.5 -1 4.5 1 -1 1") == ">0,0* >80,0*"
+}
+
+test "a sequin fill's numbers have to be in range" {
+  expect refusal("sequin-fill {each("0.99", "12.71", "9999")} 2")
+    == "1: SPACING has to be from 1 to 12.7"
+  expect refusal("sequin-fill 6 {each("0.09", "20.01")}") == "1: MARGIN has to be from 0.1 to 20"
+  expect refusal("thread red; sequin-fill {each("1 0.1", "12.7 20")}; circle 0 0 21") is none
 }

@@ -11,26 +11,34 @@ pub data Shape { outline: Path, cutouts: List<Path> = [] }
 // Row k lies at y = k × spacing, before the rows are turned by `angle` degrees.
 pub data Rows { spacing: F64, angle: F64 }
 
-// Passes on each stretch of a row that's inside the shape and outside its cutouts, from the lowest
-// row up and from left to right. Their ends are on the fine grid, and are measured along the rows.
-pub fn Shape.each_stretch<E>(self, rows: Rows, visit: fn(Run) fails E) {
+// Passes on each stretch of a row that's inside the shape, outside its cutouts and at least
+// `margin` from all their paths, from the lowest row up and from left to right. Their ends are on
+// the fine grid, and are measured along the rows.
+pub fn Shape.each_stretch<E>(self, rows: Rows, margin: F64, visit: fn(Run) fails E) {
   var sides = sides_of(@outline, 0, rows)
   bottom = sides.map(side => side.low.y).min() else panic("an outline has sides")
   top = sides.map(side => side.high.y).max() else panic("an outline has sides")
   for index, cutout in @cutouts { sides.append(sides_of(cutout, index + 1, rows)) }
   sides.sort_by(side => -side.low.y)
 
+  margins = @cutouts.size + 1  // All that's too near a path counts as one more cutout.
   var near = List<Side>()
   for row in rows.nearest(bottom)..=rows.nearest(top) {
     y = rows.height(row)
-    while sides.last() is some(side) and side.low.y <= y {
+    while sides.last() is some(side) and side.low.y - margin <= y {
       near.push(side)
       sides.pop()
     }
 
-    near.retain(side => y <= side.high.y)
-    crossings = near.filter_map(side => side.crossing(y))
-    for span in winding.filled_spans(crossings, @cutouts.size + 1) {
+    near.retain(side => y <= side.high.y + margin)
+    var crossings = near.filter_map(side => side.crossing(y))
+    for side in near {
+      (left, right) = side.too_near(y, margin) else continue
+      crossings.push(Crossing { at: position(left, 0.0), path: margins, is_upward: true })
+      crossings.push(Crossing { at: position(right, 0.0), path: margins, is_upward: false })
+    }
+
+    for span in winding.filled_spans(crossings, margins + 1) {
       visit(Run { row, left: fine_x(span.start), right: fine_x(span.end) })
     }
   }
@@ -70,11 +78,39 @@ fn sides_of(path: Path, number: Size, rows: Rows) -> List<Side> {
 
 // A row on a corner counts as a hair above it, so it crosses only the sides that rise from there.
 fn Side.crossing(self, y: F64) -> Crossing? {
-  if not @low.y <= y < @high.y { return none }
+  x = try x_at_height(y, @low, @high)
   rise = @high.minus(@low)
-  x = @low.x + rise.x * (y - @low.y) / rise.y
   Crossing { at: position(x, rise.x.atan2(rise.y)), path: @path, is_upward: @is_upward }
 }
+
+fn x_at_height(y: F64, low: Vector, high: Vector) -> F64? {
+  if not low.y <= y < high.y { return none }
+  low.x + (high.x - low.x) * (y - low.y) / (high.y - low.y)
+}
+
+// Returns the ends of the part of a row that's nearer than the margin. Such places are bounded by a
+// circle around each end of the side, and a line along each flank.
+fn Side.too_near(self, y: F64, margin: F64) -> (F64, F64)? {
+  reach = margin - tie_allowance
+  if reach <= 0.0 { return none }
+
+  var xs = List<F64>()
+  for end in [@low, @high] {
+    spare = reach * reach - (y - end.y) * (y - end.y)
+    if spare > 0.0 { xs.extend([end.x - spare.sqrt(), end.x + spare.sqrt()]) }
+  }
+
+  if @low.y < @high.y {
+    aside = @high.minus(@low).left().times(reach)
+    if x_at_height(y, @low.plus(aside), @high.plus(aside)) is some(x) { xs.push(x) }
+    if x_at_height(y, @low.minus(aside), @high.minus(aside)) is some(x) { xs.push(x) }
+  }
+
+  (try xs.min(), try xs.max())
+}
+
+// A place that's exactly the margin away is far enough, whatever its floating-point error.
+const tie_allowance = 1e-5
 
 // Sides that meet on a row are in the order that they have a hair above it. So a position's low
 // bits say how far its side leans to the right, in radians.

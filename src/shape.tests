@@ -9,7 +9,7 @@ fn box(left: F64, bottom: F64, right: F64, top: F64) -> Path {
 // Each stretch as ROW:LEFT..RIGHT.
 fn sketch(shape: Shape, rows: Rows = Rows { spacing: 10.0, angle: 0.0 }) -> Text {
   var words = List<Text>()
-  shape.each_stretch(rows, run => {
+  shape.each_stretch(rows, 0.0, run => {
     words.push("{run.row}:{from_fine(run.left)}..{from_fine(run.right)}")
   })
 
@@ -40,4 +40,21 @@ test "turned rows are measured along themselves, and the shape stays put" {
   expect sketch(shape, Rows { spacing: 10.0, angle: 90.0 }) == "-3:0..7 -2:0..7"
   expect sketch(shape, Rows { spacing: 10.0, angle: -90.0 }) == "1:-7..0 2:-7..0"
   expect sketch(shape, Rows { spacing: 5.0, angle: 180.0 }) == "-1:-30..-10"
+}
+
+test "a margin is kept from sides and from corners, and exactly that far is enough" {
+  shape = Shape { outline: box(0.0, 5.0, 60.0, 45.0), cutouts: [box(20.0, 23.0, 30.0, 26.0)] }
+  var found = List<(Int, F64, F64)>()
+  shape.each_stretch(Rows { spacing: 10.0, angle: 0.0 }, 5.0, run => {
+    found.push((run.row, from_fine(run.left).round_to(3), from_fine(run.right).round_to(3)))
+  })
+
+  expect found == [
+    (1, 5.0, 55.0),
+    (2, 5.0, 16.0),
+    (2, 34.0, 55.0),
+    (3, 5.0, 17.0),
+    (3, 33.0, 55.0),
+    (4, 5.0, 55.0),
+  ]
 }
