@@ -1,5 +1,6 @@
 fn polygon(corners: [(Int, Int)]) -> shape.Path {
-  [corners.map(((x, y)) => Vector { x: F64(x), y: F64(y) })]
+  points = corners.map(((x, y)) => Vector { x: F64(x), y: F64(y) })
+  List.filled_by(points.size - 1, side => [points[side], points[side + 1]])
 }
 
 test "a shape may have as many holes as the limit, and no more" {

@@ -38,10 +38,19 @@ pub fn to_fine(units: F64) -> Int {
 
 pub fn from_fine(steps: Int) -> F64 { F64(steps) / fine_steps }
 
+// How many times more lines than usual follow a curve.
+pub type Detail = Int where it >= 1
+
 // Returns the corners of short lines that follow a cubic Bézier curve.
-pub fn curve(from: Vector, first: Vector, second: Vector, to: Vector) -> List<Vector> {
-  sides =
-    sides_for(first.minus(from).length() + second.minus(first).length() + to.minus(second).length())
+pub fn curve(
+  from: Vector,
+  first: Vector,
+  second: Vector,
+  to: Vector,
+  detail: Detail,
+) -> List<Vector> {
+  length = first.minus(from).length() + second.minus(first).length() + to.minus(second).length()
+  sides = detail * sides_for(length)
   corners = List.filled_by(sides, side => {
     share = F64(side) / F64(sides)
     middle = first.toward(second, share)
@@ -54,8 +63,8 @@ pub fn curve(from: Vector, first: Vector, second: Vector, to: Vector) -> List<Ve
 }
 
 // The same for a circle, counterclockwise from its rightmost point.
-pub fn circle(center: Vector, radius: F64) -> List<Vector> {
-  sides = sides_for(tau * radius)
+pub fn circle(center: Vector, radius: F64, detail: Detail) -> List<Vector> {
+  sides = detail * sides_for(tau * radius)
   List.filled_by(sides + 1, side => {
     angle = tau * F64(side % sides) / F64(sides)
     center.plus(Vector { x: angle.cos(), y: angle.sin() }.times(radius))
@@ -67,6 +76,9 @@ pub fn circle(center: Vector, radius: F64) -> List<Vector> {
 fn sides_for(length: F64) -> Int {
   4 + ((4.0 * length.sqrt()).to_int() else panic("a curve's points are in range"))
 }
+
+// No line is further than this from its curve.
+pub fn curve_error(detail: Detail) -> F64 { 0.1 / F64(detail * detail) }
 
 // Keeps a length that's a whole number of spacings from getting one more through rounding.
 const tolerance = 1e-9

@@ -108,12 +108,12 @@ fn Compiler.read_line(edit self, line: Str) {
     }
     "curve" => {
       [first, second, to] = @points(values) else fail @mistake("expected curve X1 Y1 X2 Y2 X Y")
-      @draw(outline.curve(@pen_down().at, first, second, to))
+      @draw(outline.curve(@pen_down().at, first, second, to, @style.detail()))
     }
     "circle" => {
       [x, y, radius] = @numbers(values) else fail @mistake("expected circle X Y RADIUS")
       if radius <= 0.0 { fail @mistake("a radius has to be more than 0") }
-      ring = outline.circle(Vector { x, y }, radius)
+      ring = outline.circle(Vector { x, y }, radius, @style.detail())
       @move_to(ring[0])
       @draw(ring)
     }
@@ -303,6 +303,13 @@ fn Compiler.sew_shape(edit self) {
       is_joined: place.is_joined,
       has_sequin,
     })
+  }
+}
+
+fn Style.detail(self) -> outline.Detail {
+  match self {
+    :along(_) => 1
+    :inside(_) => shape.detail
   }
 }
 

@@ -350,3 +350,32 @@ test "a sequin fill's numbers have to be in range" {
   expect refusal("sequin-fill 6 {each("0.09", "20.01")}") == "1: MARGIN has to be from 0.1 to 20"
   expect refusal("thread red; sequin-fill {each("1 0.1", "12.7 20")}; circle 0 0 21") is none
 }
+
+fn filled_with_sequins(lines: Str) -> Set<(Int, Int)> {
+  Set.of(compiled("thread red; {lines}").holes.map(hole => (hole.at.x, hole.at.y)))
+}
+
+// Many of these places are exactly the margin from a circle, or only just miss it.
+test "sequins keep their margin from the true circle, and not from the lines that follow it" {
+  (outer, inner) = (each(17, 27, 67, 300), each(3, 8))
+  var expected = Set<(Int, Int)>()
+  for x in -outer..=outer {
+    for y in -outer..=outer {
+      is_clear = (inner + 2).pow(2) <= x * x + y * y <= (outer - 2).pow(2)
+      if x % 5 == 0 and y % 5 == 0 and is_clear { expected.add((10 * x, 10 * y)) }
+    }
+  }
+
+  expect filled_with_sequins("sequin-fill 5 2; circle 0 0 {outer}; cutout; circle 0 0 {inner}")
+    == expected
+}
+
+test "a row of sequins reaches the start of a rounded corner" {
+  expect sketch("sequin-fill 5 5; move 0 0; line 10 0; curve 15.5 0 20 4.5 20 10; line 0 10")
+    == ">50,50* 100,50*"
+}
+
+test "a row that touches the bottom of a round cutout is broken there" {
+  radius = each(1, 2, 3, 4)
+  expect sketch("fill 5 10; {strip(0, 9)}; cutout; circle 4 {radius} {radius}") == ">0,0 40,0 90,0"
+}

@@ -3,10 +3,14 @@ import ./outline { Vector, to_fine }
 import ./runs { Run }
 import ./winding { Crossing }
 
-// Each section starts where the one before ends.
+// Each section starts where the one before ends. One with more than two corners follows a curve.
 pub type Path = List<List<Vector>>
 
 pub data Shape { outline: Path, cutouts: List<Path> = [] }
+
+// A row that grazes a curve magnifies any error in it, so a shape's curves are followed closely.
+// This also gives a circle a corner at its top, bottom and sides.
+pub const detail = 4
 
 // Row k lies at y = k × spacing, before the rows are turned by `angle` degrees.
 pub data Rows { spacing: F64, angle: F64 }
@@ -58,7 +62,7 @@ fn Rows.align(self, corner: Vector) -> Vector {
   if (turned.y - y).abs() < 1e-8 { Vector { ..turned, y } } else { turned }
 }
 
-data Side { low: Vector, high: Vector, path: Size, is_upward: Bool }
+data Side { low: Vector, high: Vector, path: Size, is_upward: Bool, is_curved: Bool }
 
 // These include the line that closes the path.
 fn sides_of(path: Path, number: Size, rows: Rows) -> List<Side> {
@@ -68,7 +72,7 @@ fn sides_of(path: Path, number: Size, rows: Rows) -> List<Side> {
       to = rows.align(corner)
       is_upward = from.y < to.y
       (low, high) = if is_upward { (from, to) } else { (to, from) }
-      sides.push(Side { low, high, path: number, is_upward })
+      sides.push(Side { low, high, path: number, is_upward, is_curved: section.size > 2 })
       from = to
     }
   }
@@ -91,7 +95,7 @@ fn x_at_height(y: F64, low: Vector, high: Vector) -> F64? {
 // Returns the ends of the part of a row that's nearer than the margin. Such places are bounded by a
 // circle around each end of the side, and a line along each flank.
 fn Side.too_near(self, y: F64, margin: F64) -> (F64, F64)? {
-  reach = margin - tie_allowance
+  reach = margin - @error()
   if reach <= 0.0 { return none }
 
   var xs = List<F64>()
@@ -109,8 +113,10 @@ fn Side.too_near(self, y: F64, margin: F64) -> (F64, F64)? {
   (try xs.min(), try xs.max())
 }
 
-// A place that's exactly the margin away is far enough, whatever its floating-point error.
-const tie_allowance = 1e-5
+// How far it may be from the true path. A place that's exactly the margin from that has to be kept.
+fn Side.error(self) -> F64 {
+  if @is_curved { outline.curve_error(detail) } else { 1e-5 }
+}
 
 // Sides that meet on a row are in the order that they have a hair above it. So a position's low
 // bits say how far its side leans to the right, in radians.

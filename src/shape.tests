@@ -1,6 +1,9 @@
 import ./outline { from_fine }
 
-fn polygon(corners: [(F64, F64)]) -> Path { [corners.map(((x, y)) => Vector { x, y })] }
+fn polygon(corners: [(F64, F64)]) -> Path {
+  points = corners.map(((x, y)) => Vector { x, y })
+  List.filled_by(points.size - 1, side => [points[side], points[side + 1]])
+}
 
 fn box(left: F64, bottom: F64, right: F64, top: F64) -> Path {
   polygon([(left, bottom), (right, bottom), (right, top), (left, top)])
