@@ -1,6 +1,8 @@
 #!/usr/bin/env python3
 """Takes a panel of the largest size through every command of the built program, and checks the
-files with a reader of its own, written from FORMAT.md. Then it splits one that's covered in sequins."""
+files with a reader of its own, written from FORMAT.md. Then it splits one that's covered in sequins,
+and fills large shapes."""
+import math
 import os
 import struct
 import subprocess
@@ -120,3 +122,50 @@ assert len(cloth(Path("covered-hoops").glob("*.stitch"), is_part=True)[1]) == 50
 # Here a cross has over 100 million places to rule out.
 run("split covered -o refused --hoop 2999x2999 --overlap 1499 --mark-clearance 20", exit_code=1)
 assert not Path("refused").exists()
+
+# A circle 1 m across with a hundred round cutouts, in units.
+RADIUS, CUTOUT_RADIUS = 5000, 200
+CENTERS = range(-2700, 2701, 600)
+
+
+def fill_circle(name, style):
+    cutouts = [f"cutout\ncircle {x / 10} {y / 10} 20" for x, y in product(CENTERS, repeat=2)]
+    Path(f"{name}.paths").write_text("\n".join(["thread red", style, "circle 0 0 500", *cutouts]))
+    run(f"compile {name}.paths -o {name} --jump-limit 20")
+    run(f"split {name} -o {name}-hoops --hoop 130x180")
+    whole = cloth([name])
+    assert cloth(Path(f"{name}-hoops").glob("*.stitch"), is_part=True) == whole
+    return whole
+
+
+def depth(x, y):
+    """How far a place is from the nearest path, which is negative on bare cloth."""
+    near_x, near_y = (min(max(v // 600 * 600 + 300, CENTERS[0]), CENTERS[-1]) for v in (x, y))
+    return min(RADIUS - math.hypot(x, y), math.hypot(x - near_x, y - near_y) - CUTOUT_RADIUS)
+
+
+rows = defaultdict(list)
+for (x, y, dx, dy, _), times in fill_circle("solid", "fill 0.4 3")[0].items():
+    assert times == 1 and depth(x, y) >= -1 and depth(x - dx, y - dy) >= -1
+    if dy == 0:
+        rows[y].append(sorted((x - dx, x)))
+assert sorted(rows) == list(range(-RADIUS + 4, RADIUS, 4))
+for y, row in rows.items():
+    # No stitch lies on another, and a row is only bare from one path to the next.
+    row.sort()
+    ends = [-RADIUS, *(x for stitch in row for x in stitch), RADIUS]
+    for left, right in zip(ends[::2], ends[1::2]):
+        assert left <= right
+        assert left == right or all(depth(x, y) <= 1 for x in (left, (left + right) // 2, right))
+    assert all(depth((left + right) // 2, y) >= -1 for left, right in row)
+
+grid = product(range(-4980, RADIUS, 60), repeat=2)
+assert fill_circle("shiny", "sequin-fill 6 4")[1] == Counter(at for at in grid if depth(*at) >= 40)
+
+# A shape of just 10,000,000 holes is sewn, and a row more is refused.
+for name, top, exit_code in [("most", 2500.5, 0), ("too-many", 2501.5, 1)]:
+    outline = f"move -1999.5 0.5\nline 2000.5 0.5 2000.5 {top} -1999.5 {top}"
+    Path(f"{name}.paths").write_text(f"thread red\nsequin-fill 1 0.1\n{outline}")
+    run(f"compile {name}.paths -o {name}", exit_code)
+    assert Path(name).exists() == (exit_code == 0)
+assert Path("most").stat().st_size > 3 * 10_000_000
