@@ -1,4 +1,5 @@
 // The order in which a fill's runs are sewn.
+part proofs/runs
 
 // An unbroken stretch of a row, including both ends.
 pub data Run { row: Int, left: Int, right: Int }
@@ -11,15 +12,25 @@ pub data Pass {
 
 // The runs have to be listed from the lowest row up, and from left to right.
 pub fn in_sewing_order(runs: [Run]) -> List<Pass> {
+  // Every run is sewn exactly once, and nothing else is.
   claim every run: Run {
     result.count(pass => pass.run == run) == runs.count(listed => listed == run)
   }
 
   var passes = List<Pass>(), is_sewn = List.filled(runs.size, false)
   for lowest in 0..runs.size {
+    invariant is_sewn.size == runs.size and every earlier in 0..lowest { is_sewn[earlier] }
+    invariant cover(passes, runs, is_sewn)
+
     if is_sewn[lowest] { continue }
     var index = lowest, is_rightward = true
     loop {
+      invariant is_sewn.size == runs.size and 0 <= index < runs.size and not is_sewn[index]
+      invariant every earlier in 0..lowest { is_sewn[earlier] }
+      invariant index == lowest or is_sewn[lowest]
+      invariant cover(passes, runs, is_sewn)
+
+      proof one_more_sewn(runs, is_sewn, index)
       is_sewn[index] = true
       passes.push(Pass { run: runs[index], is_rightward, follows_on: index != lowest })
       index = next_above(runs[index], is_rightward, runs, is_sewn) else break
