@@ -19,13 +19,9 @@ pub fn in_sewing_order(runs: [Run]) -> List<Pass> {
 
   var passes = List<Pass>(), is_sewn = List.filled(runs.size, false)
   for lowest in 0..runs.size {
-    invariant is_sewn.size == runs.size and every earlier in 0..lowest { is_sewn[earlier] }
-    invariant cover(passes, runs, is_sewn)
-
     if is_sewn[lowest] { continue }
     var index = lowest, is_rightward = true
     loop {
-      invariant is_sewn.size == runs.size and 0 <= index < runs.size and not is_sewn[index]
       invariant every earlier in 0..lowest { is_sewn[earlier] }
       invariant index == lowest or is_sewn[lowest]
       invariant cover(passes, runs, is_sewn)

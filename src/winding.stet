@@ -22,7 +22,6 @@ pub fn filled_spans(take crossings: List<Crossing>, path_count: Size) -> List<Sp
   // Each path has its own count, or cutouts drawn in opposite directions would cancel out.
   var windings = List.filled(path_count, 0), cutouts_around = 0, spans = List<Span>()
   for index in 1..crossings.size {
-    invariant windings.size == path_count
     invariant every path in 0..path_count { windings[path] == turns(crossings[..index - 1], path) }
     invariant path_count == 0 or cutouts_around == windings[1..].count(winding => winding != 0)
     invariant are_apart(spans) and every span in spans { span.end <= crossings[index - 1].at }

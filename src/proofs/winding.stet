@@ -17,15 +17,5 @@ proof fn passed_so_far(crossings: [Crossing], done: Int) {
     if crossings[done - 1].at <= x < crossings[done].at {
       winding_at(x, crossings, path) == turns(crossings[..done], path)
     }
-  } by {
-    passed_at(crossings, done, x, path)
-  }
-}
-
-proof fn passed_at(crossings: [Crossing], done: Int, x: Int, path: Int) {
-  require 0 <= done <= crossings.size
-  claim if crossings[..done].all(crossing => crossing.at <= x)
-      and crossings[done..].all(crossing => x < crossing.at) {
-    winding_at(x, crossings, path) == turns(crossings[..done], path)
   }
 }
