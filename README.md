@@ -36,12 +36,49 @@ Mirroring and scaling are about (0, 0).
 | `running LENGTH` | Sews the following paths in stitches of up to that length. A file starts with `running 2.5` |
 | `satin WIDTH SPACING` | Sews them as a zigzag that advances up to SPACING with each stitch |
 | `sequins SPACING` | Sews them as rows of sequins, up to SPACING apart |
+| `fill SPACING LENGTH ANGLE` | Fills them with rows of stitches of that LENGTH (1 to 10), SPACING apart (0.2 to 10). ANGLE (-180 to 180, or 0 if it's left out) turns the rows counterclockwise |
+| `sequin-fill SPACING MARGIN` | Fills them with a grid of sequins, SPACING apart (1 to 12.7) and at least MARGIN (0.1 to 20) from the shape's paths |
+| `cutout` | Makes the next path, begun by `move` or `circle`, a bare patch in the filled shape before it |
 | `move X Y` | Starts a path |
 | `line X Y ...` | Continues it in straight lines |
 | `curve X1 Y1 X2 Y2 X Y` | Continues it in a cubic Bézier curve |
 | `close` | Returns to its start |
 | `circle X Y RADIUS` | Sews a circle |
 | `sequin X Y` | Drops one sequin |
+
+## Fills
+
+    // A mask with two eyes, and a ring of sequins above it.
+    thread teal
+    fill 0.4 3 45
+    move 0 -15
+    curve 60 -50  110 40  0 25
+    curve -110 40  -60 -50  0 -15
+    cutout
+    circle -30 2 12
+    cutout
+    circle 30 2 12
+
+    thread gold
+    sequin-fill 6 2.5
+    circle 0 60 30
+    cutout
+    circle 0 60 10
+
+Under `fill` or `sequin-fill`, each path is a shape, which is closed by a straight line if it's left open. All that it
+winds around is inside, so a star drawn in one stroke is solid. Its outline isn't sewn. Its cutouts may overlap each
+other or its edge. A `thread`, style or `sequin` line ends the shape, and shapes are sewn in order.
+
+Rows and sequins lie at multiples of SPACING from (0, 0), so neighboring shapes match. A row that's exactly on an edge
+counts as a hair above it. A run is an unbroken stretch of a row. Runs are sewn back and forth from the lowest up, for
+as long as one lies above the last, so a ring doesn't need a cut on every row. `fill` leaves out a run that's under
+0.5 mm long. Its holes are a quarter of LENGTH further on in each row, and keep 0.5 mm from those at the run's ends.
+
+A shape is refused if it gets no hole, or more than 10,000,000. Sequins under about 6 mm apart leave no room between
+them for a cross, so splitting such a fill needs cutouts on the seams or a smaller `--mark-clearance`.
+
+`scale` doesn't respace a fill: its rows and sequins spread out or crowd together with the rest of the design. To keep
+their spacing at another size, change the paths and compile them again.
 
 ## Limits and assumptions
 
@@ -50,6 +87,7 @@ Mirroring and scaling are about (0, 0).
 - A hand-made design may use the basting thread. A split keeps those stitches, and counts their thread with the marks'.
 - The jump limit is 10 mm unless `--jump-limit` gives another.
 - A design can reach 3,276.7 mm each way from (0, 0).
+- A shape's curves and circles are followed to within 0.001 mm, so a sequin may be that much short of its margin.
 - The machine is taken to tie off at a cut and to sew down each sequin, so no lock or tack stitches are added.
 - The allowances in a thread estimate, which FORMAT.md gives, are estimates themselves.
 
@@ -99,10 +137,18 @@ The proofs are about a model of the machine, in src/machine.stet, and cover any 
 - The holes that are read from a file are those that the machine would make.
 - A file with a wrong checksum is refused. That the checksum notices damage is only tested.
 
+**Filling**
+- The sewing order has each run that was found exactly once.
+- Given where the paths cross a row, the stretches that are found are just those that the outline winds around and no
+  cutout does, and none is found twice or in two pieces.
+- Finding those crossings and the margins, placing a run's holes, and the order itself are only tested, against a slow
+  model. So it's only tested that no hole is more than 0.1 mm outside its shape or inside a cutout.
+
 It's also proved that `compile` never gives one hole two sequins. That paths which meet go down the same hole is only
 tested.
 
 The rest is only tested: reading paths and placing their stitches, thread estimates, the header's counts and bounds,
 that the bytes are laid out as FORMAT.md says, what's printed, that each command passes its options on and saves what it
 worked out, and that a crash leaves no partial output. test/large_panel.py, which needs Python 3, checks a 6.5 m panel,
-and a 3 m one that's covered in sequins, with a separate reader. Nothing has been sewn on a real machine.
+a 3 m one that's covered in sequins, and a filled 1 m circle with a hundred cutouts, with a separate reader. Nothing has
+been sewn on a real machine.
