@@ -1,7 +1,8 @@
 # Notes
 
 ## Open questions
-None.
+- Should a `--shift` that slides the grid off part of the design add positions? The ticket doesn't say. The moved positions alone can't sew it all, so the grid gains the fewest rows and columns that cover it. That can take more hoopings, even for a design that fits one hoop. The other choice is to refuse such a shift.
+- Is it right to refuse a `--shift` that needs a position centered beyond 3276.7 mm? The format can't hold that center, and any other would move the embroidery or the seams. It can only happen to a design that comes within half a hoop of that limit.
 
 ## Rules that must always hold
 1. The needle never leaves the hoop, even in the middle of a jump.
@@ -15,6 +16,8 @@ None.
 9. A split is refused for its marks only when some cross really has no clear place.
 10. No hole of a fill is more than 0.1 mm outside its shape, or more than 0.1 mm inside a cutout.
 11. Every run of a fill is sewn exactly once, so there's no bare or doubled row.
+12. Shifting the seams never shifts the embroidery on the cloth.
+13. With no `--shift`, or with `0,0`, a split's files are byte for byte those of the smallest grid that's centered on the design.
 
 ## Other rules
 - A jump is measured in a straight line from the last hole to the next. One of exactly the limit isn't cut, and one that goes nowhere is left out.
@@ -33,6 +36,7 @@ None.
 - `scale` doesn't respace sequins, satin or fills. It merges plain holes that coincide in a row.
 - Holes are rounded to 0.1 mm, so a stitch can be slightly longer than was asked. One of over 12.7 mm on either axis is always divided, so the widest satin can get holes down its middle.
 - A stitch and its sequin go to the position whose center is nearest to the stitch's middle. Each position keeps the design's order, but within half a stitch of a seam, the later position's stitches lie on top.
+- A shifted grid loses any position that's centered beyond 3276.7 mm, and the nearest ones that aren't take its work. If they can't reach the design's edge, the split is refused, before any stitch or cross is looked at.
 - A split that's refused for a stitch on a seam suggests an overlap as long as the longest stitch, and a larger hoop if that overlap needs one.
 - Positions with nothing to sew are left out, unless they bridge a gap in the design. Those sew only marks. Each bridge is a shortest way from the positions so far to the nearest work that's left.
 - Marks are 4 mm crosses, whose usual places are at a quarter and three quarters of each shared side. A design that fits one hoop gets none.
