@@ -1,10 +1,11 @@
 // Lays overlapping hoop positions over a design, in rows and columns.
-import ./geometry { Bounds, Coordinate, HalfSide, Hoop, Length, Point, max_coordinate }
+import ./geometry { Bounds, Coordinate, HalfSide, Hoop, Length, Point, max_coordinate, origin }
 
 // Two neighbors have to share enough cloth for an alignment mark.
 pub const min_overlap = 40
 
-pub data Hooping { hoop: Hoop, overlap: Length }
+// `shift` is how far the positions are moved from where they'd be if they were centered.
+pub data Hooping { hoop: Hoop, overlap: Length, shift: Point = origin }
   where min_overlap <= overlap <= min(hoop.half_width, hoop.half_height)
 
 // A position's number. They count along each row, starting with the bottom one.
@@ -12,8 +13,28 @@ pub type Cell = Size
 
 pub type Grid { columns: Axis, rows: Axis }
 
-// Returns the smallest grid that covers the bounds, centered on them.
+// To reach the design's edge, a shifted position would need a center that a file can't hold.
+pub data CenterOutOfRange {}
+
+// The bounds come within half a hoop of the furthest that the format can reach.
+pub spec fn is_near_limit(bounds: Bounds, hoop: Hoop) -> Bool {
+  max(-bounds.low.x, bounds.high.x) + hoop.half_width > max_coordinate
+    or max(-bounds.low.y, bounds.high.y) + hoop.half_height > max_coordinate
+}
+
+// Moves the centered grid by the shift, and adds positions wherever that uncovers the bounds.
 pub fn covering(bounds: Bounds, hooping: Hooping) -> Grid {
+  claim if succeeds { result.covers(bounds, hooping) }
+
+  Grid { columns, rows } = centered(bounds, hooping)
+  Grid {
+    columns: columns.shifted(hooping.shift.x, bounds.low.x, bounds.high.x, hooping.hoop.half_width),
+    rows: rows.shifted(hooping.shift.y, bounds.low.y, bounds.high.y, hooping.hoop.half_height),
+  }
+}
+
+// Returns the smallest grid that covers the bounds, centered on them.
+fn centered(bounds: Bounds, hooping: Hooping) -> Grid {
   claim result.covers(bounds, hooping)
 
   Grid {
@@ -142,6 +163,28 @@ fn Axis.new(low: Coordinate, high: Coordinate, half_side: HalfSide, overlap: Len
   stride = 2 * half_side - overlap
   strides = max(high - low - 2 * half_side, 0).ceil_div(stride)
   Axis { first_center: (low + high - strides * stride).floor_div(2), stride, count: strides + 1 }
+}
+
+fn Axis.shifted(
+  self,
+  shift: Coordinate,
+  low: Coordinate,
+  high: Coordinate,
+  half_side: HalfSide,
+) -> Axis {
+  start = @first_center + shift
+
+  // These all count strides from `start`. Each end goes on until it reaches the design's edge,
+  // but keeps to the centers that a file can hold.
+  reaches_low = (low + half_side - start).floor_div(@stride)
+  reaches_high = (high - half_side - start).ceil_div(@stride)
+  lowest = (-max_coordinate - start).ceil_div(@stride)
+  highest = (max_coordinate - start).floor_div(@stride)
+  if reaches_low < lowest or reaches_high > highest { fail CenterOutOfRange {} }
+
+  first = min(0, reaches_low).clamp(lowest, highest)
+  last = max(@count - 1, reaches_high).clamp(lowest, highest)
+  Axis { first_center: start + first * @stride, stride: @stride, count: last - first + 1 }
 }
 
 spec fn Axis.covers(self, low: Int, high: Int, half_side: Int, overlap: Int) -> Bool {

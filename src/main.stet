@@ -188,6 +188,8 @@ fn split_among_hoops(input: cli.File, options: Split) {
     fail refuse(input, match e {
       split.OverlapTooSmall(_) => "a stitch on a seam would leave its hoop. "
         + overlap_advice(split.longest_stitch_span(source.holes), options.hoop)
+      grid.CenterOutOfRange(_) =>
+        "a position would be centered beyond 3276.7 mm. Give another --shift, or none"
       marks.NoClearPlace(cross) =>
         "the mark at {cross.describe()} can't be moved clear of the sequins. "
           + "Leave a gap in the sequins there, or give a larger --overlap or a smaller --mark-clearance"

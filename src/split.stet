@@ -6,7 +6,7 @@ import ./design {
   Design, Hole, Placement, Setup, basting, bounds_of, sequins_at, uses_threads_up_to,
 }
 import ./geometry { Bounds, Hoop, Length, Point, origin }
-import ./grid { Cell, Grid, Hooping, Side }
+import ./grid { Cell, CenterOutOfRange, Grid, Hooping, Side }
 import ./machine { Offset, drops_at, long_jumps_are_cut, punctures, stays_in }
 import ./marks {
   Clearance, NoClearPlace, Sequins, are_well_apart, holes_in_a_cross, holes_on_a_side,
@@ -66,21 +66,29 @@ pub fn into_files(source: Design, hooping: Hooping, clearance: Clearance) -> Lis
   // It's only refused for its marks if a cross on one of the seams has no clear place.
   claim if fails NoClearPlace(stuck) {
     stuck.is_justified(hooping, source.holes, clearance)
-      and grid.covering(bounds_of(source.holes), hooping).has_seam(stuck.position, stuck.side)
+      and grid.covering(bounds_of(source.holes), hooping) returns laid_out
+      and laid_out.has_seam(stuck.position, stuck.side)
   }
 
-  // If the overlap is as long as its stitches, a design can only be refused for its marks.
-  claim if stitches_fit(source.holes, hooping.overlap) { succeeds or fails NoClearPlace { .. } }
+  // A center is only out of range after a shift, and for a design that's near the format's limit.
+  claim if fails CenterOutOfRange(_) {
+    hooping.shift != origin and grid.is_near_limit(bounds_of(source.holes), hooping.hoop)
+  }
 
-  // And not even for those, if there's nothing to keep them from.
+  // If the overlap is as long as its stitches, a design can only be refused for that or its marks.
+  claim if stitches_fit(source.holes, hooping.overlap) {
+    succeeds or fails CenterOutOfRange {} or fails NoClearPlace { .. }
+  }
+
+  // And not for its marks, if there's nothing to keep them from.
   claim if stitches_fit(source.holes, hooping.overlap)
       and (clearance == 0 or not source.holes.any(hole => hole.has_sequin)) {
-    succeeds
+    succeeds or fails CenterOutOfRange {}
   }
 
   // So the overlap that a refusal suggests really is enough.
   claim if hooping.overlap >= longest_stitch_span(source.holes) {
-    succeeds or fails NoClearPlace { .. }
+    succeeds or fails CenterOutOfRange {} or fails NoClearPlace { .. }
   }
 
   layout = grid.covering(bounds_of(source.holes), hooping)
