@@ -18,6 +18,14 @@ map of the positions and estimates of their thread. Neighboring positions baste 
 them. Hoop the cloth so that a file's first crosses fall on those already there. Only `split` knows the hoop's size, so
 use it on a small design too, which it centers in one file.
 
+The positions are centered on the design. To take a seam off a place where it would show, give `--shift X,Y`, which
+moves them X mm to the right and Y mm up, with their seams and crosses. So `--shift 20,-10` turns a position centered on
+(-42.5, 15.0) into one centered on (-22.5, 5.0), as `info` and the plan then say. X and Y are each from -500 to 500,
+with at most one decimal place and no space between them, and the default is `0,0`. The embroidery stays where it is on
+the cloth, so a design that takes one position sits off center in its file. If the moved positions no longer cover the
+design, more are added at the same spacing, so a shift can cost extra hoopings and bring in a new seam. A shift is
+refused if it needs a position that's centered beyond 3,276.7 mm.
+
 Each hole of a cross keeps 3 mm from the center of every sequin, or whatever `--mark-clearance` gives, from 0 to 20.
 A cross that would be nearer moves to the nearest clear place that's inside both hoops, on its own half of their shared
 side and no closer to the middle of it. If it has no such place, the split is refused. Leave a gap in the sequins where

@@ -6,7 +6,7 @@ import io
 import system
 import ./cloth { in_single_steps }
 import ./design { Design }
-import ./geometry { Hoop, Length, Millimeters, in_mm, units_per_mm }
+import ./geometry { Hoop, Length, Millimeters, Point, in_mm, units_per_mm }
 import ./grid { Hooping, min_overlap }
 import ./marks
 import ./paths
@@ -45,6 +45,7 @@ data Split {
   out: cli.File,                      // a new or empty folder for the files
   hoop: HoopSize,                     // the area that the needle can reach, such as 130x180
   overlap: Millimeters = 15,          // how much cloth neighboring positions share
+  shift: Shift = no_shift,            // move the positions and their seams X right and Y up
   mark_clearance: MarkClearance = 3,  // how far marks keep from the center of every sequin
   jump_limit: JumpLimit?,             // use this in place of the file's limit
 }
@@ -80,6 +81,31 @@ fn HoopSize.to_hoop(self) -> Hoop {
   Hoop { half_width: @width * units_per_mm / 2, half_height: @height * units_per_mm / 2 }
 }
 
+type ShiftLength = Millimeters where -500 <= it <= 500
+
+data Shift { x: ShiftLength, y: ShiftLength }
+
+const no_shift = Shift { x: 0, y: 0 }
+
+Shift is Shown, FromText {
+  misfit = "has to be X,Y, each from -500 to 500 with at most one decimal place"
+
+  fn text(self) -> Text {
+    "{@x.text().without_trailing_zeros()},{@y.text().without_trailing_zeros()}"
+  }
+
+  fn read(text: Str) -> Shift? {
+    (x, some(y)) = text.cut(',') else return none
+    Shift { x: try read_shift_length(x), y: try read_shift_length(y) }
+  }
+}
+
+fn read_shift_length(text: Str) -> ShiftLength? {
+  // A Decimal would take more places if they were zeros.
+  if text.cut('.').1 is some(places) and places.size > 1 { return none }
+  ShiftLength.of(try Millimeters.read(text))
+}
+
 Command is cli.Cli
 Compile is cli.Cli { out as "-o --out FILE", jump_limit as "--jump-limit MM" }
 
@@ -98,6 +124,7 @@ Split is cli.Cli {
   out as "-o --out FOLDER",
   hoop as "--hoop WxH",
   overlap as "--overlap MM",
+  shift as "--shift X,Y",
   mark_clearance as "--mark-clearance MM",
   jump_limit as "--jump-limit MM"
 }
@@ -183,7 +210,8 @@ fn split_among_hoops(input: cli.File, options: Split) {
   claim before split.into_files(_, _, kept) { kept == options.mark_clearance.units }
 
   source = load_whole_design(input, options.jump_limit)
-  hooping = Hooping { hoop: options.hoop.to_hoop(), overlap: options.overlap.units }
+  shift = Point { x: options.shift.x.units, y: options.shift.y.units }
+  hooping = Hooping { hoop: options.hoop.to_hoop(), overlap: options.overlap.units, shift }
   files = split.into_files(source, hooping, options.mark_clearance.units) catch e {
     fail refuse(input, match e {
       split.OverlapTooSmall(_) => "a stitch on a seam would leave its hoop. "

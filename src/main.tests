@@ -492,6 +492,151 @@ test "a clearance is from 0 to 20, in steps of 0.1" with scenarios {
   })
 }
 
+fn with_band(scene: fn()) {
+  with_tool(() => {
+    write_file(
+      "band.paths",
+      "thread gold\nrunning 10\nmove -60 0\nline 60 0\nsequin 0 10\nsequin 20 30\n",
+    )
+    expect run_command("compile band.paths -o band") == CommandResult {}
+    scene()
+  })
+}
+
+test "a shift moves the positions, their seam and its crosses" with scenarios {
+  with_band(() => {
+    expect run_command("split band -o moved --hoop 100x100 --shift 20,-10") == printed("""
+      2 positions of a 100.0 x 100.0 mm hoop, with 2 sequins
+
+      1  2
+
+      Estimated thread in all
+        gold #ffd700       0.28 m
+        basting for marks  0.23 m
+      """)
+    expect run_command("info moved/hoop-01.stitch") == printed("""
+      Size           82.0 x 56.9 mm
+      Bounds         (-37.5, -27.0) to (44.5, 29.9)
+      Stitches       21
+      Sequins        1
+      Jump steps     13
+      Cuts           4
+      Color changes  2
+      Jump limit     10.0 mm
+      Hoop           100.0 x 100.0 mm, centered on (-22.5, 5.0)
+      Estimated thread
+        gold #ffd700       0.16 m
+        basting for marks  0.12 m
+      """)
+    expect run_command("info moved/hoop-02.stitch") == printed("""
+      Size           44.9 x 56.9 mm
+      Bounds         (-47.4, -27.0) to (-2.5, 29.9)
+      Stitches       17
+      Sequins        1
+      Jump steps     16
+      Cuts           4
+      Color changes  2
+      Jump limit     10.0 mm
+      Hoop           100.0 x 100.0 mm, centered on (62.5, 5.0)
+      Estimated thread
+        basting for marks  0.12 m
+        gold #ffd700       0.12 m
+      """)
+    plan = read_file("moved/plan.txt") else panic("a split has a plan")
+    expect plan.contains("centered on (-22.5, 5.0)") and plan.contains("centered on (62.5, 5.0)")
+  })
+}
+
+test "a shift leaves a small design off center in its file" with scenarios {
+  with_band(() => {
+    expect run_command("split band -o single --hoop 200x200 --shift -12.5,4.5") == printed("""
+      1 position of a 200.0 x 200.0 mm hoop, with 2 sequins
+
+      1
+
+      Estimated thread in all
+        gold #ffd700  0.24 m
+      """)
+    expect run_command("info single/hoop-01.stitch") == printed("""
+      Size           120.0 x 30.0 mm
+      Bounds         (-47.5, -19.5) to (72.5, 10.5)
+      Stitches       13
+      Sequins        2
+      Jump steps     11
+      Cuts           3
+      Color changes  1
+      Jump limit     10.0 mm
+      Hoop           200.0 x 200.0 mm, centered on (-12.5, 19.5)
+      Estimated thread
+        gold #ffd700  0.24 m
+      """)
+  })
+}
+
+test "a shift that takes the hoop off a small design adds a position" with scenarios {
+  (shift, positions) = each(("40,0", "1 position "), ("40.1,0", "2 positions "))
+  with_band(() => {
+    expect run_command("split band -o hoops --hoop 200x200 --shift {shift}").stdout
+      .starts_with(positions)
+  })
+}
+
+test "a shift of 0,0 is the default" with scenarios {
+  with_band(() => {
+    expect run_command("split --help").stdout.contains("X right and Y up (0,0 by default)")
+    plain = run_command("split band -o plain --hoop 100x100")
+    expect run_command("split band -o zero --hoop 100x100 --shift 0,0") == plain
+    expect io.list_names("zero") == io.list_names("plain")
+    for name in io.list_names("plain") {
+      expect read_file_bytes("zero/{name}") == read_file_bytes("plain/{name}")
+    }
+  })
+}
+
+test "a shift can be from -500 to 500 each way" with scenarios {
+  shift = each("500,-500", "-500.0,500.0", "0.1,-0.1")
+  with_band(() => {
+    expect run_command("split band -o hoops --hoop 100x100 --shift {shift}").exit_code == 0
+  })
+}
+
+test "any other shift is a wrong command line, and nothing is written" with scenarios {
+  shift = each(
+    "20",
+    "0,1.25",
+    "1.50,0",
+    "500.1,0",
+    "0,-500.1",
+    "1,2,3",
+    "1,",
+    ",1",
+    "1, 2",
+    "1x2",
+    "a,b",
+    "",
+    "99999999999999999999,0",
+  )
+  with_band(() => {
+    result = run_command("split band -o bad --hoop 100x100 --shift '{shift}'")
+    expect result.exit_code == 2 and result.stdout == ""
+    expect result.stderr.contains("--shift") and result.stderr.contains("has to be X,Y")
+    expect not io.exists("bad")
+  })
+}
+
+test "a shift that needs a center beyond the format's range is refused" with scenarios {
+  with_tool(() => {
+    write_file("far.paths", "thread gold\nsequin 3270 0\n")
+    expect run_command("compile far.paths -o far") == CommandResult {}
+    expect run_command("split far -o hoops --hoop 100x100 --shift 6.8,0") == refused(
+      "far: a position would be centered beyond 3276.7 mm. Give another --shift, or none"
+    )
+    expect not io.exists("hoops")
+    expect run_command("split far -o hoops --hoop 100x100 --shift 6.7,0").exit_code == 0
+    expect run_command("info hoops/hoop-01.stitch").stdout.contains("centered on (3276.7, 0.0)")
+  })
+}
+
 test "each kind of failure has its exit code, and writes nothing" with scenarios {
   with_tool(() => {
     write_file("bad", "thread red\nknit 1\n")
