@@ -394,3 +394,118 @@ test "a stitch that leaves its hoop is reported before a mark that has no place"
   expect into_files(source, Hooping { ..square, overlap: 40 }, 200) fails OverlapTooSmall {}
   expect into_files(source, Hooping { ..square, overlap: 120 }, 200) fails NoClearPlace { .. }
 }
+
+// ## Shifted seams
+
+// A slow model of the centers in one direction, which is none if they can't reach an edge.
+fn modeled_centers(low: Int, high: Int, half: Int, overlap: Int, shift: Int) -> List<Int>? {
+  stride = 2 * half - overlap
+  var span = 0
+  while span + 2 * half < high - low { span += stride }
+  start = (low + high - span).floor_div(2) + shift
+  var centers = List.filled_by(span / stride + 1, index => start + index * stride)
+  while centers[0] > min(low + half, 32_767) { centers.insert(0, centers[0] - stride) }
+  while centers.last() is some(last) and last < max(high - half, -32_767) {
+    centers.push(last + stride)
+  }
+
+  centers.retain(center => center.abs() <= 32_767)
+  if [low, high].all(edge => centers.any(center => (edge - center).abs() <= half)) {
+    centers
+  } else {
+    none
+  }
+}
+
+// A tie goes to the right, or up.
+fn nearest_center(centers: [Int], at: Int) -> Int {
+  centers.min_by(center => ((center - at).abs(), -center)) else panic("there's a position")
+}
+
+// The design has to be of lone sequins.
+fn expect_modeled_positions(source: Design, hooping: Hooping) {
+  Bounds { low, high } = bounds_of(source.holes)
+  Hooping { hoop, overlap, shift } = hooping
+  (some(columns), some(rows)) = (
+    modeled_centers(low.x, high.x, hoop.half_width, overlap, shift.x),
+    modeled_centers(low.y, high.y, hoop.half_height, overlap, shift.y),
+  ) else {
+    expect into_files(source, hooping, 0) fails CenterOutOfRange {}
+    return
+  }
+
+  files = into_files(source, hooping, 0)
+  expect_same_cloth(source, files)
+  expect_lined_up(files)
+  for file in files {
+    center = center_of(file)
+    expect columns.has(center.x) and rows.has(center.y)
+    for hole in file.sewing.holes.filter(hole => hole.has_sequin) {
+      expect nearest_center(columns, center.x + hole.at.x) == center.x
+      expect nearest_center(rows, center.y + hole.at.y) == center.y
+    }
+  }
+}
+
+type Nudge = Int where -5000 <= it <= 5000
+
+// Most of the range takes the whole grid off a small design, so some shifts are scaled down.
+data Shift { x: Nudge, y: Nudge, is_slight: Bool }
+
+fn Shift.of_grid(self, hooping: Hooping) -> Hooping {
+  divisor = if @is_slight { 25 } else { 1 }
+  Hooping { ..hooping, shift: Point { x: @x / divisor, y: @y / divisor } }
+}
+
+test "each sequin goes to the nearest of the model's shifted positions" (
+  sequins: List<(Near, Near)>,
+  sizes: Sizes,
+  shift: Shift,
+) {
+  source = drawn(sequins.map(((x, y)) => Stroke.sequin(x, y)))
+  expect_modeled_positions(source, shift.of_grid(sizes.hooping(sizes.overlap)))
+}
+
+test "near the format's limit, a shift is only refused if the model's is" (
+  inset: (Spare, Spare),
+  is_flipped: Bool,
+  sizes: Sizes,
+  shift: Shift,
+) {
+  sign = if is_flipped { -1 } else { 1 }
+  (x, y) = (geometry.in_mm(sign * (32_767 - inset.0)), geometry.in_mm(sign * (inset.1 - 32_767)))
+  source = compiled("sequin {x} {y}; sequin {sign * 3240} {sign * -3240}")
+  expect_modeled_positions(source, shift.of_grid(sizes.hooping(sizes.overlap)))
+}
+
+test "the largest design can be shifted in the largest hoops" {
+  half = each(5000, 32_767)
+  expect_modeled_positions(compiled("sequin -3276.7 -3276.7; sequin 3276.7 3276.7"), Hooping {
+    hoop: Hoop { half_width: half, half_height: half },
+    overlap: each(40, half),
+    shift: Point { x: each(-5000, 1, 5000), y: each(-1, 0, 5000) },
+  })
+}
+
+test "a shift leaves the embroidery where it is, and the positions still line up" (
+  strokes: List<Stroke>,
+  sizes: Sizes,
+  shift: Shift,
+) {
+  source = drawn(strokes)
+  hooping = shift.of_grid(sizes.hooping(sizes.overlap))
+  files = split_if_clear(source, hooping, sizes.clearance) catch OverlapTooSmall(_) {
+    enough = longest_stitch_span(source.holes)
+    expect sizes.overlap < enough
+    split_if_clear(source, shift.of_grid(sizes.hooping(enough)), sizes.clearance)
+  }
+
+  expect_same_cloth(source, files)
+  expect_lined_up(files)
+}
+
+test "the fan's crosses move with a shifted grid, and still keep off its sequins" {
+  source = paths.compile(fan.utf8() else panic("it's text"), 100)
+  shift = each(Point { x: 200, y: -100 }, Point { x: -4999, y: 333 })
+  expect_modeled_marks(source, Hooping { ..square, overlap: 150, shift }, clearance)
+}

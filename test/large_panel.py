@@ -112,6 +112,14 @@ assert len(stitches) > 500_000 and len(sequins) > 50_000
 assert sequins == Counter((-2 * x, 2 * y) for x, y in cloth(["half"])[1])
 assert cloth(Path("hoops").glob("*.stitch"), is_part=True) == (stitches, sequins)
 
+# This shift takes the grid off two of the panel's edges, and beyond the format's range at the others.
+run("split right -o shifted --hoop 130x180 --shift 465,-500")
+assert cloth(Path("shifted").glob("*.stitch"), is_part=True) == (stitches, sequins)
+
+# After this one, only a position at x = -3295 could reach the left edge.
+run("split right -o too-far --hoop 130x180 --shift 500,-500", exit_code=1)
+assert not Path("too-far").exists()
+
 # A 3 m panel with a sequin every 6 mm leaves a cross only just enough room.
 rows = [f"move -1500 {y}\nline 1500 {y}" for y in range(-1500, 1501, 6)]
 Path("covered.paths").write_text("\n".join(["thread gold", "sequins 6", *rows]))
