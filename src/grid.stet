@@ -24,7 +24,23 @@ pub spec fn is_near_limit(bounds: Bounds, hoop: Hoop) -> Bool {
 
 // Moves the centered grid by the shift, and adds positions wherever that uncovers the bounds.
 pub fn covering(bounds: Bounds, hooping: Hooping) -> Grid {
+  claim never panics
   claim if succeeds { result.covers(bounds, hooping) }
+  claim if hooping.shift == origin { succeeds and result == centered(bounds, hooping) }
+  claim if fails { is_near_limit(bounds, hooping.hoop) }
+
+  // Any position that's added is a whole number of strides from the moved ones.
+  claim if succeeds {
+    result.is_in_step_with(centered(bounds, hooping), hooping.shift)
+  }
+
+  // Nothing is added or left out if the moved grid covers the bounds.
+  claim every moved: Grid {
+    if moved.is_moved_from(centered(bounds, hooping), hooping.shift)
+        and moved.covers(bounds, hooping) {
+      succeeds and result == moved
+    }
+  }
 
   Grid { columns, rows } = centered(bounds, hooping)
   Grid {
@@ -46,6 +62,14 @@ fn centered(bounds: Bounds, hooping: Hooping) -> Grid {
 pub spec fn Grid.covers(self, bounds: Bounds, hooping: Hooping) -> Bool {
   @columns.covers(bounds.low.x, bounds.high.x, hooping.hoop.half_width, hooping.overlap)
     and @rows.covers(bounds.low.y, bounds.high.y, hooping.hoop.half_height, hooping.overlap)
+}
+
+spec fn Grid.is_moved_from(self, before: Grid, shift: Point) -> Bool {
+  @columns.is_moved_from(before.columns, shift.x) and @rows.is_moved_from(before.rows, shift.y)
+}
+
+spec fn Grid.is_in_step_with(self, before: Grid, shift: Point) -> Bool {
+  @columns.is_in_step_with(before.columns, shift.x) and @rows.is_in_step_with(before.rows, shift.y)
 }
 
 pub spec fn Grid.is_spaced_for(self, hooping: Hooping) -> Bool {
@@ -93,6 +117,10 @@ pub spec fn Grid.touches(self, cell: Cell, other: Cell) -> Bool {
     or @neighbor(cell, :left) == other
     or @neighbor(cell, :above) == other
     or @neighbor(cell, :below) == other
+}
+
+pub spec fn Grid.has_position(self, center: Point) -> Bool {
+  any cell in 0..@cell_count() { @center(cell) == center }
 }
 
 // One of its positions is at `center`, and has a neighbor on that side.
@@ -172,6 +200,18 @@ fn Axis.shifted(
   high: Coordinate,
   half_side: HalfSide,
 ) -> Axis {
+  proved require low <= high and min_overlap <= 2 * half_side - @stride
+  claim never panics
+  claim if succeeds { result.covers(low, high, half_side, 2 * half_side - @stride) }
+  claim if succeeds { result.is_in_step_with(self, shift) }
+  claim if fails { max(-low, high) + half_side > max_coordinate }
+  claim every moved: Axis {
+    if moved.is_moved_from(self, shift)
+        and moved.covers(low, high, half_side, 2 * half_side - @stride) {
+      succeeds and result == moved
+    }
+  }
+
   start = @first_center + shift
 
   // These all count strides from `start`. Each end goes on until it reaches the design's edge,
@@ -185,6 +225,16 @@ fn Axis.shifted(
   first = min(0, reaches_low).clamp(lowest, highest)
   last = max(@count - 1, reaches_high).clamp(lowest, highest)
   Axis { first_center: start + first * @stride, stride: @stride, count: last - first + 1 }
+}
+
+spec fn Axis.is_moved_from(self, before: Axis, shift: Int) -> Bool {
+  @first_center == before.first_center + shift
+    and @stride == before.stride
+    and @count == before.count
+}
+
+spec fn Axis.is_in_step_with(self, before: Axis, shift: Int) -> Bool {
+  @stride == before.stride and (@first_center - before.first_center - shift).floor_mod(@stride) == 0
 }
 
 spec fn Axis.covers(self, low: Int, high: Int, half_side: Int, overlap: Int) -> Bool {

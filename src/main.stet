@@ -209,6 +209,11 @@ fn split_among_hoops(input: cli.File, options: Split) {
   // And so is the clearance that the marks keep.
   claim before split.into_files(_, _, kept) { kept == options.mark_clearance.units }
 
+  // And the shift.
+  claim before split.into_files(_, used, _) {
+    used.shift.x == options.shift.x.units and used.shift.y == options.shift.y.units
+  }
+
   source = load_whole_design(input, options.jump_limit)
   shift = Point { x: options.shift.x.units, y: options.shift.y.units }
   hooping = Hooping { hoop: options.hoop.to_hoop(), overlap: options.overlap.units, shift }

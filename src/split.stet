@@ -37,6 +37,12 @@ pub fn into_files(source: Design, hooping: Hooping, clearance: Clearance) -> Lis
     }
   }
 
+  // Each file is centered on one of the shifted grid's positions.
+  claim if succeeds {
+    grid.covering(bounds_of(source.holes), hooping) returns laid_out
+      and are_on_grid(result, laid_out)
+  }
+
   // Between them, the files drop just the design's sequins at each place on the cloth.
   claim if succeeds {
     every x: i32, y: i32 {
@@ -100,6 +106,7 @@ pub fn into_files(source: Design, hooping: Hooping, clearance: Clearance) -> Lis
     parts.all(part => part.marks_miss_sequins(source.holes, clearance))
   }
 
+  prove parts.all(part => layout.has_position(part.placement.center))
   spec unsorted = parts
   parts.sort_by(part => part.turn)
   proof sorting_puts_marks_first(unsorted, parts)
@@ -116,6 +123,7 @@ pub fn into_files(source: Design, hooping: Hooping, clearance: Clearance) -> Lis
       }
     }
 
+    invariant are_on_grid(files, layout)
     invariant files.is_empty() == parts[..done].all(earlier => earlier.holes.is_empty())
     invariant if in_single_steps(source.holes) {
       can_be_lined_up(files) and have_files(parts[..done], files)
@@ -143,6 +151,12 @@ spec fn stitches_fit(holes: [Hole], overlap: Length) -> Bool {
       -overlap <= holes[index].at.x - holes[index - 1].at.x <= overlap
         and -overlap <= holes[index].at.y - holes[index - 1].at.y <= overlap
     }
+  }
+}
+
+spec fn are_on_grid(files: [StitchFile], layout: Grid) -> Bool {
+  every file in files {
+    file.setup.placement is some(placement) and layout.has_position(placement.center)
   }
 }
 
