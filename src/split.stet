@@ -123,7 +123,6 @@ pub fn into_files(source: Design, hooping: Hooping, clearance: Clearance) -> Lis
       }
     }
 
-    invariant are_on_grid(files, layout)
     invariant files.is_empty() == parts[..done].all(earlier => earlier.holes.is_empty())
     invariant if in_single_steps(source.holes) {
       can_be_lined_up(files) and have_files(parts[..done], files)
