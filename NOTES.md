@@ -39,7 +39,7 @@
 - A shifted grid loses any position that's centered beyond 3276.7 mm, and the nearest ones that aren't take its work. If they can't reach the design's edge, the split is refused, before any stitch or cross is looked at.
 - A split that's refused for a stitch on a seam suggests an overlap as long as the longest stitch, and a larger hoop if that overlap needs one.
 - Positions with nothing to sew are left out, unless they bridge a gap in the design. Those sew only marks. Each bridge is a shortest way from the positions so far to the nearest work that's left.
-- Marks are 4 mm crosses, whose usual places are at a quarter and three quarters of each shared side. A design that fits one hoop gets none.
+- Marks are 4 mm crosses, whose usual places are at a quarter and three quarters of each shared side. A split into one position gets none.
 - A cross that moves keeps to its own half of the shared side, so the two never come closer together along it. Of equally near clear places it takes the lowest, and then the leftmost.
 - Only a cross's holes have to be clear, and only of sequins. Its thread may pass nearer, and it may lie on other stitching or on another cross.
 - A stitch that leaves its hoop is reported before a cross with no clear place. If several crosses have none, the message names one.

@@ -115,10 +115,17 @@ The proofs are about a model of the machine, in src/machine.stet, and cover any 
 - In each file the needle stays inside the hoop, including jumps and marks. The split tests each hole, and refuses the
   design if one is outside, but it never does so when the overlap is as long as the longest stitch. That's the overlap
   that a refusal suggests. The size of hoop that it suggests is only tested.
-- So a long enough overlap is never refused, with one exception: a cross that has no clear place. A split is only
-  refused for that if the cross that it names, on a seam between two of the grid's positions, has a hole too near a
+- So a long enough overlap is never refused, with two exceptions. One is a cross that has no clear place. A split is
+  only refused for that if the cross that it names, on a seam between two of the grid's positions, has a hole too near a
   sequin wherever it may go. That both of those positions are used is only tested. With a clearance of 0, or no
-  sequins, there's no exception.
+  sequins, that never happens.
+- The other is a center beyond 3,276.7 mm. That only happens with a shift, and to a design that comes within half a
+  hoop of that limit. That such a design is only refused if no shifted position in range can reach its edge is only
+  tested.
+- Each file is centered on a position of the centered grid, moved by the shift, or on one that continues its rows and
+  columns. None is added if the moved grid is in range and covers the design, so a shift of `0,0` leaves the grid as it
+  is. That as few as possible are added otherwise is only tested. All else here holds whatever the shift, so it moves no
+  stitch or sequin on the cloth.
 - No hole of a mark, in any file, is nearer than the clearance to the center of any of the design's sequins. Basting
   in a hole where a hand-made design has its own doesn't count as a mark. That a cross takes the nearest clear place,
   and so stays put if it's clear already, is proved of the search, and only tested of the files.
