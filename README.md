@@ -108,42 +108,50 @@ The proofs are about a model of the machine, in src/machine.stet, and cover any 
   stitch and a jump stays a jump, except that a jump which goes nowhere is left out, and no stitch joins two colors.
 - A long move is made of steps that add up to it exactly. The only holes that are added are those of a long stitch's
   steps, which are as few as can be and keep to its line.
-- Every jump longer than the limit, from one hole to the next, has a cut before it.
-- The records of every design that a command makes pass the checks below, and turning them into bytes never crashes.
+- Every jump longer than the limit, from one hole to the next, has a cut before it. That shorter ones are left uncut is
+  only tested.
+- The records of every design that a command makes pass the checks under Reading, and turning them into bytes never
+  crashes.
 
-**Splitting**
-- In each file the needle stays inside the hoop, including jumps and marks. The split tests each hole, and refuses the
-  design if one is outside, but it never does so when the overlap is as long as the longest stitch. That's the overlap
-  that a refusal suggests. The size of hoop that it suggests is only tested.
-- So a long enough overlap is never refused, with two exceptions. One is a cross that has no clear place. A split is
-  only refused for that if the cross that it names, on a seam between two of the grid's positions, has a hole too near a
-  sequin wherever it may go. That both of those positions are used is only tested. With a clearance of 0, or no
-  sequins, that never happens.
-- The other is a center beyond 3,276.7 mm. That only happens with a shift, and to a design that comes within half a
-  hoop of that limit. That such a design is only refused if no shifted position in range can reach its edge is only
-  tested.
-- Each file is centered on a position of the centered grid, moved by the shift, or on one that continues its rows and
-  columns. None is added if the moved grid is in range and covers the design, so a shift of `0,0` leaves the grid as it
-  is. That as few as possible are added otherwise is only tested. All else here holds whatever the shift, so it moves no
-  stitch or sequin on the cloth.
-- No hole of a mark, in any file, is nearer than the clearance to the center of any of the design's sequins. Basting
-  in a hole where a hand-made design has its own doesn't count as a mark. That a cross takes the nearest clear place,
-  and so stays put if it's clear already, is proved of the search, and only tested of the files.
-- Between them, the files drop each of the design's sequins once, in its place, and no others.
-- They sew each of its stitches and sequins once, in its color, and add none but basting. Any basting of the
-  design's own is sewn at least once. This says nothing of a stitch that goes nowhere. Lone holes, and the order of a
-  position's stitches, are only tested.
-- Each file after the first starts by basting two marks, wholly in holes that an earlier file has basted. They're at
-  least half the hoop's shorter side apart, less 0.1 mm. Their shape is only tested, and so is that gaps are bridged
-  by the shortest way.
+**A split's files, with any shift**
+- In each file the needle stays inside the hoop, including jumps and marks. The split checks each of the design's holes
+  on every run, and refuses the design if one is outside.
+- Between them, the files drop each of the design's sequins once and sew each of its stitches once, in its place on the
+  cloth and in its color. They add nothing but basting. A hand-made design's own basting is sewn at least once. That a
+  plain hole is kept when no stitch leads to or from another place is only tested.
+- That each file keeps the design's order is only tested. The order isn't kept across a seam, so a later file can sew
+  over an earlier one's stitches, and through its sequins.
+- Each file is centered on a position of the unshifted grid, moved by the shift, or on one that continues its rows and
+  columns. The grid gains no position if it's still in range and covers the design, and `0,0` leaves it as it is. It's
+  only tested that the unshifted grid is centered and as small as can be, that a shift adds as few positions as it can,
+  and that each stitch goes to the nearest position.
 - Each file keeps the design's threads and jump limit, and working the files out never crashes.
 
+**A split's marks**
+- Each file after the first starts by basting two marks, wholly in holes that an earlier file has basted. They're at
+  least half the hoop's shorter side apart, less 0.1 mm. A file in between may have sewn over part of one. Their shape
+  is only tested, and so is that gaps in the design are bridged by the shortest way.
+- No hole of a mark, in any file, is nearer than the clearance to the center of any of the design's sequins. Basting
+  in a hole where a hand-made design has its own doesn't count as a mark.
+- The search for a cross's place finds the nearest clear one, so a cross that's clear already stays put. That the files
+  have their crosses in just those places is only tested.
+
+**When a split is refused**
+- For a stitch that leaves its hoop: never when the overlap is as long as the longest stitch. That's the overlap that
+  the refusal suggests. The size of hoop that it suggests is only tested.
+- For a cross with no clear place: only if the cross that it names is on a seam, and has a hole too near a sequin
+  wherever it may go. So never with a clearance of 0, or no sequins. That the positions on both sides of that seam are
+  needed is only tested.
+- For a center beyond 3,276.7 mm: only with a shift, and a design that comes within half a hoop of that limit. It's
+  only tested that such a design is accepted whenever the positions that are in range can cover it.
+
 **Mirroring and scaling**
-- Mirroring moves each hole to the other side of the chosen axis, and changes nothing else.
+- Mirroring moves each hole to the other side of the chosen axis, and keeps its order, color and sequin.
 - Scaling moves each hole to the nearest 0.1 mm of its scaled place, and only leaves out a plain hole that repeats the
   one before. It's refused just when a hole would be out of range.
 - `--stitch-length` loses no hole, and adds no sequin or jump. That it divides stitches, and where, is only tested.
-- All of these keep the threads and the jump limit, and never crash.
+- All of these keep the threads and the jump limit, and never crash. Like a split, they work the cuts out again, so a
+  hand-made file loses any cut that it doesn't need.
 
 **Reading**
 - A file's bytes read back as that file, and no bytes can crash the reader.
