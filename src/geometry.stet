@@ -41,6 +41,11 @@ pub fn Point.is_within(self, limit: Length, other: Point) -> Bool {
   dx * dx + dy * dy <= limit * limit
 }
 
+pub fn Point.is_nearer_than(self, limit: Length, other: Point) -> Bool {
+  (dx, dy) = (other.x - @x, other.y - @y)
+  dx * dx + dy * dy < limit * limit
+}
+
 // Where a straight move has got to after `done` of its `parts` equal parts.
 pub fn Point.toward(self, to: Point, done: Length, parts: Length) -> Point {
   require done <= parts, parts >= 1
