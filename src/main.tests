@@ -492,6 +492,61 @@ test "a clearance is from 0 to 20, in steps of 0.1" with scenarios {
   })
 }
 
+// The sequin is on the first position's side of the seam, and the second one sews beside it.
+fn with_sequin_by_seam(scene: fn()) {
+  with_tool(() => {
+    write_file(
+      "seam.paths",
+      "thread teal\nrunning 2\nmove -60 0\nline 60 0\nthread gold\nsequin -2.5 1\n",
+    )
+    expect run_command("compile seam.paths -o seam") == CommandResult {}
+    scene()
+  })
+}
+
+test "a sequin waits for the last position that sews near it" with scenarios {
+  with_sequin_by_seam(() => {
+    expect run_command("split seam -o later --hoop 100x100") == printed("""
+      2 positions of a 100.0 x 100.0 mm hoop, with 1 sequin
+
+      1  2
+
+      Estimated thread in all
+        teal #008080       0.31 m
+        basting for marks  0.23 m
+        gold #ffd700       0.04 m
+      """)
+    expect run_command("info later/hoop-02.stitch") == printed("""
+      Size           62.5 x 54.0 mm
+      Bounds         (-45.0, -27.0) to (17.5, 27.0)
+      Stitches       43
+      Sequins        1
+      Jump steps     16
+      Cuts           4
+      Color changes  3
+      Jump limit     10.0 mm
+      Hoop           100.0 x 100.0 mm, centered on (42.5, 0.5)
+      Estimated thread
+        basting for marks  0.12 m
+        teal #008080       0.16 m
+        gold #ffd700       0.04 m
+      """)
+  })
+}
+
+test "a sequin that its last position can't reach is refused, with advice that works"
+    with scenarios {
+  with_sequin_by_seam(() => {
+    expect run_command("split seam -o narrow --hoop 100x100 --overlap 4") == refused(
+      "seam: the sequin at (-2.5, 1.0) is out of reach of the last position that sews near it. "
+        + "Give a larger --overlap or a smaller --mark-clearance"
+    )
+    expect not io.exists("narrow")
+    advised = each("--overlap 5", "--overlap 4 --mark-clearance 2.6")
+    expect run_command("split seam -o narrow --hoop 100x100 {advised}").exit_code == 0
+  })
+}
+
 fn with_band(scene: fn()) {
   with_tool(() => {
     write_file(

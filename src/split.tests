@@ -509,3 +509,40 @@ test "the fan's crosses move with a shifted grid, and still keep off its sequins
   shift = each(Point { x: 200, y: -100 }, Point { x: -4999, y: 333 })
   expect_modeled_marks(source, Hooping { ..square, overlap: 150, shift }, clearance)
 }
+
+// ## Sequins near a seam
+
+fn place_of(hole: Hole, file: StitchFile) -> Place {
+  center = center_of(file)
+  (center.x + hole.at.x, center.y + hole.at.y)
+}
+
+// The sequins that a later file sews too near.
+fn cracked_sequins(files: [StitchFile], wanted: Clearance) -> List<Place> {
+  drops = files.map(
+    file => file.sewing.holes.filter(hole => hole.has_sequin).map(hole => place_of(hole, file))
+  )
+  centers = Set.of(drops.flat_map(places => places))
+  var cracked = List<Place>(), later = List<Place>()
+  for turn, file in reverse files {
+    cracked.append(
+      drops[turn].filter(
+        sequin => later.any(
+          at => squared_distance(at, sequin) < wanted * wanted
+            and (at == sequin or not centers.has(at))
+        )
+      )
+    )
+    later.append(file.sewing.holes.map(hole => place_of(hole, file)))
+  }
+
+  cracked
+}
+
+test "a circle's background isn't sewn through its sequins" {
+  source = compiled("fill 0.4 3; circle 0 0 140; thread gold; sequin-fill 10 3; circle 0 0 140")
+  hooping = Hooping { hoop: Hoop { half_width: 650, half_height: 900 }, overlap: 150 }
+  files = into_files(source, hooping, clearance)
+  expect cracked_sequins(files, clearance) == []
+  expect_same_cloth(source, files)
+}
