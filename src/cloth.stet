@@ -115,6 +115,17 @@ pub spec fn is_off_sequins(place: Offset, holes: [Hole], clearance: Int) -> Bool
   }
 }
 
+// A hole at `place` is too near the sequin. One at the center of a sequin elsewhere is let off.
+pub spec fn cracks(place: Offset, sequin: Offset, holes: [Hole], clearance: Int) -> Bool {
+  (dx, dy) = (place.x - sequin.x, place.y - sequin.y)
+  dx * dx + dy * dy < clearance * clearance
+    and (place == sequin or not is_sequin_center(place, holes))
+}
+
+pub spec fn is_sequin_center(place: Offset, holes: [Hole]) -> Bool {
+  holes.any(hole => hole.has_sequin and offset_of(hole.at) == place)
+}
+
 pub spec fn times_listed(work: Work, holes: [Hole], center: Point) -> Int {
   times_done(work, as_listed(holes), center)
 }

@@ -69,6 +69,11 @@ pub fn into_files(source: Design, hooping: Hooping, clearance: Clearance) -> Lis
     every file in result { marks_miss_sequins(file, source.holes, clearance) }
   }
 
+  // No file sews through a sequin that an earlier one has dropped.
+  claim if succeeds and in_single_steps(source.holes) {
+    spare_earlier_sequins(result, source.holes, clearance)
+  }
+
   // It's only refused for its marks if a cross on one of the seams has no clear place.
   claim if fails NoClearPlace(stuck) {
     stuck.is_justified(hooping, source.holes, clearance)
@@ -210,6 +215,35 @@ spec fn marks_miss_sequins(file: StitchFile, holes: [Hole], clearance: Int) -> B
 spec fn may_baste(place: Offset, holes: [Hole], clearance: Int) -> Bool {
   holes.any(own => own.thread == basting and offset_of(own.at) == place)
     or cloth.is_off_sequins(place, holes, clearance)
+}
+
+spec fn spare_earlier_sequins(files: [StitchFile], holes: [Hole], clearance: Int) -> Bool {
+  every turn in 0..files.size {
+    every earlier in 0..turn {
+      spares_sequins_of(files[turn], files[earlier], holes, clearance)
+    }
+  }
+}
+
+spec fn spares_sequins_of(
+  file: StitchFile,
+  earlier: StitchFile,
+  holes: [Hole],
+  clearance: Int,
+) -> Bool {
+  here = file.setup.placement else return false
+  there = earlier.setup.placement else return false
+  every made in punctures(file.records) {
+    every dropped in punctures(earlier.records) {
+      not dropped.has_sequin
+        or not cloth.cracks(
+          on_cloth(made.at, here.center),
+          on_cloth(dropped.at, there.center),
+          holes,
+          clearance,
+        )
+    }
+  }
 }
 
 // An overlap of this size is always enough.

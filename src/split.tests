@@ -546,3 +546,16 @@ test "a circle's background isn't sewn through its sequins" {
   expect cracked_sequins(files, clearance) == []
   expect_same_cloth(source, files)
 }
+
+test "no file sews near a sequin that an earlier one has dropped" (
+  strokes: List<Stroke>,
+  sizes: Sizes,
+  shift: Shift,
+) {
+  source = drawn(strokes)
+  hooping = shift.of_grid(sizes.hooping(max(sizes.overlap, longest_stitch_span(source.holes))))
+
+  // Other tests say when a split may be refused.
+  files = into_files(source, hooping, sizes.clearance) catch _ { return }
+  expect cracked_sequins(files, sizes.clearance) == []
+}
