@@ -18,6 +18,7 @@
 11. Every run of a fill is sewn exactly once, so there's no bare or doubled row.
 12. Shifting the seams never shifts the embroidery on the cloth.
 13. With no `--shift`, or with `0,0`, a split's files are byte for byte those of the smallest grid that's centered on the design.
+14. No file of a split makes a hole within the clearance of a sequin that an earlier file dropped, except at the center of a sequin elsewhere.
 
 ## Other rules
 - A jump is measured in a straight line from the last hole to the next. One of exactly the limit isn't cut, and one that goes nowhere is left out.
@@ -35,13 +36,17 @@
 - `compile` gives a place only one sequin, however many paths meet there. It doesn't know a sequin's size, so near ones may overlap.
 - `scale` doesn't respace sequins, satin or fills. It merges plain holes that coincide in a row.
 - Holes are rounded to 0.1 mm, so a stitch can be slightly longer than was asked. One of over 12.7 mm on either axis is always divided, so the widest satin can get holes down its middle.
-- A stitch and its sequin go to the position whose center is nearest to the stitch's middle. Each position keeps the design's order, but within half a stitch of a seam, the later position's stitches lie on top.
+- A stitch goes to the position whose center is nearest to its middle, and so does its sequin unless a later position sews near that. Each position keeps the design's order, but within half a stitch of a seam, the later position's stitches lie on top.
+- A sequin stays in its own position if later holes are exactly the clearance away, and always with a clearance of 0.
+- A stitch of no length doesn't count as a sequin's stitch, so it leaves no plain hole when the sequin moves.
+- A position that takes a path up at a sequin drops the sequin there, and doesn't go down that hole twice.
+- A position whose only sequins go to later ones keeps its file, and sews only marks.
 - A shifted grid loses any position that's centered beyond 3276.7 mm, and the nearest ones that aren't take its work. If they can't reach the design's edge, the split is refused, before any stitch or cross is looked at.
 - A split that's refused for a stitch on a seam suggests an overlap as long as the longest stitch, and a larger hoop if that overlap needs one.
 - Positions with nothing to sew are left out, unless they bridge a gap in the design. Those sew only marks. Each bridge is a shortest way from the positions so far to the nearest work that's left.
 - Marks are 4 mm crosses, whose usual places are at a quarter and three quarters of each shared side. A split into one position gets none.
 - A cross that moves keeps to its own half of the shared side, so the two never come closer together along it. Of equally near clear places it takes the lowest, and then the leftmost.
 - Only a cross's holes have to be clear, and only of sequins. Its thread may pass nearer, and it may lie on other stitching or on another cross.
-- A stitch that leaves its hoop is reported before a cross with no clear place. If several crosses have none, the message names one.
+- A stitch that leaves its hoop is reported before a cross with no clear place, and that before a sequin that's out of reach. If several crosses have none, the message names one, and of several sequins it names the design's first. The folder is only looked at after all of these.
 - One position's file can't be mirrored, scaled or split, since it would no longer line up with the others.
 - An output file is replaced if it exists, unless it's the input. A split's folder has to be new or empty, and can't be given as `.` or as a link. Its refusal says so, and exits with 3.

@@ -31,6 +31,11 @@ A cross that would be nearer moves to the nearest clear place that's inside both
 side and no closer to the middle of it. If it has no such place, the split is refused. Leave a gap in the sequins where
 the message says, or give a larger `--overlap` or a smaller `--mark-clearance`.
 
+The same clearance keeps later positions from sewing through a sequin. If any of them make holes nearer than that to its
+center, the last one drops it, at its turn in the design's order. A hole at the center of a sequin elsewhere doesn't
+count. The sequin's stitches stay in their files, with a plain hole in its place. If that last position's hoop can't
+reach the sequin, the split is refused, and needs a larger `--overlap` or a smaller `--mark-clearance`.
+
 The exit code is 1 if the input is refused, 2 for a wrong command line, and 3 if a file can't be read or written.
 
 ## Paths

@@ -1,4 +1,5 @@
-// Divides a design among hoop positions. Each stitch goes whole to one of them, with its sequin.
+// Divides a design among hoop positions. Each stitch goes whole to one of them, and so does its
+// sequin, unless a later position sews near that.
 part proofs/split
 
 import ./cloth { Work, in_single_steps, offset_of, on_cloth, times_done, times_listed }
@@ -7,6 +8,7 @@ import ./design {
 }
 import ./geometry { Bounds, Hoop, Length, Point, origin }
 import ./grid { Cell, CenterOutOfRange, Grid, Hooping, Side }
+import ./handover
 import ./machine { Offset, drops_at, long_jumps_are_cut, punctures, stays_in }
 import ./marks {
   Clearance, NoClearPlace, Sequins, are_well_apart, holes_in_a_cross, holes_on_a_side,
@@ -16,6 +18,9 @@ import ./stitch_file { StitchFile }
 
 // A stitch crosses a seam, and reaches out of its hoop.
 pub data OverlapTooSmall {}
+
+// The last position that sews near this sequin can't reach it, so no position can safely drop it.
+pub data SequinOutOfReach { at: Point }
 
 // Returns a file for each position, in the order that they should be sewn.
 pub fn into_files(source: Design, hooping: Hooping, clearance: Clearance) -> List<StitchFile> {
@@ -86,12 +91,16 @@ pub fn into_files(source: Design, hooping: Hooping, clearance: Clearance) -> Lis
     hooping.shift != origin and grid.is_near_limit(bounds_of(source.holes), hooping.hoop)
   }
 
-  // If the overlap is as long as its stitches, a design can only be refused for that or its marks.
+  // If the overlap is as long as its stitches, a design can only be refused for that, its marks or
+  // a sequin.
   claim if stitches_fit(source.holes, hooping.overlap) {
-    succeeds or fails CenterOutOfRange {} or fails NoClearPlace { .. }
+    succeeds
+      or fails CenterOutOfRange {}
+      or fails NoClearPlace { .. }
+      or fails SequinOutOfReach { .. }
   }
 
-  // And not for its marks, if there's nothing to keep them from.
+  // And not for its marks or a sequin, if there's nothing to keep clear of.
   claim if stitches_fit(source.holes, hooping.overlap)
       and (clearance == 0 or not source.holes.any(hole => hole.has_sequin)) {
     succeeds or fails CenterOutOfRange {}
@@ -99,14 +108,31 @@ pub fn into_files(source: Design, hooping: Hooping, clearance: Clearance) -> Lis
 
   // So the overlap that a refusal suggests really is enough.
   claim if hooping.overlap >= longest_stitch_span(source.holes) {
-    succeeds or fails CenterOutOfRange {} or fails NoClearPlace { .. }
+    succeeds
+      or fails CenterOutOfRange {}
+      or fails NoClearPlace { .. }
+      or fails SequinOutOfReach { .. }
   }
 
   layout = grid.covering(bounds_of(source.holes), hooping)
-  var parts = divide(source.holes, layout, hooping.hoop)
+  owners = owners_of(source.holes, layout)
+  order = sewing_order(owners, layout)
+  droppers = droppers_of(source.holes, owners, order, layout, clearance)
+  stranded = first_out_of_reach(source.holes, droppers, layout, hooping.hoop)
+
+  // A stranded sequin is the last reason to refuse a split, so the others are still looked for.
+  var parts = divide(
+    source.holes,
+    owners,
+    if stranded is none { droppers } else { owners },
+    layout,
+    hooping.hoop,
+  )
   sequins = Sequins(source.holes, clearance)
   proof marks.sequins_stand_for_holes(sequins, source.holes, clearance, hooping)
-  schedule(edit parts, layout, hooping, sequins)
+  schedule(edit parts, order, layout, hooping, sequins)
+  if stranded is some(at) { fail SequinOutOfReach { at } }
+
   prove if in_single_steps(source.holes) {
     parts.all(part => part.marks_miss_sequins(source.holes, clearance))
   }
@@ -258,8 +284,55 @@ pub fn longest_stitch_span(holes: [Hole]) -> Length {
   longest
 }
 
+// The position that sews each hole.
+fn owners_of(holes: [Hole], layout: Grid) -> List<Cell> {
+  List.filled_by(holes.size, index => layout.owner(other_end(holes, index), holes[index].at))
+}
+
+// A position keeps its turn even if all that it owns is a sequin that another one drops.
+fn sewing_order(owners: [Cell], layout: Grid) -> List<Cell> {
+  var has_work = List.filled(layout.cell_count(), false)
+  for cell in owners { has_work[cell] = true }
+  route.through(layout, has_work)
+}
+
+// Each cell's turn, or none if it isn't needed.
+fn turns_of(order: [Cell], layout: Grid) -> List<Size?> {
+  var turns: List<Size?> = List.filled(layout.cell_count(), none)
+  for turn, cell in order {
+    invariant are_turns_of(turns, order[..turn])
+
+    turns[cell] = turn
+  }
+
+  turns
+}
+
+// The position that drops each hole's sequin. That's its owner, if it has none.
+fn droppers_of(
+  holes: [Hole],
+  owners: [Cell],
+  order: [Cell],
+  layout: Grid,
+  clearance: Clearance,
+) -> List<Cell> {
+  turns = turns_of(order, layout)
+  sewn = owners.map(cell => turns[cell] else panic("a position with work has a turn"))
+  handover.drop_turns(holes, sewn, clearance).map(turn => order[turn])
+}
+
+fn first_out_of_reach(holes: [Hole], droppers: [Cell], layout: Grid, hoop: Hoop) -> Point? {
+  for index, hole in holes {
+    if not hole.has_sequin { continue }
+    center = layout.center(droppers[index])
+    if not hoop.holds(hole.at.x - center.x, hole.at.y - center.y) { return hole.at }
+  }
+
+  none
+}
+
 // Returns a part for each of the grid's cells.
-fn divide(holes: [Hole], layout: Grid, hoop: Hoop) -> List<Part> {
+fn divide(holes: [Hole], owners: [Cell], droppers: [Cell], layout: Grid, hoop: Hoop) -> List<Part> {
   claim if succeeds {
     result.all(part => part.placement.hoop == hoop) and fill_grid(result, layout)
   }
@@ -299,15 +372,20 @@ fn divide(holes: [Hole], layout: Grid, hoop: Hoop) -> List<Part> {
       index > 0 and cell < parts.size and parts[cell].ends_at(holes[index - 1])
     }
 
-    from = other_end(holes, index)
-    cell = layout.owner(from, hole.at)
-    if index > 0 and hole.is_joined and previous_cell != cell {
-      // The path has crossed a seam, so this position takes it up where the other one left it.
-      parts[cell].add(Hole { at: from, thread: hole.thread, is_joined: false })
+    (cell, dropper) = (owners[index], droppers[index])
+    is_sewn = dropper == cell or has_stitch(holes, index)
+    if is_sewn {
+      if index > 0 and hole.is_joined and previous_cell != cell and droppers[index - 1] != cell {
+        // The path has crossed a seam, so this position takes it up where the other one left it.
+        // There's no need if it has just dropped a sequin there.
+        parts[cell].add(Hole { at: holes[index - 1].at, thread: hole.thread, is_joined: false })
+      }
+
+      parts[cell].add(Hole { ..hole, has_sequin: hole.has_sequin and dropper == cell })
     }
 
-    parts[cell].add(hole)
-    previous_cell = cell
+    if dropper != cell { parts[dropper].add(Hole { ..hole, is_joined: false }) }
+    previous_cell = if is_sewn { cell } else { none }
   }
 
   parts
@@ -319,8 +397,21 @@ fn other_end(holes: [Hole], index: Size) -> Point {
   if holes.get(index + 1) is some(next) and next.is_joined { next.at } else { holes[index].at }
 }
 
-// Gives a turn to each part that's needed, and marks for the neighbors that are needed too.
-fn schedule(edit parts: List<Part>, layout: Grid, hooping: Hooping, sequins: Sequins) {
+// A stitch leads to this hole from another place, or from it to another.
+fn has_stitch(holes: [Hole], index: Size) -> Bool {
+  hole = holes[index]
+  (index > 0 and hole.is_joined and holes[index - 1].at != hole.at)
+    or (holes.get(index + 1) is some(next) and next.is_joined and next.at != hole.at)
+}
+
+// Gives each part that's needed its turn, and marks for the neighbors that are needed too.
+fn schedule(
+  edit parts: List<Part>,
+  order: [Cell],
+  layout: Grid,
+  hooping: Hooping,
+  sequins: Sequins,
+) {
   proved require parts.all(part => part.placement.hoop == hooping.hoop)
   proved require fill_grid(parts, layout) and layout.is_spaced_for(hooping)
   claim if succeeds { is_schedule(parts) }
@@ -336,14 +427,7 @@ fn schedule(edit parts: List<Part>, layout: Grid, hooping: Hooping, sequins: Seq
     stuck.is_blocked_by(sequins, hooping) and layout.has_seam(stuck.position, stuck.side)
   }
 
-  var turns: List<Int?> = List.filled(parts.size, none)
-  order = route.through(layout, parts.map(part => not part.holes.is_empty()))
-  for turn, cell in order {
-    invariant are_turns_of(turns, order[..turn])
-
-    turns[cell] = turn
-  }
-
+  turns = turns_of(order, layout)
   for cell in 0..parts.size {
     invariant gain_clear_holes(old parts, parts, sequins)
 

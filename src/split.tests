@@ -87,9 +87,10 @@ fn workable_hooping(source: Design, sizes: Sizes) -> Hooping {
   sizes.hooping(sizes.overlap)
 }
 
-// If a mark has no clear place, this does without a clearance.
+// If a mark has no clear place, or a sequin is out of reach, this does without a clearance.
 fn split_if_clear(source: Design, hooping: Hooping, wanted: Clearance) -> List<StitchFile> {
-  into_files(source, hooping, wanted) catch NoClearPlace(_) { into_files(source, hooping, 0) }
+  (split_unless_stranded(source, hooping, wanted) catch NoClearPlace(_) { none })
+    else into_files(source, hooping, 0)
 }
 
 fn split_to_fit(source: Design, sizes: Sizes) -> List<StitchFile> {
@@ -320,17 +321,12 @@ fn Mark.best_place(self, hoop: Hoop, sequins: [Place], wanted: Int) -> Place? {
   best
 }
 
-// Where each file goes, and what it sews apart from marks.
-fn without_marks(files: [StitchFile]) -> List<(Point, List<Hole>)> {
-  files.map(file => (center_of(file), file.sewing.holes.filter(hole => hole.thread != basting)))
-}
-
 fn expect_modeled_marks(source: Design, hooping: Hooping, wanted: Clearance) {
   plain = into_files(source, hooping, 0)
   sequins: List<Place> =
     source.holes.filter(hole => hole.has_sequin).map(hole => (Int(hole.at.x), Int(hole.at.y)))
   usual = usual_marks(plain.map(center_of), hooping)
-  files = into_files(source, hooping, wanted) catch NoClearPlace(stuck) {
+  split = split_unless_stranded(source, hooping, wanted) catch NoClearPlace(stuck) {
     place = (stuck.position.x + stuck.usual.x, stuck.position.y + stuck.usual.y)
     expect usual.any(
       own => own.any(
@@ -340,7 +336,14 @@ fn expect_modeled_marks(source: Design, hooping: Hooping, wanted: Clearance) {
     return
   }
 
-  expect without_marks(files) == without_marks(plain)
+  files = split else {
+    expect usual.all(
+      own => own.all(mark => mark.best_place(hooping.hoop, sequins, wanted) is not none)
+    )
+    return
+  }
+
+  expect_modeled_sequins(source, hooping, wanted, files)
   for turn, file in files {
     expect crosses_in(plain[turn].sewing.holes, center_of(file))
       == usual[turn].map(mark => mark.usual)
@@ -517,6 +520,10 @@ fn place_of(hole: Hole, file: StitchFile) -> Place {
   (center.x + hole.at.x, center.y + hole.at.y)
 }
 
+fn is_too_near(hole: Place, sequin: Place, centers: Set<Place>, wanted: Clearance) -> Bool {
+  squared_distance(hole, sequin) < wanted * wanted and (hole == sequin or not centers.has(hole))
+}
+
 // The sequins that a later file sews too near.
 fn cracked_sequins(files: [StitchFile], wanted: Clearance) -> List<Place> {
   drops = files.map(
@@ -526,12 +533,7 @@ fn cracked_sequins(files: [StitchFile], wanted: Clearance) -> List<Place> {
   var cracked = List<Place>(), later = List<Place>()
   for turn, file in reverse files {
     cracked.append(
-      drops[turn].filter(
-        sequin => later.any(
-          at => squared_distance(at, sequin) < wanted * wanted
-            and (at == sequin or not centers.has(at))
-        )
-      )
+      drops[turn].filter(sequin => later.any(at => is_too_near(at, sequin, centers, wanted)))
     )
     later.append(file.sewing.holes.map(hole => place_of(hole, file)))
   }
@@ -558,4 +560,173 @@ test "no file sews near a sequin that an earlier one has dropped" (
   // Other tests say when a split may be refused.
   files = into_files(source, hooping, sizes.clearance) catch _ { return }
   expect cracked_sequins(files, sizes.clearance) == []
+}
+
+// The turns in which a hole's stitch is sewn, and its sequin is dropped.
+data Turns { stitch: Size, sequin: Size }
+
+fn place_in_design(hole: Hole) -> Place { (Int(hole.at.x), Int(hole.at.y)) }
+
+fn sequin_centers(source: Design) -> Set<Place> {
+  Set.of(source.holes.filter(hole => hole.has_sequin).map(place_in_design))
+}
+
+fn places_sewn(file: StitchFile) -> List<Place> {
+  file.sewing.holes.filter(hole => hole.thread != basting).map(hole => place_of(hole, file))
+}
+
+// A slow model, which starts from the files that have no clearance, and so move no sequin.
+fn modeled_turns(source: Design, hooping: Hooping, wanted: Clearance) -> List<Turns> {
+  plain = into_files(source, hooping, 0)
+  (centers, sewn) = (sequin_centers(source), plain.map(places_sewn))
+  layout = grid.covering(bounds_of(source.holes), hooping)
+  List.filled_by(source.holes.size, index => {
+    hole = source.holes[index]
+    center = layout.center(layout.owner(other_end(source.holes, index), hole.at))
+    own = plain.find_where(file => center_of(file) == center) else panic("it has a file")
+    if not hole.has_sequin { return Turns { stitch: own, sequin: own } }
+    last = sewn.find_last_where(
+      places => places.any(at => is_too_near(at, place_in_design(hole), centers, wanted))
+    )
+    Turns { stitch: own, sequin: max(own, last else own) }
+  })
+}
+
+// Returns none if a sequin is out of reach, and checks that it's the first that the model finds.
+fn split_unless_stranded(source: Design, hooping: Hooping, wanted: Clearance) -> List<StitchFile>? {
+  into_files(source, hooping, wanted) catch SequinOutOfReach(stranded) {
+    centers = into_files(source, hooping, 0).map(center_of)
+    var unreached = List<Point>()
+    for index, turns in modeled_turns(source, hooping, wanted) {
+      (at, center) = (source.holes[index].at, centers[turns.sequin])
+      if not hooping.hoop.holds(at.x - center.x, at.y - center.y) { unreached.push(at) }
+    }
+
+    expect unreached.first() == stranded.at
+    return none
+  }
+}
+
+type Deed = stitch(Place, Place, ThreadNumber) | sequin(Place, ThreadNumber)
+
+fn deeds_of(file: StitchFile) -> List<Deed> {
+  var deeds = List<Deed>(), last: Place = (0, 0)
+  for hole in file.sewing.holes.filter(hole => hole.thread != basting) {
+    at = place_of(hole, file)
+    if hole.is_joined and at != last { deeds.push(:stitch(last, at, hole.thread)) }
+    if hole.has_sequin { deeds.push(:sequin(at, hole.thread)) }
+    last = at
+  }
+
+  deeds
+}
+
+fn expect_modeled_sequins(
+  source: Design,
+  hooping: Hooping,
+  wanted: Clearance,
+  files: [StitchFile],
+) {
+  plain = into_files(source, hooping, 0)
+  expect files.map(center_of) == plain.map(center_of)
+
+  var deeds = List.filled(files.size, List<Deed>()), last: Place = (0, 0)
+  for index, turns in modeled_turns(source, hooping, wanted) {
+    hole = source.holes[index]
+    at = place_in_design(hole)
+    if hole.is_joined and at != last { deeds[turns.stitch].push(:stitch(last, at, hole.thread)) }
+    if hole.has_sequin { deeds[turns.sequin].push(:sequin(at, hole.thread)) }
+    last = at
+  }
+
+  centers = sequin_centers(source)
+  for turn, file in files {
+    expect deeds_of(file) == deeds[turn]
+    expect places_sewn(file).filter(at => not centers.has(at))
+      == places_sewn(plain[turn]).filter(at => not centers.has(at))
+  }
+}
+
+// These holes are crowded onto whole millimeters, so that many share a place or tie.
+type Crowded = Int where -6 <= it <= 6
+
+data Pricked { x: Crowded, y: Crowded, is_blue: Bool, is_joined: Bool, has_sequin: Bool }
+
+type WholeMillimeters = Int where 0 <= it <= 5
+
+test "each sequin is dropped in the model's file, and in the design's order" (
+  pricked: List<Pricked>,
+  overlap: SmallOverlap,
+  wanted_mm: WholeMillimeters,
+) {
+  start = compiled("sequin 0 -14; thread blue; sequin 0 14")
+  holes = pricked.map(each_hole => Hole {
+    at: Point { x: 10 * each_hole.x, y: 10 * each_hole.y },
+    thread: if each_hole.is_blue { 2 } else { 1 },
+    is_joined: each_hole.is_joined,
+    has_sequin: each_hole.has_sequin,
+  })
+
+  source = stitch_file.of_design(Design { ..start, holes: start.holes + holes }).to_design()
+  hooping = workable_hooping(source, Sizes { overlap, width: 0, height: 0 })
+  split = split_unless_stranded(source, hooping, 10 * wanted_mm) catch NoClearPlace(_) { none }
+  files = split else return
+  expect_modeled_sequins(source, hooping, 10 * wanted_mm, files)
+  expect cracked_sequins(files, 10 * wanted_mm) == []
+  expect_lined_up(files)
+}
+
+// What each of two positions sews near their seam, which is at x = 0. A hole comes after > if the
+// needle jumps to it, and before * if it has a sequin.
+fn at_seam(lines: Str) -> List<Text> {
+  source = compiled("sequin -80 0; sequin 80 0; running 9; {lines}")
+  into_files(source, square, clearance).map(
+    file => file.sewing.holes
+      .filter(hole => hole.thread != basting and place_of(hole, file).0.abs() < 800)
+      .map(hole => {
+        (x, y) = place_of(hole, file)
+        "{if hole.is_joined { "" } else { ">" }}{x},{y}{if hole.has_sequin { "*" } else { "" }}"
+      })
+      .join(" ")
+  )
+}
+
+test "a sequin with no stitch leaves nothing behind, and keeps its place in the order" {
+  expect at_seam("move 1 0; line 9 0; sequin -1 0; move 9 5; line 9 9")
+    == ["", ">10,0 90,0 >-10,0* >90,50 90,90"]
+  expect at_seam("move -9 0; line -1 0; sequin -1 0; move 1 0; line 9 0")
+    == [">-90,0 -10,0", ">-10,0* >10,0 90,0"]
+}
+
+test "a sequin's stitches stay, with a plain hole in its place" {
+  expect at_seam("sequins 8; move -9 0; line -1 0 -1 8; running 9; move 1 0; line 9 0")
+    == [">-90,0* -10,0 -10,80*", ">-10,0* >10,0 90,0"]
+}
+
+test "a row that crosses a seam is taken up by dropping its sequin, and not by sewing through it" {
+  expect at_seam("sequins 8; move -9 0; line 7 0") == [">-90,0* -10,0", ">-10,0* 70,0*"]
+}
+
+test "a sequin stays for a hole that's just the clearance away, or at another sequin's center" {
+  expect at_seam("sequin -1 0; move 2 0; line 9 0") == [">-10,0*", ">20,0 90,0"]
+  expect at_seam("sequin -1 0; sequin 1 0; line 9 0") == [">-10,0*", ">10,0* 90,0"]
+}
+
+test "a position keeps its turn and its marks when its only sequin goes to another" {
+  source = compiled("sequin -1 0; move 1 0; line 20 0")
+  files = into_files(source, Hooping { ..square, shift: Point { x: -495, y: 0 } }, clearance)
+  expect files.map(file => file.count(:sequin)) == [0, 1]
+  expect places_sewn(files[0]) == []
+  expect_lined_up(files)
+}
+
+test "a sequin that's out of reach is reported after a mark that has no place" {
+  lines = "sequin -80 0; sequin 80 0; sequin -2.5 0; running 2; move 0 0; line 2 0"
+  narrow = Hooping { ..square, overlap: 40 }
+  expect into_files(compiled(lines), narrow, clearance) fails SequinOutOfReach {
+    at: Point { x: -25, y: 0 },
+  }
+
+  walled = compiled("{lines}; sequins 3; move 0 -49; line 0 49")
+  expect into_files(walled, narrow, clearance) fails NoClearPlace { .. }
 }

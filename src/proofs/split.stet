@@ -125,14 +125,14 @@ proof fn file_misses_sequins(file: StitchFile, part: Part, holes: [Hole], cleara
 
 // ## Turns
 
-spec fn are_turns_of(turns: [Int?], order: [Cell]) -> Bool {
+spec fn are_turns_of(turns: [Size?], order: [Cell]) -> Bool {
   (every turn, cell in order { cell < turns.size and turns[cell] == turn })
     and every cell in 0..turns.size {
       if turns[cell] is some(turn) { 0 <= turn < order.size and order[turn] == cell }
     }
 }
 
-spec fn turn_beside(cell: Cell, side: Side, turns: [Int?], layout: Grid) -> Int? {
+spec fn turn_beside(cell: Cell, side: Side, turns: [Size?], layout: Grid) -> Size? {
   if cell >= layout.cell_count() { return none }
   try turns.get(try layout.neighbor(cell, side))
 }
@@ -142,7 +142,7 @@ spec fn is_marked(
   part: Part,
   cell: Cell,
   sides: [Side],
-  turns: [Int?],
+  turns: [Size?],
   layout: Grid,
   hooping: Hooping,
   sequins: Sequins,
@@ -177,7 +177,7 @@ spec fn comes_after(part: Part, earlier: Part) -> Bool {
 proof fn marks_make_a_schedule(
   parts: [Part],
   order: [Cell],
-  turns: [Int?],
+  turns: [Size?],
   layout: Grid,
   hooping: Hooping,
   sequins: Sequins,
