@@ -36,7 +36,7 @@ pub fn Visits.add(edit self, visit: Visit) {
 }
 
 // Returns one of the last visits that are nearer to `center` than the radius, from turn `first` on.
-pub fn Visits.last_near(self, center: Point, radius: Length, first: Size = 0) -> Visit? {
+pub fn Visits.last_near(self, center: Point, radius: Length, first: Int = 0) -> Visit? {
   claim never panics
   claim if result is some(last) {
     @has(last) and last.turn >= first and is_near(last.at, center, radius)

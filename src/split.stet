@@ -1,6 +1,6 @@
 // Divides a design among hoop positions. Each stitch goes whole to one of them, and so does its
 // sequin, unless a later position sews near that.
-part proofs/split
+part proofs/split, proofs/handover
 
 import ./cloth { Work, in_single_steps, offset_of, on_cloth, times_done, times_listed }
 import ./design {
@@ -86,6 +86,19 @@ pub fn into_files(source: Design, hooping: Hooping, clearance: Clearance) -> Lis
       and laid_out.has_seam(stuck.position, stuck.side)
   }
 
+  // It's only refused for a sequin if a position that sews near it can't reach it.
+  claim if fails SequinOutOfReach(sequin) {
+    grid.covering(bounds_of(source.holes), hooping) returns laid_out
+      and is_stranded(
+        sequin.at,
+        source.holes,
+        owners_of(source.holes, laid_out),
+        laid_out,
+        hooping.hoop,
+        clearance,
+      )
+  }
+
   // A center is only out of range after a shift, and for a design that's near the format's limit.
   claim if fails CenterOutOfRange(_) {
     hooping.shift != origin and grid.is_near_limit(bounds_of(source.holes), hooping.hoop)
@@ -115,32 +128,11 @@ pub fn into_files(source: Design, hooping: Hooping, clearance: Clearance) -> Lis
   }
 
   layout = grid.covering(bounds_of(source.holes), hooping)
-  owners = owners_of(source.holes, layout)
-  order = sewing_order(owners, layout)
-  droppers = droppers_of(source.holes, owners, order, layout, clearance)
-  stranded = first_out_of_reach(source.holes, droppers, layout, hooping.hoop)
-
-  // A stranded sequin is the last reason to refuse a split, so the others are still looked for.
-  var parts = divide(
-    source.holes,
-    owners,
-    if stranded is none { droppers } else { owners },
-    layout,
-    hooping.hoop,
-  )
-  sequins = Sequins(source.holes, clearance)
-  proof marks.sequins_stand_for_holes(sequins, source.holes, clearance, hooping)
-  schedule(edit parts, order, layout, hooping, sequins)
-  if stranded is some(at) { fail SequinOutOfReach { at } }
-
-  prove if in_single_steps(source.holes) {
-    parts.all(part => part.marks_miss_sequins(source.holes, clearance))
-  }
-
-  prove parts.all(part => layout.has_position(part.placement.center))
+  var parts = into_parts(source.holes, layout, hooping, clearance)
   spec unsorted = parts
   parts.sort_by(part => part.turn)
   proof sorting_puts_marks_first(unsorted, parts)
+  proof sorting_puts_sequins_last(unsorted, parts, source.holes, clearance)
 
   var files = List<StitchFile>()
   for done, part in parts {
@@ -163,11 +155,16 @@ pub fn into_files(source: Design, hooping: Hooping, clearance: Clearance) -> Lis
       every file in files { marks_miss_sequins(file, source.holes, clearance) }
     }
 
+    invariant if in_single_steps(source.holes) {
+      spare_earlier_sequins(files, source.holes, clearance) and are_files_of(files, parts[..done])
+    }
+
     if not part.holes.is_empty() {
       file = part.to_file(source.setup)
       proof next_file_lines_up(parts, done, files, file)
       prove if in_single_steps(source.holes) { part.marks_miss_sequins(source.holes, clearance) }
       proof file_misses_sequins(file, part, source.holes, clearance)
+      proof next_file_spares_sequins(parts, done, files, file, source.holes, clearance)
       files.push(file)
     }
   }
@@ -272,6 +269,25 @@ spec fn spares_sequins_of(
   }
 }
 
+spec fn is_stranded(
+  at: Point,
+  holes: [Hole],
+  owners: [Cell],
+  layout: Grid,
+  hoop: Hoop,
+  clearance: Int,
+) -> Bool {
+  cloth.is_sequin_center(offset_of(at), holes) and any index in 0..owners.size {
+    handover.sews_near(holes, index, at, clearance) and not reaches(owners[index], at, layout, hoop)
+  }
+}
+
+spec fn reaches(cell: Cell, at: Point, layout: Grid, hoop: Hoop) -> Bool {
+  if cell >= layout.cell_count() { return false }
+  center = layout.center(cell)
+  hoop.holds(at.x - center.x, at.y - center.y)
+}
+
 // An overlap of this size is always enough.
 pub fn longest_stitch_span(holes: [Hole]) -> Length {
   claim every overlap: Length { stitches_fit(holes, overlap) == (overlap >= result) }
@@ -284,46 +300,142 @@ pub fn longest_stitch_span(holes: [Hole]) -> Length {
   longest
 }
 
+// Returns a part for each of the grid's cells, with its turn and its marks.
+fn into_parts(holes: [Hole], layout: Grid, hooping: Hooping, clearance: Clearance) -> List<Part> {
+  proved require layout.is_spaced_for(hooping)
+  claim never panics
+  claim if succeeds {
+    result.all(
+      part => part.placement.hoop == hooping.hoop and layout.has_position(part.placement.center)
+    )
+  }
+
+  claim every count: Size {
+    if succeeds and uses_threads_up_to(holes, count) { all_use_threads_up_to(result, count) }
+  }
+
+  claim if succeeds {
+    every x: i32, y: i32 { sequins_in(result, x, y) == sequins_at(holes, x, y) }
+  }
+
+  claim if succeeds and in_single_steps(holes) {
+    result.all(part => in_single_steps(part.holes))
+      and result.all(part => part.marks_miss_sequins(holes, clearance))
+      and every work: Work {
+        is_kept(work, times_listed(work, holes, origin), times_in(work, result))
+      }
+  }
+
+  claim if succeeds {
+    is_schedule(result) and share_no_turn(result) and spare_earlier_turns(result, holes, clearance)
+  }
+
+  claim if fails NoClearPlace(stuck) {
+    stuck.is_justified(hooping, holes, clearance) and layout.has_seam(stuck.position, stuck.side)
+  }
+
+  claim if fails SequinOutOfReach(sequin) {
+    is_stranded(sequin.at, holes, owners_of(holes, layout), layout, hooping.hoop, clearance)
+  }
+
+  claim if fails NoClearPlace { .. } or fails SequinOutOfReach { .. } {
+    clearance > 0 and holes.any(hole => hole.has_sequin)
+  }
+
+  claim if fails OverlapTooSmall {} {
+    not reach_stitches(owners_of(holes, layout), holes, layout, hooping.hoop)
+  }
+
+  owners = owners_of(holes, layout)
+  order = Order(owners, layout)
+  droppers = droppers_of(holes, owners, order, clearance)
+  stranded = first_stranded(holes, owners, droppers, layout, hooping.hoop)
+
+  // A stranded sequin is the last reason to refuse a split, so the others are still looked for.
+  var parts =
+    divide(holes, owners, if stranded is none { droppers } else { owners }, layout, hooping.hoop)
+  sequins = Sequins(holes, clearance)
+  proof marks.sequins_stand_for_holes(sequins, holes, clearance, hooping)
+  spec unmarked = parts
+  schedule(edit parts, order, layout, hooping, sequins)
+  if stranded is some(at) { fail SequinOutOfReach { at } }
+
+  proof later_parts_spare_sequins(
+    unmarked, parts, holes, owners, droppers, order, sequins, clearance,
+  )
+  proof no_turn_is_shared(parts, order)
+  proof marked_parts_miss_sequins(unmarked, parts, holes, sequins, clearance)
+  parts
+}
+
 // The position that sews each hole.
 fn owners_of(holes: [Hole], layout: Grid) -> List<Cell> {
+  claim are_cells_for(result, holes, layout)
+  claim every bounds: Bounds, hooping: Hooping {
+    if layout.covers(bounds, hooping)
+        and holes.all(hole => bounds.has(hole.at))
+        and stitches_fit(holes, hooping.overlap) {
+      reach_stitches(result, holes, layout, hooping.hoop)
+    }
+  }
+
   List.filled_by(holes.size, index => layout.owner(other_end(holes, index), holes[index].at))
 }
 
+// The positions in the order that they're sewn, and each cell's turn, or none if it isn't needed.
+type Order { cells: List<Cell>, turns: List<Size?> }
+  claim are_turns_of(@turns, @cells)
+
 // A position keeps its turn even if all that it owns is a sequin that another one drops.
-fn sewing_order(owners: [Cell], layout: Grid) -> List<Cell> {
+fn Order.new(owners: [Cell], layout: Grid) -> Order {
+  proved require owners.all(cell => cell < layout.cell_count())
+  claim result.is_route_on(layout) and owners.all(cell => result.has(cell))
+
   var has_work = List.filled(layout.cell_count(), false)
   for cell in owners { has_work[cell] = true }
-  route.through(layout, has_work)
-}
-
-// Each cell's turn, or none if it isn't needed.
-fn turns_of(order: [Cell], layout: Grid) -> List<Size?> {
+  cells = route.through(layout, has_work)
   var turns: List<Size?> = List.filled(layout.cell_count(), none)
-  for turn, cell in order {
-    invariant are_turns_of(turns, order[..turn])
+  for turn, cell in cells {
+    invariant are_turns_of(turns, cells[..turn])
 
     turns[cell] = turn
   }
 
-  turns
+  Order { cells, turns }
 }
 
 // The position that drops each hole's sequin. That's its owner, if it has none.
-fn droppers_of(
-  holes: [Hole],
-  owners: [Cell],
-  order: [Cell],
-  layout: Grid,
-  clearance: Clearance,
-) -> List<Cell> {
-  turns = turns_of(order, layout)
-  sewn = owners.map(cell => turns[cell] else panic("a position with work has a turn"))
-  handover.drop_turns(holes, sewn, clearance).map(turn => order[turn])
+fn droppers_of(holes: [Hole], owners: [Cell], order: Order, clearance: Clearance) -> List<Cell> {
+  proved require owners.size == holes.size and owners.all(cell => order.has(cell))
+  claim result.size == holes.size and result.all(cell => order.has(cell))
+  claim wait_their_turn(result, holes, owners, order, clearance)
+  claim only_wait_for_holes(result, holes, owners, clearance)
+
+  turns = owners.map(cell => order.turns[cell] else panic("a position with work has a turn"))
+  drops = handover.drop_turns(holes, turns, clearance)
+  drops.map(turn => order.cells[turn])
 }
 
-fn first_out_of_reach(holes: [Hole], droppers: [Cell], layout: Grid, hoop: Hoop) -> Point? {
+// Returns the first sequin that's been handed over to a position that can't reach it.
+fn first_stranded(
+  holes: [Hole],
+  owners: [Cell],
+  droppers: [Cell],
+  layout: Grid,
+  hoop: Hoop,
+) -> Point? {
+  proved require owners.size == holes.size and are_cells_for(droppers, holes, layout)
+  claim if result is none { reach_sequins(droppers, holes, owners, layout, hoop) }
+  claim if result is some(at) {
+    any index in 0..holes.size {
+      holes[index].at == at
+        and droppers[index] != owners[index]
+        and not reaches(droppers[index], at, layout, hoop)
+    }
+  }
+
   for index, hole in holes {
-    if not hole.has_sequin { continue }
+    if droppers[index] == owners[index] { continue }
     center = layout.center(droppers[index])
     if not hoop.holds(hole.at.x - center.x, hole.at.y - center.y) { return hole.at }
   }
@@ -333,6 +445,8 @@ fn first_out_of_reach(holes: [Hole], droppers: [Cell], layout: Grid, hoop: Hoop)
 
 // Returns a part for each of the grid's cells.
 fn divide(holes: [Hole], owners: [Cell], droppers: [Cell], layout: Grid, hoop: Hoop) -> List<Part> {
+  proved require are_cells_for(owners, holes, layout) and are_cells_for(droppers, holes, layout)
+  proved require every index, hole in holes { hole.has_sequin or droppers[index] == owners[index] }
   claim if succeeds {
     result.all(part => part.placement.hoop == hoop) and fill_grid(result, layout)
   }
@@ -348,13 +462,10 @@ fn divide(holes: [Hole], owners: [Cell], droppers: [Cell], layout: Grid, hoop: H
   claim if succeeds and in_single_steps(holes) { shares_out(result, holes) }
   claim if succeeds and in_single_steps(holes) { result.all(part => part.bastes_only(holes)) }
 
-  claim every bounds: Bounds, hooping: Hooping {
-    if hooping.hoop == hoop
-        and layout.covers(bounds, hooping)
-        and holes.all(hole => bounds.has(hole.at))
-        and stitches_fit(holes, hooping.overlap) {
-      succeeds
-    }
+  claim if succeeds { come_from(result, holes, owners, droppers) }
+  claim if reach_stitches(owners, holes, layout, hoop)
+      and reach_sequins(droppers, holes, owners, layout, hoop) {
+    succeeds
   }
 
   var parts = List.filled_by(layout.cell_count(), cell => Part {
@@ -372,7 +483,11 @@ fn divide(holes: [Hole], owners: [Cell], droppers: [Cell], layout: Grid, hoop: H
       index > 0 and cell < parts.size and parts[cell].ends_at(holes[index - 1])
     }
 
+    invariant if index > 0 { parts[droppers[index - 1]].ends_at(holes[index - 1]) }
+    invariant come_from(parts, holes, owners, droppers)
+
     (cell, dropper) = (owners[index], droppers[index])
+    spec before = parts
     is_sewn = dropper == cell or has_stitch(holes, index)
     if is_sewn {
       if index > 0 and hole.is_joined and previous_cell != cell and droppers[index - 1] != cell {
@@ -384,7 +499,25 @@ fn divide(holes: [Hole], owners: [Cell], droppers: [Cell], layout: Grid, hoop: H
       parts[cell].add(Hole { ..hole, has_sequin: hole.has_sequin and dropper == cell })
     }
 
+    prove if in_single_steps(holes) {
+      every work: Work {
+        times_in(work, parts)
+          == times_in(work, before) + times_at(work, holes, index, dropper == cell)
+      }
+    }
+
     if dropper != cell { parts[dropper].add(Hole { ..hole, is_joined: false }) }
+    prove if in_single_steps(holes) {
+      every work: Work {
+        times_in(work, parts) == times_in(work, before) + times_at(work, holes, index, true)
+      }
+    }
+
+    prove every work: Work {
+      times_listed(work, holes[..index + 1], origin)
+        == times_listed(work, holes[..index], origin) + times_at(work, holes, index, true)
+    }
+
     previous_cell = if is_sewn { cell } else { none }
   }
 
@@ -407,14 +540,16 @@ fn has_stitch(holes: [Hole], index: Size) -> Bool {
 // Gives each part that's needed its turn, and marks for the neighbors that are needed too.
 fn schedule(
   edit parts: List<Part>,
-  order: [Cell],
+  order: Order,
   layout: Grid,
   hooping: Hooping,
   sequins: Sequins,
 ) {
   proved require parts.all(part => part.placement.hoop == hooping.hoop)
   proved require fill_grid(parts, layout) and layout.is_spaced_for(hooping)
-  claim if succeeds { is_schedule(parts) }
+  proved require order.is_route_on(layout)
+  proved require every cell, part in parts { part.holes.is_empty() or order.has(cell) }
+  claim if succeeds { is_schedule(parts) and have_their_turns(parts, order) }
   claim parts.all(part => part.placement.hoop == hooping.hoop)
   claim every count: Size {
     if all_use_threads_up_to(old parts, count) { all_use_threads_up_to(parts, count) }
@@ -427,7 +562,7 @@ fn schedule(
     stuck.is_blocked_by(sequins, hooping) and layout.has_seam(stuck.position, stuck.side)
   }
 
-  turns = turns_of(order, layout)
+  turns = order.turns
   for cell in 0..parts.size {
     invariant gain_clear_holes(old parts, parts, sequins)
 
@@ -458,7 +593,7 @@ fn schedule(
     }
   }
 
-  proof marks_make_a_schedule(parts, order, turns, layout, hooping, sequins)
+  proof marks_make_a_schedule(parts, order.cells, turns, layout, hooping, sequins)
 }
 
 // What one position sews. Its holes are measured from the hoop's center.
@@ -475,6 +610,12 @@ spec fn sequins_in(parts: [Part], x: Int, y: Int) -> Int {
 
 // Takes a hole that's measured on the whole design.
 fn Part.add(edit self, hole: Hole) {
+  claim if succeeds {
+    every work: Work {
+      @times(work) == (old self).times(work) + (old self).times_added(work, hole)
+    }
+  }
+
   (x, y) = (hole.at.x - @placement.center.x, hole.at.y - @placement.center.y)
   if not @placement.hoop.holds(x, y) { fail OverlapTooSmall {} }
   @holes.push(Hole { ..hole, at: Point { x, y } })

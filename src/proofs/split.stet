@@ -6,10 +6,38 @@ spec fn fill_grid(parts: [Part], layout: Grid) -> Bool {
     and every cell, part in parts { part.placement.center == layout.center(cell) }
 }
 
+spec fn are_cells_for(cells: [Cell], holes: [Hole], layout: Grid) -> Bool {
+  cells.size == holes.size and cells.all(cell => cell < layout.cell_count())
+}
+
+// Each hole's owner holds it, and the start of any stitch that leads to it.
+spec fn reach_stitches(owners: [Cell], holes: [Hole], layout: Grid, hoop: Hoop) -> Bool {
+  owners.size == holes.size and every index, hole in holes {
+    reaches(owners[index], hole.at, layout, hoop)
+      and (index == 0
+        or not hole.is_joined
+        or reaches(owners[index], holes[index - 1].at, layout, hoop))
+  }
+}
+
 // ## Work
 
 spec fn Part.times(self, work: Work) -> Int { times_listed(work, @holes, @placement.center) }
 spec fn times_in(work: Work, parts: [Part]) -> Int { parts.sum(part => part.times(work)) }
+
+// Whether it does this work by going on to a hole that's measured on the whole design.
+spec fn Part.times_added(self, work: Work, hole: Hole) -> Int {
+  from = if hole.is_joined and @holes.last() is some(last) { @place_of(last) } else { none }
+  Int(cloth.does(work, cloth.puncture(from, hole), origin))
+}
+
+// Whether one of the design's holes does this work, with or without its sequin.
+spec fn times_at(work: Work, holes: [Hole], index: Int, with_sequin: Bool) -> Int {
+  hole = holes.get(index) else return 0
+  from = if hole.is_joined and index > 0 { offset_of(holes[index - 1].at) } else { none }
+  made = cloth.puncture(from, Hole { ..hole, has_sequin: hole.has_sequin and with_sequin })
+  Int(cloth.does(work, made, origin))
+}
 
 spec fn Part.ends_at(self, hole: Hole) -> Bool {
   @holes.last() is some(last)
@@ -102,8 +130,9 @@ spec fn Part.bastes_only(self, holes: [Hole]) -> Bool {
 }
 
 spec fn Part.gains_clear_holes(self, before: Part, sequins: Sequins) -> Bool {
-  @placement == before.placement
-    and every hole in @holes { before.holes.has(hole) or sequins.miss(@place_of(hole)) }
+  @placement == before.placement and every hole in @holes {
+    before.holes.has(hole) or (not hole.has_sequin and sequins.miss(@place_of(hole)))
+  }
 }
 
 spec fn gain_clear_holes(before: [Part], after: [Part], sequins: Sequins) -> Bool {
@@ -114,6 +143,23 @@ spec fn gain_clear_holes(before: [Part], after: [Part], sequins: Sequins) -> Boo
 spec fn Part.marks_miss_sequins(self, holes: [Hole], clearance: Int) -> Bool {
   every hole in @holes {
     hole.thread != basting or may_baste(@place_of(hole), holes, clearance)
+  }
+}
+
+proof fn marked_parts_miss_sequins(
+  unmarked: [Part],
+  parts: [Part],
+  holes: [Hole],
+  sequins: Sequins,
+  clearance: Clearance,
+) {
+  require gain_clear_holes(unmarked, parts, sequins)
+  require every place: Offset {
+    sequins.miss(place) == cloth.is_off_sequins(place, holes, clearance)
+  }
+
+  claim if unmarked.all(part => part.bastes_only(holes)) {
+    parts.all(part => part.marks_miss_sequins(holes, clearance))
   }
 }
 
@@ -130,6 +176,12 @@ spec fn are_turns_of(turns: [Size?], order: [Cell]) -> Bool {
     and every cell in 0..turns.size {
       if turns[cell] is some(turn) { 0 <= turn < order.size and order[turn] == cell }
     }
+}
+
+spec fn Order.has(self, cell: Cell) -> Bool { cell < @turns.size and @turns[cell] is not none }
+
+spec fn Order.is_route_on(self, layout: Grid) -> Bool {
+  @turns.size == layout.cell_count() and route.is_route(layout, @cells)
 }
 
 spec fn turn_beside(cell: Cell, side: Side, turns: [Size?], layout: Grid) -> Size? {
