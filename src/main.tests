@@ -244,6 +244,37 @@ test "enlarging divides the stitches and cuts the jumps that become too long" wi
   })
 }
 
+test "a stitch between sequins is only divided where the needle misses them" with scenarios {
+  with_tool(() => {
+    write_file(
+      "row.paths",
+      "thread gold\nsequins 6\nmove 0 0\nline 12 0\nthread teal\nrunning 4\nmove 0 2\nline -8 2\n",
+    )
+    expect run_command("compile row.paths -o row") == CommandResult {}
+    expect run_command("scale row -o large --percent 150 --stitch-length 2.5") == CommandResult {}
+    expect run_command("info large --records") == printed("""
+      cut
+      color gold #ffd700
+      sequin 0.0 0.0
+      stitch 4.5 0.0
+      sequin 9.0 0.0
+      stitch 13.5 0.0
+      sequin 18.0 0.0
+      cut
+      color teal #008080
+      jump 9.0 1.5
+      jump 0.0 3.0
+      stitch 0.0 3.0
+      stitch -2.0 3.0
+      stitch -4.0 3.0
+      stitch -6.0 3.0
+      stitch -8.0 3.0
+      stitch -10.0 3.0
+      stitch -12.0 3.0
+      """)
+  })
+}
+
 // The commands that rewrite a design, each with the file that it makes. All keep the ribbon's size.
 table Rewrite | arguments: Str        | output: Str {
   mirror      | "mirror"              | "out"

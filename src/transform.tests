@@ -57,3 +57,15 @@ test "a divided stitch keeps its line and its color, in the fewest parts that ar
     expect ((holes[done].at.y - from.1) * parts - dy * done).abs() < parts
   }
 }
+
+const fan: [u8] = embed "../examples/fan.paths"
+
+test "dividing the enlarged fan's stitches adds no hole in its sequins" {
+  enlarged = scaled(paths.compile(fan.utf8() else panic("it's text"), 100), 150)
+  before = Set.of(enlarged.holes.map(hole => hole.at))
+  added = with_stitches_divided(enlarged, 25).holes.filter(hole => not before.has(hole.at))
+  expect not added.is_empty()
+  expect enlarged.holes.count(
+    sequin => sequin.has_sequin and added.any(hole => hole.at.distance_to(sequin.at) < 30.0)
+  ) == 0
+}
