@@ -1,4 +1,5 @@
 // Mirrors and scales designs, about the origin.
+import ./cloth { is_off_sequins, offset_of }
 import ./design { Design, Hole }
 import ./geometry { Length, Point, max_coordinate, point_at }
 
@@ -112,6 +113,11 @@ pub fn with_stitches_divided(source: Design, length: Length) -> Design {
   // No hole is lost, and those that are added are plain stitches.
   claim every hole in source.holes { result.holes.has(hole) }
   claim sequins_and_landings(result.holes) == sequins_and_landings(source.holes)
+
+  // None of them is nearer than 3 mm to the center of any sequin.
+  claim every hole in result.holes {
+    source.holes.has(hole) or is_off_sequins(offset_of(hole.at), source.holes, 30)
+  }
 
   var holes = List<Hole>()
   for index, hole in source.holes {
