@@ -19,6 +19,7 @@
 12. Shifting the seams never shifts the embroidery on the cloth.
 13. With no `--shift`, or with `0,0`, a split's files are byte for byte those of the smallest grid that's centered on the design.
 14. No file of a split makes a hole within the clearance of a sequin that an earlier file dropped, except at the center of a sequin elsewhere.
+15. `--stitch-length` adds no hole nearer than 3 mm to a sequin's center, apart from the steps of a stitch too long for the format.
 
 ## Other rules
 - A jump is measured in a straight line from the last hole to the next. One of exactly the limit isn't cut, and one that goes nowhere is left out.

@@ -13,6 +13,9 @@ design among overlapping hoop positions. [FORMAT.md](FORMAT.md) describes the fi
 
 Lengths are in millimeters. `info --records` lists every needle move, and each command has a `--help`.
 
+`scale --stitch-length` divides longer stitches evenly, but leaves out each new hole that would be nearer than 3 mm to the
+center of any sequin. A stitch that's then too long for the format is still divided, wherever its steps fall.
+
 `split` fills a new or empty folder with a file for each position, numbered in sewing order, and plan.txt, which has a
 map of the positions and estimates of their thread. Neighboring positions baste the same two crosses on the seam between
 them. Hoop the cloth so that a file's first crosses fall on those already there. Only `split` knows the hoop's size, so

@@ -37,7 +37,7 @@ data Mirror {
 data Scale {
   out: cli.File,                 // the stitch file to write
   percent: transform.Percent,    // the new size, where 100 is unchanged
-  stitch_length: StitchLength?,  // divide any stitch that ends up longer
+  stitch_length: StitchLength?,  // divide longer stitches, but not within 3 mm of a sequin
   jump_limit: JumpLimit?,        // use this in place of the file's limit
 }
 

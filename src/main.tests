@@ -275,6 +275,16 @@ test "a stitch between sequins is only divided where the needle misses them" wit
   })
 }
 
+test "a stitch that's too long for the format is divided even beside a sequin" with scenarios {
+  with_tool(() => {
+    write_file("long.paths", "thread gold\nrunning 7\nmove 0 0\nline 7 0\nsequin 3.5 0.5\n")
+    expect run_command("compile long.paths -o long") == CommandResult {}
+    expect run_command("scale long -o out --percent 200 --stitch-length 7") == CommandResult {}
+    expect run_command("info out --records").stdout
+      .contains("stitch 0.0 0.0\nstitch 7.0 0.0\nstitch 14.0 0.0\n")
+  })
+}
+
 // The commands that rewrite a design, each with the file that it makes. All keep the ribbon's size.
 table Rewrite | arguments: Str        | output: Str {
   mirror      | "mirror"              | "out"

@@ -1,7 +1,8 @@
 // Mirrors and scales designs, about the origin.
 import ./cloth { is_off_sequins, offset_of }
 import ./design { Design, Hole }
-import ./geometry { Length, Point, max_coordinate, point_at }
+import ./geometry { Length, Point, max_coordinate, point_at, units_per_mm }
+import ./nearby { Visit, Visits }
 
 pub type Flip = horizontal | vertical
 
@@ -102,7 +103,11 @@ fn scaled_point(point: Point, percent: Percent) -> Point? {
   )
 }
 
-// Divides each stitch that's longer than `length` into even ones, as an enlarged design needs.
+// How far an added hole has to be from the center of every sequin.
+const sequin_clearance = 3 * units_per_mm
+
+// Divides each stitch that's longer than `length` into even ones, as an enlarged design needs, but
+// leaves out any new hole that's too near a sequin.
 pub fn with_stitches_divided(source: Design, length: Length) -> Design {
   require length >= 1
   claim never panics
@@ -115,13 +120,13 @@ pub fn with_stitches_divided(source: Design, length: Length) -> Design {
   claim sequins_and_landings(result.holes) == sequins_and_landings(source.holes)
 
   // None of them is nearer than 3 mm to the center of any sequin.
-  claim every hole in result.holes {
-    source.holes.has(hole) or is_off_sequins(offset_of(hole.at), source.holes, 30)
-  }
+  claim adds_none_near_sequins(result.holes, source.holes)
 
+  sequins = sequins_of(source.holes)
   var holes = List<Hole>()
   for index, hole in source.holes {
     invariant sequins_and_landings(holes) == sequins_and_landings(source.holes[..index])
+    invariant adds_none_near_sequins(holes, source.holes)
 
     if index > 0 and hole.is_joined {
       from = source.holes[index - 1].at
@@ -129,8 +134,13 @@ pub fn with_stitches_divided(source: Design, length: Length) -> Design {
       for done in 1..parts {
         invariant sequin_count(holes) == sequin_count(source.holes[..index])
         invariant sequins_and_landings(holes) == sequins_and_landings(source.holes[..index])
+        invariant adds_none_near_sequins(holes, source.holes)
 
-        holes.push(Hole { ..hole, at: from.toward(hole.at, done, parts), has_sequin: false })
+        at = from.toward(hole.at, done, parts)
+        if sequins.last_near(at, sequin_clearance) is none {
+          prove is_off_sequins(offset_of(at), source.holes, 30)
+          holes.push(Hole { ..hole, at, has_sequin: false })
+        }
       }
     }
 
@@ -140,10 +150,27 @@ pub fn with_stitches_divided(source: Design, length: Length) -> Design {
   Design { setup: source.setup, holes }
 }
 
+fn sequins_of(holes: [Hole]) -> Visits {
+  claim every hole in holes { not hole.has_sequin or result.has(Visit { at: hole.at }) }
+
+  var sequins = Visits()
+  for hole in holes {
+    if hole.has_sequin { sequins.add(Visit { at: hole.at }) }
+  }
+
+  sequins
+}
+
 // A part can't be less than one unit along the stitch's longer axis.
 fn parts_for(from: Point, to: Point, length: Length) -> Length {
   parts = (from.distance_to(to) / F64(length)).ceil().to_int() else panic("the length isn't 0")
   min(parts, from.span_to(to))
+}
+
+spec fn adds_none_near_sequins(divided: [Hole], holes: [Hole]) -> Bool {
+  every hole in divided {
+    holes.has(hole) or is_off_sequins(offset_of(hole.at), holes, 30)
+  }
 }
 
 spec fn sequin_count(holes: [Hole]) -> Int { holes.count(hole => hole.has_sequin) }

@@ -58,6 +58,41 @@ test "a divided stitch keeps its line and its color, in the fewest parts that ar
   }
 }
 
+type Close = Int where -90 <= it <= 90
+
+test "sequins only take away the new holes that are too near them" (
+  drawn: List<(Close, Close, Bool)>,
+  length: Short,
+) {
+  start = compiled("move 0 0; line 1 0")
+  holes = start.holes + drawn.map(((x, y, has_sequin)) => Hole {
+    at: Point { x, y },
+    thread: 1,
+    is_joined: true,
+    has_sequin,
+  })
+
+  var expected: List<Hole> = [holes[0]]
+  for index in 1..holes.size {
+    plain = holes[index - 1..index + 1].map(hole => Hole { ..hole, has_sequin: false })
+    divided = with_stitches_divided(Design { ..start, holes: plain }, length).holes
+    expected.append(
+      divided[1..divided.size - 1].filter(
+        added => holes.all(hole => not hole.has_sequin or hole.at.distance_to(added.at) >= 30.0)
+      )
+    )
+    expected.push(holes[index])
+  }
+
+  expect with_stitches_divided(Design { ..start, holes }, length).holes == expected
+}
+
+test "a new hole may be just 3 mm from a sequin, even one that's dropped later" {
+  (y, count) = each(("3", 4), ("2.9", 3))
+  source = compiled("running 10; move -5 0; line 5 0; sequin 0 {y}")
+  expect with_stitches_divided(source, 50).holes.size == count
+}
+
 const fan: [u8] = embed "../examples/fan.paths"
 
 test "dividing the enlarged fan's stitches adds no hole in its sequins" {
