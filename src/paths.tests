@@ -1,4 +1,5 @@
 import ./geometry { in_mm }
+import ./stitch_file
 
 // Compiles lines that are separated by semicolons.
 fn compiled(lines: Str) -> Design { compile(lines.replace(";", "\n"), 100) }
@@ -211,6 +212,37 @@ test "each satin hole is half the width from its path, and square to it" (
     at = place.rounded() else panic("a figure is in range")
     expect advance <= F64(spacing) + 1e-6
     expect places_beside(corners, advance * F64(index), aside).any(right => rounds_to(right, at))
+  }
+}
+
+fn vector(x: Int, y: Int) -> Vector { Vector { x: F64(x), y: F64(y) } }
+
+// How far a place is from the nearest of the lines through these points.
+fn distance_to_lines(place: Vector, points: [Vector]) -> F64 {
+  var least = F64.infinity()
+  for index in 1..points.size {
+    (line, away) = (points[index].minus(points[index - 1]), place.minus(points[index - 1]))
+    square = line.x * line.x + line.y * line.y
+    share = if square == 0.0 { 0.0 } else { (away.x * line.x + away.y * line.y) / square }
+    rest = away.minus(line.times(share.clamp(0.0, 1.0)))
+    least = min(least, rest.x.hypot(rest.y))
+  }
+
+  least
+}
+
+// Where the machine's needle goes down, including the steps of a long stitch.
+fn needle_places(lines: Str) -> List<Vector> {
+  stitch_file.of_design(compiled("thread red; {lines}")).sewing.holes
+    .map(hole => vector(hole.at.x, hole.at.y))
+}
+
+test "satin covers the outside of a square corner" {
+  thread = needle_places("satin 6 0.4; move 0 0; line 20 0 20 20")
+  for x in 0..=30 {
+    for y in 0..=30 {
+      expect x * x + y * y > 30 * 30 or distance_to_lines(vector(200 + x, -y), thread) <= 5.0
+    }
   }
 }
 
