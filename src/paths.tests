@@ -220,8 +220,9 @@ fn vector(x: Int, y: Int) -> Vector { Vector { x: F64(x), y: F64(y) } }
 // How far a place is from the nearest of the lines through these points.
 fn distance_to_lines(place: Vector, points: [Vector]) -> F64 {
   var least = F64.infinity()
-  for index in 1..points.size {
-    (line, away) = (points[index].minus(points[index - 1]), place.minus(points[index - 1]))
+  for index, to in points {
+    from = points[max(index - 1, 0)]
+    (line, away) = (to.minus(from), place.minus(from))
     square = line.x * line.x + line.y * line.y
     share = if square == 0.0 { 0.0 } else { (away.x * line.x + away.y * line.y) / square }
     rest = away.minus(line.times(share.clamp(0.0, 1.0)))
@@ -243,6 +244,96 @@ test "satin covers the outside of a square corner" {
     for y in 0..=30 {
       expect x * x + y * y > 30 * 30 or distance_to_lines(vector(200 + x, -y), thread) <= 5.0
     }
+  }
+}
+
+// Points are drawn from a small grid, so that many paths double back, close, or have parts of no
+// length.
+type Peg = Int where -4 <= it <= 4
+type Pegs = (Peg, Peg)
+type Part = line(Pegs) | curve(Pegs, Pegs, Pegs) | close
+type PegSpacing = Int where 1 <= it <= 60
+
+// The lines of a paths file, and the control points of each part that has any length.
+fn pegged_path(parts: [Part], gap: PegSpacing) -> (Text, List<List<Vector>>) {
+  var lines = "move 0 0", at: Pegs = (0, 0), controls = List<List<Vector>>()
+  for part in parts {
+    pegs: List<Pegs> = match part {
+      :line(to) => [to]
+      :curve(first, second, to) => [first, second, to]
+      :close => [(0, 0)]
+    }
+
+    numbers = pegs.map(((x, y)) => "{in_mm(gap * x)} {in_mm(gap * y)}").join(" ")
+    lines.add(match part {
+      :line(_) => "; line {numbers}"
+      :curve(_, _, _) => "; curve {numbers}"
+      :close => "; close"
+    })
+
+    if pegs.any(peg => peg != at) {
+      controls.push(([at] + pegs).map(((x, y)) => vector(gap * x, gap * y)))
+    }
+
+    at = pegs[pegs.size - 1]
+  }
+
+  (lines, controls)
+}
+
+// The direction in which a part leaves its first control point, in degrees.
+fn bearing(controls: [Vector]) -> F64 {
+  toward = controls.first_where(point => point != controls[0]) else panic("it has a length")
+  (toward.y - controls[0].y).atan2(toward.x - controls[0].x).to_degrees()
+}
+
+// The outside of a corner is all that's at least a right angle from both of its parts.
+fn expect_covered(before: [Vector], after: [Vector], thread: [Vector], width: Int, spacing: Int) {
+  (back, on) = (bearing(before.reversed()), bearing(after))
+  sweep = (on - back - 180.0).to_radians()
+  turn = sweep.sin().atan2(sweep.cos()).to_degrees()
+  if turn.abs() <= 20.0 { return }
+  for step in 0..=12 {
+    angle = back + 180.0 - 90.0 * turn / turn.abs() + turn * F64(step) / 12.0
+    for share in [0.0, 0.25, 0.4, 0.5] {
+      place = after[0].plus(vector(width, 0).times(share).turned(angle))
+      expect distance_to_lines(place, thread) <= F64(spacing + 1)
+    }
+  }
+}
+
+fn followed_closely(controls: List<Vector>) -> List<Vector> {
+  [from, first, second, to] = controls else return controls
+  List.filled_by(201, step => {
+    (t, u) = (F64(step) / 200.0, F64(200 - step) / 200.0)
+    from.times(u * u * u)
+      .plus(first.times(3.0 * u * u * t))
+      .plus(second.times(3.0 * u * t * t))
+      .plus(to.times(t * t * t))
+  })
+}
+
+type Fine = Int where 1 <= it <= 12
+
+test "satin covers the outside of every corner, and keeps to its path" (
+  parts: [Part; 4],
+  gap: PegSpacing,
+  width: StitchSize,
+  fine: Fine,
+  coarse: StitchSize?,
+) {
+  spacing = coarse else fine
+  (lines, controls) = pegged_path(parts, gap)
+  last = controls.last() else return
+  thread = needle_places("satin {in_mm(width)} {in_mm(spacing)}; {lines}")
+  for index in 1..controls.size {
+    expect_covered(controls[index - 1], controls[index], thread, width, spacing)
+  }
+
+  if last.last() == controls[0][0] { expect_covered(last, controls[0], thread, width, spacing) }
+  path = controls.flat_map(followed_closely)
+  for hole in thread {
+    expect distance_to_lines(hole, path) <= F64(width) / 2.0 + 1.0
   }
 }
 
