@@ -20,12 +20,15 @@
 13. With no `--shift`, or with `0,0`, a split's files are byte for byte those of the smallest grid that's centered on the design.
 14. No file of a split makes a hole within the clearance of a sequin that an earlier file dropped, except at the center of a sequin elsewhere.
 15. `--stitch-length` adds no hole nearer than 3 mm to a sequin's center, apart from the steps of a stitch too long for the format.
+16. Satin covers the outside of every corner, and has no hole more than half of WIDTH plus 0.1 mm from its path.
 
 ## Other rules
 - A jump is measured in a straight line from the last hole to the next. One of exactly the limit isn't cut, and one that goes nowhere is left out.
 - A file remembers its jump limit. `mirror`, `scale` and `split` keep it unless they're given another, and work out the cuts again.
 - Every file starts with a cut and a color change, and its counts include those.
 - In a paths file, `sequin` and `circle` start a new path, as `move` does. A `line` after one goes on from there.
+- Satin is evenly spaced from each corner to the next, or along the whole path if it has none. A curve's turn is measured by its true direction at the joint, and a line or a curve of no length is passed over.
+- There's no corner inside one curve, however sharply it bends, or where two paths meet. A `thread` or style line ends a path.
 - A `move` with nothing drawn from it isn't a path, so it's neither a shape nor a cutout, and doesn't end a shape.
 - A `cutout` has no path after it if anything is drawn before a `move` or a `circle`, or if another `cutout` or the shape's end comes first. The refusal names the cutout's line.
 - A refused shape is named by the first line that draws it. One that reaches beyond 3276.7 mm is only refused if a hole does.

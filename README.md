@@ -50,7 +50,7 @@ Mirroring and scaling are about (0, 0).
 |-|-|
 | `thread NAME COLOR` | Changes thread, as in `thread sun #d4a017`. A name that's been used before, or is a color such as `teal`, needs no COLOR |
 | `running LENGTH` | Sews the following paths in stitches of up to that length. A file starts with `running 2.5` |
-| `satin WIDTH SPACING` | Sews them as a zigzag that advances up to SPACING with each stitch |
+| `satin WIDTH SPACING` | Sews them as a zigzag that advances up to SPACING with each stitch, and goes round their corners |
 | `sequins SPACING` | Sews them as rows of sequins, up to SPACING apart |
 | `fill SPACING LENGTH ANGLE` | Fills them with rows of stitches of that LENGTH (1 to 10), SPACING apart (0.2 to 10). ANGLE (-180 to 180, or 0 if it's left out) turns the rows counterclockwise |
 | `sequin-fill SPACING MARGIN` | Fills them with a grid of sequins, SPACING apart (1 to 12.7) and at least MARGIN (0.1 to 20) from the shape's paths |
@@ -61,6 +61,10 @@ Mirroring and scaling are about (0, 0).
 | `close` | Returns to its start |
 | `circle X Y RADIUS` | Sews a circle |
 | `sequin X Y` | Drops one sequin |
+
+A corner is where two of a path's lines or curves meet and turn by more than 20°, including where it ends on its own
+start. Satin turns on the spot there, so every point on the corner's outside that's within half of WIDTH of it is within
+SPACING plus 0.1 mm of the thread.
 
 ## Fills
 

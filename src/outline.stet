@@ -22,6 +22,17 @@ pub fn Vector.turned(self, degrees: F64) -> Vector {
   @times(angle.cos()).plus(@turned_left().times(angle.sin()))
 }
 
+// How far it has to turn counterclockwise to point the other's way, from -180 to 180.
+pub fn Vector.degrees_to(self, other: Vector) -> F64 {
+  (@x * other.y - @y * other.x).atan2(@x * other.x + @y * other.y).to_degrees()
+}
+
+// Returns none if they're the same place, apart from floating-point error.
+pub fn Vector.heading_to(self, to: Vector) -> Vector? {
+  way = to.minus(self)
+  if way.length() < from_fine(1) { none } else { way }
+}
+
 // Returns none if the format can't reach that far.
 pub fn Vector.rounded(self) -> Point? { point_at(try nearest_unit(@x), try nearest_unit(@y)) }
 
@@ -41,14 +52,29 @@ pub fn from_fine(steps: Int) -> F64 { F64(steps) / fine_steps }
 // How many times more lines than usual follow a curve.
 pub type Detail = Int where it >= 1
 
-// Returns the corners of short lines that follow a cubic Bézier curve.
-pub fn curve(
-  from: Vector,
-  first: Vector,
-  second: Vector,
-  to: Vector,
-  detail: Detail,
-) -> List<Vector> {
+// A line, or the short lines that follow a curve. It has no headings if it has no length.
+pub data Section { points: List<Vector>, headings: Headings? }
+
+// The true directions at a section's ends, which a curve's short lines only come near.
+pub data Headings { start: Vector, end: Vector }
+
+pub fn Section.end(self) -> Vector { @points[@points.size - 1] }
+
+pub fn line(from: Vector, to: Vector) -> Section {
+  Section { points: [from, to], headings: headings_of([from, to]) }
+}
+
+// Each end heads for, or comes from, the nearest control point that's somewhere else.
+fn headings_of(controls: [Vector]) -> Headings? {
+  (from, to) = (controls[0], controls[controls.size - 1])
+  Headings {
+    start: try controls.filter_map(control => from.heading_to(control)).first(),
+    end: try controls.filter_map(control => control.heading_to(to)).last(),
+  }
+}
+
+// A cubic Bézier curve.
+pub fn curve(from: Vector, first: Vector, second: Vector, to: Vector, detail: Detail) -> Section {
   length = first.minus(from).length() + second.minus(first).length() + to.minus(second).length()
   sides = detail * sides_for(length)
   corners = List.filled_by(sides, side => {
@@ -59,16 +85,19 @@ pub fn curve(
     early.toward(late, share)
   })
 
-  corners + [to]
+  Section { points: corners + [to], headings: headings_of([from, first, second, to]) }
 }
 
-// The same for a circle, counterclockwise from its rightmost point.
-pub fn circle(center: Vector, radius: F64, detail: Detail) -> List<Vector> {
+// It goes counterclockwise from its rightmost point.
+pub fn circle(center: Vector, radius: F64, detail: Detail) -> Section {
   sides = detail * sides_for(tau * radius)
-  List.filled_by(sides + 1, side => {
+  points = List.filled_by(sides + 1, side => {
     angle = tau * F64(side % sides) / F64(sides)
     center.plus(Vector { x: angle.cos(), y: angle.sin() }.times(radius))
   })
+
+  up = center.heading_to(points[0])?.left()
+  Section { points, headings: up.map(heading => Headings { start: heading, end: heading }) }
 }
 
 // A line's distance from its curve falls with the square of their number. With this many it's

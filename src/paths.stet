@@ -6,8 +6,9 @@ import ./design {
 }
 import ./fill { Pattern }
 import ./geometry { Length, Point, max_coordinate, units_per_mm }
-import ./outline { Vector }
-import ./shape { Path, Rows, Shape }
+import ./outline { Section, Vector }
+import ./satin
+import ./shape { Rows, Shape }
 import ./steps { max_step }
 
 // How a path is sewn. Its lengths are in units.
@@ -44,7 +45,7 @@ type Compiler {
   pen: Pen? = none,
 
   // The sections that have been drawn and not yet sewn.
-  path: Path = [],
+  path: List<Section> = [],
   path_line_number: Int = 0,  // A cutout leaves this as its shape's.
 
   // Under a fill, a finished path waits here for any cutouts.
@@ -104,7 +105,7 @@ fn Compiler.read_line(edit self, line: Str) {
     }
     "line" => {
       if values.is_empty() { fail @mistake("expected line X Y ...") }
-      for to in @points(values) { @draw([@pen_down().at, to]) }
+      for to in @points(values) { @draw(outline.line(@pen_down().at, to)) }
     }
     "curve" => {
       [first, second, to] = @points(values) else fail @mistake("expected curve X1 Y1 X2 Y2 X Y")
@@ -114,13 +115,13 @@ fn Compiler.read_line(edit self, line: Str) {
       [x, y, radius] = @numbers(values) else fail @mistake("expected circle X Y RADIUS")
       if radius <= 0.0 { fail @mistake("a radius has to be more than 0") }
       ring = outline.circle(Vector { x, y }, radius, @style.detail())
-      @move_to(ring[0])
+      @move_to(ring.points[0])
       @draw(ring)
     }
     "close" => {
       if not values.is_empty() { fail @mistake("expected nothing after close") }
       pen = @pen_down()
-      @draw([pen.at, pen.start])
+      @draw(outline.line(pen.at, pen.start))
     }
     "cutout" => {
       if not values.is_empty() { fail @mistake("expected nothing after cutout") }
@@ -218,8 +219,8 @@ fn Compiler.pen_down(self) -> Pen {
   @pen else fail @mistake("a path has to start with move")
 }
 
-fn Compiler.draw(edit self, take section: List<Vector>) {
-  @pen = Pen { ..@pen_down(), at: section[section.size - 1] }
+fn Compiler.draw(edit self, take section: Section) {
+  @pen = Pen { ..@pen_down(), at: section.end() }
   if @path.is_empty() and @cutout_line_number is none {
     @sew_shape()
     @path_line_number = @line_number
@@ -262,10 +263,13 @@ fn Compiler.end_path(edit self) {
   match @style {
     :along(stroke) => @sew_along(path, stroke)
     // Any shape that this path isn't a cutout of was sewn when the path began.
-    :inside(_) => if edit @shape is some(area) {
-      area.cutouts.push(path)
-    } else {
-      @shape = Shape { outline: path }
+    :inside(_) => {
+      edge = path.map(section => section.points)
+      if edit @shape is some(area) {
+        area.cutouts.push(edge)
+      } else {
+        @shape = Shape { outline: edge }
+      }
     }
   }
 }
@@ -276,7 +280,7 @@ fn Compiler.path_mistake(self, reason: Str) -> Mistake {
   Mistake { line_number: @path_line_number, reason }
 }
 
-fn Compiler.sew_along(edit self, path: Path, stroke: Stroke) {
+fn Compiler.sew_along(edit self, path: [Section], stroke: Stroke) {
   has_sequin = stroke is :sequins(_)
   for index, place in stroke.places(path) {
     at = place.rounded() else fail @path_mistake(beyond_range)
@@ -313,20 +317,14 @@ fn Style.detail(self) -> outline.Detail {
   }
 }
 
-// Running stitch keeps corners sharp. Satin and sequins need even spacing along the whole path.
-fn Stroke.places(self, path: [List<Vector>]) -> List<Vector> {
-  corners = path.flat_map(section => section)
+// Running stitch keeps corners sharp. Sequins need even spacing along the whole path.
+fn Stroke.places(self, path: [Section]) -> List<Vector> {
   match self {
     :running(length) =>
-      path.flat_map(section => outline.spread(section, length)).map(station => station.at)
-    :sequins(spacing) => outline.spread(corners, spacing).map(station => station.at)
-    :satin(width, spacing) => {
-      stations = outline.spread(corners, spacing)
-      List.filled_by(stations.size, index => {
-        side = if index % 2 == 0 { 0.5 } else { -0.5 }
-        stations[index].at.plus(stations[index].left.times(width * side))
-      })
-    }
+      path.flat_map(section => outline.spread(section.points, length)).map(station => station.at)
+    :sequins(spacing) =>
+      outline.spread(path.flat_map(section => section.points), spacing).map(station => station.at)
+    :satin(width, spacing) => satin.places(path, width, spacing)
   }
 }
 

@@ -116,7 +116,36 @@ test "satin zigzags across its path" {
 }
 
 test "satin that turns within its last stitch still ends beside its path" {
-  expect sketch("satin 4 5; move 0 0; line 7 0 7 3") == ">0,20 50,-20 50,30"
+  expect sketch("satin 4 6; move 0 0; line 7 0 9.4 0.7") == ">0,20 48,-20 88,26"
+}
+
+test "satin turns on the spot at a corner, and is evenly spaced on each side of it" {
+  expect sketch("satin 4 2; move 0 0; line 4 0 4 3") == ">0,20 20,-20 40,20 54,-14 20,0 60,15 20,30"
+}
+
+test "only a turn of more than 20 degrees is a corner" {
+  (degrees, count) = each((20.0, 12), (-20.0, 12), (20.001, 15), (-20.001, 15))
+  end = vector(55, 0).turned(degrees).plus(vector(55, 0)).times(0.1)
+  expect needle_places("satin 6 1; move 0 0; line 5.5 0 {end.x} {end.y}").size == count
+}
+
+test "satin with no corner is evenly spaced from end to end, however tightly it curves" {
+  (start, up) = (vector(0, 0), vector(0, 2))
+  path = each(
+    [outline.circle(start, 1.0, 1), outline.circle(start, 1.0, 1)],
+    [outline.line(vector(0, -9), start), outline.curve(start, vector(0, 1), vector(90, 0), up, 1)],
+    [outline.line(start, up), outline.line(up, up)],
+  )
+
+  whole = Section { points: path.flat_map(section => section.points), headings: none }
+  expect satin.places(path, 60.0, 4.0) == satin.places([whole], 60.0, 4.0)
+}
+
+test "satin goes round the corners where a line leaves a circle, and comes back to it" {
+  thread = needle_places("satin 6 0.4; circle 0.11 0 5.22; line 5.33 0 20 0 20 -9 5.33 0")
+  (start, up) = (Vector { x: 53.3, y: 0.0 }, vector(0, 1))
+  expect_covered([start.minus(up), start], [start, vector(200, 0)], thread, 60, 4)
+  expect_covered([vector(200, -90), start], [start, start.plus(up)], thread, 60, 4)
 }
 
 test "sequins are evenly spaced around corners, or dropped one at a time" {
@@ -204,7 +233,10 @@ test "each satin hole is half the width from its path, and square to it" (
 
   lines = List.filled_by(3, index => corners[index + 1].minus(corners[index]))
   length = lines.sum(line => line.x.hypot(line.y))
-  places = Stroke.satin(F64(width), F64(spacing)).places([corners])
+
+  // These stand for the short lines of one curve, so there's no corner between them.
+  curve = Section { points: corners, headings: none }
+  places = Stroke.satin(F64(width), F64(spacing)).places([curve])
   expect places.is_empty() == (length == 0.0)
   for index, place in places {
     advance = length / F64(places.size - 1)
