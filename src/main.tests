@@ -411,6 +411,25 @@ test "a folder that can't be made for another reason keeps that reason" with sce
   })
 }
 
+fn mode_and_group(folder: Path) -> (Int, Int) {
+  details = file_details.metadata(folder, follow: false) else panic("the folder is there")
+  (details.mode, details.group)
+}
+
+fn make_shared_folder(mode: Int, group: Int) {
+  io.make_folders("hoops")
+  file_details.chown("hoops", none, group)
+  file_details.chmod("hoops", mode)
+}
+
+test "a shared folder is still shared after a split" with scenarios {
+  with_tool(() => {
+    make_shared_folder(0o2775, 50)
+    expect run_command(split_ribbon).exit_code == 0
+    expect mode_and_group("hoops") == (0o2775, 50)
+  })
+}
+
 const leaves_hoop = "a stitch on a seam would leave its hoop. An overlap of"
 
 test "a hoop or an overlap that can't work is refused" with scenarios {
