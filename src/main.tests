@@ -411,8 +411,8 @@ test "a folder that can't be made for another reason keeps that reason" with sce
   })
 }
 
-fn mode_and_group(folder: Path) -> (Int, Int) {
-  details = file_details.metadata(folder, follow: false) else panic("the folder is there")
+fn mode_and_group(path: Path) -> (Int, Int) {
+  details = file_details.metadata(path, follow: false) else panic("it's there")
   (details.mode, details.group)
 }
 
@@ -427,6 +427,32 @@ test "a shared folder is still shared after a split" with scenarios {
     make_shared_folder(0o2775, 50)
     expect run_command(split_ribbon).exit_code == 0
     expect mode_and_group("hoops") == (0o2775, 50)
+  })
+}
+
+type Mode = Int where 0 <= it <= 0o7777
+type Group = Int where 0 <= it <= 60_000
+
+test "whatever a split's folder allowed, it allows afterward" (mode: Mode, group: Group)
+    with scenarios {
+  with_tool(() => {
+    make_shared_folder(mode, group)
+    main_host().edit_disk(disk => { disk.ignores_modes = true })
+    out = each("hoops", "hoops/", "/here/hoops/./")
+    expect run_command("split ribbon -o {out} --hoop 50x50").exit_code == 0
+    expect mode_and_group("hoops") == (mode, group)
+  })
+}
+
+test "a file that's replaced keeps its mode and group too" with scenarios {
+  command = each("compile ribbon.paths", "mirror ribbon", "scale ribbon --percent 50")
+  mode = each(0o600, 0o664)
+  with_tool(() => {
+    write_file("out", "old")
+    file_details.chown("out", none, 50)
+    file_details.chmod("out", mode)
+    expect run_command("{command} -o out") == CommandResult {}
+    expect mode_and_group("out") == (mode, 50)
   })
 }
 
