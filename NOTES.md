@@ -54,3 +54,4 @@
 - A stitch that leaves its hoop is reported before a cross with no clear place, and that before a sequin that's out of reach. If several crosses have none, the message names one, and of several sequins it names the design's first. The folder is only looked at after all of these.
 - One position's file can't be mirrored, scaled or split, since it would no longer line up with the others.
 - An output file is replaced if it exists, unless it's the input. A split's folder has to be new or empty, and can't be given as `.` or as a link. Its refusal says so, and exits with 3.
+- A split's empty folder has to be the user's own. It gets its mode and group back just after its files appear, so a split that's killed in between leaves them unset. An access list isn't kept, and the files get the group that a new file beside the folder would.

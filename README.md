@@ -21,6 +21,9 @@ map of the positions and estimates of their thread. Neighboring positions baste 
 them. Hoop the cloth so that a file's first crosses fall on those already there. Only `split` knows the hoop's size, so
 use it on a small design too, which it centers in one file.
 
+An empty folder is replaced by a new one, which keeps its mode, and its group if you may set that. A shell that's
+standing in it has to enter it again to see the files.
+
 The positions are centered on the design. To take a seam off a place where it would show, give `--shift X,Y`, which
 moves them X mm to the right and Y mm up, with their seams and crosses. So `--shift 20,-10` turns a position centered on
 (-42.5, 15.0) into one centered on (-22.5, 5.0), as `info` and the plan then say. X and Y are each from -500 to 500,

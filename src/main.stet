@@ -1,9 +1,11 @@
 // The command line, and all reading and writing of files.
 import cli
 import error
+import file_details
 import file_trees
 import io
 import system
+import unix
 import ./cloth { in_single_steps }
 import ./design { Design }
 import ./geometry { Hoop, Length, Millimeters, Point, in_mm, units_per_mm }
@@ -232,7 +234,7 @@ fn split_among_hoops(input: cli.File, options: Split) {
     })
   }
 
-  save_positions(files, options.out.path()) catch e {
+  save_positions(files, options.out.path()) catch error.Error(e) {
     // A disk that can't sync is "invalid" too, and another folder there wouldn't help.
     if e.code == "exists" or (e.code == "invalid" and lacks_own_name(options.out.text())) {
       fail UnusableFolder { name: options.out.text() }
@@ -267,6 +269,7 @@ fn save_positions(files: [StitchFile], folder: Path) {
     allow_empty_target: true,
   }
 
+  replaced = file_details.metadata(folder, follow: false)
   file_trees.save_tree_with(folder, options, (edit tree) => {
     for index, file in files {
       tree.add_file(report.position_name(index, files.size), add => add(file.encode()))
@@ -274,6 +277,22 @@ fn save_positions(files: [StitchFile], folder: Path) {
 
     tree.add_file("plan.txt", add => add(report.plan(files)))
   })
+
+  if replaced is some(empty) { restore_access(folder, empty) }
+}
+
+// A new folder has taken the empty one's place, and others may have been sharing that.
+fn restore_access(path: Path, before: unix.Metadata) {
+  folder = io.Folder.open_to_read(path)
+  now = file_details.metadata_of(folder)
+
+  // A disk that has no modes or groups may refuse to set even the ones that it shows.
+  if now.mode == before.mode and now.group == before.group { return }
+
+  // Only a member of a group may give it a folder, and a container may not know the group at all.
+  file_details.chown(path, none, before.group) catch io.Error { reason: :denied | :invalid, .. } {}
+  file_details.chmod(path, before.mode)
+  folder.sync()
 }
 
 // A changed part could leave its hoop, and would no longer line up with its neighbors.

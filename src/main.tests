@@ -430,6 +430,21 @@ test "a shared folder is still shared after a split" with scenarios {
   })
 }
 
+test "a folder keeps its mode even if the user can't keep its group" with scenarios {
+  with_tool(() => {
+    make_shared_folder(0o775, 50)
+    file_details.chown(".", 1000, none)
+    file_details.chown("hoops", 1000, none)
+    main_host().edit_disk(disk => {
+      disk.user = 1000
+      disk.group = 1000
+    })
+
+    expect run_command(split_ribbon).exit_code == 0
+    expect mode_and_group("hoops") == (0o775, 1000)
+  })
+}
+
 type Mode = Int where 0 <= it <= 0o7777
 type Group = Int where 0 <= it <= 60_000
 
@@ -815,4 +830,12 @@ test "whatever fails, a file is the old one or the new one" with scenarios {
 test "whatever fails, a split's folder is whole or missing" with scenarios {
   reads: List<Text> = ["info hoops/hoop-01.stitch", "info hoops/hoop-02.stitch"]
   with_tool(() => check_all_or_nothing(split_ribbon, reads: reads))
+}
+
+test "whatever fails, a shared folder is whole or empty" with scenarios {
+  reads: List<Text> = ["info hoops/hoop-01.stitch", "info hoops/hoop-02.stitch"]
+  with_tool(() => {
+    make_shared_folder(0o2775, 50)
+    check_all_or_nothing(split_ribbon, reads: reads)
+  })
 }

@@ -23,6 +23,14 @@ expect_exit 0 "$PROGRAM" compile line.paths -o line.stitch
 expect_exit 0 "$PROGRAM" info line.stitch
 expect_text out '250.0 x 0.0 mm'
 
+# The folder is replaced while the program is standing in it.
+mkdir team
+chmod 2775 team
+(cd team && "$PROGRAM" split ../line.stitch -o ../team --hoop 100x100 > /dev/null)
+ls -ld team > out
+expect_text out drwxrwsr-x
+expect_exit 0 "$PROGRAM" info team/hoop-01.stitch
+
 expect_exit 1 "$PROGRAM" info line.paths
 expect_exit 3 "$PROGRAM" info missing
 expect_text err 'no such file or folder'
