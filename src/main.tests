@@ -223,6 +223,20 @@ test "a cutout with no shape is refused, and nothing is written" with scenarios 
   })
 }
 
+test "a color that isn't opaque is refused, though a thread may be named transparent"
+    with scenarios {
+  with_tool(() => {
+    write_file(
+      "clear",
+      "thread transparent #eeeeee\nsequin 0 0\nthread rose #ff000080\nsequin 10 0\n",
+    )
+    expect run_command("compile clear -o out") == refused(
+      "clear: line 3: #ff000080 isn't opaque. Give a solid color, such as teal or #d4a017"
+    )
+    expect not io.exists("out")
+  })
+}
+
 test "mirroring twice gives the same file" with scenarios {
   with_tool(() => {
     expect run_command("mirror ribbon -o once --flip vertical") == CommandResult {}
