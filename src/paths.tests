@@ -1,3 +1,4 @@
+import codec
 import ./geometry { in_mm }
 import ./stitch_file
 
@@ -38,6 +39,29 @@ test "a thread is listed once, however often it's used" {
   expect result.setup.threads
     == [Thread { name: "sun", rgb: [255, 204, 0] }, Thread { name: "red", rgb: [255, 0, 0] }]
   expect result.holes.map(hole => hole.thread) == [1, 1, 2, 2, 1, 1]
+}
+
+test "a thread is listed in just the color that it's given, or else refused" (
+  rgb: [u8; 3],
+  drawn_alpha: u8,
+) {
+  alpha = each(drawn_alpha, 0, 254, 255)
+  solid = "#{codec.hex(rgb)}"
+  color =
+    each("{solid}{codec.hex([alpha])}", "rgba({rgb[0]},{rgb[1]},{rgb[2]},{F64(alpha) / 255.0})")
+  lines = "{each("", "thread sun {solid}")}; thread sun {color}; sequin 0 0"
+  if alpha == 255 {
+    expect compiled(lines).setup.threads == [Thread { name: "sun", rgb }]
+  } else {
+    expect refusal(lines)?.starts_with("2: {color} isn't opaque") == true
+  }
+}
+
+test "transparent can be a thread's name, but not its color" {
+  expect refusal("thread {each("transparent", "sun transparent")}")
+    == "1: transparent isn't opaque. Give a solid color, such as teal or #d4a017"
+  expect compiled("thread transparent #eeeeee; thread transparent; sequin 0 0").setup.threads
+    == [Thread { name: "transparent", rgb: [238, 238, 238] }]
 }
 
 test "a mistake is reported with its line" {
