@@ -26,6 +26,7 @@
 - A jump is measured in a straight line from the last hole to the next. One of exactly the limit isn't cut, and one that goes nowhere is left out.
 - A file remembers its jump limit. `mirror`, `scale` and `split` keep it unless they're given another, and work out the cuts again.
 - Every file starts with a cut and a color change, and its counts include those.
+- A color's opacity is rounded to one of 256 steps, as its channels are, before it's checked.
 - In a paths file, `sequin` and `circle` start a new path, as `move` does. A `line` after one goes on from there.
 - Satin is evenly spaced from each corner to the next, or along the whole path if it has none. A curve's turn is measured by its true direction at the joint, and a line or a curve of no length is passed over.
 - There's no corner inside one curve, however sharply it bends, or where two paths meet. A `thread` or style line ends a path.

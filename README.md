@@ -51,7 +51,7 @@ Mirroring and scaling are about (0, 0).
 
 | Command | What it does |
 |-|-|
-| `thread NAME COLOR` | Changes thread, as in `thread sun #d4a017`. A name that's been used before, or is a color such as `teal`, needs no COLOR |
+| `thread NAME COLOR` | Changes thread, as in `thread sun #d4a017`. A name that's been used before, or is a color such as `teal`, needs no COLOR. A color has to be fully opaque, so list clear thread as in `thread transparent #eeeeee` |
 | `running LENGTH` | Sews the following paths in stitches of up to that length. A file starts with `running 2.5` |
 | `satin WIDTH SPACING` | Sews them as a zigzag that advances up to SPACING with each stitch, and goes round their corners |
 | `sequins SPACING` | Sews them as rows of sequins, up to SPACING apart |

@@ -196,6 +196,10 @@ fn Compiler.change_thread(edit self, words: [Str]) {
 
 fn Compiler.color(self, word: Str) -> [u8; 3] {
   color = colors.parse(word) else fail @mistake("{word} isn't a color, such as teal or #d4a017")
+  if color.alpha() != 255 {
+    fail @mistake("{word} isn't opaque. Give a solid color, such as teal or #d4a017")
+  }
+
   [color.red(), color.green(), color.blue()]
 }
 
