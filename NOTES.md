@@ -1,8 +1,7 @@
 # Notes
 
 ## Open questions
-- Should a `--shift` that slides the grid off part of the design add positions? The ticket doesn't say. The moved positions alone can't sew it all, so the grid gains the fewest rows and columns that cover it. That can take more hoopings, even for a design that fits one hoop. The other choice is to refuse such a shift.
-- Is it right to refuse a `--shift` that needs a position centered beyond 3276.7 mm? The format can't hold that center, and any other would move the embroidery or the seams. It can only happen to a design that comes within half a hoop of that limit.
+None.
 
 ## Rules that must always hold
 1. The needle never leaves the hoop, even in the middle of a jump.
@@ -46,7 +45,8 @@
 - A stitch of no length doesn't count as a sequin's stitch, so it leaves no plain hole when the sequin moves.
 - A position that takes a path up at a sequin drops the sequin there, and doesn't go down that hole twice.
 - A position whose only sequins go to later ones keeps its file, and sews only marks.
-- A shifted grid loses any position that's centered beyond 3276.7 mm, and the nearest ones that aren't take its work. If they can't reach the design's edge, the split is refused, before any stitch or cross is looked at.
+- A `--shift` that slides the grid off part of the design adds the fewest rows and columns that cover it. That can take more hoopings, even for a design that fits one hoop.
+- A `--shift` that needs a position centered beyond 3276.7 mm is refused, before any stitch or cross is looked at. It doesn't need one if the nearest positions that are in range can reach the design's edge, and those then take its work.
 - A split that's refused for a stitch on a seam suggests an overlap as long as the longest stitch, and a larger hoop if that overlap needs one.
 - Positions with nothing to sew are left out, unless they bridge a gap in the design. Those sew only marks. Each bridge is a shortest way from the positions so far to the nearest work that's left.
 - Marks are 4 mm crosses, whose usual places are at a quarter and three quarters of each shared side. A split into one position gets none.

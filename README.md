@@ -18,8 +18,8 @@ center of any sequin. A stitch that's then too long for the format is still divi
 
 `split` fills a new or empty folder with a file for each position, numbered in sewing order, and plan.txt, which has a
 map of the positions and estimates of their thread. Neighboring positions baste the same two crosses on the seam between
-them. Hoop the cloth so that a file's first crosses fall on those already there. Only `split` knows the hoop's size, so
-use it on a small design too, which it centers in one file.
+them. Hoop the cloth so that a file's first crosses fall on those already there. The design's stitching may cover a
+cross. Only `split` knows the hoop's size, so use it on a small design too, which it centers in one file.
 
 An empty folder is replaced by a new one, which keeps its mode, and its group if you may set that. A shell that's
 standing in it has to enter it again to see the files.
@@ -47,7 +47,8 @@ The exit code is 1 if the input is refused, 2 for a wrong command line, and 3 if
 ## Paths
 
 A paths file has a command on each line, and `//` starts a comment. x runs to the right and y runs up.
-Mirroring and scaling are about (0, 0).
+Mirroring and scaling are about (0, 0). `compile` keeps the order that's given, so sequins belong last, or what follows
+may be sewn through them.
 
 | Command | What it does |
 |-|-|
@@ -90,7 +91,8 @@ SPACING plus 0.1 mm of the thread.
 
 Under `fill` or `sequin-fill`, each path is a shape, which is closed by a straight line if it's left open. All that it
 winds around is inside, so a star drawn in one stroke is solid. Its outline isn't sewn. Its cutouts may overlap each
-other or its edge. A `thread`, style or `sequin` line ends the shape, and shapes are sewn in order.
+other or its edge. The needle keeps out of a cutout, but thread may pass over a small one. A `thread`, style or `sequin`
+line ends the shape, and shapes are sewn in order.
 
 Rows and sequins lie at multiples of SPACING from (0, 0), so neighboring shapes match. A row that's exactly on an edge
 counts as a hair above it. A run is an unbroken stretch of a row. Runs are sewn back and forth from the lowest up, for
@@ -111,7 +113,8 @@ their spacing at another size, change the paths and compile them again.
 - The jump limit is 10 mm unless `--jump-limit` gives another.
 - A design can reach 3,276.7 mm each way from (0, 0).
 - A shape's curves and circles are followed to within 0.001 mm, so a sequin may be that much short of its margin.
-- The machine is taken to tie off at a cut and to sew down each sequin, so no lock or tack stitches are added.
+- The machine ties off at a cut and also at a file's end, and sews down each sequin, so no lock or tack stitches are
+  added.
 - The allowances in a thread estimate, which FORMAT.md gives, are estimates themselves.
 
 ## What's proved, and what's tested
