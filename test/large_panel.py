@@ -23,7 +23,8 @@ def run(arguments, exit_code=0):
 
 
 def sew(path, stitches, sequins, marks, is_part):
-    """Checks a file, and counts its stitches, sequins and marks' holes by where they fall on the whole design."""
+    """Checks a file, and counts its stitches, sequins and marks' holes by where they fall on the whole design.
+    Returns the places of all its holes."""
     data = path.read_bytes()
     assert zlib.crc32(data[:-4]) == int.from_bytes(data[-4:], "little")
     offset = 0
@@ -72,26 +73,37 @@ def sew(path, stitches, sequins, marks, is_part):
             ys.append(y)
         previous = kind
     assert bounds == (min(xs), min(ys), max(xs), max(ys))
+    return {(center_x + x, center_y + y) for x, y in zip(xs, ys)}
 
 
-def check_marks(marks, sequins):
-    """Checks that two positions baste each hole, and that none is too near a sequin."""
+def near_pairs(holes, sequins):
+    """Yields each hole with each sequin that's nearer to it than the clearance."""
     squares = defaultdict(list)
     for x, y in sequins:
-        squares[x // CLEARANCE, y // CLEARANCE].append((x, y))
-    for (x, y), times in marks.items():
-        assert times % 2 == 0
         for dx, dy in product((-1, 0, 1), repeat=2):
-            for sequin_x, sequin_y in squares[x // CLEARANCE + dx, y // CLEARANCE + dy]:
-                assert (x - sequin_x) ** 2 + (y - sequin_y) ** 2 >= CLEARANCE**2
+            squares[x // CLEARANCE + dx, y // CLEARANCE + dy].append((x, y))
+    for x, y in holes:
+        for sequin_x, sequin_y in squares.get((x // CLEARANCE, y // CLEARANCE), ()):
+            if (x - sequin_x) ** 2 + (y - sequin_y) ** 2 < CLEARANCE**2:
+                yield (x, y), (sequin_x, sequin_y)
 
 
 def cloth(paths, is_part=False):
     stitches, sequins, marks = Counter(), Counter(), Counter()
-    for path in paths:
-        sew(Path(path), stitches, sequins, marks, is_part)
-    assert bool(marks) == is_part
-    check_marks(marks, sequins)
+    last_sewn, dropped = {}, {}
+    for turn, path in enumerate(sorted(paths)):
+        drops = Counter()
+        last_sewn.update(dict.fromkeys(sew(Path(path), stitches, drops, marks, is_part), turn))
+        dropped.update(dict.fromkeys(drops, turn))
+        sequins.update(drops)
+
+    # Two positions baste each hole of a mark, and none is too near a sequin.
+    assert bool(marks) == is_part and all(times % 2 == 0 for times in marks.values())
+    if is_part:
+        for hole, sequin in near_pairs(last_sewn, sequins):
+            assert hole not in marks
+            # Nor does a later file sew there, except at the center of a sequin elsewhere.
+            assert last_sewn[hole] <= dropped[sequin] or (hole != sequin and hole in sequins)
     return stitches, sequins
 
 
@@ -130,6 +142,13 @@ assert len(cloth(Path("covered-hoops").glob("*.stitch"), is_part=True)[1]) == 50
 # Here a cross has over 100 million places to rule out.
 run("split covered -o refused --hoop 2999x2999 --overlap 1499 --mark-clearance 20", exit_code=1)
 assert not Path("refused").exists()
+
+# Each seam of this one has a background that's sewn beside the sequins of an earlier position.
+layers = ["thread teal", "fill 0.4 3", "circle 0 0 400", "thread gold", "sequin-fill 10 3", "circle 0 0 400"]
+Path("layered.paths").write_text("\n".join(layers))
+run("compile layered.paths -o layered --jump-limit 20")
+run("split layered -o layered-hoops --hoop 130x180")
+assert cloth(Path("layered-hoops").glob("*.stitch"), is_part=True) == cloth(["layered"])
 
 # A circle 1 m across with a hundred round cutouts, in units.
 RADIUS, CUTOUT_RADIUS = 5000, 200
@@ -177,3 +196,6 @@ for name, top, exit_code in [("most", 2500.5, 0), ("too-many", 2501.5, 1)]:
     run(f"compile {name}.paths -o {name}", exit_code)
     assert Path(name).exists() == (exit_code == 0)
 assert Path("most").stat().st_size > 3 * 10_000_000
+
+# Each of those sequins is checked against the holes around it.
+run("split most -o most-hoops --hoop 130x180 --mark-clearance 0.5")
