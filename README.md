@@ -138,7 +138,10 @@ The proofs are about a model of the machine, in src/machine.stet, and cover any 
   cloth and in its color. They add nothing but basting. A hand-made design's own basting is sewn at least once. That a
   plain hole is kept when no stitch leads to or from another place is only tested.
 - That each file keeps the design's order is only tested. The order isn't kept across a seam, so a later file can sew
-  over an earlier one's stitches, and through its sequins.
+  over an earlier one's stitches.
+- No file makes a hole nearer than the clearance to the center of a sequin that an earlier file dropped, except at the
+  center of a sequin elsewhere. It's only tested that a sequin waits no longer than it has to, what it leaves in its
+  place, and that the positions, their order and their marks don't depend on that.
 - Each file is centered on a position of the unshifted grid, moved by the shift, or on one that continues its rows and
   columns. The grid gains no position if it's still in range and covers the design, and `0,0` leaves it as it is. It's
   only tested that the unshifted grid is centered and as small as can be, that a shift adds as few positions as it can,
@@ -160,6 +163,8 @@ The proofs are about a model of the machine, in src/machine.stet, and cover any 
 - For a cross with no clear place: only if the cross that it names is on a seam, and has a hole too near a sequin
   wherever it may go. So never with a clearance of 0, or no sequins. That the positions on both sides of that seam are
   needed is only tested.
+- For a sequin that's out of reach: only if a position that sews nearer to it than the clearance can't reach it. So
+  never with a clearance of 0. That it's the last such position is only tested, and so is the order of the refusals.
 - For a center beyond 3,276.7 mm: only with a shift, and a design that comes within half a hoop of that limit. It's
   only tested that such a design is accepted whenever the positions that are in range can cover it.
 
@@ -167,7 +172,9 @@ The proofs are about a model of the machine, in src/machine.stet, and cover any 
 - Mirroring moves each hole to the other side of the chosen axis, and keeps its order, color and sequin.
 - Scaling moves each hole to the nearest 0.1 mm of its scaled place, and only leaves out a plain hole that repeats the
   one before. It's refused just when a hole would be out of range.
-- `--stitch-length` loses no hole, and adds no sequin or jump. That it divides stitches, and where, is only tested.
+- `--stitch-length` loses no hole, adds no sequin or jump, and adds no hole nearer than 3 mm to the center of any sequin.
+  That leaves out the steps of a stitch that's too long for the format. That it divides stitches, and where, is only
+  tested.
 - All of these keep the threads and the jump limit, and never crash. Like a split, they work the cuts out again, so a
   hand-made file loses any cut that it doesn't need.
 
@@ -188,8 +195,9 @@ The proofs are about a model of the machine, in src/machine.stet, and cover any 
 It's also proved that `compile` never gives one hole two sequins. That paths which meet go down the same hole is only
 tested.
 
-The rest is only tested: reading paths and placing their stitches, thread estimates, the header's counts and bounds,
-that the bytes are laid out as FORMAT.md says, what's printed, that each command passes its options on and saves what it
-worked out, and that a crash leaves no partial output. test/large_panel.py, which needs Python 3, checks a 6.5 m panel,
-a 3 m one that's covered in sequins, and a filled 1 m circle with a hundred cutouts, with a separate reader. Nothing has
-been sewn on a real machine.
+The rest is only tested: reading paths and placing their stitches, including satin's corners, thread estimates, the
+header's counts and bounds, that the bytes are laid out as FORMAT.md says, what's printed, that each command passes its
+options on and saves what it worked out, that a folder keeps its mode and group, and that a crash leaves no partial
+output. test/large_panel.py, which needs Python 3, checks a 6.5 m panel, a 3 m one that's covered in sequins, a filled
+circle with sequins on top, and a filled 1 m circle with a hundred cutouts, with a separate reader. Nothing has been sewn
+on a real machine.
