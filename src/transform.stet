@@ -163,6 +163,9 @@ fn sequins_of(holes: [Hole]) -> Visits {
 
 // A part can't be less than one unit along the stitch's longer axis.
 fn parts_for(from: Point, to: Point, length: Length) -> Length {
+  proved require length >= 1
+  claim never panics
+
   parts = (from.distance_to(to) / F64(length)).ceil().to_int() else panic("the length isn't 0")
   min(parts, from.span_to(to))
 }
