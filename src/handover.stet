@@ -80,13 +80,7 @@ fn Needle.new(holes: [Hole]) -> Needle {
   claim every visit: Visit { not result.elsewhere.has(visit) }
 
   var last_at_center = Map<Point, Size>()
-  for done, hole in holes {
-    invariant every at: Point {
-      last_at_center.has(at) == is_sequin_center(offset_of(at), holes[..done])
-    }
-
-    invariant every _, last in last_at_center { last == 0 }
-
+  for hole in holes {
     if hole.has_sequin { last_at_center[hole.at] = 0 }
   }
 

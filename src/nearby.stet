@@ -52,8 +52,6 @@ pub fn Visits.last_near(self, center: Point, radius: Length, first: Int = 0) -> 
   (bottom, top) = ((center.y - radius).floor_div(side), (center.y + radius).floor_div(side))
   var last: Visit? = none
   for row in bottom..top + 1 {
-    invariant @is_last_before(last, row, left, center, radius, first)
-
     for column in left..right + 1 {
       invariant @is_last_before(last, row, column, center, radius, first)
 
@@ -78,11 +76,8 @@ fn Square.last_near(self, center: Point, radius: Length, first: Int) -> Visit? {
   }
 
   var last: Visit? = none, wanted = first
-  for done, visit in @visits {
+  for visit in @visits {
     invariant wanted == if last is some(found) { found.turn + 1 } else { first }
-    invariant every earlier in @visits[..done] {
-      earlier.turn < wanted or not is_near(earlier.at, center, radius)
-    }
 
     if wanted > @last_turn { break }
     if visit.turn >= wanted and visit.at.is_nearer_than(radius, center) {

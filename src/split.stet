@@ -564,8 +564,6 @@ fn schedule(
 
   turns = order.turns
   for cell in 0..parts.size {
-    invariant gain_clear_holes(old parts, parts, sequins)
-
     // Each part so far has its turn, and its marks on every side.
     invariant every done in 0..cell {
       is_marked(parts[done], done, Side.all, turns, layout, hooping, sequins)

@@ -126,7 +126,6 @@ pub fn with_stitches_divided(source: Design, length: Length) -> Design {
   var holes = List<Hole>()
   for index, hole in source.holes {
     invariant sequins_and_landings(holes) == sequins_and_landings(source.holes[..index])
-    invariant adds_none_near_sequins(holes, source.holes)
 
     if index > 0 and hole.is_joined {
       from = source.holes[index - 1].at

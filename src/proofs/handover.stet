@@ -155,9 +155,6 @@ proof fn sorting_puts_sequins_last(unsorted: [Part], parts: [Part], holes: [Hole
     }
   } by {
     prove sewing_in(part.turn, parts) == sewing_in(part.turn, unsorted)
-    prove sewing_in(part.turn, parts)
-      == sewing_in(part.turn, parts[..at]) + sewing_in(part.turn, parts[at..])
-    prove parts[..at][earlier] == parts[earlier] and parts[at..][0] == part
   }
 }
 

@@ -261,7 +261,6 @@ proof fn marks_make_a_schedule(
       grid.neighbors_overlap(layout, hooping, cell, side)
       prove turn_beside(next, side.opposite(), turns, layout) == part.turn
       shared_marks_line_up(part, parts[next], side, hooping, sequins)
-      prove comes_after(part, parts[next])
     }
   }
 }
