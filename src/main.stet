@@ -44,13 +44,12 @@ data Scale {
 }
 
 data Split {
-  out: cli.File,              // a new or empty folder for the files
-  hoop: HoopSize,             // the area that the needle can reach, such as 130x180
-  overlap: Millimeters = 15,  // how much cloth neighboring positions share
-  shift: Shift = no_shift,    // move the positions and their seams X right and Y up
-  // how far marks and later positions keep from a sequin's center
-  mark_clearance: MarkClearance = 3,
-  jump_limit: JumpLimit?,  // use this in place of the file's limit
+  out: cli.File,                      // a new or empty folder for the files
+  hoop: HoopSize,                     // the area that the needle can reach, such as 130x180
+  overlap: Millimeters = 15,          // how much cloth neighboring positions share
+  shift: Shift = no_shift,            // move the positions and their seams X right and Y up
+  mark_clearance: MarkClearance = 3,  // how far marks and later files keep from each sequin
+  jump_limit: JumpLimit?,             // use this in place of the file's limit
 }
   where min_overlap <= overlap.units <= min(hoop.width, hoop.height) * units_per_mm / 2,
     "--overlap has to be from 4 to half of the hoop's shorter side"
@@ -229,8 +228,9 @@ fn split_among_hoops(input: cli.File, options: Split) {
       marks.NoClearPlace(cross) =>
         "the mark at {cross.describe()} can't be moved clear of the sequins. "
           + "Leave a gap in the sequins there, or give a larger --overlap or a smaller --mark-clearance"
-      split.SequinOutOfReach(sequin) => "the sequin at {sequin.at.describe()} is out of reach of the last position that sews near it. "
-        + "Give a larger --overlap or a smaller --mark-clearance"
+      split.SequinOutOfReach(sequin) =>
+        "the sequin at {sequin.at.describe()} is out of reach of the last position that sews "
+          + "near it. Give a larger --overlap or a smaller --mark-clearance"
     })
   }
 

@@ -119,7 +119,7 @@ pub fn into_files(source: Design, hooping: Hooping, clearance: Clearance) -> Lis
     succeeds or fails CenterOutOfRange {}
   }
 
-  // So the overlap that a refusal suggests really is enough.
+  // So the overlap that a refusal suggests really is enough for the stitches.
   claim if hooping.overlap >= longest_stitch_span(source.holes) {
     succeeds
       or fails CenterOutOfRange {}
@@ -288,7 +288,7 @@ spec fn reaches(cell: Cell, at: Point, layout: Grid, hoop: Hoop) -> Bool {
   hoop.holds(at.x - center.x, at.y - center.y)
 }
 
-// An overlap of this size is always enough.
+// An overlap of this size is always enough for the stitches.
 pub fn longest_stitch_span(holes: [Hole]) -> Length {
   claim every overlap: Length { stitches_fit(holes, overlap) == (overlap >= result) }
 
