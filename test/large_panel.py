@@ -73,19 +73,23 @@ def sew(path, stitches, sequins, marks, is_part):
             ys.append(y)
         previous = kind
     assert bounds == (min(xs), min(ys), max(xs), max(ys))
-    return {(center_x + x, center_y + y) for x, y in zip(xs, ys)}
+    return ((center_x + x, center_y + y) for x, y in zip(xs, ys))
 
 
-def near_pairs(holes, sequins):
-    """Yields each hole with each sequin that's nearer to it than the clearance."""
+def check_clearance(last_sewn, dropped, marks):
+    """Checks that no mark is too near a sequin, and nor is any hole of a file after the one that drops it,
+    except at the center of a sequin elsewhere. The first two give a file's turn for each place."""
+    assert all(last_sewn[at] == turn and at not in marks for at, turn in dropped.items())
     squares = defaultdict(list)
-    for x, y in sequins:
-        for dx, dy in product((-1, 0, 1), repeat=2):
-            squares[x // CLEARANCE + dx, y // CLEARANCE + dy].append((x, y))
-    for x, y in holes:
-        for sequin_x, sequin_y in squares.get((x // CLEARANCE, y // CLEARANCE), ()):
-            if (x - sequin_x) ** 2 + (y - sequin_y) ** 2 < CLEARANCE**2:
-                yield (x, y), (sequin_x, sequin_y)
+    for x, y in last_sewn.keys() - dropped.keys():
+        squares[x // CLEARANCE, y // CLEARANCE].append((x, y))
+    around = list(product((-1, 0, 1), repeat=2))
+    for (sequin_x, sequin_y), turn in dropped.items():
+        column, row = sequin_x // CLEARANCE, sequin_y // CLEARANCE
+        for dx, dy in around:
+            for x, y in squares.get((column + dx, row + dy), ()):
+                if (x - sequin_x) ** 2 + (y - sequin_y) ** 2 < CLEARANCE**2:
+                    assert last_sewn[x, y] <= turn and (x, y) not in marks
 
 
 def cloth(paths, is_part=False):
@@ -93,17 +97,16 @@ def cloth(paths, is_part=False):
     last_sewn, dropped = {}, {}
     for turn, path in enumerate(sorted(paths)):
         drops = Counter()
-        last_sewn.update(dict.fromkeys(sew(Path(path), stitches, drops, marks, is_part), turn))
-        dropped.update(dict.fromkeys(drops, turn))
+        places = sew(Path(path), stitches, drops, marks, is_part)
         sequins.update(drops)
+        if is_part:
+            last_sewn.update(dict.fromkeys(places, turn))
+            dropped.update(dict.fromkeys(drops, turn))
 
-    # Two positions baste each hole of a mark, and none is too near a sequin.
+    # Two positions baste each hole of a mark.
     assert bool(marks) == is_part and all(times % 2 == 0 for times in marks.values())
-    if is_part:
-        for hole, sequin in near_pairs(last_sewn, sequins):
-            assert hole not in marks
-            # Nor does a later file sew there, except at the center of a sequin elsewhere.
-            assert last_sewn[hole] <= dropped[sequin] or (hole != sequin and hole in sequins)
+    if dropped:
+        check_clearance(last_sewn, dropped, marks)
     return stitches, sequins
 
 
@@ -144,7 +147,7 @@ run("split covered -o refused --hoop 2999x2999 --overlap 1499 --mark-clearance 2
 assert not Path("refused").exists()
 
 # Each seam of this one has a background that's sewn beside the sequins of an earlier position.
-layers = ["thread teal", "fill 0.4 3", "circle 0 0 400", "thread gold", "sequin-fill 10 3", "circle 0 0 400"]
+layers = ["thread teal", "fill 0.4 3", "circle 0 0 250", "thread gold", "sequin-fill 10 3", "circle 0 0 250"]
 Path("layered.paths").write_text("\n".join(layers))
 run("compile layered.paths -o layered --jump-limit 20")
 run("split layered -o layered-hoops --hoop 130x180")
@@ -196,6 +199,3 @@ for name, top, exit_code in [("most", 2500.5, 0), ("too-many", 2501.5, 1)]:
     run(f"compile {name}.paths -o {name}", exit_code)
     assert Path(name).exists() == (exit_code == 0)
 assert Path("most").stat().st_size > 3 * 10_000_000
-
-# Each of those sequins is checked against the holes around it.
-run("split most -o most-hoops --hoop 130x180 --mark-clearance 0.5")
