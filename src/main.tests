@@ -15,6 +15,15 @@ fn with_tool(scene: fn()) {
   })
 }
 
+// Also has NAME.paths, and the file NAME that's compiled from it.
+fn with_design(name: Str, paths_text: Str, scene: fn()) {
+  with_tool(() => {
+    write_file("{name}.paths", paths_text)
+    expect run_command("compile {name}.paths -o {name}") == CommandResult {}
+    scene()
+  })
+}
+
 fn printed(lines: Str) -> CommandResult { CommandResult { stdout: "{lines}\n" } }
 
 fn refused(message: Str) -> CommandResult {
@@ -57,9 +66,7 @@ test "a lower jump limit adds a cut" with scenarios {
 }
 
 fn expect_records(paths_text: Str, records: Str) {
-  with_tool(() => {
-    write_file("filled.paths", paths_text)
-    expect run_command("compile filled.paths -o filled") == CommandResult {}
+  with_design("filled", paths_text, () => {
     expect run_command("info filled --records") == printed(records)
   })
 }
@@ -259,12 +266,8 @@ test "enlarging divides the stitches and cuts the jumps that become too long" wi
 }
 
 test "a stitch between sequins is only divided where the needle misses them" with scenarios {
-  with_tool(() => {
-    write_file(
-      "row.paths",
-      "thread gold\nsequins 6\nmove 0 0\nline 12 0\nthread teal\nrunning 4\nmove 0 2\nline -8 2\n",
-    )
-    expect run_command("compile row.paths -o row") == CommandResult {}
+  row = "thread gold\nsequins 6\nmove 0 0\nline 12 0\nthread teal\nrunning 4\nmove 0 2\nline -8 2\n"
+  with_design("row", row, () => {
     expect run_command("scale row -o large --percent 150 --stitch-length 2.5") == CommandResult {}
     expect run_command("info large --records") == printed("""
       cut
@@ -290,9 +293,7 @@ test "a stitch between sequins is only divided where the needle misses them" wit
 }
 
 test "a stitch that's too long for the format is divided even beside a sequin" with scenarios {
-  with_tool(() => {
-    write_file("long.paths", "thread gold\nrunning 7\nmove 0 0\nline 7 0\nsequin 3.5 0.5\n")
-    expect run_command("compile long.paths -o long") == CommandResult {}
+  with_design("long", "thread gold\nrunning 7\nmove 0 0\nline 7 0\nsequin 3.5 0.5\n", () => {
     expect run_command("scale long -o out --percent 200 --stitch-length 7") == CommandResult {}
     expect run_command("info out --records").stdout
       .contains("stitch 0.0 0.0\nstitch 7.0 0.0\nstitch 14.0 0.0\n")
@@ -499,10 +500,8 @@ test "a hoop or an overlap that can't work is refused" with scenarios {
 }
 
 test "a refused split's advice works when it's followed" with scenarios {
-  with_tool(() => {
-    // Its middle stitch lies across the seam.
-    write_file("wide.paths", "thread gold\nrunning 12.1\nmove 0 0\nline 36.3 0\n")
-    expect run_command("compile wide.paths -o wide") == CommandResult {}
+  // Its middle stitch lies across the seam.
+  with_design("wide", "thread gold\nrunning 12.1\nmove 0 0\nline 36.3 0\n", () => {
     expect run_command("split wide -o hoops --overlap 4 --hoop {each("24x25", "25x24")}")
       == refused("wide: {leaves_hoop} 12.1 mm is enough, but needs a hoop of at least 25x25")
     expect run_command("split wide -o hoops --overlap 4 --hoop 25x25")
@@ -513,13 +512,7 @@ test "a refused split's advice works when it's followed" with scenarios {
 }
 
 // The middle sequin is where the upper cross usually goes.
-fn with_three_sequins(scene: fn()) {
-  with_tool(() => {
-    write_file("a.paths", "thread gold\nsequin -80 -25\nsequin 0 25\nsequin 80 25\n")
-    expect run_command("compile a.paths -o a") == CommandResult {}
-    scene()
-  })
-}
+const three_sequins = "thread gold\nsequin -80 -25\nsequin 0 25\nsequin 80 25\n"
 
 const two_positions = """
   2 positions of a 100.0 x 100.0 mm hoop, with 3 sequins
@@ -532,7 +525,7 @@ const two_positions = """
   """
 
 test "a cross moves off a sequin, to the same place in both files" with scenarios {
-  with_three_sequins(() => {
+  with_design("a", three_sequins, () => {
     expect run_command("split a -o clear --hoop 100x100") == printed(two_positions)
     expect run_command("info clear/hoop-01.stitch") == printed("""
       Size           82.0 x 56.9 mm
@@ -566,7 +559,7 @@ test "a cross moves off a sequin, to the same place in both files" with scenario
 }
 
 test "with no clearance, a cross stays on a sequin" with scenarios {
-  with_three_sequins(() => {
+  with_design("a", three_sequins, () => {
     expect run_command("split a -o plain --hoop 100x100 --mark-clearance 0")
       == printed(two_positions)
     expect run_command("info plain/hoop-02.stitch") == printed("""
@@ -587,7 +580,7 @@ test "with no clearance, a cross stays on a sequin" with scenarios {
 }
 
 test "a cross with no clear place is refused, with advice that works" with scenarios {
-  with_three_sequins(() => {
+  with_design("a", three_sequins, () => {
     expect run_command("split a -o tight --hoop 100x60 --mark-clearance 10") == refused(
       "a: the mark at (0.0, 15.0) can't be moved clear of the sequins. Leave a gap in the sequins "
         + "there, or give a larger --overlap or a smaller --mark-clearance"
@@ -608,19 +601,10 @@ test "a clearance is from 0 to 20, in steps of 0.1" with scenarios {
 }
 
 // The sequin is on the first position's side of the seam, and the second one sews beside it.
-fn with_sequin_by_seam(scene: fn()) {
-  with_tool(() => {
-    write_file(
-      "seam.paths",
-      "thread teal\nrunning 2\nmove -60 0\nline 60 0\nthread gold\nsequin -2.5 1\n",
-    )
-    expect run_command("compile seam.paths -o seam") == CommandResult {}
-    scene()
-  })
-}
+const sequin_by_seam = "thread teal\nrunning 2\nmove -60 0\nline 60 0\nthread gold\nsequin -2.5 1\n"
 
 test "a sequin waits for the last position that sews near it" with scenarios {
-  with_sequin_by_seam(() => {
+  with_design("seam", sequin_by_seam, () => {
     expect run_command("split seam -o later --hoop 100x100") == printed("""
       2 positions of a 100.0 x 100.0 mm hoop, with 1 sequin
 
@@ -651,7 +635,7 @@ test "a sequin waits for the last position that sews near it" with scenarios {
 
 test "a sequin that its last position can't reach is refused, with advice that works"
     with scenarios {
-  with_sequin_by_seam(() => {
+  with_design("seam", sequin_by_seam, () => {
     expect run_command("split seam -o narrow --hoop 100x100 --overlap 4") == refused(
       "seam: the sequin at (-2.5, 1.0) is out of reach of the last position that sews near it. "
         + "Give a larger --overlap or a smaller --mark-clearance"
@@ -662,19 +646,10 @@ test "a sequin that its last position can't reach is refused, with advice that w
   })
 }
 
-fn with_band(scene: fn()) {
-  with_tool(() => {
-    write_file(
-      "band.paths",
-      "thread gold\nrunning 10\nmove -60 0\nline 60 0\nsequin 0 10\nsequin 20 30\n",
-    )
-    expect run_command("compile band.paths -o band") == CommandResult {}
-    scene()
-  })
-}
+const band = "thread gold\nrunning 10\nmove -60 0\nline 60 0\nsequin 0 10\nsequin 20 30\n"
 
 test "a shift moves the positions, their seam and its crosses" with scenarios {
-  with_band(() => {
+  with_design("band", band, () => {
     expect run_command("split band -o moved --hoop 100x100 --shift 20,-10") == printed("""
       2 positions of a 100.0 x 100.0 mm hoop, with 2 sequins
 
@@ -718,7 +693,7 @@ test "a shift moves the positions, their seam and its crosses" with scenarios {
 }
 
 test "a shift leaves a small design off center in its file" with scenarios {
-  with_band(() => {
+  with_design("band", band, () => {
     expect run_command("split band -o single --hoop 200x200 --shift -12.5,4.5") == printed("""
       1 position of a 200.0 x 200.0 mm hoop, with 2 sequins
 
@@ -745,14 +720,14 @@ test "a shift leaves a small design off center in its file" with scenarios {
 
 test "a shift that takes the hoop off a small design adds a position" with scenarios {
   (shift, positions) = each(("40,0", "1 position "), ("40.1,0", "2 positions "))
-  with_band(() => {
+  with_design("band", band, () => {
     expect run_command("split band -o hoops --hoop 200x200 --shift {shift}").stdout
       .starts_with(positions)
   })
 }
 
 test "a shift of 0,0 is the default" with scenarios {
-  with_band(() => {
+  with_design("band", band, () => {
     expect run_command("split --help").stdout.contains("X right and Y up (0,0 by default)")
     plain = run_command("split band -o plain --hoop 100x100")
     expect run_command("split band -o zero --hoop 100x100 --shift 0,0") == plain
@@ -765,7 +740,7 @@ test "a shift of 0,0 is the default" with scenarios {
 
 test "a shift can be from -500 to 500 each way" with scenarios {
   shift = each("500,-500", "-500.0,500.0", "0.1,-0.1")
-  with_band(() => {
+  with_design("band", band, () => {
     expect run_command("split band -o hoops --hoop 100x100 --shift {shift}").exit_code == 0
   })
 }
@@ -786,7 +761,7 @@ test "any other shift is a wrong command line, and nothing is written" with scen
     "",
     "99999999999999999999,0",
   )
-  with_band(() => {
+  with_design("band", band, () => {
     result = run_command("split band -o bad --hoop 100x100 --shift '{shift}'")
     expect result.exit_code == 2 and result.stdout == ""
     expect result.stderr.contains("--shift") and result.stderr.contains("has to be X,Y")
@@ -795,9 +770,7 @@ test "any other shift is a wrong command line, and nothing is written" with scen
 }
 
 test "a shift that needs a center beyond the format's range is refused" with scenarios {
-  with_tool(() => {
-    write_file("far.paths", "thread gold\nsequin 3270 0\n")
-    expect run_command("compile far.paths -o far") == CommandResult {}
+  with_design("far", "thread gold\nsequin 3270 0\n", () => {
     expect run_command("split far -o hoops --hoop 100x100 --shift 6.8,0") == refused(
       "far: a position would be centered beyond 3276.7 mm. Give another --shift, or none"
     )
