@@ -253,6 +253,43 @@ test "mirroring twice gives the same file" with scenarios {
   })
 }
 
+test "a mirror image keeps a satin corner, its sequins and its cuts" with scenarios {
+  with_tool(() => {
+    write_file(
+      "corner.paths",
+      "thread red\nsatin 4 2\nmove 0 0\nline 4 0 4 3\nsequin 2 9\nsequin 8.1 9\n",
+    )
+    expect run_command("compile corner.paths -o corner --jump-limit 6") == CommandResult {}
+    expect run_command("mirror corner -o left") == CommandResult {}
+    expect run_command("info left --records") == printed("""
+      cut
+      color red #ff0000
+      jump 0.0 2.0
+      stitch 0.0 2.0
+      stitch -2.0 -2.0
+      stitch -4.0 2.0
+      stitch -5.4 -1.4
+      stitch -2.0 0.0
+      stitch -6.0 1.5
+      stitch -2.0 3.0
+      jump -2.0 9.0
+      sequin -2.0 9.0
+      cut
+      jump -8.1 9.0
+      sequin -8.1 9.0
+      """)
+  })
+}
+
+const far_apart = "thread gold\nsequin -100 0\nsequin 100 0\n"
+
+test "a design can't be scaled even 0.1 mm beyond the format's range" with scenarios {
+  with_design("apart", far_apart, () => {
+    expect run_command("scale apart -o huge --percent 3276.8")
+      == refused("apart: at that size it would go beyond 3276.7 mm")
+  })
+}
+
 test "enlarging divides the stitches and cuts the jumps that become too long" with scenarios {
   with_tool(() => {
     expect run_command("scale ribbon -o out --percent 150") == CommandResult {}
@@ -339,6 +376,7 @@ test "a jump limit that a file can't hold is refused" with scenarios {
 }
 
 const give_a_folder = "give a new or empty folder by its own name, and not as . or a link"
+const change_the_whole = "it's one position of a split. Change the whole design, and split that"
 const split_ribbon = "split ribbon -o hoops --hoop 16x16 --overlap 4"
 
 test "split writes a file for each position, and a plan" with scenarios {
@@ -358,6 +396,35 @@ test "split writes a file for each position, and a plan" with scenarios {
   })
 }
 
+test "a position that bridges a gap has a file of nothing but marks" with scenarios {
+  with_design("apart", far_apart, () => {
+    expect run_command("split apart -o bridged --hoop 100x100") == printed("""
+      3 positions of a 100.0 x 100.0 mm hoop, with 2 sequins
+
+      1  2  3
+
+      Estimated thread in all
+        gold #ffd700       0.07 m
+        basting for marks  0.45 m
+      """)
+    expect run_command("info bridged/hoop-02.stitch") == printed("""
+      Size           89.0 x 54.0 mm
+      Bounds         (-44.5, -27.0) to (44.5, 27.0)
+      Stitches       24
+      Sequins        0
+      Jump steps     19
+      Cuts           4
+      Color changes  1
+      Jump limit     10.0 mm
+      Hoop           100.0 x 100.0 mm, centered on (0.0, 0.0)
+      Estimated thread
+        basting for marks  0.23 m
+      """)
+    expect run_command("mirror bridged/hoop-01.stitch -o part")
+      == refused("bridged/hoop-01.stitch: {change_the_whole}")
+  })
+}
+
 test "a split's jump limit applies to every position, and to its marks" with scenarios {
   // Each position sews two rows and two crosses, in two threads.
   (limit, cuts) = each(("0", 4), ("6553.4", 2))
@@ -374,9 +441,8 @@ test "a split's files can't be changed, or mixed with another's" with scenarios 
     expect run_command("split ribbon -o hoops --hoop 100x100")
       == CommandResult { exit_code: 3, stderr: "stitches: \"hoops\": {give_a_folder}\n" }
     for command in ["mirror", "scale --percent 200", "split --hoop 50x50"] {
-      expect run_command("{command} hoops/hoop-01.stitch -o out") == refused(
-        "hoops/hoop-01.stitch: it's one position of a split. Change the whole design, and split that"
-      )
+      expect run_command("{command} hoops/hoop-01.stitch -o out")
+        == refused("hoops/hoop-01.stitch: {change_the_whole}")
     }
   })
 }
