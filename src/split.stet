@@ -13,6 +13,7 @@ import ./machine { Offset, drops_at, long_jumps_are_cut, punctures, stays_in }
 import ./marks {
   Clearance, NoClearPlace, Sequins, are_well_apart, holes_in_a_cross, holes_on_a_side,
 }
+import ./positions { Order, are_turns_of }
 import ./route
 import ./stitch_file { StitchFile }
 
@@ -347,7 +348,7 @@ fn into_parts(holes: [Hole], layout: Grid, hooping: Hooping, clearance: Clearanc
   }
 
   owners = owners_of(holes, layout)
-  order = Order(owners, layout)
+  order = Order(layout, owners)
   droppers = droppers_of(holes, owners, order, clearance)
   stranded = first_stranded(holes, owners, droppers, layout, hooping.hoop)
 
@@ -380,28 +381,6 @@ fn owners_of(holes: [Hole], layout: Grid) -> List<Cell> {
   }
 
   List.filled_by(holes.size, index => layout.owner(other_end(holes, index), holes[index].at))
-}
-
-// The positions in the order that they're sewn, and each cell's turn, or none if it isn't needed.
-type Order { cells: List<Cell>, turns: List<Size?> }
-  claim are_turns_of(@turns, @cells)
-
-// A position keeps its turn even if all that it owns is a sequin that another one drops.
-fn Order.new(owners: [Cell], layout: Grid) -> Order {
-  proved require owners.all(cell => cell < layout.cell_count())
-  claim result.is_route_on(layout) and owners.all(cell => result.has(cell))
-
-  var has_work = List.filled(layout.cell_count(), false)
-  for cell in owners { has_work[cell] = true }
-  cells = route.through(layout, has_work)
-  var turns: List<Size?> = List.filled(layout.cell_count(), none)
-  for turn, cell in cells {
-    invariant are_turns_of(turns, cells[..turn])
-
-    turns[cell] = turn
-  }
-
-  Order { cells, turns }
 }
 
 // The position that drops each hole's sequin. That's its owner, if it has none.
@@ -547,7 +526,7 @@ fn schedule(
 ) {
   proved require parts.all(part => part.placement.hoop == hooping.hoop)
   proved require fill_grid(parts, layout) and layout.is_spaced_for(hooping)
-  proved require order.is_route_on(layout)
+  proved require order.layout == layout
   proved require every cell, part in parts { part.holes.is_empty() or order.has(cell) }
   claim if succeeds { is_schedule(parts) and have_their_turns(parts, order) }
   claim parts.all(part => part.placement.hoop == hooping.hoop)

@@ -3,7 +3,7 @@ part of split
 
 // ## Choosing who drops each sequin
 
-spec fn Order.turn_of(self, cell: Cell) -> Int { (@turns.get(cell) else none) else -1 }
+spec fn turn_of(order: Order, cell: Cell) -> Int { (order.turns.get(cell) else none) else -1 }
 
 // After a sequin is dropped, nothing is sewn near it, and no other is dropped on it.
 spec fn wait_their_turn(
@@ -16,9 +16,9 @@ spec fn wait_their_turn(
   droppers.size == holes.size and owners.size == holes.size and every index, hole in holes {
     every other in 0..holes.size {
       if hole.has_sequin and handover.sews_near(holes, other, hole.at, clearance) {
-        order.turn_of(owners[other]) <= order.turn_of(droppers[index])
+        turn_of(order, owners[other]) <= turn_of(order, droppers[index])
           and (holes[other].at != hole.at
-            or order.turn_of(droppers[other]) <= order.turn_of(droppers[index]))
+            or turn_of(order, droppers[other]) <= turn_of(order, droppers[index]))
       }
     }
   }
@@ -79,7 +79,7 @@ spec fn sews(cell: Int, place: Offset, holes: [Hole], owners: [Cell]) -> Bool {
 
 spec fn have_their_turns(parts: [Part], order: Order) -> Bool {
   every cell, part in parts {
-    part.holes.is_empty() or (order.has(cell) and part.turn == order.turn_of(cell))
+    part.holes.is_empty() or (order.has(cell) and part.turn == turn_of(order, cell))
   }
 }
 

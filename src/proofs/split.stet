@@ -171,19 +171,6 @@ proof fn file_misses_sequins(file: StitchFile, part: Part, holes: [Hole], cleara
 
 // ## Turns
 
-spec fn are_turns_of(turns: [Size?], order: [Cell]) -> Bool {
-  (every turn, cell in order { cell < turns.size and turns[cell] == turn })
-    and every cell in 0..turns.size {
-      if turns[cell] is some(turn) { 0 <= turn < order.size and order[turn] == cell }
-    }
-}
-
-spec fn Order.has(self, cell: Cell) -> Bool { cell < @turns.size and @turns[cell] is not none }
-
-spec fn Order.is_route_on(self, layout: Grid) -> Bool {
-  @turns.size == layout.cell_count() and route.is_route(layout, @cells)
-}
-
 spec fn turn_beside(cell: Cell, side: Side, turns: [Size?], layout: Grid) -> Size? {
   if cell >= layout.cell_count() { return none }
   try turns.get(try layout.neighbor(cell, side))

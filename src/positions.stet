@@ -1,0 +1,57 @@
+// The hoop positions that a split uses, in the order that they're sewn.
+import ./geometry { Point }
+import ./grid { Cell, Grid, Side }
+import ./route
+
+// A position's number in the sewing order, counted from 0.
+pub type Turn = Size
+
+pub type Order {
+  pub readonly layout: Grid,
+  pub readonly cells: List<Cell>,   // Each turn's cell.
+  pub readonly turns: List<Turn?>,  // Each cell's turn, or none if it isn't needed.
+}
+  claim route.is_route(@layout, @cells)
+  claim @turns.size == @layout.cell_count() and are_turns_of(@turns, @cells)
+
+// Gives a turn to each of these cells, and to any others that it takes to bridge them.
+pub fn Order.new(layout: Grid, needed: [Cell]) -> Order {
+  proved require needed.all(cell => cell < layout.cell_count())
+  claim result.layout == layout and needed.all(cell => result.has(cell))
+
+  var has_work = List.filled(layout.cell_count(), false)
+  for cell in needed { has_work[cell] = true }
+  cells = route.through(layout, has_work)
+  var turns: List<Turn?> = List.filled(layout.cell_count(), none)
+  for turn, cell in cells {
+    invariant are_turns_of(turns, cells[..turn])
+
+    turns[cell] = turn
+  }
+
+  Order { layout, cells, turns }
+}
+
+pub fn Order.count(self) -> Size { @cells.size }
+
+pub fn Order.center(self, turn: Turn) -> Point {
+  require turn < @count()
+
+  @layout.center(@cells[turn])
+}
+
+// Returns none if the split has no position on that side.
+pub fn Order.neighbor(self, turn: Turn, side: Side) -> Turn? {
+  require turn < @count()
+
+  @turns[try @layout.neighbor(@cells[turn], side)]
+}
+
+pub spec fn Order.has(self, cell: Cell) -> Bool { cell < @turns.size and @turns[cell] is not none }
+
+pub spec fn are_turns_of(turns: [Turn?], cells: [Cell]) -> Bool {
+  (every turn, cell in cells { cell < turns.size and turns[cell] == turn })
+    and every cell in 0..turns.size {
+      if turns[cell] is some(turn) { 0 <= turn < cells.size and cells[turn] == cell }
+    }
+}
