@@ -49,7 +49,7 @@ pub fn Order.neighbor(self, turn: Turn, side: Side) -> Turn? {
 
 pub spec fn Order.has(self, cell: Cell) -> Bool { cell < @turns.size and @turns[cell] is not none }
 
-pub spec fn are_turns_of(turns: [Turn?], cells: [Cell]) -> Bool {
+spec fn are_turns_of(turns: [Turn?], cells: [Cell]) -> Bool {
   (every turn, cell in cells { cell < turns.size and turns[cell] == turn })
     and every cell in 0..turns.size {
       if turns[cell] is some(turn) { 0 <= turn < cells.size and cells[turn] == cell }

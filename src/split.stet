@@ -13,8 +13,8 @@ import ./machine { Offset, drops_at, long_jumps_are_cut, punctures, stays_in }
 import ./marks {
   Clearance, NoClearPlace, Sequins, are_well_apart, holes_in_a_cross, holes_on_a_side,
 }
-import ./positions { Order, are_turns_of }
-import ./route
+import ./positions { Order }
+import ./seams { Crosses }
 import ./stitch_file { StitchFile }
 
 // A stitch crosses a seam, and reaches out of its hoop.
@@ -129,48 +129,42 @@ pub fn into_files(source: Design, hooping: Hooping, clearance: Clearance) -> Lis
   }
 
   layout = grid.covering(bounds_of(source.holes), hooping)
-  var parts = into_parts(source.holes, layout, hooping, clearance)
-  spec unsorted = parts
-  parts.sort_by(part => part.turn)
-  proof sorting_puts_marks_first(unsorted, parts)
-  proof sorting_puts_sequins_last(unsorted, parts, source.holes, clearance)
+  owners = owners_of(source.holes, layout)
+  order = Order(layout, owners)
+  droppers = droppers_of(source.holes, owners, order, clearance)
+  stranded = first_stranded(source.holes, owners, droppers, layout, hooping.hoop)
 
-  var files = List<StitchFile>()
-  for done, part in parts {
-    invariant every x: i32, y: i32 {
-      files.sum(file => drops_on_cloth(file, x, y)) == sequins_in(parts[..done], x, y)
-    }
+  // A stranded sequin is the last reason to refuse a split, so the others are still looked for.
+  parts = divide(
+    source.holes,
+    owners,
+    if stranded is none { droppers } else { owners },
+    layout,
+    hooping.hoop,
+  )
+  marked = seams.mark(order, hooping, Sequins(source.holes, clearance))
+  if stranded is some(at) { fail SequinOutOfReach { at } }
 
-    invariant if in_single_steps(source.holes) {
-      every work: Work {
-        files.sum(file => times_sewn(work, file)) == times_in(work, parts[..done])
-      }
-    }
+  List.filled_by(
+    order.count(),
+    turn => file_of(parts[order.cells[turn]], marked[turn], source.setup),
+  )
+}
 
-    invariant files.is_empty() == parts[..done].all(earlier => earlier.holes.is_empty())
-    invariant if in_single_steps(source.holes) {
-      can_be_lined_up(files) and have_files(parts[..done], files)
-    }
-
-    invariant if in_single_steps(source.holes) {
-      every file in files { marks_miss_sequins(file, source.holes, clearance) }
-    }
-
-    invariant if in_single_steps(source.holes) {
-      spare_earlier_sequins(files, source.holes, clearance) and are_files_of(files, parts[..done])
-    }
-
-    if not part.holes.is_empty() {
-      file = part.to_file(source.setup)
-      proof next_file_lines_up(parts, done, files, file)
-      prove if in_single_steps(source.holes) { part.marks_miss_sequins(source.holes, clearance) }
-      proof file_misses_sequins(file, part, source.holes, clearance)
-      proof next_file_spares_sequins(parts, done, files, file, source.holes, clearance)
-      files.push(file)
-    }
+fn file_of(part: Part, crosses: Crosses, setup: Setup) -> StitchFile {
+  proved require crosses.placement == part.placement and sews_something(part, crosses)
+  proved require uses_threads_up_to(part.holes, setup.threads.size)
+  claim result.setup == Setup { ..setup, placement: part.placement }
+  claim if in_single_steps(part.holes) { is_file_of(result, part, crosses) }
+  claim stays_in(result.records, part.placement.hoop)
+  claim long_jumps_are_cut(result.records, setup.jump_limit)
+  claim every x: i32, y: i32 { drops_on_cloth(result, x, y) == part.sequins_on_cloth(x, y) }
+  claim every work: Work {
+    if in_single_steps(part.holes) { is_kept(work, part.times(work), times_sewn(work, result)) }
   }
 
-  files
+  holes = crosses.opening + part.holes + crosses.closing
+  stitch_file.of_design(Design { setup: Setup { ..setup, placement: part.placement }, holes })
 }
 
 spec fn stitches_fit(holes: [Hole], overlap: Length) -> Bool {
@@ -299,74 +293,6 @@ pub fn longest_stitch_span(holes: [Hole]) -> Length {
   }
 
   longest
-}
-
-// Returns a part for each of the grid's cells, with its turn and its marks.
-fn into_parts(holes: [Hole], layout: Grid, hooping: Hooping, clearance: Clearance) -> List<Part> {
-  proved require layout.is_spaced_for(hooping)
-  claim never panics
-  claim if succeeds {
-    result.all(
-      part => part.placement.hoop == hooping.hoop and layout.has_position(part.placement.center)
-    )
-  }
-
-  claim every count: Size {
-    if succeeds and uses_threads_up_to(holes, count) { all_use_threads_up_to(result, count) }
-  }
-
-  claim if succeeds {
-    every x: i32, y: i32 { sequins_in(result, x, y) == sequins_at(holes, x, y) }
-  }
-
-  claim if succeeds and in_single_steps(holes) {
-    result.all(part => in_single_steps(part.holes))
-      and result.all(part => part.marks_miss_sequins(holes, clearance))
-      and every work: Work {
-        is_kept(work, times_listed(work, holes, origin), times_in(work, result))
-      }
-  }
-
-  claim if succeeds {
-    is_schedule(result) and share_no_turn(result) and spare_earlier_turns(result, holes, clearance)
-  }
-
-  claim if fails NoClearPlace(stuck) {
-    stuck.is_justified(hooping, holes, clearance) and layout.has_seam(stuck.position, stuck.side)
-  }
-
-  claim if fails SequinOutOfReach(sequin) {
-    is_stranded(sequin.at, holes, owners_of(holes, layout), layout, hooping.hoop, clearance)
-  }
-
-  claim if fails NoClearPlace { .. } or fails SequinOutOfReach { .. } {
-    clearance > 0 and holes.any(hole => hole.has_sequin)
-  }
-
-  claim if fails OverlapTooSmall {} {
-    not reach_stitches(owners_of(holes, layout), holes, layout, hooping.hoop)
-  }
-
-  owners = owners_of(holes, layout)
-  order = Order(layout, owners)
-  droppers = droppers_of(holes, owners, order, clearance)
-  stranded = first_stranded(holes, owners, droppers, layout, hooping.hoop)
-
-  // A stranded sequin is the last reason to refuse a split, so the others are still looked for.
-  var parts =
-    divide(holes, owners, if stranded is none { droppers } else { owners }, layout, hooping.hoop)
-  sequins = Sequins(holes, clearance)
-  proof marks.sequins_stand_for_holes(sequins, holes, clearance, hooping)
-  spec unmarked = parts
-  schedule(edit parts, order, layout, hooping, sequins)
-  if stranded is some(at) { fail SequinOutOfReach { at } }
-
-  proof later_parts_spare_sequins(
-    unmarked, parts, holes, owners, droppers, order, sequins, clearance,
-  )
-  proof no_turn_is_shared(parts, order)
-  proof marked_parts_miss_sequins(unmarked, parts, holes, sequins, clearance)
-  parts
 }
 
 // The position that sews each hole.
@@ -516,65 +442,8 @@ fn has_stitch(holes: [Hole], index: Size) -> Bool {
     or (holes.get(index + 1) is some(next) and next.is_joined and next.at != hole.at)
 }
 
-// Gives each part that's needed its turn, and marks for the neighbors that are needed too.
-fn schedule(
-  edit parts: List<Part>,
-  order: Order,
-  layout: Grid,
-  hooping: Hooping,
-  sequins: Sequins,
-) {
-  proved require parts.all(part => part.placement.hoop == hooping.hoop)
-  proved require fill_grid(parts, layout) and layout.is_spaced_for(hooping)
-  proved require order.layout == layout
-  proved require every cell, part in parts { part.holes.is_empty() or order.has(cell) }
-  claim if succeeds { is_schedule(parts) and have_their_turns(parts, order) }
-  claim parts.all(part => part.placement.hoop == hooping.hoop)
-  claim every count: Size {
-    if all_use_threads_up_to(old parts, count) { all_use_threads_up_to(parts, count) }
-  }
-
-  claim every x: i32, y: i32 { sequins_in(parts, x, y) == sequins_in(old parts, x, y) }
-  claim keeps_work(old parts, parts)
-  claim gain_clear_holes(old parts, parts, sequins)
-  claim if fails NoClearPlace(stuck) {
-    stuck.is_blocked_by(sequins, hooping) and layout.has_seam(stuck.position, stuck.side)
-  }
-
-  turns = order.turns
-  for cell in 0..parts.size {
-    // Each part so far has its turn, and its marks on every side.
-    invariant every done in 0..cell {
-      is_marked(parts[done], done, Side.all, turns, layout, hooping, sequins)
-    }
-
-    turn = turns[cell] else continue
-    parts[cell].turn = turn
-    for tried, side in Side.all {
-      invariant every other in 0..parts.size {
-        turns[other] is not none or parts[other].holes.is_empty()
-      }
-
-      invariant every done in 0..cell {
-        is_marked(parts[done], done, Side.all, turns, layout, hooping, sequins)
-      }
-
-      invariant is_marked(parts[cell], cell, Side.all[..tried], turns, layout, hooping, sequins)
-      invariant keeps_work(old parts, parts)
-      invariant gain_clear_holes(old parts, parts, sequins)
-      invariant every x: i32, y: i32 { sequins_in(parts, x, y) == sequins_in(old parts, x, y) }
-
-      if layout.neighbor(cell, side) is some(next) and turns[next] is some(next_turn) {
-        parts[cell].add_marks(side, hooping, sequins, is_on_cloth: next_turn < turn)
-      }
-    }
-  }
-
-  proof marks_make_a_schedule(parts, order.cells, turns, layout, hooping, sequins)
-}
-
 // What one position sews. Its holes are measured from the hoop's center.
-type Part { placement: Placement, holes: List<Hole> = [], turn: Int = 0 }
+type Part { placement: Placement, holes: List<Hole> = [] }
   claim @holes.all(hole => @placement.hoop.holds(hole.at.x, hole.at.y))
 
 spec fn Part.sequins_on_cloth(self, x: Int, y: Int) -> Int {
@@ -596,74 +465,4 @@ fn Part.add(edit self, hole: Hole) {
   (x, y) = (hole.at.x - @placement.center.x, hole.at.y - @placement.center.y)
   if not @placement.hoop.holds(x, y) { fail OverlapTooSmall {} }
   @holes.push(Hole { ..hole, at: Point { x, y } })
-}
-
-// Marks that are already on the cloth are matched first. New ones come last, so nothing hides them.
-fn Part.add_marks(edit self, side: Side, hooping: Hooping, sequins: Sequins, is_on_cloth: Bool) {
-  proved require @placement.hoop == hooping.hoop
-  claim @placement == old @placement and @turn == old @turn
-  claim @gains_clear_holes(old self, sequins)
-  claim if fails NoClearPlace(stuck) {
-    stuck.position == @placement.center
-      and stuck.side == side
-      and stuck.is_blocked_by(sequins, hooping)
-  }
-
-  claim if succeeds {
-    @has_marks(side, hooping, sequins)
-      and (@starts_on_marks(side, hooping, sequins) or not is_on_cloth)
-  }
-
-  claim every other: Side {
-    (@has_marks(other, hooping, sequins) or not (old self).has_marks(other, hooping, sequins))
-      and (@starts_on_marks(other, hooping, sequins)
-        or is_on_cloth
-        or not (old self).starts_on_marks(other, hooping, sequins))
-  }
-
-  claim every count: Size {
-    if uses_threads_up_to(old @holes, count) { uses_threads_up_to(@holes, count) }
-  }
-
-  claim every x: i32, y: i32 { @sequins_on_cloth(x, y) == (old self).sequins_on_cloth(x, y) }
-  claim if in_single_steps(old @holes) {
-    in_single_steps(@holes)
-      and every work: Work { is_kept(work, (old self).times(work), @times(work)) }
-  }
-
-  crosses = marks.crosses(@placement.center, side, hooping, sequins)
-  prove every work: Work {
-    if in_single_steps(@holes) {
-      is_kept(work, @times(work), times_listed(work, crosses + @holes, @placement.center))
-        and is_kept(work, @times(work), times_listed(work, @holes + crosses, @placement.center))
-    }
-  } by {
-    if work.thread != basting {
-      cloth.other_threads_do_none(work, crosses, @placement.center)
-    }
-
-    cloth.work_adds_up(work, crosses, @holes, @placement.center)
-  }
-
-  @holes = if is_on_cloth { crosses + @holes } else { @holes + crosses }
-}
-
-fn Part.to_file(self, setup: Setup) -> StitchFile {
-  proved require uses_threads_up_to(@holes, setup.threads.size)
-  claim result.setup == Setup { ..setup, placement: @placement }
-  claim if in_single_steps(@holes) { is_file_of(result, self) }
-  claim stays_in(result.records, @placement.hoop)
-  claim long_jumps_are_cut(result.records, setup.jump_limit)
-  claim every x: i32, y: i32 { drops_on_cloth(result, x, y) == @sequins_on_cloth(x, y) }
-  claim every work: Work {
-    if in_single_steps(@holes) { times_sewn(work, result) == @times(work) }
-  } by {
-    cloth.single_steps_are_sewn_as_listed(work, @holes, @placement.center)
-  }
-
-  prove if in_single_steps(@holes) { cloth.are_holes(cloth.as_sewn(@holes), @holes) } by {
-    cloth.single_steps_add_no_holes(@holes)
-  }
-
-  stitch_file.of_design(Design { setup: Setup { ..setup, placement: @placement }, holes: @holes })
 }

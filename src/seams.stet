@@ -1,0 +1,92 @@
+// Gives each position the crosses that it shares with its neighbors.
+import ./cloth { in_single_steps, offset_of, on_cloth }
+import ./design { Hole, Placement, basting }
+import ./grid { Hooping, Side }
+import ./machine { Offset }
+import ./marks { NoClearPlace, Sequins, are_well_apart, holes_in_a_cross, holes_on_a_side }
+import ./positions { Order, Turn }
+
+// One position's crosses, measured from its hoop's center.
+pub type Crosses {
+  pub readonly placement: Placement,
+  pub readonly opening: List<Hole> = [],  // These are on the cloth already, and are matched first.
+  pub readonly closing: List<Hole> = [],  // These are new, and come last so nothing hides them.
+}
+  claim is_basting_in(@opening, @placement) and is_basting_in(@closing, @placement)
+
+// Returns the crosses of each turn.
+pub fn mark(order: Order, hooping: Hooping, sequins: Sequins) -> List<Crosses> {
+  proved require order.layout.is_spaced_for(hooping)
+  claim never panics
+  claim if succeeds {
+    result.size == order.count() and every turn, crosses in result {
+      crosses.placement == Placement { hoop: hooping.hoop, center: order.center(turn) }
+        and crosses.miss(sequins)
+    }
+  }
+
+  claim if succeeds { line_up(result) }
+  claim if fails NoClearPlace(stuck) {
+    stuck.is_blocked_by(sequins, hooping) and order.layout.has_seam(stuck.position, stuck.side)
+  }
+
+  var marked = List.filled_by(order.count(), turn => Crosses {
+    placement: Placement { hoop: hooping.hoop, center: order.center(turn) },
+  })
+
+  // This goes along the grid's rows, which decides the cross that a refusal names.
+  for turn_of_cell in order.turns {
+    turn = turn_of_cell else continue
+    marked[turn] = crosses_of(turn, order, hooping, sequins)
+  }
+
+  marked
+}
+
+fn crosses_of(turn: Turn, order: Order, hooping: Hooping, sequins: Sequins) -> Crosses {
+  proved require turn < order.count()
+
+  placement = Placement { hoop: hooping.hoop, center: order.center(turn) }
+  var opening = List<Hole>(), closing = List<Hole>()
+  for side in Side.all {
+    neighbor = order.neighbor(turn, side) else continue
+    pair = marks.crosses(placement.center, side, hooping, sequins)
+    if neighbor < turn { opening = pair + opening } else { closing += pair }
+  }
+
+  Crosses { placement, opening, closing }
+}
+
+spec fn is_basting_in(holes: [Hole], placement: Placement) -> Bool {
+  in_single_steps(holes) and every hole in holes {
+    hole.thread == basting and not hole.has_sequin and placement.hoop.holds(hole.at.x, hole.at.y)
+  }
+}
+
+pub spec fn Crosses.miss(self, sequins: Sequins) -> Bool {
+  @opening.all(hole => sequins.miss(@place_of(hole)))
+    and @closing.all(hole => sequins.miss(@place_of(hole)))
+}
+
+pub spec fn line_up(marked: [Crosses]) -> Bool {
+  every turn in 1..marked.size {
+    any earlier in 0..turn { marked[turn].follow(marked[earlier]) }
+  }
+}
+
+// They open with two crosses, wholly in holes that the earlier ones close with.
+pub spec fn Crosses.follow(self, earlier: Crosses) -> Bool {
+  @opening.size >= holes_on_a_side
+    and are_well_apart(
+      offset_of(@opening[0].at),
+      offset_of(@opening[holes_in_a_cross].at),
+      @placement.hoop,
+    )
+    and every index in 0..holes_on_a_side {
+      earlier.closing.any(hole => earlier.place_of(hole) == @place_of(@opening[index]))
+    }
+}
+
+spec fn Crosses.place_of(self, hole: Hole) -> Offset {
+  on_cloth(offset_of(hole.at), @placement.center)
+}
