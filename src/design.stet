@@ -25,6 +25,11 @@ pub data Setup {
 // `center` is where the hoop goes on the whole design. A part's holes are measured from there.
 pub data Placement { hoop: Hoop, center: Point }
 
+// Takes a place that's measured on the whole design.
+pub fn Placement.reaches(self, at: Point) -> Bool {
+  @hoop.holds(at.x - @center.x, at.y - @center.y)
+}
+
 pub data Thread { name: ThreadName, rgb: [u8; 3] }
 pub type ThreadName = Text where is_thread_name(it)
 

@@ -1,55 +1,68 @@
 // A sequin has to wait for the last position that sews near it, or that one would sew through it.
+part proofs/handover
+
 import ./cloth { cracks, is_sequin_center, offset_of }
 import ./design { Hole }
 import ./geometry { Point }
 import ./machine { Offset }
 import ./marks { Clearance }
 import ./nearby { Visit, Visits }
+import ./schedule { Job, Schedule, SequinOutOfReach }
 
-// `turns` says when each hole is sewn, with the stitch that leads to it. Returns when its sequin is
-// dropped, which is the same unless a later turn makes a hole too near.
-pub fn drop_turns(holes: [Hole], turns: [Size], clearance: Clearance) -> List<Size> {
-  proved require turns.size == holes.size
+// Hands each sequin over to the last position that makes a hole too near it.
+pub fn delay_sequins(edit schedule: Schedule, clearance: Clearance) {
+  proved require schedule.jobs.all(job => job.dropper == job.owner)
   claim never panics
-  claim result.size == holes.size
+  claim schedule.order == old schedule.order and keep_owners(old schedule.jobs, schedule.jobs)
+  claim if succeeds { wait_their_turn(schedule.jobs, schedule.holes(), clearance) }
+  claim if succeeds {
+    only_wait_for_holes(schedule.jobs, schedule.holes(), clearance)
+  }
 
-  // No later turn sews near a sequin.
-  claim every index, hole in holes {
-    every other in 0..holes.size {
-      if hole.has_sequin and sews_near(holes, other, hole.at, clearance) {
-        turns[other] <= result[index]
+  // It's only refused if a position that sews near the sequin can't reach it.
+  claim if fails SequinOutOfReach(sequin) {
+    is_sequin_center(offset_of(sequin.at), schedule.holes()) and any index, job in schedule.jobs {
+      sews_near(schedule.holes(), index, sequin.at, clearance)
+        and not schedule.order.placement(job.owner).reaches(sequin.at)
+    }
+  }
+
+  if clearance == 0 or not schedule.jobs.any(job => job.hole.has_sequin) { return }
+
+  needle = follow_needle(schedule.jobs)
+  for index in 0..schedule.jobs.size {
+    hole = schedule.jobs[index].hole
+    if hole.has_sequin {
+      schedule.hand_over(index, needle.last_turn_near(hole.at, clearance))
+    }
+  }
+}
+
+pub spec fn keep_owners(before: [Job], after: [Job]) -> Bool {
+  after.size == before.size and every index, job in after {
+    job.hole == before[index].hole and job.owner == before[index].owner
+  }
+}
+
+// After a sequin is dropped, nothing is sewn near it, and no other is dropped on it.
+pub spec fn wait_their_turn(jobs: [Job], holes: [Hole], clearance: Int) -> Bool {
+  every job in jobs {
+    every index, other in jobs {
+      if job.hole.has_sequin and sews_near(holes, index, job.hole.at, clearance) {
+        other.owner <= job.dropper
+          and (other.hole.at != job.hole.at or other.dropper <= job.dropper)
       }
     }
   }
+}
 
-  // And it only waits for one that does.
-  claim every index, hole in holes {
-    result[index] == turns[index]
-      or (hole.has_sequin and any other in 0..holes.size {
-        turns[other] == result[index] and sews_near(holes, other, hole.at, clearance)
-      })
-  }
-
-  if clearance == 0 or not holes.any(hole => hole.has_sequin) { return copy turns }
-
-  var needle = Needle(holes)
-  for index, hole in holes {
-    invariant needle.has_centers_of(holes) and needle.has_only(holes, turns)
-    invariant every done in 0..index { needle.has_ends_of(holes, turns, done) }
-
-    // A stitch that's across a seam from the one before goes down that one's hole again.
-    if index > 0 and hole.is_joined and turns[index - 1] != turns[index] {
-      needle.add(Visit { at: holes[index - 1].at, turn: turns[index] })
+// A sequin is only handed over to a position that sews near it.
+spec fn only_wait_for_holes(jobs: [Job], holes: [Hole], clearance: Int) -> Bool {
+  every job in jobs {
+    job.dropper == job.owner or any index, other in jobs {
+      other.owner == job.dropper and sews_near(holes, index, job.hole.at, clearance)
     }
-
-    needle.add(Visit { at: hole.at, turn: turns[index] })
   }
-
-  List.filled_by(holes.size, index => if holes[index].has_sequin {
-    needle.last_turn_near(holes[index].at, clearance)
-  } else {
-    turns[index]
-  })
 }
 
 // The hole at `index`, or the stitch that leads to it, puts the needle down at `place`.
@@ -74,14 +87,28 @@ type Needle { last_at_center: Map<Point, Size>, elsewhere: Visits }
     not (@elsewhere.has(visit) and @last_at_center.has(visit.at))
   }
 
-fn Needle.new(holes: [Hole]) -> Needle {
-  claim result.has_centers_of(holes)
+fn follow_needle(jobs: [Job]) -> Needle {
+  var needle = Needle(jobs)
+  for index, job in jobs {
+    // A stitch that's across a seam from the one before goes down that one's hole again.
+    if index > 0 and job.hole.is_joined and jobs[index - 1].owner != job.owner {
+      needle.add(Visit { at: jobs[index - 1].hole.at, turn: job.owner })
+    }
+
+    needle.add(Visit { at: job.hole.at, turn: job.owner })
+  }
+
+  needle
+}
+
+fn Needle.new(jobs: [Job]) -> Needle {
+  claim result.has_centers_of(jobs.map(job => job.hole))
   claim every _, last in result.last_at_center { last == 0 }
   claim every visit: Visit { not result.elsewhere.has(visit) }
 
   var last_at_center = Map<Point, Size>()
-  for hole in holes {
-    if hole.has_sequin { last_at_center[hole.at] = 0 }
+  for job in jobs {
+    if job.hole.has_sequin { last_at_center[job.hole.at] = 0 }
   }
 
   Needle { last_at_center, elsewhere: Visits() }
@@ -117,50 +144,4 @@ fn Needle.last_turn_near(self, center: Point, clearance: Clearance) -> Size {
   own = @last_at_center.get(center) else panic("there's a sequin there")
   prove own == 0 or @lists(Visit { at: center, turn: own })
   @elsewhere.last_near(center, clearance, own + 1)?.turn else own
-}
-
-spec fn Needle.has_centers_of(self, holes: [Hole]) -> Bool {
-  every at: Point {
-    @last_at_center.has(at) == is_sequin_center(offset_of(at), holes)
-  }
-}
-
-spec fn Needle.is_too_near(self, at: Point, center: Point, clearance: Clearance) -> Bool {
-  nearby.is_near(at, center, clearance) and (at == center or not @last_at_center.has(at))
-}
-
-// It has this visit, or a later one to the same sequin's center.
-spec fn Needle.covers(self, visit: Visit) -> Bool {
-  if @last_at_center.get(visit.at) is some(last) {
-    visit.turn <= last
-  } else {
-    @elsewhere.has(visit)
-  }
-}
-
-// It has just this visit. Each center starts with one in turn 0, which doesn't count.
-spec fn Needle.lists(self, visit: Visit) -> Bool {
-  if @last_at_center.get(visit.at) is some(last) {
-    visit.turn == last and last > 0
-  } else {
-    @elsewhere.has(visit)
-  }
-}
-
-spec fn Needle.has_ends_of(self, holes: [Hole], turns: [Size], index: Int) -> Bool {
-  if not (0 <= index < holes.size and index < turns.size) { return false }
-  @covers(Visit { at: holes[index].at, turn: turns[index] })
-    and (index == 0
-      or not holes[index].is_joined
-      or @covers(Visit { at: holes[index - 1].at, turn: turns[index] }))
-}
-
-spec fn Needle.has_only(self, holes: [Hole], turns: [Size]) -> Bool {
-  every visit: Visit {
-    if @lists(visit) {
-      any index in 0..turns.size {
-        turns[index] == visit.turn and goes_down(holes, index, offset_of(visit.at))
-      }
-    }
-  }
 }

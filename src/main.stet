@@ -13,6 +13,7 @@ import ./grid { Hooping, min_overlap }
 import ./marks
 import ./paths
 import ./report
+import ./schedule
 import ./split
 import ./stitch_file { StitchFile }
 import ./transform
@@ -221,14 +222,14 @@ fn split_among_hoops(input: cli.File, options: Split) {
   hooping = Hooping { hoop: options.hoop.to_hoop(), overlap: options.overlap.units, shift }
   files = split.into_files(source, hooping, options.mark_clearance.units) catch e {
     fail refuse(input, match e {
-      split.OverlapTooSmall(_) => "a stitch on a seam would leave its hoop. "
-        + overlap_advice(split.longest_stitch_span(source.holes), options.hoop)
+      schedule.OverlapTooSmall(_) => "a stitch on a seam would leave its hoop. "
+        + overlap_advice(schedule.longest_stitch_span(source.holes), options.hoop)
       grid.CenterOutOfRange(_) =>
         "a position would be centered beyond 3276.7 mm. Give another --shift, or none"
       marks.NoClearPlace(cross) =>
         "the mark at {cross.describe()} can't be moved clear of the sequins. "
           + "Leave a gap in the sequins there, or give a larger --overlap or a smaller --mark-clearance"
-      split.SequinOutOfReach(sequin) =>
+      schedule.SequinOutOfReach(sequin) =>
         "the sequin at {sequin.at.describe()} is out of reach of the last position that sews "
           + "near it. Give a larger --overlap or a smaller --mark-clearance"
     })

@@ -1,6 +1,6 @@
 // The hoop positions that a split uses, in the order that they're sewn.
-import ./geometry { Point }
-import ./grid { Cell, Grid, Side }
+import ./design { Placement }
+import ./grid { Cell, Grid, Hooping, Side }
 import ./route
 
 // A position's number in the sewing order, counted from 0.
@@ -8,16 +8,18 @@ pub type Turn = Size
 
 pub type Order {
   pub readonly layout: Grid,
+  pub readonly hooping: Hooping,
   pub readonly cells: List<Cell>,   // Each turn's cell.
   pub readonly turns: List<Turn?>,  // Each cell's turn, or none if it isn't needed.
 }
-  claim route.is_route(@layout, @cells)
+  claim @layout.is_spaced_for(@hooping) and route.is_route(@layout, @cells)
   claim @turns.size == @layout.cell_count() and are_turns_of(@turns, @cells)
 
 // Gives a turn to each of these cells, and to any others that it takes to bridge them.
-pub fn Order.new(layout: Grid, needed: [Cell]) -> Order {
-  proved require needed.all(cell => cell < layout.cell_count())
-  claim result.layout == layout and needed.all(cell => result.has(cell))
+pub fn Order.new(layout: Grid, hooping: Hooping, needed: [Cell]) -> Order {
+  proved require layout.is_spaced_for(hooping) and needed.all(cell => cell < layout.cell_count())
+  claim result.layout == layout and result.hooping == hooping
+  claim needed.all(cell => result.has(cell))
 
   var has_work = List.filled(layout.cell_count(), false)
   for cell in needed { has_work[cell] = true }
@@ -29,15 +31,15 @@ pub fn Order.new(layout: Grid, needed: [Cell]) -> Order {
     turns[cell] = turn
   }
 
-  Order { layout, cells, turns }
+  Order { layout, hooping, cells, turns }
 }
 
 pub fn Order.count(self) -> Size { @cells.size }
 
-pub fn Order.center(self, turn: Turn) -> Point {
+pub fn Order.placement(self, turn: Turn) -> Placement {
   require turn < @count()
 
-  @layout.center(@cells[turn])
+  Placement { hoop: @hooping.hoop, center: @layout.center(@cells[turn]) }
 }
 
 // Returns none if the split has no position on that side.

@@ -15,42 +15,39 @@ pub type Crosses {
   claim is_basting_in(@opening, @placement) and is_basting_in(@closing, @placement)
 
 // Returns the crosses of each turn.
-pub fn mark(order: Order, hooping: Hooping, sequins: Sequins) -> List<Crosses> {
-  proved require order.layout.is_spaced_for(hooping)
+pub fn mark(order: Order, sequins: Sequins) -> List<Crosses> {
   claim never panics
   claim if succeeds {
     result.size == order.count() and every turn, crosses in result {
-      crosses.placement == Placement { hoop: hooping.hoop, center: order.center(turn) }
-        and crosses.miss(sequins)
+      crosses.placement == order.placement(turn) and crosses.miss(sequins)
     }
   }
 
   claim if succeeds { line_up(result) }
   claim if fails NoClearPlace(stuck) {
-    stuck.is_blocked_by(sequins, hooping) and order.layout.has_seam(stuck.position, stuck.side)
+    stuck.is_blocked_by(sequins, order.hooping)
+      and order.layout.has_seam(stuck.position, stuck.side)
   }
 
-  var marked = List.filled_by(order.count(), turn => Crosses {
-    placement: Placement { hoop: hooping.hoop, center: order.center(turn) },
-  })
+  var marked = List.filled_by(order.count(), turn => Crosses { placement: order.placement(turn) })
 
   // This goes along the grid's rows, which decides the cross that a refusal names.
   for turn_of_cell in order.turns {
     turn = turn_of_cell else continue
-    marked[turn] = crosses_of(turn, order, hooping, sequins)
+    marked[turn] = crosses_of(turn, order, sequins)
   }
 
   marked
 }
 
-fn crosses_of(turn: Turn, order: Order, hooping: Hooping, sequins: Sequins) -> Crosses {
+fn crosses_of(turn: Turn, order: Order, sequins: Sequins) -> Crosses {
   proved require turn < order.count()
 
-  placement = Placement { hoop: hooping.hoop, center: order.center(turn) }
+  placement = order.placement(turn)
   var opening = List<Hole>(), closing = List<Hole>()
   for side in Side.all {
     neighbor = order.neighbor(turn, side) else continue
-    pair = marks.crosses(placement.center, side, hooping, sequins)
+    pair = marks.crosses(placement.center, side, order.hooping, sequins)
     if neighbor < turn { opening = pair + opening } else { closing += pair }
   }
 

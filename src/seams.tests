@@ -3,7 +3,7 @@ import ./geometry { Bounds, Hoop, Point, origin }
 test "a refusal names the first blocked cross along the grid's rows, and not the first to be sewn" {
   hooping = Hooping { hoop: Hoop { half_width: 200, half_height: 200 }, overlap: 40 }
   four_by_three = grid.covering(Bounds { low: origin, high: Point { x: 1480, y: 1120 } }, hooping)
-  order = Order(four_by_three, [0, 1, 2, 3, 4, 8])
+  order = Order(four_by_three, hooping, [0, 1, 2, 3, 4, 8])
   expect order.cells == [0, 1, 4, 2, 8, 3]
 
   // These are on the seam above cell 4, and on the one to the right of cell 2.
@@ -14,6 +14,6 @@ test "a refusal names the first blocked cross along the grid's rows, and not the
     has_sequin: true,
   })
 
-  expect mark(order, hooping, Sequins(holes[..1], 200)) fails NoClearPlace { side: :above, .. }
-  expect mark(order, hooping, Sequins(holes, 200)) fails NoClearPlace { side: :right, .. }
+  expect mark(order, Sequins(holes[..1], 200)) fails NoClearPlace { side: :above, .. }
+  expect mark(order, Sequins(holes, 200)) fails NoClearPlace { side: :right, .. }
 }

@@ -1,6 +1,6 @@
 // Divides a design among hoop positions. Each stitch goes whole to one of them, and so does its
 // sequin, unless a later position sews near that.
-part proofs/split, proofs/handover
+part proofs/split
 
 import ./cloth { Work, in_single_steps, offset_of, on_cloth, times_done, times_listed }
 import ./design {
@@ -13,15 +13,12 @@ import ./machine { Offset, drops_at, long_jumps_are_cut, punctures, stays_in }
 import ./marks {
   Clearance, NoClearPlace, Sequins, are_well_apart, holes_in_a_cross, holes_on_a_side,
 }
-import ./positions { Order }
+import ./positions { Turn }
+import ./schedule {
+  Job, Schedule, SequinOutOfReach, longest_stitch_span, nearest_cell, stitches_fit,
+}
 import ./seams { Crosses }
 import ./stitch_file { StitchFile }
-
-// A stitch crosses a seam, and reaches out of its hoop.
-pub data OverlapTooSmall {}
-
-// The last position that sews near this sequin can't reach it, so no position can safely drop it.
-pub data SequinOutOfReach { at: Point }
 
 // Returns a file for each position, in the order that they should be sewn.
 pub fn into_files(source: Design, hooping: Hooping, clearance: Clearance) -> List<StitchFile> {
@@ -90,14 +87,7 @@ pub fn into_files(source: Design, hooping: Hooping, clearance: Clearance) -> Lis
   // It's only refused for a sequin if a position that sews near it can't reach it.
   claim if fails SequinOutOfReach(sequin) {
     grid.covering(bounds_of(source.holes), hooping) returns laid_out
-      and is_stranded(
-        sequin.at,
-        source.holes,
-        owners_of(source.holes, laid_out),
-        laid_out,
-        hooping.hoop,
-        clearance,
-      )
+      and is_stranded(sequin.at, source.holes, laid_out, hooping.hoop, clearance)
   }
 
   // A center is only out of range after a shift, and for a design that's near the format's limit.
@@ -128,27 +118,14 @@ pub fn into_files(source: Design, hooping: Hooping, clearance: Clearance) -> Lis
       or fails SequinOutOfReach { .. }
   }
 
+  // Each of these four steps can refuse the split, so this is also the order of the refusals.
   layout = grid.covering(bounds_of(source.holes), hooping)
-  owners = owners_of(source.holes, layout)
-  order = Order(layout, owners)
-  droppers = droppers_of(source.holes, owners, order, clearance)
-  stranded = first_stranded(source.holes, owners, droppers, layout, hooping.hoop)
+  var schedule = Schedule(source.holes, layout, hooping)
+  marked = seams.mark(schedule.order, Sequins(source.holes, clearance))
+  handover.delay_sequins(edit schedule, clearance)
 
-  // A stranded sequin is the last reason to refuse a split, so the others are still looked for.
-  parts = divide(
-    source.holes,
-    owners,
-    if stranded is none { droppers } else { owners },
-    layout,
-    hooping.hoop,
-  )
-  marked = seams.mark(order, hooping, Sequins(source.holes, clearance))
-  if stranded is some(at) { fail SequinOutOfReach { at } }
-
-  List.filled_by(
-    order.count(),
-    turn => file_of(parts[order.cells[turn]], marked[turn], source.setup),
-  )
+  parts = divide(schedule)
+  List.filled_by(parts.size, turn => file_of(parts[turn], marked[turn], source.setup))
 }
 
 fn file_of(part: Part, crosses: Crosses, setup: Setup) -> StitchFile {
@@ -165,15 +142,6 @@ fn file_of(part: Part, crosses: Crosses, setup: Setup) -> StitchFile {
 
   holes = crosses.opening + part.holes + crosses.closing
   stitch_file.of_design(Design { setup: Setup { ..setup, placement: part.placement }, holes })
-}
-
-spec fn stitches_fit(holes: [Hole], overlap: Length) -> Bool {
-  every index in 1..holes.size {
-    if holes[index].is_joined {
-      -overlap <= holes[index].at.x - holes[index - 1].at.x <= overlap
-        and -overlap <= holes[index].at.y - holes[index - 1].at.y <= overlap
-    }
-  }
 }
 
 spec fn are_on_grid(files: [StitchFile], layout: Grid) -> Bool {
@@ -264,16 +232,10 @@ spec fn spares_sequins_of(
   }
 }
 
-spec fn is_stranded(
-  at: Point,
-  holes: [Hole],
-  owners: [Cell],
-  layout: Grid,
-  hoop: Hoop,
-  clearance: Int,
-) -> Bool {
-  cloth.is_sequin_center(offset_of(at), holes) and any index in 0..owners.size {
-    handover.sews_near(holes, index, at, clearance) and not reaches(owners[index], at, layout, hoop)
+spec fn is_stranded(at: Point, holes: [Hole], layout: Grid, hoop: Hoop, clearance: Int) -> Bool {
+  cloth.is_sequin_center(offset_of(at), holes) and any index in 0..holes.size {
+    handover.sews_near(holes, index, at, clearance)
+      and not reaches(nearest_cell(holes, index, layout), at, layout, hoop)
   }
 }
 
@@ -283,163 +245,57 @@ spec fn reaches(cell: Cell, at: Point, layout: Grid, hoop: Hoop) -> Bool {
   hoop.holds(at.x - center.x, at.y - center.y)
 }
 
-// An overlap of this size is always enough for the stitches.
-pub fn longest_stitch_span(holes: [Hole]) -> Length {
-  claim every overlap: Length { stitches_fit(holes, overlap) == (overlap >= result) }
-
-  var longest: Length = 0
-  for index, hole in holes {
-    longest = max(longest, other_end(holes, index).span_to(hole.at))
-  }
-
-  longest
-}
-
-// The position that sews each hole.
-fn owners_of(holes: [Hole], layout: Grid) -> List<Cell> {
-  claim are_cells_for(result, holes, layout)
-  claim every bounds: Bounds, hooping: Hooping {
-    if layout.covers(bounds, hooping)
-        and holes.all(hole => bounds.has(hole.at))
-        and stitches_fit(holes, hooping.overlap) {
-      reach_stitches(result, holes, layout, hooping.hoop)
-    }
-  }
-
-  List.filled_by(holes.size, index => layout.owner(other_end(holes, index), holes[index].at))
-}
-
-// The position that drops each hole's sequin. That's its owner, if it has none.
-fn droppers_of(holes: [Hole], owners: [Cell], order: Order, clearance: Clearance) -> List<Cell> {
-  proved require owners.size == holes.size and owners.all(cell => order.has(cell))
-  claim result.size == holes.size and result.all(cell => order.has(cell))
-  claim wait_their_turn(result, holes, owners, order, clearance)
-  claim only_wait_for_holes(result, holes, owners, clearance)
-
-  turns = owners.map(cell => order.turns[cell] else panic("a position with work has a turn"))
-  drops = handover.drop_turns(holes, turns, clearance)
-  drops.map(turn => order.cells[turn])
-}
-
-// Returns the first sequin that's been handed over to a position that can't reach it.
-fn first_stranded(
-  holes: [Hole],
-  owners: [Cell],
-  droppers: [Cell],
-  layout: Grid,
-  hoop: Hoop,
-) -> Point? {
-  proved require owners.size == holes.size and are_cells_for(droppers, holes, layout)
-  claim if result is none { reach_sequins(droppers, holes, owners, layout, hoop) }
-  claim if result is some(at) {
-    any index in 0..holes.size {
-      holes[index].at == at
-        and droppers[index] != owners[index]
-        and not reaches(droppers[index], at, layout, hoop)
-    }
-  }
-
-  for index, hole in holes {
-    if droppers[index] == owners[index] { continue }
-    center = layout.center(droppers[index])
-    if not hoop.holds(hole.at.x - center.x, hole.at.y - center.y) { return hole.at }
-  }
-
-  none
-}
-
-// Returns a part for each of the grid's cells.
-fn divide(holes: [Hole], owners: [Cell], droppers: [Cell], layout: Grid, hoop: Hoop) -> List<Part> {
-  proved require are_cells_for(owners, holes, layout) and are_cells_for(droppers, holes, layout)
-  proved require every index, hole in holes { hole.has_sequin or droppers[index] == owners[index] }
-  claim if succeeds {
-    result.all(part => part.placement.hoop == hoop) and fill_grid(result, layout)
-  }
-
+// Returns the part of each turn.
+fn divide(schedule: Schedule) -> List<Part> {
+  spec holes = schedule.holes()
+  claim never panics
+  claim are_placed_by(result, schedule.order)
+  claim schedule.jobs.is_empty() or result.any(part => not part.holes.is_empty())
   claim every count: Size {
-    if succeeds and uses_threads_up_to(holes, count) { all_use_threads_up_to(result, count) }
+    if uses_threads_up_to(holes, count) { all_use_threads_up_to(result, count) }
   }
 
-  claim if succeeds {
-    every x: i32, y: i32 { sequins_in(result, x, y) == sequins_at(holes, x, y) }
-  }
+  claim every x: i32, y: i32 { sequins_in(result, x, y) == sequins_at(holes, x, y) }
+  claim if in_single_steps(holes) { shares_out(result, holes) }
+  claim if in_single_steps(holes) { result.all(part => part.bastes_only(holes)) }
+  claim come_from(result, schedule.jobs, holes)
 
-  claim if succeeds and in_single_steps(holes) { shares_out(result, holes) }
-  claim if succeeds and in_single_steps(holes) { result.all(part => part.bastes_only(holes)) }
-
-  claim if succeeds { come_from(result, holes, owners, droppers) }
-  claim if reach_stitches(owners, holes, layout, hoop)
-      and reach_sequins(droppers, holes, owners, layout, hoop) {
-    succeeds
-  }
-
-  var parts = List.filled_by(layout.cell_count(), cell => Part {
-    placement: Placement { hoop, center: layout.center(cell) },
-  })
-
-  var previous_cell: Cell? = none
-  for index, hole in holes {
-    invariant parts.all(part => part.placement.hoop == hoop) and fill_grid(parts, layout)
-    invariant every x: i32, y: i32 { sequins_in(parts, x, y) == sequins_at(holes[..index], x, y) }
-
-    invariant if in_single_steps(holes) { shares_out(parts, holes[..index]) }
-    invariant if in_single_steps(holes) { parts.all(part => part.bastes_only(holes)) }
-    invariant if previous_cell is some(cell) {
-      index > 0 and cell < parts.size and parts[cell].ends_at(holes[index - 1])
-    }
-
-    invariant if index > 0 { parts[droppers[index - 1]].ends_at(holes[index - 1]) }
-    invariant come_from(parts, holes, owners, droppers)
-
-    (cell, dropper) = (owners[index], droppers[index])
-    spec before = parts
-    is_sewn = dropper == cell or has_stitch(holes, index)
-    if is_sewn {
-      if index > 0 and hole.is_joined and previous_cell != cell and droppers[index - 1] != cell {
-        // The path has crossed a seam, so this position takes it up where the other one left it.
-        // There's no need if it has just dropped a sequin there.
-        parts[cell].add(Hole { at: holes[index - 1].at, thread: hole.thread, is_joined: false })
+  Schedule { order, jobs } = schedule
+  var parts = List.filled_by(order.count(), turn => Part { placement: order.placement(turn) })
+  for index, job in jobs {
+    Job { hole, owner, dropper } = job
+    if is_sewn_in(owner, jobs, index) {
+      if take_up_point(jobs, index) is some(at) {
+        parts[owner].add(Hole { at, thread: hole.thread, is_joined: false })
       }
 
-      parts[cell].add(Hole { ..hole, has_sequin: hole.has_sequin and dropper == cell })
+      parts[owner].add(Hole { ..hole, has_sequin: hole.has_sequin and dropper == owner })
     }
 
-    prove if in_single_steps(holes) {
-      every work: Work {
-        times_in(work, parts)
-          == times_in(work, before) + times_at(work, holes, index, dropper == cell)
-      }
-    }
-
-    if dropper != cell { parts[dropper].add(Hole { ..hole, is_joined: false }) }
-    prove if in_single_steps(holes) {
-      every work: Work {
-        times_in(work, parts) == times_in(work, before) + times_at(work, holes, index, true)
-      }
-    }
-
-    prove every work: Work {
-      times_listed(work, holes[..index + 1], origin)
-        == times_listed(work, holes[..index], origin) + times_at(work, holes, index, true)
-    }
-
-    previous_cell = if is_sewn { cell } else { none }
+    if dropper != owner { parts[dropper].add(Hole { ..hole, is_joined: false }) }
   }
 
   parts
 }
 
-// A hole goes with the stitch that leads to it, or else the one that leaves it, if there is one.
-fn other_end(holes: [Hole], index: Size) -> Point {
-  if index > 0 and holes[index].is_joined { return holes[index - 1].at }
-  if holes.get(index + 1) is some(next) and next.is_joined { next.at } else { holes[index].at }
+// If this job's path has just crossed a seam, its owner takes it up where the other position left
+// it.
+fn take_up_point(jobs: [Job], index: Size) -> Point? {
+  if index == 0 or not jobs[index].hole.is_joined { return none }
+  if is_sewn_in(jobs[index].owner, jobs, index - 1) { none } else { jobs[index - 1].hole.at }
 }
 
-// A stitch leads to this hole from another place, or from it to another.
-fn has_stitch(holes: [Hole], index: Size) -> Bool {
-  hole = holes[index]
-  (index > 0 and hole.is_joined and holes[index - 1].at != hole.at)
-    or (holes.get(index + 1) is some(next) and next.is_joined and next.at != hole.at)
+// Whether that turn goes down this job's hole. An owner that has handed the sequin over only does
+// if a stitch needs the hole.
+fn is_sewn_in(turn: Turn, jobs: [Job], index: Size) -> Bool {
+  turn == jobs[index].dropper or (turn == jobs[index].owner and has_stitch(jobs, index))
+}
+
+// A stitch leads to this job's hole from another place, or from it to another.
+fn has_stitch(jobs: [Job], index: Size) -> Bool {
+  hole = jobs[index].hole
+  (index > 0 and hole.is_joined and jobs[index - 1].hole.at != hole.at)
+    or (jobs.get(index + 1)?.hole is some(next) and next.is_joined and next.at != hole.at)
 }
 
 // What one position sews. Its holes are measured from the hoop's center.
@@ -456,13 +312,11 @@ spec fn sequins_in(parts: [Part], x: Int, y: Int) -> Int {
 
 // Takes a hole that's measured on the whole design.
 fn Part.add(edit self, hole: Hole) {
-  claim if succeeds {
-    every work: Work {
-      @times(work) == (old self).times(work) + (old self).times_added(work, hole)
-    }
+  proved require @placement.reaches(hole.at)
+  claim every work: Work {
+    @times(work) == (old self).times(work) + (old self).times_added(work, hole)
   }
 
-  (x, y) = (hole.at.x - @placement.center.x, hole.at.y - @placement.center.y)
-  if not @placement.hoop.holds(x, y) { fail OverlapTooSmall {} }
-  @holes.push(Hole { ..hole, at: Point { x, y } })
+  at = Point { x: hole.at.x - @placement.center.x, y: hole.at.y - @placement.center.y }
+  @holes.push(Hole { ..hole, at })
 }

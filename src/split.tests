@@ -1,5 +1,6 @@
 import ./design { ThreadNumber, basting }
 import ./paths
+import ./schedule { OverlapTooSmall }
 
 const square = Hooping { hoop: Hoop { half_width: 500, half_height: 500 }, overlap: 200 }
 const clearance = 30
@@ -582,7 +583,7 @@ fn modeled_turns(source: Design, hooping: Hooping, wanted: Clearance) -> List<Tu
   layout = grid.covering(bounds_of(source.holes), hooping)
   List.filled_by(source.holes.size, index => {
     hole = source.holes[index]
-    center = layout.center(layout.owner(other_end(source.holes, index), hole.at))
+    center = layout.center(nearest_cell(source.holes, index, layout))
     own = plain.find_where(file => center_of(file) == center) else panic("it has a file")
     if not hole.has_sequin { return Turns { stitch: own, sequin: own } }
     last = sewn.find_last_where(

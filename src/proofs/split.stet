@@ -1,23 +1,9 @@
 // Why a split sews each stitch once, and why each position after the first can be lined up.
 part of split
 
-spec fn fill_grid(parts: [Part], layout: Grid) -> Bool {
-  parts.size == layout.cell_count()
-    and every cell, part in parts { part.placement.center == layout.center(cell) }
-}
-
-spec fn are_cells_for(cells: [Cell], holes: [Hole], layout: Grid) -> Bool {
-  cells.size == holes.size and cells.all(cell => cell < layout.cell_count())
-}
-
-// Each hole's owner holds it, and the start of any stitch that leads to it.
-spec fn reach_stitches(owners: [Cell], holes: [Hole], layout: Grid, hoop: Hoop) -> Bool {
-  owners.size == holes.size and every index, hole in holes {
-    reaches(owners[index], hole.at, layout, hoop)
-      and (index == 0
-        or not hole.is_joined
-        or reaches(owners[index], holes[index - 1].at, layout, hoop))
-  }
+spec fn are_placed_by(parts: [Part], order: positions.Order) -> Bool {
+  parts.size == order.count()
+    and every turn, part in parts { part.placement == order.placement(turn) }
 }
 
 // ## Work
@@ -67,6 +53,29 @@ spec fn Part.bastes_only(self, holes: [Hole]) -> Bool {
   every hole in @holes {
     hole.thread != basting
       or holes.any(own => own.thread == basting and offset_of(own.at) == @place_of(hole))
+  }
+}
+
+// Each hole of each part is a sequin that it drops, or else is on a stitch that it owns.
+spec fn come_from(parts: [Part], jobs: [Job], holes: [Hole]) -> Bool {
+  every turn, part in parts {
+    every made in part.holes {
+      if made.has_sequin {
+        drops(turn, part.place_of(made), jobs)
+      } else {
+        sews(turn, part.place_of(made), jobs, holes)
+      }
+    }
+  }
+}
+
+spec fn drops(turn: Int, place: Offset, jobs: [Job]) -> Bool {
+  jobs.any(job => job.dropper == turn and job.hole.has_sequin and offset_of(job.hole.at) == place)
+}
+
+spec fn sews(turn: Int, place: Offset, jobs: [Job], holes: [Hole]) -> Bool {
+  any index, job in jobs {
+    job.owner == turn and handover.goes_down(holes, index, place)
   }
 }
 
