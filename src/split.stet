@@ -13,7 +13,7 @@ import ./machine { Offset, drops_at, long_jumps_are_cut, punctures, stays_in }
 import ./marks {
   Clearance, NoClearPlace, Sequins, are_well_apart, holes_in_a_cross, holes_on_a_side,
 }
-import ./positions { Turn }
+import ./parts { Part, divide }
 import ./schedule {
   Job, Schedule, SequinOutOfReach, longest_stitch_span, nearest_cell, stitches_fit,
 }
@@ -243,80 +243,4 @@ spec fn reaches(cell: Cell, at: Point, layout: Grid, hoop: Hoop) -> Bool {
   if cell >= layout.cell_count() { return false }
   center = layout.center(cell)
   hoop.holds(at.x - center.x, at.y - center.y)
-}
-
-// Returns the part of each turn.
-fn divide(schedule: Schedule) -> List<Part> {
-  spec holes = schedule.holes()
-  claim never panics
-  claim are_placed_by(result, schedule.order)
-  claim schedule.jobs.is_empty() or result.any(part => not part.holes.is_empty())
-  claim every count: Size {
-    if uses_threads_up_to(holes, count) { all_use_threads_up_to(result, count) }
-  }
-
-  claim every x: i32, y: i32 { sequins_in(result, x, y) == sequins_at(holes, x, y) }
-  claim if in_single_steps(holes) { shares_out(result, holes) }
-  claim if in_single_steps(holes) { result.all(part => part.bastes_only(holes)) }
-  claim come_from(result, schedule.jobs, holes)
-
-  Schedule { order, jobs } = schedule
-  var parts = List.filled_by(order.count(), turn => Part { placement: order.placement(turn) })
-  for index, job in jobs {
-    Job { hole, owner, dropper } = job
-    if is_sewn_in(owner, jobs, index) {
-      if take_up_point(jobs, index) is some(at) {
-        parts[owner].add(Hole { at, thread: hole.thread, is_joined: false })
-      }
-
-      parts[owner].add(Hole { ..hole, has_sequin: hole.has_sequin and dropper == owner })
-    }
-
-    if dropper != owner { parts[dropper].add(Hole { ..hole, is_joined: false }) }
-  }
-
-  parts
-}
-
-// If this job's path has just crossed a seam, its owner takes it up where the other position left
-// it.
-fn take_up_point(jobs: [Job], index: Size) -> Point? {
-  if index == 0 or not jobs[index].hole.is_joined { return none }
-  if is_sewn_in(jobs[index].owner, jobs, index - 1) { none } else { jobs[index - 1].hole.at }
-}
-
-// Whether that turn goes down this job's hole. An owner that has handed the sequin over only does
-// if a stitch needs the hole.
-fn is_sewn_in(turn: Turn, jobs: [Job], index: Size) -> Bool {
-  turn == jobs[index].dropper or (turn == jobs[index].owner and has_stitch(jobs, index))
-}
-
-// A stitch leads to this job's hole from another place, or from it to another.
-fn has_stitch(jobs: [Job], index: Size) -> Bool {
-  hole = jobs[index].hole
-  (index > 0 and hole.is_joined and jobs[index - 1].hole.at != hole.at)
-    or (jobs.get(index + 1)?.hole is some(next) and next.is_joined and next.at != hole.at)
-}
-
-// What one position sews. Its holes are measured from the hoop's center.
-type Part { placement: Placement, holes: List<Hole> = [] }
-  claim @holes.all(hole => @placement.hoop.holds(hole.at.x, hole.at.y))
-
-spec fn Part.sequins_on_cloth(self, x: Int, y: Int) -> Int {
-  sequins_at(@holes, x - @placement.center.x, y - @placement.center.y)
-}
-
-spec fn sequins_in(parts: [Part], x: Int, y: Int) -> Int {
-  parts.sum(part => part.sequins_on_cloth(x, y))
-}
-
-// Takes a hole that's measured on the whole design.
-fn Part.add(edit self, hole: Hole) {
-  proved require @placement.reaches(hole.at)
-  claim every work: Work {
-    @times(work) == (old self).times(work) + (old self).times_added(work, hole)
-  }
-
-  at = Point { x: hole.at.x - @placement.center.x, y: hole.at.y - @placement.center.y }
-  @holes.push(Hole { ..hole, at })
 }
