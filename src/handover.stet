@@ -5,9 +5,9 @@ import ./cloth { cracks, is_sequin_center, offset_of }
 import ./design { Hole }
 import ./geometry { Point }
 import ./machine { Offset }
-import ./marks { Clearance }
 import ./nearby { Visit, Visits }
 import ./schedule { Job, Schedule, SequinOutOfReach }
+import ./sequins { Clearance }
 
 // Hands each sequin over to the last position that makes a hole too near it.
 pub fn delay_sequins(edit schedule: Schedule, clearance: Clearance) {

@@ -209,7 +209,7 @@ fn split_among_hoops(input: cli.File, options: Split) {
       and 2 * used.hoop.half_height == options.hoop.height * units_per_mm
   }
 
-  // And so is the clearance that the marks keep.
+  // And so is the clearance that the marks and later files keep from each sequin.
   claim before split.into_files(_, _, kept) { kept == options.mark_clearance.units }
 
   // And the shift.

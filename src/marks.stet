@@ -6,14 +6,12 @@ part proofs/marks
 import ./cloth { is_off_sequins, offset_of, on_cloth }
 import ./design { Hole, basting }
 import ./gaps
-import ./geometry { Bounds, Hoop, Point, in_mm, origin }
+import ./geometry { Bounds, Hoop, Point, in_mm, max_coordinate, origin }
 import ./grid { Hooping, Side, are_a_stride_apart, min_overlap }
 import ./machine { Offset }
+import ./sequins { Clearance, Sequins }
 
 const arm = min_overlap / 2
-
-// How far a mark's holes have to be from the center of every sequin.
-pub type Clearance = Int where 0 <= it <= 200
 
 pub const holes_in_a_cross = 6
 pub const holes_on_a_side = 2 * holes_in_a_cross
@@ -57,58 +55,46 @@ fn room_of(left: Int, right: Int, bottom: Int, top: Int) -> Bounds {
   Bounds { low: Point { x: left, y: bottom }, high: Point { x: right, y: top } }
 }
 
-// What the marks have to keep away from. The centers are on the whole design, sorted by height.
-pub type Sequins { centers: List<Point>, clearance: Clearance }
-  claim gaps.is_rising(@centers)
-
-pub fn Sequins.new(holes: [Hole], clearance: Clearance) -> Sequins {
-  claim result.are_those_of(holes, clearance)
-
-  var centers = holes.filter_map(hole => if hole.has_sequin { hole.at } else { none })
-  centers.sort_by_int(center => center.y)
-  Sequins { centers, clearance }
-}
-
-pub spec fn Sequins.are_those_of(self, holes: [Hole], clearance: Int) -> Bool {
-  @clearance == clearance
-    and holes.all(hole => not hole.has_sequin or @centers.has(hole.at))
-    and @centers.all(center => holes.any(hole => hole.has_sequin and hole.at == center))
-}
-
-pub spec fn Sequins.miss(self, place: Offset) -> Bool {
-  gaps.is_gap(place.x, place.y, @centers, @clearance)
-}
+// A mark can lie as far beyond the format's range as half of the largest hoop.
+type OnCloth = Int where -2 * max_coordinate <= it <= 2 * max_coordinate
 
 // The least move that clears a cross at (x, y) on the whole design. It doesn't depend on which hoop
 // asks, so neighbors agree.
-fn Sequins.least_move(self, x: i32, y: i32, room: Bounds) -> Point? {
+fn least_move(x: OnCloth, y: OnCloth, room: Bounds, sequins: Sequins) -> Point? {
   proved require is_room(room)
   claim never panics
-  claim if result is some(move) { room.has(move) and @miss_cross(x + move.x, y + move.y) }
+  claim if result is some(move) {
+    room.has(move) and all_miss_cross(sequins, x + move.x, y + move.y)
+  }
+
   claim every other: Point {
-    if room.has(other) and @miss_cross(x + other.x, y + other.y) {
+    if room.has(other) and all_miss_cross(sequins, x + other.x, y + other.y) {
       result is some(move) and gaps.rank(move) <= gaps.rank(other)
     }
   }
 
-  reach = @clearance + arm
-  nearby = gaps.in_rows(@centers, y + room.low.y - reach, y + room.high.y + reach)
-    .filter(sequin => x + room.low.x - reach <= sequin.x <= x + room.high.x + reach)
-  discs = moves_onto(nearby, x, y, @clearance)
+  reach = sequins.clearance + arm
+  nearby = sequins.within(
+    x + room.low.x - reach,
+    x + room.high.x + reach,
+    y + room.low.y - reach,
+    y + room.high.y + reach,
+  )
+  discs = moves_onto(nearby, x, y, sequins.clearance)
   prove every move: Point {
     if room.has(move) {
-      misses_cross(nearby, x + move.x, y + move.y, @clearance)
-        == @miss_cross(x + move.x, y + move.y)
+      misses_cross(nearby, x + move.x, y + move.y, sequins.clearance)
+        == all_miss_cross(sequins, x + move.x, y + move.y)
     }
   } by {
-    far_sequins_are_missed(@centers, nearby, x + move.x, y + move.y, @clearance)
+    far_sequins_are_missed(sequins, nearby, x + move.x, y + move.y)
   }
 
-  gaps.nearest(room, discs, @clearance)
+  gaps.nearest(room, discs, sequins.clearance)
 }
 
 // The moves that would put a hole of the cross at (x, y) on the center of one of these sequins.
-fn moves_onto(sequins: [Point], x: i32, y: i32, clearance: Clearance) -> List<Point> {
+fn moves_onto(sequins: [Point], x: OnCloth, y: OnCloth, clearance: Clearance) -> List<Point> {
   proved require sequins.all(
     sequin => (sequin.x - x).abs() <= 20_000 and (sequin.y - y).abs() <= 20_000
   )
@@ -161,7 +147,7 @@ pub spec fn NoClearPlace.is_justified(
 pub spec fn NoClearPlace.is_blocked_by(self, sequins: Sequins, hooping: Hooping) -> Bool {
   centers(@side, hooping).has(@usual) and every middle: Point {
     if may_go(middle, @usual, @side, hooping) {
-      not sequins.miss_cross(@position.x + middle.x, @position.y + middle.y)
+      not all_miss_cross(sequins, @position.x + middle.x, @position.y + middle.y)
     }
   }
 }
@@ -227,7 +213,7 @@ fn middle_of(
   claim never panics
   claim if succeeds {
     may_go(result, centers(side, hooping)[which], side, hooping)
-      and sequins.miss_cross(position.x + result.x, position.y + result.y)
+      and all_miss_cross(sequins, position.x + result.x, position.y + result.y)
   }
 
   claim if fails NoClearPlace(stuck) {
@@ -236,10 +222,10 @@ fn middle_of(
 
   usual = centers(side, hooping)[which]
   room = rooms(side, hooping)[which]
-  move = sequins.least_move(i32(position.x + usual.x), i32(position.y + usual.y), room) else {
+  move = least_move(position.x + usual.x, position.y + usual.y, room, sequins) else {
     prove every middle: Point {
       if may_go(middle, usual, side, hooping) {
-        not sequins.miss_cross(position.x + middle.x, position.y + middle.y)
+        not all_miss_cross(sequins, position.x + middle.x, position.y + middle.y)
       }
     } by {
       spec other = Point { x: middle.x - usual.x, y: middle.y - usual.y }

@@ -3,8 +3,9 @@ import ./cloth { in_single_steps, offset_of, on_cloth }
 import ./design { Hole, Placement, basting }
 import ./grid { Hooping, Side }
 import ./machine { Offset }
-import ./marks { NoClearPlace, Sequins, are_well_apart, holes_in_a_cross, holes_on_a_side }
+import ./marks { NoClearPlace, are_well_apart, holes_in_a_cross, holes_on_a_side }
 import ./positions { Order, Turn }
+import ./sequins { Sequins }
 
 // One position's crosses, measured from its hoop's center.
 pub type Crosses {

@@ -10,14 +10,13 @@ import ./geometry { Bounds, Hoop, Length, Point, origin }
 import ./grid { Cell, CenterOutOfRange, Grid, Hooping, Side }
 import ./handover
 import ./machine { Offset, drops_at, long_jumps_are_cut, punctures, stays_in }
-import ./marks {
-  Clearance, NoClearPlace, Sequins, are_well_apart, holes_in_a_cross, holes_on_a_side,
-}
+import ./marks { NoClearPlace, are_well_apart, holes_in_a_cross, holes_on_a_side }
 import ./parts { Part, divide }
 import ./schedule {
   Job, Schedule, SequinOutOfReach, longest_stitch_span, nearest_cell, stitches_fit,
 }
 import ./seams { Crosses }
+import ./sequins { Clearance, Sequins }
 import ./stitch_file { StitchFile }
 
 // Returns a file for each position, in the order that they should be sewn.

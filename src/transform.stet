@@ -2,7 +2,7 @@
 import ./cloth { is_off_sequins, offset_of }
 import ./design { Design, Hole }
 import ./geometry { Length, Point, max_coordinate, point_at, units_per_mm }
-import ./nearby { Visit, Visits }
+import ./sequins { Clearance, Sequins }
 
 pub type Flip = horizontal | vertical
 
@@ -103,8 +103,8 @@ fn scaled_point(point: Point, percent: Percent) -> Point? {
   )
 }
 
-// How far an added hole has to be from the center of every sequin.
-const sequin_clearance = 3 * units_per_mm
+// The command has no option for this, as it has for a split's.
+const added_hole_clearance: Clearance = 3 * units_per_mm
 
 // Divides each stitch that's longer than `length` into even ones, as an enlarged design needs, but
 // leaves out any new hole that's too near a sequin.
@@ -122,7 +122,7 @@ pub fn with_stitches_divided(source: Design, length: Length) -> Design {
   // None of them is nearer than 3 mm to the center of any sequin.
   claim adds_none_near_sequins(result.holes, source.holes)
 
-  sequins = sequins_of(source.holes)
+  sequins = Sequins(source.holes, added_hole_clearance)
   var holes = List<Hole>()
   for index, hole in source.holes {
     invariant sequins_and_landings(holes) == sequins_and_landings(source.holes[..index])
@@ -136,10 +136,7 @@ pub fn with_stitches_divided(source: Design, length: Length) -> Design {
         invariant adds_none_near_sequins(holes, source.holes)
 
         at = from.toward(hole.at, done, parts)
-        if sequins.last_near(at, sequin_clearance) is none {
-          prove is_off_sequins(offset_of(at), source.holes, 30)
-          holes.push(Hole { ..hole, at, has_sequin: false })
-        }
+        if sequins.are_clear_of(at) { holes.push(Hole { ..hole, at, has_sequin: false }) }
       }
     }
 
@@ -147,17 +144,6 @@ pub fn with_stitches_divided(source: Design, length: Length) -> Design {
   }
 
   Design { setup: source.setup, holes }
-}
-
-fn sequins_of(holes: [Hole]) -> Visits {
-  claim every hole in holes { not hole.has_sequin or result.has(Visit { at: hole.at }) }
-
-  var sequins = Visits()
-  for hole in holes {
-    if hole.has_sequin { sequins.add(Visit { at: hole.at }) }
-  }
-
-  sequins
 }
 
 // A part can't be less than one unit along the stitch's longer axis.
@@ -169,6 +155,7 @@ fn parts_for(from: Point, to: Point, length: Length) -> Length {
   min(parts, from.span_to(to))
 }
 
+// The 30 units are README.md's 3 mm, written out so that a slip in the code's constant is caught.
 spec fn adds_none_near_sequins(divided: [Hole], holes: [Hole]) -> Bool {
   every hole in divided {
     holes.has(hole) or is_off_sequins(offset_of(hole.at), holes, 30)

@@ -7,8 +7,12 @@ spec fn is_room(room: Bounds) -> Bool {
     and -16_384 <= room.low.y <= 0 <= room.high.y <= 16_384
 }
 
-spec fn Sequins.miss_cross(self, x: Int, y: Int) -> Bool {
-  misses_cross(@centers, x, y, @clearance)
+spec fn all_miss_cross(sequins: Sequins, x: Int, y: Int) -> Bool {
+  sequins.miss(Offset { x, y })
+    and sequins.miss(Offset { x: x - arm, y })
+    and sequins.miss(Offset { x: x + arm, y })
+    and sequins.miss(Offset { x, y: y - arm })
+    and sequins.miss(Offset { x, y: y + arm })
 }
 
 spec fn misses_cross(sequins: [Point], x: Int, y: Int, clearance: Int) -> Bool {
@@ -19,25 +23,21 @@ spec fn misses_cross(sequins: [Point], x: Int, y: Int, clearance: Int) -> Bool {
     and gaps.is_gap(x, y + arm, sequins, clearance)
 }
 
-proof fn far_sequins_are_missed(
-  sequins: [Point],
-  nearby: [Point],
-  x: Int,
-  y: Int,
-  clearance: Clearance,
-) {
+proof fn far_sequins_are_missed(sequins: Sequins, nearby: [Point], x: Int, y: Int) {
+  spec clearance = sequins.clearance
+
   require every sequin in nearby { sequins.has(sequin) }
-  require every sequin in sequins {
-    nearby.has(sequin)
-      or (sequin.x - x).abs() > clearance + arm
-      or (sequin.y - y).abs() > clearance + arm
+  require every sequin: Point {
+    if sequins.has(sequin) and not nearby.has(sequin) {
+      (sequin.x - x).abs() > clearance + arm or (sequin.y - y).abs() > clearance + arm
+    }
   }
 
-  claim misses_cross(nearby, x, y, clearance) == misses_cross(sequins, x, y, clearance)
+  claim misses_cross(nearby, x, y, clearance) == all_miss_cross(sequins, x, y)
 
   // Any other sequin is too far from each of the cross's five holes on one axis alone.
-  prove every sequin in sequins {
-    if not nearby.has(sequin) { misses_cross([sequin], x, y, clearance) }
+  prove every sequin: Point {
+    if sequins.has(sequin) and not nearby.has(sequin) { misses_cross([sequin], x, y, clearance) }
   } by {
     gaps.far_is_outside(x, y, sequin, clearance)
     gaps.far_is_outside(x - arm, y, sequin, clearance)

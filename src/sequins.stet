@@ -1,0 +1,119 @@
+// Where a design's sequins are. A hole that's too near one cracks it, and can break the needle.
+import ./cloth { is_off_sequins, is_sequin_center, offset_of }
+import ./design { Hole }
+import ./gaps { is_outside }
+import ./geometry { Point, max_coordinate }
+import ./machine { Offset }
+
+// How far from a sequin's center the needle has to keep. It applies to a split's marks, to the
+// files after the one that drops the sequin, and to the holes that divide a long stitch.
+pub type Clearance = Int where 0 <= it <= 200
+
+// The centers are kept in level bands, so that a search only looks at a few among millions.
+pub type Sequins { bands: List<Band>, pub readonly clearance: Clearance }
+  claim @bands.size == band_count
+    and every number, band in @bands { band.centers.all(center => band_of(center.y) == number) }
+
+const band_height = 64
+const band_count = band_of(max_coordinate) + 1
+
+fn band_of(y: Reach) -> Int { (y + max_coordinate).floor_div(band_height) }
+
+// A search can reach beyond the format's range, as a mark can.
+pub type Reach = Int where -100_000 <= it <= 100_000
+
+pub fn Sequins.new(holes: [Hole], clearance: Clearance) -> Sequins {
+  claim result.are_those_of(holes, clearance)
+
+  var centers = List.filled(band_count, List<Point>())
+  for hole in holes {
+    if hole.has_sequin { centers[band_of(hole.at.y)].push(hole.at) }
+  }
+
+  var bands = List<Band>()
+  for level in take centers { bands.push(Band(level)) }
+  Sequins { bands, clearance }
+}
+
+pub fn Sequins.is_empty(self) -> Bool {
+  claim if result {
+    every at: Point { not @has(at) }
+  }
+
+  @bands.all(band => band.centers.is_empty())
+}
+
+pub fn Sequins.has_center_at(self, at: Point) -> Bool {
+  claim result == @has(at)
+
+  @in_band(band_of(at.y), at.x, at.x).has(at)
+}
+
+// Whether a hole there would keep the clearance from all of them.
+pub fn Sequins.are_clear_of(self, at: Point) -> Bool {
+  claim result == @miss(offset_of(at))
+
+  for number in band_of(at.y - @clearance)..band_of(at.y + @clearance) + 1 {
+    beside = @in_band(number, at.x - @clearance, at.x + @clearance)
+    if beside.any(center => at.is_nearer_than(@clearance, center)) { return false }
+  }
+
+  true
+}
+
+// Returns the centers in a rectangle, including its edges.
+pub fn Sequins.within(self, left: Reach, right: Reach, bottom: Reach, top: Reach) -> List<Point> {
+  claim every at: Point {
+    result.has(at) == (@has(at) and left <= at.x <= right and bottom <= at.y <= top)
+  }
+
+  var found = List<Point>()
+  for number in band_of(bottom)..band_of(top) + 1 {
+    found.append(@in_band(number, left, right).filter(center => bottom <= center.y <= top))
+  }
+
+  found
+}
+
+fn Sequins.in_band(self, number: Int, left: Reach, right: Reach) -> [Point] {
+  claim every at: Point {
+    result.has(at) == (@has(at) and band_of(at.y) == number and left <= at.x <= right)
+  }
+
+  band = @bands.get(number) else return []
+  rest = band.centers[band.centers.partition_point(center => center.x < left)..]
+  rest[..rest.partition_point(center => center.x <= right)]
+}
+
+// Its centers are listed from left to right.
+type Band { centers: List<Point> }
+  claim every later in 0..@centers.size {
+    every earlier in 0..later { @centers[earlier].x <= @centers[later].x }
+  }
+
+// Shrinking a design can put millions of sequins in one place, so each place is listed once.
+fn Band.new(take centers: List<Point>) -> Band {
+  claim every at: Point { result.centers.has(at) == (old centers).has(at) }
+
+  centers.sort_by_int(center => center.x * band_height + center.y.floor_mod(band_height))
+  centers.dedup()
+  Band { centers }
+}
+
+pub spec fn Sequins.has(self, at: Point) -> Bool {
+  @bands.get(band_of(at.y)) is some(band) and band.centers.has(at)
+}
+
+pub spec fn Sequins.miss(self, place: Offset) -> Bool {
+  every center: Point {
+    if @has(center) { is_outside(place.x, place.y, center, @clearance) }
+  }
+}
+
+pub spec fn Sequins.are_those_of(self, holes: [Hole], clearance: Int) -> Bool {
+  claim if result {
+    every place: Offset { @miss(place) == is_off_sequins(place, holes, clearance) }
+  }
+
+  @clearance == clearance and every at: Point { @has(at) == is_sequin_center(offset_of(at), holes) }
+}
