@@ -6,11 +6,14 @@ import ./design { Hole }
 import ./geometry { Point }
 import ./machine { Offset }
 import ./nearby { Visit, Visits }
+import ./positions { Turn }
 import ./schedule { Job, Schedule, SequinOutOfReach }
-import ./sequins { Clearance }
+import ./sequins { Clearance, Sequins }
 
 // Hands each sequin over to the last position that makes a hole too near it.
-pub fn delay_sequins(edit schedule: Schedule, clearance: Clearance) {
+pub fn delay_sequins(edit schedule: Schedule, sequins: Sequins) {
+  spec clearance = sequins.clearance
+  proved require sequins.are_those_of(schedule.holes(), clearance)
   proved require schedule.jobs.all(job => job.dropper == job.owner)
   claim never panics
   claim schedule.order == old schedule.order and keep_owners(old schedule.jobs, schedule.jobs)
@@ -27,14 +30,14 @@ pub fn delay_sequins(edit schedule: Schedule, clearance: Clearance) {
     }
   }
 
-  if clearance == 0 or not schedule.jobs.any(job => job.hole.has_sequin) { return }
+  if sequins.clearance == 0 or sequins.is_empty() { return }
 
-  needle = follow_needle(schedule.jobs)
+  needle = follow_needle(schedule, sequins)
   for index in 0..schedule.jobs.size {
-    hole = schedule.jobs[index].hole
-    if hole.has_sequin {
-      schedule.hand_over(index, needle.last_turn_near(hole.at, clearance))
-    }
+    job = schedule.jobs[index]
+    if not job.hole.has_sequin { continue }
+    last = needle.last_turn_near(job.hole.at, sequins.clearance)
+    if last != job.owner { schedule.hand_over(index, last) }
   }
 }
 
@@ -82,13 +85,29 @@ pub spec fn sews_near(holes: [Hole], index: Int, center: Point, clearance: Int) 
 }
 
 // Where the needle goes down, and when. A hole at a sequin's center only matters to that sequin.
-type Needle { last_at_center: Map<Point, Size>, elsewhere: Visits }
+type Needle {
+  last_at_center: Map<Point, Turn?>,  // It has each center, with none until the needle gets there.
+  elsewhere: Visits,
+}
   claim every visit: Visit {
     not (@elsewhere.has(visit) and @last_at_center.has(visit.at))
   }
 
-fn follow_needle(jobs: [Job]) -> Needle {
-  var needle = Needle(jobs)
+fn Needle.new(sequins: Sequins) -> Needle {
+  claim result.has_centers_of(sequins) and every visit: Visit { not result.lists(visit) }
+
+  centers = sequins.centers()
+  var last_at_center = Map<Point, Turn?>()
+  last_at_center.reserve(centers.size)
+  for center in centers { last_at_center[center] = none }
+  Needle { last_at_center, elsewhere: Visits() }
+}
+
+fn follow_needle(schedule: Schedule, sequins: Sequins) -> Needle {
+  claim result.has_centers_of(sequins) and result.follows(schedule.jobs, schedule.holes())
+
+  jobs = schedule.jobs
+  var needle = Needle(sequins)
   for index, job in jobs {
     // A stitch that's across a seam from the one before goes down that one's hole again.
     if index > 0 and job.hole.is_joined and jobs[index - 1].owner != job.owner {
@@ -99,19 +118,6 @@ fn follow_needle(jobs: [Job]) -> Needle {
   }
 
   needle
-}
-
-fn Needle.new(jobs: [Job]) -> Needle {
-  claim result.has_centers_of(jobs.map(job => job.hole))
-  claim every _, last in result.last_at_center { last == 0 }
-  claim every visit: Visit { not result.elsewhere.has(visit) }
-
-  var last_at_center = Map<Point, Size>()
-  for job in jobs {
-    if job.hole.has_sequin { last_at_center[job.hole.at] = 0 }
-  }
-
-  Needle { last_at_center, elsewhere: Visits() }
 }
 
 fn Needle.add(edit self, visit: Visit) {
@@ -125,23 +131,24 @@ fn Needle.add(edit self, visit: Visit) {
   }
 
   if edit @last_at_center.get(visit.at) is some(last) {
-    last = max(last, visit.turn)
+    last = max(last else visit.turn, visit.turn)
   } else {
     @elsewhere.add(visit)
   }
 }
 
-fn Needle.last_turn_near(self, center: Point, clearance: Clearance) -> Size {
-  proved require @last_at_center.has(center)
+// The last turn that makes a hole too near this sequin, which may be the sequin's own.
+fn Needle.last_turn_near(self, center: Point, clearance: Clearance) -> Turn {
+  proved require clearance > 0 and @last_at_center.get(center) is some(some(_))
   claim every visit: Visit {
     if @covers(visit) and @is_too_near(visit.at, center, clearance) { visit.turn <= result }
   }
 
-  claim result == 0 or clearance == 0 or any visit: Visit {
+  claim any visit: Visit {
     visit.turn == result and @lists(visit) and @is_too_near(visit.at, center, clearance)
   }
 
-  own = @last_at_center.get(center) else panic("there's a sequin there")
-  prove own == 0 or @lists(Visit { at: center, turn: own })
-  @elsewhere.last_near(center, clearance, own + 1)?.turn else own
+  some(some(own)) = @last_at_center.get(center) else panic("the needle has dropped a sequin there")
+  prove @lists(Visit { at: center, turn: own })
+  @elsewhere.last_near(center, clearance, first: own + 1)?.turn else own
 }

@@ -1,8 +1,8 @@
-// Finds whether the needle goes down near a place, and when it last does, among millions of holes.
+// Finds when the needle last goes down near a place, among millions of holes.
 import ./geometry { Length, Point }
+import ./positions { Turn }
 
-// `turn` is a position's number in the sewing order.
-pub data Visit { at: Point, turn: Size = 0 }
+pub data Visit { at: Point, turn: Turn }
 
 // The cloth is ruled into squares, so that a search only looks at a few of the visits.
 pub type Visits { squares: Map<(Int, Int), Square> }
@@ -10,7 +10,7 @@ pub type Visits { squares: Map<(Int, Int), Square> }
     every visit in square.visits { square_of(visit.at) == key }
   }
 
-type Square { visits: List<Visit> = [], last_turn: Size = 0 }
+type Square { last_turn: Turn, visits: List<Visit> = [] }
   claim every visit in @visits { visit.turn <= @last_turn }
 
 const side = 64
@@ -30,13 +30,13 @@ pub spec fn Visits.has(self, visit: Visit) -> Bool {
 pub fn Visits.add(edit self, visit: Visit) {
   claim every other: Visit { @has(other) == (other == visit or (old self).has(other)) }
 
-  edit square = @squares.get_or_insert(square_of(visit.at), Square {})
+  edit square = @squares.get_or_insert(square_of(visit.at), Square { last_turn: visit.turn })
   square.last_turn = max(square.last_turn, visit.turn)
   square.visits.push(visit)
 }
 
 // Returns one of the last visits that are nearer to `center` than the radius, from turn `first` on.
-pub fn Visits.last_near(self, center: Point, radius: Length, first: Int = 0) -> Visit? {
+pub fn Visits.last_near(self, center: Point, radius: Length, first: Int) -> Visit? {
   claim never panics
   claim if result is some(last) {
     @has(last) and last.turn >= first and is_near(last.at, center, radius)

@@ -3,8 +3,8 @@ import ./design { Placement }
 import ./grid { Cell, Grid, Hooping, Side }
 import ./route
 
-// A position's number in the sewing order, counted from 0.
-pub type Turn = Size
+// A position's number in the sewing order, from 0. It's small, since each hole of a design has two.
+pub type Turn = u32
 
 pub type Order {
   pub readonly layout: Grid,
@@ -28,7 +28,7 @@ pub fn Order.new(layout: Grid, hooping: Hooping, needed: [Cell]) -> Order {
   for turn, cell in cells {
     invariant are_turns_of(turns, cells[..turn])
 
-    turns[cell] = turn
+    turns[cell] = u32(turn)
   }
 
   Order { layout, hooping, cells, turns }
@@ -36,14 +36,14 @@ pub fn Order.new(layout: Grid, hooping: Hooping, needed: [Cell]) -> Order {
 
 pub fn Order.count(self) -> Size { @cells.size }
 
-pub fn Order.placement(self, turn: Turn) -> Placement {
+pub fn Order.placement(self, turn: Size) -> Placement {
   require turn < @count()
 
   Placement { hoop: @hooping.hoop, center: @layout.center(@cells[turn]) }
 }
 
 // Returns none if the split has no position on that side.
-pub fn Order.neighbor(self, turn: Turn, side: Side) -> Turn? {
+pub fn Order.neighbor(self, turn: Size, side: Side) -> Turn? {
   require turn < @count()
 
   @turns[try @layout.neighbor(@cells[turn], side)]
@@ -54,6 +54,6 @@ pub spec fn Order.has(self, cell: Cell) -> Bool { cell < @turns.size and @turns[
 spec fn are_turns_of(turns: [Turn?], cells: [Cell]) -> Bool {
   (every turn, cell in cells { cell < turns.size and turns[cell] == turn })
     and every cell in 0..turns.size {
-      if turns[cell] is some(turn) { 0 <= turn < cells.size and cells[turn] == cell }
+      if turns[cell] is some(turn) { turn < cells.size and cells[turn] == cell }
     }
 }

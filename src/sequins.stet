@@ -43,10 +43,10 @@ pub fn Sequins.is_empty(self) -> Bool {
   @bands.all(band => band.centers.is_empty())
 }
 
-pub fn Sequins.has_center_at(self, at: Point) -> Bool {
-  claim result == @has(at)
+pub fn Sequins.centers(self) -> List<Point> {
+  claim every at: Point { result.has(at) == @has(at) }
 
-  @in_band(band_of(at.y), at.x, at.x).has(at)
+  @bands.flat_map(band => band.centers)
 }
 
 // Whether a hole there would keep the clearance from all of them.

@@ -117,11 +117,13 @@ pub fn into_files(source: Design, hooping: Hooping, clearance: Clearance) -> Lis
       or fails SequinOutOfReach { .. }
   }
 
+  sequins = Sequins(source.holes, clearance)
+
   // Each of these four steps can refuse the split, so this is also the order of the refusals.
   layout = grid.covering(bounds_of(source.holes), hooping)
   var schedule = Schedule(source.holes, layout, hooping)
-  marked = seams.mark(schedule.order, Sequins(source.holes, clearance))
-  handover.delay_sequins(edit schedule, clearance)
+  marked = seams.mark(schedule.order, sequins)
+  handover.delay_sequins(edit schedule, sequins)
 
   parts = divide(schedule)
   List.filled_by(parts.size, turn => file_of(parts[turn], marked[turn], source.setup))

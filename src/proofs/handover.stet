@@ -1,10 +1,13 @@
 // Why the needle's visits show the last position that sews near a sequin.
 part of handover
 
-spec fn Needle.has_centers_of(self, holes: [Hole]) -> Bool {
-  every at: Point {
-    @last_at_center.has(at) == is_sequin_center(offset_of(at), holes)
-  }
+// It has all of these jobs' visits, and no others.
+spec fn Needle.follows(self, jobs: [Job], holes: [Hole]) -> Bool {
+  @has_only(jobs, holes) and every index in 0..jobs.size { @has_ends_of(jobs, index) }
+}
+
+spec fn Needle.has_centers_of(self, sequins: Sequins) -> Bool {
+  every at: Point { @last_at_center.has(at) == sequins.has(at) }
 }
 
 spec fn Needle.is_too_near(self, at: Point, center: Point, clearance: Clearance) -> Bool {
@@ -13,35 +16,29 @@ spec fn Needle.is_too_near(self, at: Point, center: Point, clearance: Clearance)
 
 // It has this visit, or a later one to the same sequin's center.
 spec fn Needle.covers(self, visit: Visit) -> Bool {
-  if @last_at_center.get(visit.at) is some(last) {
-    visit.turn <= last
-  } else {
-    @elsewhere.has(visit)
-  }
+  @elsewhere.has(visit)
+    or (@last_at_center.get(visit.at) is some(some(last)) and visit.turn <= last)
 }
 
-// It has just this visit. Each center starts with one in turn 0, which doesn't count.
+// It has just this visit.
 spec fn Needle.lists(self, visit: Visit) -> Bool {
-  if @last_at_center.get(visit.at) is some(last) {
-    visit.turn == last and last > 0
-  } else {
-    @elsewhere.has(visit)
-  }
+  @elsewhere.has(visit)
+    or (@last_at_center.get(visit.at) is some(some(last)) and visit.turn == last)
 }
 
-spec fn Needle.has_ends_of(self, holes: [Hole], turns: [Size], index: Int) -> Bool {
-  if not (0 <= index < holes.size and index < turns.size) { return false }
-  @covers(Visit { at: holes[index].at, turn: turns[index] })
+spec fn Needle.has_ends_of(self, jobs: [Job], index: Int) -> Bool {
+  job = jobs.get(index) else return false
+  @covers(Visit { at: job.hole.at, turn: job.owner })
     and (index == 0
-      or not holes[index].is_joined
-      or @covers(Visit { at: holes[index - 1].at, turn: turns[index] }))
+      or not job.hole.is_joined
+      or @covers(Visit { at: jobs[index - 1].hole.at, turn: job.owner }))
 }
 
-spec fn Needle.has_only(self, holes: [Hole], turns: [Size]) -> Bool {
+spec fn Needle.has_only(self, jobs: [Job], holes: [Hole]) -> Bool {
   every visit: Visit {
     if @lists(visit) {
-      any index in 0..turns.size {
-        turns[index] == visit.turn and goes_down(holes, index, offset_of(visit.at))
+      any index, job in jobs {
+        job.owner == visit.turn and goes_down(holes, index, offset_of(visit.at))
       }
     }
   }
