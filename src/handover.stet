@@ -8,7 +8,7 @@ import ./machine { Offset }
 import ./nearby { Visit, Visits }
 import ./positions { Turn }
 import ./schedule { Job, Schedule, SequinOutOfReach }
-import ./sequins { Clearance, Sequins }
+import ./sequins { Sequins }
 
 // Hands each sequin over to the last position that makes a hole too near it.
 pub fn delay_sequins(edit schedule: Schedule, sequins: Sequins) {
@@ -32,11 +32,11 @@ pub fn delay_sequins(edit schedule: Schedule, sequins: Sequins) {
 
   if sequins.clearance == 0 or sequins.is_empty() { return }
 
-  needle = follow_needle(schedule, sequins)
+  needle = Needle(schedule, sequins)
   for index in 0..schedule.jobs.size {
     job = schedule.jobs[index]
     if not job.hole.has_sequin { continue }
-    last = needle.last_turn_near(job.hole.at, sequins.clearance)
+    last = needle.last_turn_near(job.hole.at, sequins)
     if last != job.owner { schedule.hand_over(index, last) }
   }
 }
@@ -85,43 +85,29 @@ pub spec fn sews_near(holes: [Hole], index: Int, center: Point, clearance: Int) 
 }
 
 // Where the needle goes down, and when. A hole at a sequin's center only matters to that sequin.
-type Needle {
-  last_at_center: Map<Point, Turn?>,  // It has each center, with none until the needle gets there.
-  elsewhere: Visits,
-}
-  claim every visit: Visit {
-    not (@elsewhere.has(visit) and @last_at_center.has(visit.at))
-  }
+type Needle { last_at_center: Map<Point, Turn>, elsewhere: Visits }
 
-fn Needle.new(sequins: Sequins) -> Needle {
-  claim result.has_centers_of(sequins) and every visit: Visit { not result.lists(visit) }
-
-  centers = sequins.centers()
-  var last_at_center = Map<Point, Turn?>()
-  last_at_center.reserve(centers.size)
-  for center in centers { last_at_center[center] = none }
-  Needle { last_at_center, elsewhere: Visits() }
-}
-
-fn follow_needle(schedule: Schedule, sequins: Sequins) -> Needle {
-  claim result.has_centers_of(sequins) and result.follows(schedule.jobs, schedule.holes())
+fn Needle.new(schedule: Schedule, sequins: Sequins) -> Needle {
+  claim result.is_filed_by(sequins) and result.follows(schedule.jobs, schedule.holes())
 
   jobs = schedule.jobs
-  var needle = Needle(sequins)
+  var needle = Needle { last_at_center: Map(), elsewhere: Visits() }
   for index, job in jobs {
     // A stitch that's across a seam from the one before goes down that one's hole again.
     if index > 0 and job.hole.is_joined and jobs[index - 1].owner != job.owner {
-      needle.add(Visit { at: jobs[index - 1].hole.at, turn: job.owner })
+      needle.add(jobs[index - 1].hole, job.owner, sequins)
     }
 
-    needle.add(Visit { at: job.hole.at, turn: job.owner })
+    needle.add(job.hole, job.owner, sequins)
   }
 
   needle
 }
 
-fn Needle.add(edit self, visit: Visit) {
-  claim every at: Point { @last_at_center.has(at) == (old @last_at_center).has(at) }
+fn Needle.add(edit self, hole: Hole, turn: Turn, sequins: Sequins) {
+  spec visit = Visit { at: hole.at, turn }
+  proved require @is_filed_by(sequins) and (sequins.has(hole.at) or not hole.has_sequin)
+  claim @is_filed_by(sequins)
   claim every other: Visit {
     if other == visit or (old self).covers(other) { @covers(other) }
   }
@@ -130,25 +116,26 @@ fn Needle.add(edit self, visit: Visit) {
     if @lists(other) { other == visit or (old self).lists(other) }
   }
 
-  if edit @last_at_center.get(visit.at) is some(last) {
-    last = max(last else visit.turn, visit.turn)
+  if hole.has_sequin or sequins.has_center_at(hole.at) {
+    edit last = @last_at_center.get_or_insert(hole.at, turn)
+    last = max(last, turn)
   } else {
-    @elsewhere.add(visit)
+    @elsewhere.add(Visit { at: hole.at, turn })
   }
 }
 
 // The last turn that makes a hole too near this sequin, which may be the sequin's own.
-fn Needle.last_turn_near(self, center: Point, clearance: Clearance) -> Turn {
-  proved require clearance > 0 and @last_at_center.get(center) is some(some(_))
+fn Needle.last_turn_near(self, center: Point, sequins: Sequins) -> Turn {
+  proved require sequins.clearance > 0 and @is_filed_by(sequins) and @last_at_center.has(center)
   claim every visit: Visit {
-    if @covers(visit) and @is_too_near(visit.at, center, clearance) { visit.turn <= result }
+    if @covers(visit) and is_too_near(visit.at, center, sequins) { visit.turn <= result }
   }
 
   claim any visit: Visit {
-    visit.turn == result and @lists(visit) and @is_too_near(visit.at, center, clearance)
+    visit.turn == result and @lists(visit) and is_too_near(visit.at, center, sequins)
   }
 
-  some(some(own)) = @last_at_center.get(center) else panic("the needle has dropped a sequin there")
+  own = @last_at_center.get(center) else panic("the needle has dropped a sequin there")
   prove @lists(Visit { at: center, turn: own })
-  @elsewhere.last_near(center, clearance, first: own + 1)?.turn else own
+  @elsewhere.last_near(center, sequins.clearance, first: own + 1)?.turn else own
 }

@@ -14,11 +14,11 @@ pub type Part { pub readonly placement: Placement, pub readonly holes: List<Hole
   claim @holes.all(hole => @placement.hoop.holds(hole.at.x, hole.at.y))
 
 // Returns the part of each turn.
-pub fn divide(schedule: Schedule) -> List<Part> {
-  spec holes = schedule.holes()
+pub fn divide(take schedule: Schedule) -> List<Part> {
+  spec holes = (old schedule).holes()
   claim never panics
-  claim are_placed_by(result, schedule.order)
-  claim schedule.jobs.is_empty() or result.any(part => not part.holes.is_empty())
+  claim are_placed_by(result, old schedule.order)
+  claim holes.is_empty() or result.any(part => not part.holes.is_empty())
   claim every count: Size {
     if uses_threads_up_to(holes, count) { all_use_threads_up_to(result, count) }
   }
@@ -26,7 +26,7 @@ pub fn divide(schedule: Schedule) -> List<Part> {
   claim every x: i32, y: i32 { sequins_in(result, x, y) == sequins_at(holes, x, y) }
   claim if in_single_steps(holes) { shares_out(result, holes) }
   claim if in_single_steps(holes) { result.all(part => part.bastes_only(holes)) }
-  claim come_from(result, schedule.jobs, holes)
+  claim come_from(result, old schedule.jobs, holes)
 
   Schedule { order, jobs } = schedule
   var parts = List.filled_by(order.count(), turn => Part { placement: order.placement(turn) })

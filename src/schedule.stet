@@ -45,11 +45,12 @@ pub fn Schedule.new(holes: [Hole], layout: Grid, hooping: Hooping) -> Schedule {
 
   cells = List.filled_by(holes.size, index => nearest_cell(holes, index, layout))
   order = Order(layout, hooping, cells)
+  placements = List.filled_by(order.count(), turn => order.placement(turn))
   var jobs = List<Job>()
   jobs.reserve(holes.size)
   for index, hole in holes {
     owner = order.turns[cells[index]] else panic("a position with work has a turn")
-    placement = order.placement(owner)
+    placement = placements[owner]
     start = stitch_start(holes, index) else hole.at
     if not (placement.reaches(start) and placement.reaches(hole.at)) { fail OverlapTooSmall {} }
     jobs.push(Job { hole, owner, dropper: owner })

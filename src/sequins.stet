@@ -27,7 +27,9 @@ pub fn Sequins.new(holes: [Hole], clearance: Clearance) -> Sequins {
 
   var centers = List.filled(band_count, List<Point>())
   for hole in holes {
-    if hole.has_sequin { centers[band_of(hole.at.y)].push(hole.at) }
+    if not hole.has_sequin { continue }
+    edit level = centers[band_of(hole.at.y)]
+    if level.last() != hole.at { level.push(hole.at) }
   }
 
   var bands = List<Band>()
@@ -43,10 +45,10 @@ pub fn Sequins.is_empty(self) -> Bool {
   @bands.all(band => band.centers.is_empty())
 }
 
-pub fn Sequins.centers(self) -> List<Point> {
-  claim every at: Point { result.has(at) == @has(at) }
+pub fn Sequins.has_center_at(self, at: Point) -> Bool {
+  claim result == @has(at)
 
-  @bands.flat_map(band => band.centers)
+  @in_band(band_of(at.y), at.x, at.x).has(at)
 }
 
 // Whether a hole there would keep the clearance from all of them.
@@ -82,7 +84,7 @@ fn Sequins.in_band(self, number: Int, left: Reach, right: Reach) -> [Point] {
 
   band = @bands.get(number) else return []
   rest = band.centers[band.centers.partition_point(center => center.x < left)..]
-  rest[..rest.partition_point(center => center.x <= right)]
+  rest[..(rest.find_where(center => center.x > right) else rest.size)]
 }
 
 // Its centers are listed from left to right.
@@ -95,7 +97,7 @@ type Band { centers: List<Point> }
 fn Band.new(take centers: List<Point>) -> Band {
   claim every at: Point { result.centers.has(at) == (old centers).has(at) }
 
-  centers.sort_by_int(center => center.x * band_height + center.y.floor_mod(band_height))
+  centers.sort_by_int(center => center.x * band_height + center.y)
   centers.dedup()
   Band { centers }
 }

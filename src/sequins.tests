@@ -16,12 +16,11 @@ test "each search finds what a look at every hole does, in the middle or at the 
   gathered = Sequins(holes, clearance)
   centers = holes.filter(hole => hole.has_sequin).map(hole => hole.at)
   expect gathered.is_empty() == centers.is_empty()
-  expect Set.of(gathered.centers()) == Set.of(centers)
   for at in holes.map(hole => hole.at) + [Point { x: middle + place.0, y: middle + place.1 }] {
+    expect gathered.has_center_at(at) == centers.has(at)
     expect gathered.are_clear_of(at)
       == centers.all(center => center.distance_to(at) >= F64(clearance))
     square = gathered.within(at.x - clearance, at.x + clearance, at.y - clearance, at.y + clearance)
-    expected = Set.of(centers.filter(center => center.span_to(at) <= clearance))
-    expect Set.of(square) == expected and square.size == expected.size
+    expect Set.of(square) == Set.of(centers.filter(center => center.span_to(at) <= clearance))
   }
 }

@@ -125,24 +125,33 @@ pub fn into_files(source: Design, hooping: Hooping, clearance: Clearance) -> Lis
   marked = seams.mark(schedule.order, sequins)
   handover.delay_sequins(edit schedule, sequins)
 
+  // Each part is given up as its file is made, since a design can have millions of holes.
   parts = divide(schedule)
-  List.filled_by(parts.size, turn => file_of(parts[turn], marked[turn], source.setup))
+  var files = List<StitchFile>()
+  for turn, part in take parts { files.push(file_of(part, marked[turn], source.setup)) }
+  files
 }
 
-fn file_of(part: Part, crosses: Crosses, setup: Setup) -> StitchFile {
+fn file_of(take part: Part, crosses: Crosses, setup: Setup) -> StitchFile {
   proved require crosses.placement == part.placement and sews_something(part, crosses)
   proved require uses_threads_up_to(part.holes, setup.threads.size)
-  claim result.setup == Setup { ..setup, placement: part.placement }
-  claim if in_single_steps(part.holes) { is_file_of(result, part, crosses) }
-  claim stays_in(result.records, part.placement.hoop)
+  claim result.setup == Setup { ..setup, placement: (old part).placement }
+  claim if in_single_steps((old part).holes) { is_file_of(result, (old part), crosses) }
+  claim stays_in(result.records, (old part).placement.hoop)
   claim long_jumps_are_cut(result.records, setup.jump_limit)
-  claim every x: i32, y: i32 { drops_on_cloth(result, x, y) == part.sequins_on_cloth(x, y) }
-  claim every work: Work {
-    if in_single_steps(part.holes) { is_kept(work, part.times(work), times_sewn(work, result)) }
+  claim every x: i32, y: i32 {
+    drops_on_cloth(result, x, y) == (old part).sequins_on_cloth(x, y)
   }
 
+  claim every work: Work {
+    if in_single_steps((old part).holes) {
+      is_kept(work, (old part).times(work), times_sewn(work, result))
+    }
+  }
+
+  placed = Setup { ..setup, placement: part.placement }
   holes = crosses.opening + part.holes + crosses.closing
-  stitch_file.of_design(Design { setup: Setup { ..setup, placement: part.placement }, holes })
+  stitch_file.of_design(Design { setup: placed, holes })
 }
 
 spec fn are_on_grid(files: [StitchFile], layout: Grid) -> Bool {

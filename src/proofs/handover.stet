@@ -6,24 +6,25 @@ spec fn Needle.follows(self, jobs: [Job], holes: [Hole]) -> Bool {
   @has_only(jobs, holes) and every index in 0..jobs.size { @has_ends_of(jobs, index) }
 }
 
-spec fn Needle.has_centers_of(self, sequins: Sequins) -> Bool {
-  every at: Point { @last_at_center.has(at) == sequins.has(at) }
+// Each visit is filed by whether there's a sequin's center there.
+spec fn Needle.is_filed_by(self, sequins: Sequins) -> Bool {
+  (every at: Point { sequins.has(at) or not @last_at_center.has(at) })
+    and every visit: Visit { not (sequins.has(visit.at) and @elsewhere.has(visit)) }
 }
 
-spec fn Needle.is_too_near(self, at: Point, center: Point, clearance: Clearance) -> Bool {
-  nearby.is_near(at, center, clearance) and (at == center or not @last_at_center.has(at))
+// This is `cracks`, for the sequins that have been gathered.
+spec fn is_too_near(at: Point, center: Point, sequins: Sequins) -> Bool {
+  nearby.is_near(at, center, sequins.clearance) and (at == center or not sequins.has(at))
 }
 
 // It has this visit, or a later one to the same sequin's center.
 spec fn Needle.covers(self, visit: Visit) -> Bool {
-  @elsewhere.has(visit)
-    or (@last_at_center.get(visit.at) is some(some(last)) and visit.turn <= last)
+  @elsewhere.has(visit) or (@last_at_center.get(visit.at) is some(last) and visit.turn <= last)
 }
 
 // It has just this visit.
 spec fn Needle.lists(self, visit: Visit) -> Bool {
-  @elsewhere.has(visit)
-    or (@last_at_center.get(visit.at) is some(some(last)) and visit.turn == last)
+  @elsewhere.has(visit) or (@last_at_center.get(visit.at) is some(last) and visit.turn == last)
 }
 
 spec fn Needle.has_ends_of(self, jobs: [Job], index: Int) -> Bool {
