@@ -130,6 +130,11 @@ pub spec fn Grid.has_seam(self, center: Point, side: Side) -> Bool {
   }
 }
 
+pub proof fn cell_is_a_position(layout: Grid, cell: Cell) {
+  require cell < layout.cell_count()
+  claim layout.has_position(layout.center(cell))
+}
+
 pub proof fn neighbors_face_each_other(layout: Grid, cell: Cell, side: Side) {
   require cell < layout.cell_count()
   claim if layout.neighbor(cell, side) is some(next) {

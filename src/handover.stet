@@ -13,30 +13,47 @@ import ./sequins { Sequins }
 // Hands each sequin over to the last position that makes a hole too near it.
 pub fn delay_sequins(edit schedule: Schedule, sequins: Sequins) {
   spec clearance = sequins.clearance
+  spec holes = (old schedule).holes()
   proved require sequins.are_those_of(schedule.holes(), clearance)
   proved require schedule.jobs.all(job => job.dropper == job.owner)
   claim never panics
   claim schedule.order == old schedule.order and keep_owners(old schedule.jobs, schedule.jobs)
-  claim if succeeds { wait_their_turn(schedule.jobs, schedule.holes(), clearance) }
-  claim if succeeds {
-    only_wait_for_holes(schedule.jobs, schedule.holes(), clearance)
-  }
+  claim if succeeds { wait_their_turn(schedule.jobs, holes, clearance) }
+  claim if succeeds { only_wait_for_holes(schedule.jobs, holes, clearance) }
 
   // It's only refused if a position that sews near the sequin can't reach it.
   claim if fails SequinOutOfReach(sequin) {
-    is_sequin_center(offset_of(sequin.at), schedule.holes()) and any index, job in schedule.jobs {
-      sews_near(schedule.holes(), index, sequin.at, clearance)
+    is_sequin_center(offset_of(sequin.at), holes) and any index, job in schedule.jobs {
+      sews_near(holes, index, sequin.at, clearance)
         and not schedule.order.placement(job.owner).reaches(sequin.at)
     }
   }
+
+  claim if clearance == 0 or not holes.any(hole => hole.has_sequin) { succeeds }
 
   if sequins.clearance == 0 or sequins.is_empty() { return }
 
   needle = Needle(schedule, sequins)
   for index in 0..schedule.jobs.size {
+    invariant schedule.order == old schedule.order and keep_owners(old schedule.jobs, schedule.jobs)
+    invariant every later in index..schedule.jobs.size {
+      schedule.jobs[later].dropper == schedule.jobs[later].owner
+    }
+
+    invariant every done in 0..index {
+      is_settled(schedule.jobs[done], old schedule.jobs, holes, clearance)
+    }
+
     job = schedule.jobs[index]
     if not job.hole.has_sequin { continue }
     last = needle.last_turn_near(job.hole.at, sequins)
+    proof last_visit_settles(
+      Job { ..job, dropper: last },
+      needle,
+      old schedule.jobs,
+      holes,
+      sequins,
+    )
     if last != job.owner { schedule.hand_over(index, last) }
   }
 }
@@ -88,11 +105,15 @@ pub spec fn sews_near(holes: [Hole], index: Int, center: Point, clearance: Int) 
 type Needle { last_at_center: Map<Point, Turn>, elsewhere: Visits }
 
 fn Needle.new(schedule: Schedule, sequins: Sequins) -> Needle {
+  proved require schedule.jobs.all(job => sequins.has(job.hole.at) or not job.hole.has_sequin)
   claim result.is_filed_by(sequins) and result.follows(schedule.jobs, schedule.holes())
 
   jobs = schedule.jobs
   var needle = Needle { last_at_center: Map(), elsewhere: Visits() }
   for index, job in jobs {
+    invariant needle.is_filed_by(sequins) and needle.has_only(jobs, schedule.holes())
+    invariant every done in 0..index { needle.has_ends_of(jobs, done) }
+
     // A stitch that's across a seam from the one before goes down that one's hole again.
     if index > 0 and job.hole.is_joined and jobs[index - 1].owner != job.owner {
       needle.add(jobs[index - 1].hole, job.owner, sequins)
@@ -127,13 +148,7 @@ fn Needle.add(edit self, hole: Hole, turn: Turn, sequins: Sequins) {
 // The last turn that makes a hole too near this sequin, which may be the sequin's own.
 fn Needle.last_turn_near(self, center: Point, sequins: Sequins) -> Turn {
   proved require sequins.clearance > 0 and @is_filed_by(sequins) and @last_at_center.has(center)
-  claim every visit: Visit {
-    if @covers(visit) and is_too_near(visit.at, center, sequins) { visit.turn <= result }
-  }
-
-  claim any visit: Visit {
-    visit.turn == result and @lists(visit) and is_too_near(visit.at, center, sequins)
-  }
+  claim @is_last_near(result, center, sequins)
 
   own = @last_at_center.get(center) else panic("the needle has dropped a sequin there")
   prove @lists(Visit { at: center, turn: own })

@@ -56,7 +56,7 @@ pub fn Visits.last_near(self, center: Point, radius: Length, first: Int) -> Visi
       invariant @is_last_before(last, row, column, center, radius, first)
 
       square = @squares.get((column, row)) else continue
-      wanted = if last is some(found) { found.turn + 1 } else { first }
+      wanted = if last is some(found) { Int(found.turn) + 1 } else { first }
       if square.last_near(center, radius, wanted) is some(later) { last = later }
     }
   }
@@ -77,7 +77,7 @@ fn Square.last_near(self, center: Point, radius: Length, first: Int) -> Visit? {
 
   var last: Visit? = none, wanted = first
   for visit in @visits {
-    invariant wanted == if last is some(found) { found.turn + 1 } else { first }
+    invariant wanted == if last is some(found) { Int(found.turn) + 1 } else { first }
 
     if wanted > @last_turn { break }
     if visit.turn >= wanted and visit.at.is_nearer_than(radius, center) {

@@ -30,24 +30,66 @@ pub fn divide(take schedule: Schedule) -> List<Part> {
 
   Schedule { order, jobs } = schedule
   var parts = List.filled_by(order.count(), turn => Part { placement: order.placement(turn) })
-  for index, job in jobs {
-    Job { hole, owner, dropper } = job
-    if is_sewn_in(owner, jobs, index) {
-      if take_up_point(jobs, index) is some(at) {
-        parts[owner].add(Hole { at, thread: hole.thread, is_joined: false })
-      }
+  for index in 0..jobs.size {
+    invariant are_placed_by(parts, order) and come_from(parts, jobs, holes)
+    invariant every x: i32, y: i32 { sequins_in(parts, x, y) == sequins_at(holes[..index], x, y) }
+    invariant if in_single_steps(holes) { shares_out(parts, holes[..index]) }
+    invariant if in_single_steps(holes) { parts.all(part => part.bastes_only(holes)) }
+    invariant if index > 0 { end_at_job(parts, jobs, index - 1) }
 
-      parts[owner].add(Hole { ..hole, has_sequin: hole.has_sequin and dropper == owner })
-    }
-
-    if dropper != owner { parts[dropper].add(Hole { ..hole, is_joined: false }) }
+    add_job(edit parts, schedule, index)
+    proof one_more_hole(holes, index)
   }
 
   parts
 }
 
-// If this job's path has just crossed a seam, its owner takes it up where the other position left
-// it.
+// Adds one job to the parts of its owner and its dropper.
+fn add_job(edit parts: List<Part>, schedule: Schedule, index: Size) {
+  spec holes = schedule.holes()
+  proved require index < schedule.jobs.size and are_placed_by(parts, schedule.order)
+  proved require index == 0 or end_at_job(parts, schedule.jobs, index - 1)
+  claim never panics
+  claim are_placed_by(parts, schedule.order) and end_at_job(parts, schedule.jobs, index)
+  claim if come_from(old parts, schedule.jobs, holes) { come_from(parts, schedule.jobs, holes) }
+  claim every x: i32, y: i32 {
+    sequins_in(parts, x, y) == sequins_in(old parts, x, y) + Int(has_sequin_at(holes[index], x, y))
+  }
+
+  claim if in_single_steps(holes) and keep_steps_and_basting(old parts, holes) {
+    keep_steps_and_basting(parts, holes)
+  }
+
+  claim if in_single_steps(holes) {
+    every work: Work {
+      times_in(work, parts) == times_in(work, old parts) + times_at(work, holes, index, true)
+    }
+  }
+
+  jobs = schedule.jobs
+  Job { hole, owner, dropper } = jobs[index]
+  prove holes[index] == hole and (index == 0 or holes[index - 1] == jobs[index - 1].hole)
+  if is_sewn_in(owner, jobs, index) {
+    if take_up_point(jobs, index) is some(at) {
+      parts[owner].add(Hole { at, thread: hole.thread, is_joined: false })
+    }
+
+    prove if in_single_steps(holes) and hole.is_joined { parts[owner].ends_at(holes[index - 1]) }
+    prove every work: Work { times_in(work, parts) == times_in(work, old parts) }
+    parts[owner].add(Hole { ..hole, has_sequin: hole.has_sequin and dropper == owner })
+  }
+
+  prove if in_single_steps(holes) {
+    every work: Work {
+      times_in(work, parts)
+        == times_in(work, old parts) + times_at(work, holes, index, dropper == owner)
+    }
+  }
+
+  if dropper != owner { parts[dropper].add(Hole { ..hole, is_joined: false }) }
+}
+
+// If a path has just crossed a seam, this job's owner takes it up where the other position left it.
 fn take_up_point(jobs: [Job], index: Size) -> Point? {
   if index == 0 or not jobs[index].hole.is_joined { return none }
   if is_sewn_in(jobs[index].owner, jobs, index - 1) { none } else { jobs[index - 1].hole.at }

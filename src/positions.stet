@@ -24,6 +24,7 @@ pub fn Order.new(layout: Grid, hooping: Hooping, needed: [Cell]) -> Order {
   var has_work = List.filled(layout.cell_count(), false)
   for cell in needed { has_work[cell] = true }
   cells = route.through(layout, has_work)
+  proof pigeonhole_in_range(cells, cell => cell, 0, layout.cell_count())
   var turns: List<Turn?> = List.filled(layout.cell_count(), none)
   for turn, cell in cells {
     invariant are_turns_of(turns, cells[..turn])
@@ -47,6 +48,37 @@ pub fn Order.neighbor(self, turn: Size, side: Side) -> Turn? {
   require turn < @count()
 
   @turns[try @layout.neighbor(@cells[turn], side)]
+}
+
+pub proof fn are_on_their_grid(order: Order) {
+  claim every turn in 0..order.count() {
+    order.layout.has_position(order.placement(turn).center)
+  } by {
+    grid.cell_is_a_position(order.layout, order.cells[turn])
+  }
+}
+
+pub proof fn has_an_earlier_neighbor(order: Order, turn: Size) {
+  require 1 <= turn < order.count()
+  claim any side in Side.all { order.neighbor(turn, side) is some(other) and other < turn }
+}
+
+pub proof fn neighbors_share_a_seam(order: Order, turn: Size, side: Side) {
+  require turn < order.count()
+  claim if order.neighbor(turn, side) is some(other) {
+    other < order.count()
+      and order.neighbor(other, side.opposite()) is some(back)
+      and back == turn
+      and grid.are_a_stride_apart(
+        order.placement(turn).center,
+        order.placement(other).center,
+        side,
+        order.hooping,
+      )
+  }
+
+  grid.neighbors_face_each_other(order.layout, order.cells[turn], side)
+  grid.neighbors_overlap(order.layout, order.hooping, order.cells[turn], side)
 }
 
 pub spec fn Order.has(self, cell: Cell) -> Bool { cell < @turns.size and @turns[cell] is not none }

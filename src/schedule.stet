@@ -70,6 +70,9 @@ pub fn Schedule.hand_over(edit self, index: Size, dropper: Turn) {
 
 // A hole goes with the stitch that leads to it, or else the one that leaves it, if there is one.
 pub fn nearest_cell(holes: [Hole], index: Size, layout: Grid) -> Cell {
+  require index < holes.size
+  claim never panics
+
   at = holes[index].at
   layout.owner(stitch_start(holes, index) else next_stitch_end(holes, index) else at, at)
 }

@@ -1,4 +1,6 @@
 // Gives each position the crosses that it shares with its neighbors.
+part proofs/seams
+
 import ./cloth { in_single_steps, offset_of, on_cloth }
 import ./design { Hole, Placement, basting }
 import ./grid { Hooping, Side }
@@ -33,26 +35,47 @@ pub fn mark(order: Order, sequins: Sequins) -> List<Crosses> {
   var marked = List.filled_by(order.count(), turn => Crosses { placement: order.placement(turn) })
 
   // This goes along the grid's rows, which decides the cross that a refusal names.
-  for turn_of_cell in order.turns {
+  for cell, turn_of_cell in order.turns {
+    invariant marked.size == order.count() and every turn, crosses in marked {
+      crosses.placement == order.placement(turn)
+        and crosses.miss(sequins)
+        and (order.cells[turn] >= cell or crosses.are_for(turn, Side.all, order, sequins))
+    }
+
     turn = turn_of_cell else continue
     marked[turn] = crosses_of(turn, order, sequins)
   }
 
+  proof neighbors_line_up(marked, order, sequins)
   marked
 }
 
 fn crosses_of(turn: Turn, order: Order, sequins: Sequins) -> Crosses {
   proved require turn < order.count()
-
-  placement = order.placement(turn)
-  var opening = List<Hole>(), closing = List<Hole>()
-  for side in Side.all {
-    neighbor = order.neighbor(turn, side) else continue
-    pair = marks.crosses(placement.center, side, order.hooping, sequins)
-    if neighbor < turn { opening = pair + opening } else { closing += pair }
+  claim never panics
+  claim if succeeds {
+    result.placement == order.placement(turn)
+      and result.miss(sequins)
+      and result.are_for(turn, Side.all, order, sequins)
   }
 
-  Crosses { placement, opening, closing }
+  claim if fails NoClearPlace(stuck) {
+    stuck.is_blocked_by(sequins, order.hooping)
+      and order.layout.has_seam(stuck.position, stuck.side)
+  }
+
+  placement = order.placement(turn)
+  var crosses = Crosses { placement }
+  for tried, side in Side.all {
+    invariant crosses.placement == placement and crosses.miss(sequins)
+    invariant crosses.are_for(turn, Side.all[..tried], order, sequins)
+
+    neighbor = order.neighbor(turn, side) else continue
+    pair = marks.crosses(placement.center, side, order.hooping, sequins)
+    if neighbor < turn { crosses.opening = pair + crosses.opening } else { crosses.closing += pair }
+  }
+
+  crosses
 }
 
 spec fn is_basting_in(holes: [Hole], placement: Placement) -> Bool {
@@ -85,6 +108,6 @@ pub spec fn Crosses.follow(self, earlier: Crosses) -> Bool {
     }
 }
 
-spec fn Crosses.place_of(self, hole: Hole) -> Offset {
+pub spec fn Crosses.place_of(self, hole: Hole) -> Offset {
   on_cloth(offset_of(hole.at), @placement.center)
 }

@@ -25,16 +25,33 @@ pub type Reach = Int where -100_000 <= it <= 100_000
 pub fn Sequins.new(holes: [Hole], clearance: Clearance) -> Sequins {
   claim result.are_those_of(holes, clearance)
 
-  var centers = List.filled(band_count, List<Point>())
-  for hole in holes {
-    if not hole.has_sequin { continue }
-    edit level = centers[band_of(hole.at.y)]
-    if level.last() != hole.at { level.push(hole.at) }
+  unsorted = centers_by_band(holes)
+  spec listed = unsorted
+  var bands = List<Band>()
+  for done, centers in take unsorted {
+    invariant bands.size == done and every number, band in bands {
+      every at: Point { band.centers.has(at) == listed[number].has(at) }
+    }
+
+    bands.push(Band(centers))
   }
 
-  var bands = List<Band>()
-  for level in take centers { bands.push(Band(level)) }
   Sequins { bands, clearance }
+}
+
+fn centers_by_band(holes: [Hole]) -> List<List<Point>> {
+  claim lists_centers(result, holes)
+
+  var bands = List.filled(band_count, List<Point>())
+  for done, hole in holes {
+    invariant lists_centers(bands, holes[..done])
+
+    if not hole.has_sequin { continue }
+    edit centers = bands[band_of(hole.at.y)]
+    if centers.last() != hole.at { centers.push(hole.at) }  // A repeat would only slow the sort.
+  }
+
+  bands
 }
 
 pub fn Sequins.is_empty(self) -> Bool {
@@ -56,8 +73,20 @@ pub fn Sequins.are_clear_of(self, at: Point) -> Bool {
   claim result == @miss(offset_of(at))
 
   for number in band_of(at.y - @clearance)..band_of(at.y + @clearance) + 1 {
+    invariant every center: Point {
+      if @has(center) and band_of(center.y) < number and at.span_to(center) <= @clearance {
+        is_outside(at.x, at.y, center, @clearance)
+      }
+    }
+
     beside = @in_band(number, at.x - @clearance, at.x + @clearance)
     if beside.any(center => at.is_nearer_than(@clearance, center)) { return false }
+  }
+
+  prove every center: Point {
+    if at.span_to(center) > @clearance { is_outside(at.x, at.y, center, @clearance) }
+  } by {
+    gaps.far_is_outside(at.x, at.y, center, @clearance)
   }
 
   true
@@ -71,6 +100,11 @@ pub fn Sequins.within(self, left: Reach, right: Reach, bottom: Reach, top: Reach
 
   var found = List<Point>()
   for number in band_of(bottom)..band_of(top) + 1 {
+    invariant every at: Point {
+      found.has(at)
+        == (@has(at) and left <= at.x <= right and bottom <= at.y <= top and band_of(at.y) < number)
+    }
+
     found.append(@in_band(number, left, right).filter(center => bottom <= center.y <= top))
   }
 
@@ -97,7 +131,7 @@ type Band { centers: List<Point> }
 fn Band.new(take centers: List<Point>) -> Band {
   claim every at: Point { result.centers.has(at) == (old centers).has(at) }
 
-  centers.sort_by_int(center => center.x * band_height + center.y)
+  centers.sort_by_int(center => center.x * band_height + center.y.floor_mod(band_height))
   centers.dedup()
   Band { centers }
 }
@@ -118,4 +152,12 @@ pub spec fn Sequins.are_those_of(self, holes: [Hole], clearance: Int) -> Bool {
   }
 
   @clearance == clearance and every at: Point { @has(at) == is_sequin_center(offset_of(at), holes) }
+}
+
+spec fn lists_centers(bands: [List<Point>], holes: [Hole]) -> Bool {
+  bands.size == band_count and every number, centers in bands {
+    every at: Point {
+      centers.has(at) == (band_of(at.y) == number and is_sequin_center(offset_of(at), holes))
+    }
+  }
 }

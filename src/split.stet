@@ -1,5 +1,6 @@
 // Divides a design among hoop positions. Each stitch goes whole to one of them, and so does its
-// sequin, unless a later position sews near that.
+// sequin, unless a later position sews near that. This module has what a split promises, and each
+// of its steps is in a module of its own.
 part proofs/split
 
 import ./cloth { Work, in_single_steps, offset_of, on_cloth, times_done, times_listed }
@@ -11,7 +12,8 @@ import ./grid { Cell, CenterOutOfRange, Grid, Hooping, Side }
 import ./handover
 import ./machine { Offset, drops_at, long_jumps_are_cut, punctures, stays_in }
 import ./marks { NoClearPlace, are_well_apart, holes_in_a_cross, holes_on_a_side }
-import ./parts { Part, divide }
+import ./parts { Part, come_from, divide, sequins_in, times_in }
+import ./positions
 import ./schedule {
   Job, Schedule, SequinOutOfReach, longest_stitch_span, nearest_cell, stitches_fit,
 }
@@ -118,37 +120,60 @@ pub fn into_files(source: Design, hooping: Hooping, clearance: Clearance) -> Lis
   }
 
   sequins = Sequins(source.holes, clearance)
+  proof marks.sequins_stand_for_holes(sequins, source.holes, clearance, hooping)
 
   // Each of these four steps can refuse the split, so this is also the order of the refusals.
   layout = grid.covering(bounds_of(source.holes), hooping)
   var schedule = Schedule(source.holes, layout, hooping)
   marked = seams.mark(schedule.order, sequins)
   handover.delay_sequins(edit schedule, sequins)
+  spec jobs = schedule.jobs
+  proof positions.are_on_their_grid(schedule.order)
+  prove marked.all(crosses => layout.has_position(crosses.placement.center))
+  prove schedule.holes() == source.holes
 
   // Each part is given up as its file is made, since a design can have millions of holes.
   parts = divide(schedule)
+  spec all_parts = parts
+  proof parts_spare_sequins(parts, jobs, source.holes, clearance)
   var files = List<StitchFile>()
-  for turn, part in take parts { files.push(file_of(part, marked[turn], source.setup)) }
+  for turn, part in take parts {
+    invariant files.size == turn and are_on_grid(files, layout)
+    invariant every x: i32, y: i32 {
+      files.sum(file => drops_on_cloth(file, x, y)) == sequins_in(all_parts[..turn], x, y)
+    }
+
+    invariant if in_single_steps(source.holes) {
+      are_files_of(files, all_parts, marked) and every work: Work {
+        is_kept(work, times_in(work, all_parts[..turn]), files.sum(file => times_sewn(work, file)))
+      }
+    }
+
+    proof each_position_sews(all_parts, marked, turn)
+    files.push(file_of(part, marked[turn], source.setup))
+  }
+
+  proof files_line_up(files, all_parts, marked)
+  proof files_miss_sequins(files, all_parts, marked, source.holes, sequins)
+  proof files_spare_sequins(files, all_parts, marked, source.holes, sequins)
   files
 }
 
 fn file_of(take part: Part, crosses: Crosses, setup: Setup) -> StitchFile {
+  spec given = old part
   proved require crosses.placement == part.placement and sews_something(part, crosses)
   proved require uses_threads_up_to(part.holes, setup.threads.size)
-  claim result.setup == Setup { ..setup, placement: (old part).placement }
-  claim if in_single_steps((old part).holes) { is_file_of(result, (old part), crosses) }
-  claim stays_in(result.records, (old part).placement.hoop)
+  claim result.setup == Setup { ..setup, placement: given.placement }
+  claim if in_single_steps(given.holes) { is_file_of(result, given, crosses) }
+  claim stays_in(result.records, given.placement.hoop)
   claim long_jumps_are_cut(result.records, setup.jump_limit)
-  claim every x: i32, y: i32 {
-    drops_on_cloth(result, x, y) == (old part).sequins_on_cloth(x, y)
-  }
+  claim every x: i32, y: i32 { drops_on_cloth(result, x, y) == given.sequins_on_cloth(x, y) }
 
   claim every work: Work {
-    if in_single_steps((old part).holes) {
-      is_kept(work, (old part).times(work), times_sewn(work, result))
-    }
+    if in_single_steps(given.holes) { is_kept(work, given.times(work), times_sewn(work, result)) }
   }
 
+  proof crosses_keep_the_work(part, crosses)
   placed = Setup { ..setup, placement: part.placement }
   holes = crosses.opening + part.holes + crosses.closing
   stitch_file.of_design(Design { setup: placed, holes })

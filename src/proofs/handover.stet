@@ -1,6 +1,17 @@
 // Why the needle's visits show the last position that sews near a sequin.
 part of handover
 
+// Its dropper is the last position that sews near its sequin, or its owner if it has none.
+spec fn is_settled(job: Job, jobs: [Job], holes: [Hole], clearance: Int) -> Bool {
+  if not job.hole.has_sequin { return job.dropper == job.owner }
+  (every index, other in jobs {
+    other.owner <= job.dropper or not sews_near(holes, index, job.hole.at, clearance)
+  })
+    and any index, other in jobs {
+      other.owner == job.dropper and sews_near(holes, index, job.hole.at, clearance)
+    }
+}
+
 // It has all of these jobs' visits, and no others.
 spec fn Needle.follows(self, jobs: [Job], holes: [Hole]) -> Bool {
   @has_only(jobs, holes) and every index in 0..jobs.size { @has_ends_of(jobs, index) }
@@ -42,5 +53,32 @@ spec fn Needle.has_only(self, jobs: [Job], holes: [Hole]) -> Bool {
         job.owner == visit.turn and goes_down(holes, index, offset_of(visit.at))
       }
     }
+  }
+}
+
+spec fn Needle.is_last_near(self, turn: Turn, center: Point, sequins: Sequins) -> Bool {
+  (every visit: Visit {
+    if @covers(visit) and is_too_near(visit.at, center, sequins) { visit.turn <= turn }
+  })
+    and any visit: Visit {
+      visit.turn == turn and @lists(visit) and is_too_near(visit.at, center, sequins)
+    }
+}
+
+proof fn last_visit_settles(
+  job: Job,
+  needle: Needle,
+  jobs: [Job],
+  holes: [Hole],
+  sequins: Sequins,
+) {
+  require sequins.are_those_of(holes, sequins.clearance), needle.follows(jobs, holes)
+  require holes.size == jobs.size and every index, other in jobs { holes[index] == other.hole }
+  require job.hole.has_sequin, needle.is_last_near(job.dropper, job.hole.at, sequins)
+  claim is_settled(job, jobs, holes, sequins.clearance)
+
+  prove every at: Point {
+    is_too_near(at, job.hole.at, sequins)
+      == cracks(offset_of(at), offset_of(job.hole.at), holes, sequins.clearance)
   }
 }

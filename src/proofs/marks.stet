@@ -54,10 +54,6 @@ pub proof fn sequins_stand_for_holes(
   hooping: Hooping,
 ) {
   require sequins.are_those_of(holes, clearance)
-  claim every place: Offset {
-    sequins.miss(place) == is_off_sequins(place, holes, clearance)
-  }
-
   claim every stuck: NoClearPlace {
     if stuck.is_blocked_by(sequins, hooping) {
       stuck.is_justified(hooping, holes, clearance)

@@ -21,3 +21,31 @@ spec fn Part.ends_at(self, hole: Hole) -> Bool {
     and @placement.center.x + last.at.x == hole.at.x
     and @placement.center.y + last.at.y == hole.at.y
 }
+
+// Each position that went down this job's hole has its needle there.
+spec fn end_at_job(parts: [Part], jobs: [Job], index: Size) -> Bool {
+  Job { hole, owner, dropper } = jobs.get(index) else return false
+  if owner >= parts.size or dropper >= parts.size { return false }
+  parts[dropper].ends_at(hole) and (parts[owner].ends_at(hole) or not has_stitch(jobs, index))
+}
+
+spec fn keep_steps_and_basting(parts: [Part], holes: [Hole]) -> Bool {
+  parts.all(part => in_single_steps(part.holes) and part.bastes_only(holes))
+}
+
+spec fn has_sequin_at(hole: Hole, x: Int, y: Int) -> Bool {
+  hole.has_sequin and hole.at.x == x and hole.at.y == y
+}
+
+proof fn one_more_hole(holes: [Hole], index: Int) {
+  require 0 <= index < holes.size
+  claim every x: Int, y: Int {
+    sequins_at(holes[..index + 1], x, y)
+      == sequins_at(holes[..index], x, y) + Int(has_sequin_at(holes[index], x, y))
+  }
+
+  claim every work: Work {
+    times_listed(work, holes[..index + 1], origin)
+      == times_listed(work, holes[..index], origin) + times_at(work, holes, index, true)
+  }
+}
