@@ -1,8 +1,8 @@
 import ./steps
 
-fn polygon(corners: [(Int, Int)]) -> shape.Path {
-  points = corners.map(((x, y)) => Vector { x: F64(x), y: F64(y) })
-  List.filled_by(points.size - 1, side => [points[side], points[side + 1]])
+fn polygon(vertices: [(Int, Int)]) -> outline.Path {
+  points = vertices.map(((x, y)) => Vector { x: F64(x), y: F64(y) })
+  List.filled_by(points.size - 1, side => outline.line(points[side], points[side + 1]))
 }
 
 test "a shape may have as many holes as the limit, and no more" {
@@ -20,19 +20,19 @@ test "a shape may have as many holes as the limit, and no more" {
 const reach = 100
 
 type Coordinate = Int where -6 <= it <= 6
-type Corners = List<(Coordinate, Coordinate)> where 3 <= it.size <= 7
+type Vertices = List<(Coordinate, Coordinate)> where 3 <= it.size <= 7
 
-// Its corners are on a coarse grid, so that they often fall on rows and on other paths.
-data Drawing { outline: Corners, cutouts: Cutouts, grid: Grid }
-type Cutouts = List<Corners> where it.size <= 3
+// Its vertices are on a coarse grid, so that they often fall on rows and on other paths.
+data Drawing { outline: Vertices, cutouts: Cutouts, grid: Grid }
+type Cutouts = List<Vertices> where it.size <= 3
 type Grid = Int where 2 <= it <= 11
 
 fn Drawing.paths(self) -> List<List<(Int, Int)>> {
-  ([@outline] + @cutouts).map(corners => corners.map(((x, y)) => (x * @grid, y * @grid)))
+  ([@outline] + @cutouts).map(vertices => vertices.map(((x, y)) => (x * @grid, y * @grid)))
 }
 
 fn Drawing.places(self, pattern: Pattern) -> List<Place> {
-  paths = @paths().map(corners => polygon(corners))
+  paths = @paths().map(vertices => polygon(vertices))
   pattern.places(Shape { outline: paths[0], cutouts: paths[1..] }) catch :nothing_to_fill { [] }
 }
 
@@ -40,8 +40,8 @@ type Edges = List<(Vector, Vector)>
 
 // The edges of each path, seen from a pattern that's turned that far.
 fn Drawing.edges(self, degrees: Int) -> List<Edges> {
-  @paths().map(corners => {
-    points = corners.map(((x, y)) => rotated(F64(x), F64(y), -degrees))
+  @paths().map(vertices => {
+    points = vertices.map(((x, y)) => rotated(F64(x), F64(y), -degrees))
     List.filled_by(points.size, index => (points[index], points[(index + 1) % points.size]))
   })
 }

@@ -52,16 +52,20 @@ pub fn from_fine(steps: Int) -> F64 { F64(steps) / fine_steps }
 // How many times more lines than usual follow a curve.
 pub type Detail = Int where it >= 1
 
+// Each section starts where the one before ends.
+pub type Path = List<Section>
+
 // A line, or the short lines that follow a curve. It has no headings if it has no length.
-pub data Section { points: List<Vector>, headings: Headings? }
+pub data Section { points: List<Vector>, is_curved: Bool, headings: Headings? }
 
 // The true directions at a section's ends, which a curve's short lines only come near.
 pub data Headings { start: Vector, end: Vector }
 
+pub fn Section.start(self) -> Vector { @points[0] }
 pub fn Section.end(self) -> Vector { @points[@points.size - 1] }
 
 pub fn line(from: Vector, to: Vector) -> Section {
-  Section { points: [from, to], headings: headings_of([from, to]) }
+  Section { points: [from, to], is_curved: false, headings: headings_of([from, to]) }
 }
 
 // Each end heads for, or comes from, the nearest control point that's somewhere else.
@@ -77,7 +81,7 @@ fn headings_of(controls: [Vector]) -> Headings? {
 pub fn curve(from: Vector, first: Vector, second: Vector, to: Vector, detail: Detail) -> Section {
   length = first.minus(from).length() + second.minus(first).length() + to.minus(second).length()
   sides = detail * sides_for(length)
-  corners = List.filled_by(sides, side => {
+  points = List.filled_by(sides, side => {
     share = F64(side) / F64(sides)
     middle = first.toward(second, share)
     early = from.toward(first, share).toward(middle, share)
@@ -85,7 +89,11 @@ pub fn curve(from: Vector, first: Vector, second: Vector, to: Vector, detail: De
     early.toward(late, share)
   })
 
-  Section { points: corners + [to], headings: headings_of([from, first, second, to]) }
+  Section {
+    points: points + [to],
+    is_curved: true,
+    headings: headings_of([from, first, second, to]),
+  }
 }
 
 // It goes counterclockwise from its rightmost point.
@@ -97,7 +105,11 @@ pub fn circle(center: Vector, radius: F64, detail: Detail) -> Section {
   })
 
   up = center.heading_to(points[0])?.left()
-  Section { points, headings: up.map(heading => Headings { start: heading, end: heading }) }
+  Section {
+    points,
+    is_curved: true,
+    headings: up.map(heading => Headings { start: heading, end: heading }),
+  }
 }
 
 // A line's distance from its curve falls with the square of their number. With this many it's
@@ -115,15 +127,14 @@ const tolerance = 1e-9
 // A place on a path, and the unit vector that points to the path's left there.
 pub data Station { at: Vector, left: Vector }
 
-// Returns evenly spaced stations along the lines through `corners`, from one end to the other, and
+// Returns evenly spaced stations along the lines through `points`, from one end to the other, and
 // at most `spacing` apart. Lines of no length have none.
-pub fn spread(corners: [Vector], spacing: F64) -> List<Station> {
-  require not corners.is_empty(), spacing >= 1.0
+pub fn spread(points: [Vector], spacing: F64) -> List<Station> {
+  require not points.is_empty(), spacing >= 1.0
 
-  lengths =
-    List.filled_by(corners.size - 1, side => corners[side + 1].minus(corners[side]).length())
+  lengths = List.filled_by(points.size - 1, side => points[side + 1].minus(points[side]).length())
   total = lengths.sum()
-  gaps = (total / spacing - tolerance).ceil().to_int() else panic("the corners are in range")
+  gaps = (total / spacing - tolerance).ceil().to_int() else panic("the points are in range")
   if gaps == 0 { return [] }
 
   var stations = List<Station>(), side = 0, before_side = 0.0
@@ -134,13 +145,13 @@ pub fn spread(corners: [Vector], spacing: F64) -> List<Station> {
       side += 1
     }
 
-    heading = corners[side + 1].minus(corners[side]).over(lengths[side])
-    at = corners[side].plus(heading.times(distance - before_side))
+    heading = points[side + 1].minus(points[side]).over(lengths[side])
+    at = points[side].plus(heading.times(distance - before_side))
     stations.push(Station { at, left: heading.turned_left() })
   }
 
   last = lengths.find_last_where(length => length > 0.0) else panic("the lines have a length")
-  final_heading = corners[last + 1].minus(corners[last]).over(lengths[last])
-  stations.push(Station { at: corners[last + 1], left: final_heading.turned_left() })
+  final_heading = points[last + 1].minus(points[last]).over(lengths[last])
+  stations.push(Station { at: points[last + 1], left: final_heading.turned_left() })
   stations
 }

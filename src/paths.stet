@@ -6,7 +6,7 @@ import ./design {
 }
 import ./fill { Pattern }
 import ./geometry { Length, Point, max_coordinate, units_per_mm }
-import ./outline { Section, Vector }
+import ./outline { Path, Section, Vector }
 import ./satin
 import ./shape { Rows, Shape }
 import ./steps { max_step }
@@ -45,7 +45,7 @@ type Compiler {
   pen: Pen? = none,
 
   // The sections that have been drawn and not yet sewn.
-  path: List<Section> = [],
+  path: Path = [],
   path_line_number: Int = 0,  // A cutout leaves this as its shape's.
 
   // Under a fill, a finished path waits here for any cutouts.
@@ -115,7 +115,7 @@ fn Compiler.read_line(edit self, line: Str) {
       [x, y, radius] = @numbers(values) else fail @mistake("expected circle X Y RADIUS")
       if radius <= 0.0 { fail @mistake("a radius has to be more than 0") }
       ring = outline.circle(Vector { x, y }, radius, @style.detail())
-      @move_to(ring.points[0])
+      @move_to(ring.start())
       @draw(ring)
     }
     "close" => {
@@ -268,11 +268,10 @@ fn Compiler.end_path(edit self) {
     :along(stroke) => @sew_along(path, stroke)
     // Any shape that this path isn't a cutout of was sewn when the path began.
     :inside(_) => {
-      edge = path.map(section => section.points)
       if edit @shape is some(area) {
-        area.cutouts.push(edge)
+        area.cutouts.push(path)
       } else {
-        @shape = Shape { outline: edge }
+        @shape = Shape { outline: path }
       }
     }
   }
@@ -284,7 +283,7 @@ fn Compiler.path_mistake(self, reason: Str) -> Mistake {
   Mistake { line_number: @path_line_number, reason }
 }
 
-fn Compiler.sew_along(edit self, path: [Section], stroke: Stroke) {
+fn Compiler.sew_along(edit self, path: Path, stroke: Stroke) {
   has_sequin = stroke is :sequins(_)
   for index, place in stroke.places(path) {
     at = place.rounded() else fail @path_mistake(beyond_range)
@@ -321,8 +320,9 @@ fn Style.detail(self) -> outline.Detail {
   }
 }
 
-// Running stitch keeps corners sharp. Sequins need even spacing along the whole path.
-fn Stroke.places(self, path: [Section]) -> List<Vector> {
+// Running stitch has a hole at each end of each section. Sequins are evenly spaced along the whole
+// path.
+fn Stroke.places(self, path: Path) -> List<Vector> {
   match self {
     :running(length) =>
       path.flat_map(section => outline.spread(section.points, length)).map(station => station.at)

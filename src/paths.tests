@@ -161,7 +161,12 @@ test "satin with no corner is evenly spaced from end to end, however tightly it 
     [outline.line(start, up), outline.line(up, up)],
   )
 
-  whole = Section { points: path.flat_map(section => section.points), headings: none }
+  whole = Section {
+    points: path.flat_map(section => section.points),
+    is_curved: true,
+    headings: none,
+  }
+
   expect satin.places(path, 60.0, 4.0) == satin.places([whole], 60.0, 4.0)
 }
 
@@ -259,7 +264,7 @@ test "each satin hole is half the width from its path, and square to it" (
   length = lines.sum(line => line.x.hypot(line.y))
 
   // These stand for the short lines of one curve, so there's no corner between them.
-  curve = Section { points: corners, headings: none }
+  curve = Section { points: corners, is_curved: true, headings: none }
   places = Stroke.satin(F64(width), F64(spacing)).places([curve])
   expect places.is_empty() == (length == 0.0)
   for index, place in places {

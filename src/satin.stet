@@ -1,12 +1,12 @@
 // Places the holes of a zigzag that follows a path. At a corner it turns on the spot, so that its
 // stitches fan out over the corner's outside.
-import ./outline { Section, Station, Vector }
+import ./outline { Path, Section, Station, Vector }
 
 // A corner turns by more degrees than this. The excess is for floating-point error.
 const sharpest_bend = 20.0 + 1e-9
 
 // The lengths are in units.
-pub fn places(path: [Section], width: F64, spacing: F64) -> List<Vector> {
+pub fn places(path: Path, width: F64, spacing: F64) -> List<Vector> {
   var stations = List<Station>(), start = 0
   for corner in corners_of(path) {
     add_stretch(edit stations, path[start..corner.sections_before], spacing)
@@ -36,19 +36,19 @@ fn add_stretch(edit stations: List<Station>, sections: [Section], spacing: F64) 
 data Corner { sections_before: Size, at: Vector, heading: Vector, turn: F64 }
 
 // Sections of no length are passed over. A path that ends on its start may have a corner there too.
-fn corners_of(path: [Section]) -> List<Corner> {
+fn corners_of(path: Path) -> List<Corner> {
   var joints = List<Corner>(), first: Vector? = none, latest: Vector? = none
   for index, section in path {
     headings = section.headings else continue
     if latest is some(heading) {
-      joints.push(joint(index, section.points[0], heading, headings.start))
+      joints.push(joint(index, section.start(), heading, headings.start))
     }
 
     first = first else headings.start
     latest = headings.end
   }
 
-  (start, end) = (path[0].points[0], path[path.size - 1].end())
+  (start, end) = (path[0].start(), path[path.size - 1].end())
   if latest is some(arriving) and first is some(leaving) and start.heading_to(end) is none {
     joints.push(joint(path.size, end, arriving, leaving))
   }

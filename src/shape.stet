@@ -1,15 +1,12 @@
 // Cuts a shape into rows.
-import ./outline { Vector, to_fine }
+import ./outline { Path, Vector, to_fine }
 import ./runs { Run }
 import ./winding { Crossing }
-
-// Each section starts where the one before ends. One with more than two corners follows a curve.
-pub type Path = List<List<Vector>>
 
 pub data Shape { outline: Path, cutouts: List<Path> = [] }
 
 // A row that grazes a curve magnifies any error in it, so a shape's curves are followed closely.
-// This also gives a circle a corner at its top, bottom and sides.
+// This also gives a circle a point at its top, bottom and sides.
 pub const detail = 4
 
 // Row k lies at y = k × spacing, before the rows are turned by `angle` degrees.
@@ -54,10 +51,10 @@ fn Rows.nearest(self, y: F64) -> Int {
   (y / @spacing).round().to_int() else panic("a path's numbers are in range")
 }
 
-// Turns a corner so that the rows are level. If it only misses a row by floating-point error, it's
+// Turns a point so that the rows are level. If it only misses a row by floating-point error, it's
 // put exactly on that row.
-fn Rows.align(self, corner: Vector) -> Vector {
-  turned = corner.turned(-@angle)
+fn Rows.align(self, point: Vector) -> Vector {
+  turned = point.turned(-@angle)
   y = @height(@nearest(turned.y))
   if (turned.y - y).abs() < 1e-8 { Vector { ..turned, y } } else { turned }
 }
@@ -66,13 +63,14 @@ data Side { low: Vector, high: Vector, path: Size, is_upward: Bool, is_curved: B
 
 // These include the line that closes the path.
 fn sides_of(path: Path, number: Size, rows: Rows) -> List<Side> {
-  var sides = List<Side>(), from = rows.align(path[0][0])
-  for section in path + [[path[0][0]]] {
-    for corner in section {
-      to = rows.align(corner)
+  (start, end) = (path[0].start(), path[path.size - 1].end())
+  var sides = List<Side>(), from = rows.align(start)
+  for section in path + [outline.line(end, start)] {
+    for point in section.points {
+      to = rows.align(point)
       is_upward = from.y < to.y
       (low, high) = if is_upward { (from, to) } else { (to, from) }
-      sides.push(Side { low, high, path: number, is_upward, is_curved: section.size > 2 })
+      sides.push(Side { low, high, path: number, is_upward, is_curved: section.is_curved })
       from = to
     }
   }
@@ -80,7 +78,8 @@ fn sides_of(path: Path, number: Size, rows: Rows) -> List<Side> {
   sides
 }
 
-// A row on a corner counts as a hair above it, so it crosses only the sides that rise from there.
+// A row through the end of a side counts as a hair above it, so it crosses only the sides that rise
+// from there.
 fn Side.crossing(self, y: F64) -> Crossing? {
   x = try x_at_height(y, @low, @high)
   rise = @high.minus(@low)

@@ -1,8 +1,8 @@
 import ./outline { from_fine }
 
-fn polygon(corners: [(F64, F64)]) -> Path {
-  points = corners.map(((x, y)) => Vector { x, y })
-  List.filled_by(points.size - 1, side => [points[side], points[side + 1]])
+fn polygon(vertices: [(F64, F64)]) -> Path {
+  points = vertices.map(((x, y)) => Vector { x, y })
+  List.filled_by(points.size - 1, side => outline.line(points[side], points[side + 1]))
 }
 
 fn box(left: F64, bottom: F64, right: F64, top: F64) -> Path {
@@ -32,7 +32,7 @@ test "so does one that floating point puts just below it" {
     == "3:0..5 4:0..5"
 }
 
-test "a row is broken by a cutout's lowest corner, and not by its highest" {
+test "a row is broken by a cutout's lowest point, and not by its highest" {
   diamond = polygon([(15.0, 0.0), (20.0, 5.0), (15.0, 10.0), (10.0, 5.0)])
   expect sketch(Shape { outline: box(0.0, 0.0, 30.0, 20.0), cutouts: [diamond] })
     == "0:0..15 0:15..30 1:0..30"
@@ -45,7 +45,7 @@ test "turned rows are measured along themselves, and the shape stays put" {
   expect sketch(shape, Rows { spacing: 5.0, angle: 180.0 }) == "-1:-30..-10"
 }
 
-test "a margin is kept from sides and from corners, and exactly that far is enough" {
+test "a margin is kept from sides and from vertices, and exactly that far is enough" {
   shape = Shape { outline: box(0.0, 5.0, 60.0, 45.0), cutouts: [box(20.0, 23.0, 30.0, 26.0)] }
   var found = List<(Int, F64, F64)>()
   shape.each_stretch(Rows { spacing: 10.0, angle: 0.0 }, 5.0, run => {
