@@ -1,7 +1,8 @@
 // The order in which a fill's runs are sewn.
 part proofs/runs
 
-// An unbroken stretch of a row, including both ends.
+// An unbroken stretch of a row, including both ends. They're measured along it, on outline.stet's
+// fine grid.
 pub data Run { row: Int, left: Int, right: Int }
 
 pub data Pass {

@@ -13,8 +13,7 @@ pub const detail = 4
 pub data Rows { spacing: F64, angle: F64 }
 
 // Passes on each stretch of a row that's inside the shape, outside its cutouts and at least
-// `margin` from all their paths, from the lowest row up and from left to right. Their ends are on
-// the fine grid, and are measured along the rows.
+// `margin` from all their paths, from the lowest row up and from left to right.
 pub fn Shape.each_stretch<E>(self, rows: Rows, margin: F64, visit: fn(Run) fails E) {
   var sides = sides_of(@outline, 0, rows)
   bottom = sides.map(side => side.low.y).min() else panic("an outline has sides")
