@@ -9,13 +9,27 @@ import ./geometry { Length, Point, max_coordinate, units_per_mm }
 import ./outline { Path, Section, Vector }
 import ./satin
 import ./shape { Rows, Shape }
-import ./steps { max_step }
 
 // How a path is sewn. Its lengths are in units.
 type Style = along(Stroke) | inside(Pattern)
 type Stroke = running(length: F64) | satin(width: F64, spacing: F64) | sequins(spacing: F64)
 
 const default_style = Style.along(:running(25.0))
+
+// The numbers that a paths file may give, in millimeters or degrees, and the refusal of any other.
+table Range    | low: F64 | high: F64   | rule: Str {
+  stitch       | 0.1      | 12.7        | "a stitch has to be from 0.1 to 12.7 mm"
+  sequin_gap   | 0.1      | furthest_mm | "sequins have to be at least 0.1 mm apart"
+  row_spacing  | 0.2      | 10.0        | "SPACING has to be from 0.2 to 10"
+  fill_stitch  | 1.0      | 10.0        | "LENGTH has to be from 1 to 10"
+  angle        | -180.0   | 180.0       | "ANGLE has to be from -180 to 180"
+  grid_spacing | 1.0      | 12.7        | "SPACING has to be from 1 to 12.7"
+  margin       | 0.1      | 20.0        | "MARGIN has to be from 0.1 to 20"
+}
+
+const furthest_mm = F64(max_coordinate) / F64(units_per_mm)
+
+fn in_units(mm: F64) -> F64 { mm * F64(units_per_mm) }
 
 pub data Mistake { line_number: Int?, reason: Text }
 
@@ -70,29 +84,28 @@ fn Compiler.read_line(edit self, line: Str) {
   match command {
     "thread" => @change_thread(values)
     "running" => {
-      [length] = @numbers(values) else fail @mistake("expected running LENGTH")
-      @change_style(:along(:running(@stitch_size(length))))
+      [length] = @millimeters(values) else fail @mistake("expected running LENGTH")
+      @change_style(:along(:running(@length_in(:stitch, length))))
     }
     "satin" => {
-      [width, spacing] = @numbers(values) else fail @mistake("expected satin WIDTH SPACING")
-      @change_style(:along(:satin(@stitch_size(width), @stitch_size(spacing))))
+      [width, spacing] = @millimeters(values) else fail @mistake("expected satin WIDTH SPACING")
+      @change_style(:along(:satin(@length_in(:stitch, width), @length_in(:stitch, spacing))))
     }
     "sequins" => {
-      [spacing] = @numbers(values) else fail @mistake("expected sequins SPACING")
-      if spacing < 1.0 { fail @mistake("sequins have to be at least 0.1 mm apart") }
-      @change_style(:along(:sequins(spacing)))
+      [spacing] = @millimeters(values) else fail @mistake("expected sequins SPACING")
+      @change_style(:along(:sequins(@length_in(:sequin_gap, spacing))))
     }
     "fill" => {
       if not (2 <= values.size <= 3) { fail @mistake("expected fill SPACING LENGTH ANGLE") }
-      spacing = @length_in("SPACING", values[0], 0.2, 10.0)
-      length = @length_in("LENGTH", values[1], 1.0, 10.0)
-      angle = @number_in("ANGLE", values.get(2) else "0", -180.0, 180.0)
+      spacing = @length_in(:row_spacing, @number(values[0]))
+      length = @length_in(:fill_stitch, @number(values[1]))
+      angle = @checked(:angle, @number(values.get(2) else "0"))
       @change_style(:inside(:stitches(Rows { spacing, angle }, length)))
     }
     "sequin-fill" => {
       if values.size != 2 { fail @mistake("expected sequin-fill SPACING MARGIN") }
-      spacing = @length_in("SPACING", values[0], 1.0, 12.7)
-      margin = @length_in("MARGIN", values[1], 0.1, 20.0)
+      spacing = @length_in(:grid_spacing, @number(values[0]))
+      margin = @length_in(:margin, @number(values[1]))
       @change_style(:inside(:sequins(spacing, margin)))
     }
     "sequin" => {
@@ -112,7 +125,8 @@ fn Compiler.read_line(edit self, line: Str) {
       @draw(outline.curve(@pen_down().at, first, second, to, @style.detail()))
     }
     "circle" => {
-      [x, y, radius] = @numbers(values) else fail @mistake("expected circle X Y RADIUS")
+      [x, y, radius] =
+        @millimeters(values).map(in_units) else fail @mistake("expected circle X Y RADIUS")
       if radius <= 0.0 { fail @mistake("a radius has to be more than 0") }
       ring = outline.circle(Vector { x, y }, radius, @style.detail())
       @move_to(ring.start())
@@ -131,15 +145,11 @@ fn Compiler.read_line(edit self, line: Str) {
   }
 }
 
-// Reads millimeters, and returns units.
-fn Compiler.numbers(self, words: [Str]) -> List<F64> {
+fn Compiler.millimeters(self, words: [Str]) -> List<F64> {
   words.map(word => {
-    units = @number(word) * F64(units_per_mm)
-    if not (units.abs() <= F64(max_coordinate)) {
-      fail @mistake("{word} isn't from -3276.7 to 3276.7")
-    }
-
-    units
+    mm = @number(word)
+    if not (mm.abs() <= furthest_mm) { fail @mistake("{word} isn't from -3276.7 to 3276.7") }
+    mm
   })
 }
 
@@ -147,29 +157,21 @@ fn Compiler.number(self, word: Str) -> F64 {
   word.to_float() else fail @mistake("{word} isn't a number")
 }
 
-fn Compiler.number_in(self, name: Str, word: Str, low: F64, high: F64) -> F64 {
-  number = @number(word)
-  if not (low <= number <= high) { fail @mistake("{name} has to be from {low} to {high}") }
+fn Compiler.checked(self, range: Range, number: F64) -> F64 {
+  if not (range.low <= number <= range.high) { fail @mistake(range.rule) }
   number
 }
 
-// Reads millimeters, and returns units.
-fn Compiler.length_in(self, name: Str, word: Str, low_mm: F64, high_mm: F64) -> F64 {
-  @number_in(name, word, low_mm, high_mm) * F64(units_per_mm)
-}
+// Takes millimeters, and returns units.
+fn Compiler.length_in(self, range: Range, mm: F64) -> F64 { in_units(@checked(range, mm)) }
 
 fn Compiler.points(self, words: [Str]) -> List<Vector> {
-  numbers = @numbers(words)
+  numbers = @millimeters(words)
   if numbers.size % 2 != 0 { fail @mistake("an X has no Y") }
   List.filled_by(numbers.size / 2, pair => Vector {
-    x: numbers[2 * pair],
-    y: numbers[2 * pair + 1],
+    x: in_units(numbers[2 * pair]),
+    y: in_units(numbers[2 * pair + 1]),
   })
-}
-
-fn Compiler.stitch_size(self, units: F64) -> F64 {
-  if not (1.0 <= units <= F64(max_step)) { fail @mistake("a stitch has to be from 0.1 to 12.7 mm") }
-  units
 }
 
 fn Compiler.change_thread(edit self, words: [Str]) {

@@ -78,6 +78,18 @@ test "a mistake is reported with its line" {
   expect refusal("running {each("0", "-1", "12.8")}") == "1: a stitch has to be from 0.1 to 12.7 mm"
 }
 
+test "a stroke's numbers may be at the very ends of their range, and no further" {
+  for style in ["running 0.1", "running 12.7", "satin 12.7 0.1", "sequins 0.1", "sequins 3276.7"] {
+    expect refusal("thread red; {style}; sequin 0 0") is none
+  }
+
+  expect refusal("satin 1 {each("0.09999999999999999", "12.700000000000001")}")
+    == "1: a stitch has to be from 0.1 to 12.7 mm"
+  expect refusal("sequins 0.09999999999999999") == "1: sequins have to be at least 0.1 mm apart"
+  expect refusal("sequins 3276.7000000000003")
+    == "1: 3276.7000000000003 isn't from -3276.7 to 3276.7"
+}
+
 test "a command with the wrong number of values is refused" {
   (line, usage) = each(
     ("thread", "thread NAME COLOR"),
