@@ -1,13 +1,11 @@
-// The command line, and all reading and writing of files.
+// The command line, and the reading and writing of files. folder.stet saves a split's.
 import cli
 import error
-import file_details
-import file_trees
 import io
 import system
-import unix
 import ./cloth { in_single_steps }
 import ./design { Design }
+import ./folder
 import ./geometry { Hoop, Length, Millimeters, Point, in_mm, units_per_mm }
 import ./grid { Hooping, min_overlap }
 import ./marks
@@ -54,6 +52,10 @@ data Split {
 }
   where min_overlap <= overlap.units <= min(hoop.width, hoop.height) * units_per_mm / 2,
     "--overlap has to be from 4 to half of the hoop's shorter side"
+
+fn Split.hooping(self) -> Hooping {
+  Hooping { hoop: @hoop.to_hoop(), overlap: @overlap.units, shift: @shift.to_point() }
+}
 
 data Info {
   records: Bool,  // list every record instead
@@ -103,6 +105,8 @@ Shift is Shown, FromText {
   }
 }
 
+fn Shift.to_point(self) -> Point { Point { x: @x.units, y: @y.units } }
+
 fn read_shift_length(text: Str) -> ShiftLength? {
   // A Decimal would take more places if they were zeros.
   if text.cut('.').1 is some(places) and places.size > 1 { return none }
@@ -137,18 +141,12 @@ Info is cli.Cli
 // The input is wrong, as opposed to a file that couldn't be read or written.
 data Refusal { message: Text }
 
-// A split's folder can't take the place of what has this name.
-data UnusableFolder { name: Text }
-
-const folder_advice: LogLine = "give a new or empty folder by its own name, and not as . or a link"
-
 fn main() -> u8 {
   command = cli.read<Command>("stitches") catch e { return cli.report(e) }
   run(command) catch failure {
     return match failure {
       Refusal(refusal) => io.report(1, "stitches: {system.unquoted_line(refusal.message)}")
-      UnusableFolder(folder) =>
-        io.report(3, "stitches: \"{system.unquoted_line(folder.name)}\": {folder_advice}")
+      folder.Unusable(e) => io.report(3, "stitches: {e}")
       io.Error(e) => io.report(3, "stitches: {e}")
       error.Error(e) => io.report(3, "stitches: {e}")
     }
@@ -218,9 +216,15 @@ fn split_among_hoops(input: cli.File, options: Split) {
   }
 
   source = load_whole_design(input, options.jump_limit)
-  shift = Point { x: options.shift.x.units, y: options.shift.y.units }
-  hooping = Hooping { hoop: options.hoop.to_hoop(), overlap: options.overlap.units, shift }
-  files = split.into_files(source, hooping, options.mark_clearance.units) catch e {
+  files = split_or_refuse(source, input, options)
+  folder.save_split(files, options.out)
+  io.with_stdout(add => add(report.overview(files)))
+}
+
+fn split_or_refuse(source: Design, input: cli.File, options: Split) -> List<StitchFile> {
+  proved require source.is_valid()
+
+  split.into_files(source, options.hooping(), options.mark_clearance.units) catch e {
     fail refuse(input, match e {
       schedule.OverlapTooSmall(_) => "a stitch on a seam would leave its hoop. "
         + overlap_advice(schedule.longest_stitch_span(source.holes), options.hoop)
@@ -234,22 +238,6 @@ fn split_among_hoops(input: cli.File, options: Split) {
           + "near it. Give a larger --overlap or a smaller --mark-clearance"
     })
   }
-
-  save_positions(files, options.out.path()) catch error.Error(e) {
-    // A disk that can't sync is "invalid" too, and another folder there wouldn't help.
-    if e.code == "exists" or (e.code == "invalid" and lacks_own_name(options.out.text())) {
-      fail UnusableFolder { name: options.out.text() }
-    }
-
-    fail e
-  }
-
-  io.with_stdout(add => add(report.overview(files)))
-}
-
-// As in . or a/.. or /
-fn lacks_own_name(path: Str) -> Bool {
-  path.split('/').filter(name => not name.is_empty()).last() is none | some("." | "..")
 }
 
 // An overlap can be at most half of the hoop's shorter side, so a small hoop may have to grow too.
@@ -258,42 +246,6 @@ fn overlap_advice(enough: Length, hoop: HoopSize) -> Text {
   side = (2 * enough).ceil_div(units_per_mm)
   if side <= min(hoop.width, hoop.height) { return advice }
   "{advice}, but needs a hoop of at least {side}x{side}"
-}
-
-// The folder appears whole or not at all, and never joins an earlier split's files, since a mixed
-// set would drop some sequins twice.
-fn save_positions(files: [StitchFile], folder: Path) {
-  options = system.TreeOptions {
-    max_total_bytes: Size.largest(),
-    max_entries: Size.largest(),
-    mode: 0o666,
-    allow_empty_target: true,
-  }
-
-  replaced = file_details.metadata(folder, follow: false)
-  file_trees.save_tree_with(folder, options, (edit tree) => {
-    for index, file in files {
-      tree.add_file(report.position_name(index, files.size), add => add(file.encode()))
-    }
-
-    tree.add_file("plan.txt", add => add(report.plan(files)))
-  })
-
-  if replaced is some(empty) { restore_access(folder, empty) }
-}
-
-// A new folder has taken the empty one's place, and others may have been sharing that.
-fn restore_access(path: Path, before: unix.Metadata) {
-  folder = io.Folder.open_to_read(path)
-  now = file_details.metadata_of(folder)
-
-  // A disk that has no modes or groups may refuse to set even the ones that it shows.
-  if now.mode == before.mode and now.group == before.group { return }
-
-  // Only a member of a group may give it a folder, and a container may not know the group at all.
-  file_details.chown(path, none, before.group) catch io.Error { reason: :denied | :invalid, .. } {}
-  file_details.chmod(path, before.mode)
-  folder.sync()
 }
 
 // A changed part could leave its hoop, and would no longer line up with its neighbors.

@@ -1,6 +1,5 @@
 // Divides a design among hoop positions. Each stitch goes whole to one of them, and so does its
-// sequin, unless a later position sews near that. This module has what a split promises, and each
-// of its steps is in a module of its own.
+// sequin, unless a later position sews near that. This has a split's promises, and calls its steps.
 part proofs/split
 
 import ./cloth { Work, in_single_steps, offset_of, on_cloth, times_done, times_listed }
