@@ -118,12 +118,11 @@ pub fn into_files(source: Design, hooping: Hooping, clearance: Clearance) -> Lis
       or fails SequinOutOfReach { .. }
   }
 
-  sequins = Sequins(source.holes, clearance)
-  proof marks.sequins_stand_for_holes(sequins, source.holes, clearance, hooping)
-
-  // Each of these four steps can refuse the split, so this is also the order of the refusals.
+  // The grid, the schedule, the marks and the handover can each refuse the split, in that order.
   layout = grid.covering(bounds_of(source.holes), hooping)
   var schedule = Schedule(source.holes, layout, hooping)
+  sequins = Sequins(source.holes, clearance)
+  proof marks.sequins_stand_for_holes(sequins, source.holes, clearance, hooping)
   marked = seams.mark(schedule.order, sequins)
   handover.delay_sequins(edit schedule, sequins)
   spec jobs = schedule.jobs
