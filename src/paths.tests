@@ -1,23 +1,10 @@
 import codec
 import ./geometry { in_mm }
 import ./stitch_file
-
-// Compiles lines that are separated by semicolons.
-fn compiled(lines: Str) -> Design { compile(lines.replace(";", "\n"), 100) }
-
-// The holes, each after > if the needle jumps to it, and before * if it has a sequin.
-fn sketch(lines: Str) -> Text {
-  compiled("thread red; {lines}").holes
-    .map(hole => {
-      jump = if hole.is_joined { "" } else { ">" }
-      sequin = if hole.has_sequin { "*" } else { "" }
-      "{jump}{hole.at.x},{hole.at.y}{sequin}"
-    })
-    .join(" ")
-}
+import ./testing/designs { compile_lines, compiled, sketch }
 
 fn refusal(lines: Str) -> Text? {
-  _ = compiled(lines) catch mistake { return "{mistake.line_number else 0}: {mistake.reason}" }
+  _ = compile_lines(lines) catch mistake { return "{mistake.line_number else 0}: {mistake.reason}" }
   none
 }
 
@@ -35,7 +22,7 @@ test "a move is a jump, unless it goes nowhere" {
 
 test "a thread is listed once, however often it's used" {
   result =
-    compiled("thread sun #fc0; move 0 0; line 1 0; thread red; line 2 0; thread sun; line 3 0")
+    compile_lines("thread sun #fc0; move 0 0; line 1 0; thread red; line 2 0; thread sun; line 3 0")
   expect result.setup.threads
     == [Thread { name: "sun", rgb: [255, 204, 0] }, Thread { name: "red", rgb: [255, 0, 0] }]
   expect result.holes.map(hole => hole.thread) == [1, 1, 2, 2, 1, 1]
@@ -51,7 +38,7 @@ test "a thread is listed in just the color that it's given, or else refused" (
     each("{solid}{codec.hex([alpha])}", "rgba({rgb[0]},{rgb[1]},{rgb[2]},{F64(alpha) / 255.0})")
   lines = "{each("", "thread sun {solid}")}; thread sun {color}; sequin 0 0"
   if alpha == 255 {
-    expect compiled(lines).setup.threads == [Thread { name: "sun", rgb }]
+    expect compile_lines(lines).setup.threads == [Thread { name: "sun", rgb }]
   } else {
     expect refusal(lines)?.starts_with("2: {color} isn't opaque") == true
   }
@@ -60,7 +47,7 @@ test "a thread is listed in just the color that it's given, or else refused" (
 test "transparent can be a thread's name, but not its color" {
   expect refusal("thread {each("transparent", "sun transparent")}")
     == "1: transparent isn't opaque. Give a solid color, such as teal or #d4a017"
-  expect compiled("thread transparent #eeeeee; thread transparent; sequin 0 0").setup.threads
+  expect compile_lines("thread transparent #eeeeee; thread transparent; sequin 0 0").setup.threads
     == [Thread { name: "transparent", rgb: [238, 238, 238] }]
 }
 
@@ -135,7 +122,7 @@ test "a curve is sewn from end to end" {
 test "a circle is round and closed" {
   expect sketch("running 8; circle 1 0 5") == ">60,0 10,50 -40,0 10,-50 60,0"
   radius = each(1, 30, 3276)
-  for hole in compiled("thread red; circle 0 0 {radius}").holes {
+  for hole in compiled("circle 0 0 {radius}").holes {
     expect (hole.at.distance_to(geometry.origin) - F64(radius * 10)).abs() < 0.81
   }
 }
@@ -219,9 +206,7 @@ fn Figure.points(self) -> List<Text> {
 }
 
 fn sequin_places(lines: Str) -> List<Point> {
-  compiled("thread red; sequin 0 0; {lines}").holes
-    .filter(hole => hole.has_sequin)
-    .map(hole => hole.at)
+  compiled("sequin 0 0; {lines}").holes.filter(hole => hole.has_sequin).map(hole => hole.at)
 }
 
 test "a path that comes to the same places by another way adds no sequin" (
@@ -307,8 +292,7 @@ fn distance_to_lines(place: Vector, points: [Vector]) -> F64 {
 
 // Where the machine's needle goes down, including the steps of a long stitch.
 fn needle_places(lines: Str) -> List<Vector> {
-  stitch_file.of_design(compiled("thread red; {lines}")).sewing.holes
-    .map(hole => vector(hole.at.x, hole.at.y))
+  stitch_file.of_design(compiled("{lines}")).sewing.holes.map(hole => vector(hole.at.x, hole.at.y))
 }
 
 test "satin covers the outside of a square corner" {
@@ -412,7 +396,7 @@ test "satin covers the outside of every corner, and keeps to its path" (
 
 test "each hole of a satin ring is on its inner or its outer edge" {
   (radius, spacing) = (each(5, 26, 300), each("0.4", "4", "12.7"))
-  for index, hole in compiled("thread red; satin 6 {spacing}; circle 0 0 {radius}").holes {
+  for index, hole in compiled("satin 6 {spacing}; circle 0 0 {radius}").holes {
     edge = 10 * radius + if index % 2 == 0 { -30 } else { 30 }
     expect (hole.at.distance_to(geometry.origin) - F64(edge)).abs() < 0.81
   }
@@ -490,7 +474,7 @@ test "a lone move neither ends a shape nor uses up a cutout" {
 test "a shape is sewn before the thread, style or sequin that ends it" {
   expect sketch("fill 5 10; {strip(0, 9)}; sequin 1 1; {strip(0, 2)}; fill 5 1; {strip(0, 2)}")
     == ">0,0 90,0 >10,10* >0,0 20,0 >0,0 10,0 20,0"
-  expect compiled("thread red; fill 5 10; {strip(0, 9)}; thread teal; {strip(0, 9)}").holes
+  expect compiled("fill 5 10; {strip(0, 9)}; thread teal; {strip(0, 9)}").holes
       .map(hole => hole.thread)
     == [1, 1, 2, 2]
 }
@@ -548,7 +532,7 @@ test "a sequin fill's numbers have to be in range" {
 }
 
 fn filled_with_sequins(lines: Str) -> Set<(Int, Int)> {
-  Set.of(compiled("thread red; {lines}").holes.map(hole => (hole.at.x, hole.at.y)))
+  Set.of(compiled("{lines}").holes.map(hole => (hole.at.x, hole.at.y)))
 }
 
 // Many of these places are exactly the margin from a circle, or only just miss it.

@@ -1,11 +1,10 @@
 import ./design { ThreadNumber, basting }
-import ./paths
 import ./schedule { OverlapTooSmall }
+import ./testing/designs { compiled, fan }
+import ./testing/sewn { Place, center_of, sewn_by, sketch_of }
 
 const square = Hooping { hoop: Hoop { half_width: 500, half_height: 500 }, overlap: 200 }
 const clearance = 30
-
-fn compiled(lines: Str) -> Design { paths.compile("thread red; {lines}".replace(";", "\n"), 100) }
 
 // What's left on the cloth, in no particular order, once the marks are pulled out.
 data Cloth {
@@ -25,8 +24,6 @@ fn Cloth.sew(edit self, holes: [Hole], center: Point) {
     last = at
   }
 }
-
-fn center_of(file: StitchFile) -> Point { file.setup.placement?.center else panic("it's a part") }
 
 fn expect_same_cloth(source: Design, files: [StitchFile]) {
   var whole = Cloth {}, pieced = Cloth {}
@@ -213,10 +210,8 @@ test "a mark is a 4 mm cross" {
     == [(-420, -250), (-380, -250), (-400, -250), (-400, -270), (-400, -230)]
 }
 
-const fan: [u8] = embed "../examples/fan.paths"
-
 test "no mark is basted through one of the fan's sequins" {
-  source = paths.compile(fan.utf8() else panic("it's text"), 100)
+  source = fan()
   sequins = source.holes.filter(hole => hole.has_sequin)
   for file in into_files(source, Hooping { ..square, overlap: 150 }, clearance) {
     center = center_of(file)
@@ -250,8 +245,6 @@ test "a design can reach the corners of the format's range" {
 }
 
 // ## A slow model of where the crosses go. All of its places are on the whole design.
-
-type Place = (Int, Int)
 
 fn holes_of_cross(middle: Place) -> List<Place> {
   (x, y) = middle
@@ -380,7 +373,7 @@ test "each cross goes where the model puts it, or the model has no place for it 
 }
 
 test "the fan's crosses go where the model puts them" {
-  source = paths.compile(fan.utf8() else panic("it's text"), 100)
+  source = fan()
   expect_modeled_marks(source, Hooping { ..square, overlap: each(150, 151) }, each(30, 55, 200))
 }
 
@@ -509,7 +502,7 @@ test "a shift leaves the embroidery where it is, and the positions still line up
 }
 
 test "the fan's crosses move with a shifted grid, and still keep off its sequins" {
-  source = paths.compile(fan.utf8() else panic("it's text"), 100)
+  source = fan()
   shift = each(Point { x: 200, y: -100 }, Point { x: -4999, y: 333 })
   expect_modeled_marks(source, Hooping { ..square, overlap: 150, shift }, clearance)
 }
@@ -677,18 +670,13 @@ test "each sequin is dropped in the model's file, and in the design's order" (
   expect_lined_up(files)
 }
 
-// What each of two positions sews near their seam, which is at x = 0. A hole comes after > if the
-// needle jumps to it, and before * if it has a sequin.
+// A sketch of what each of two positions sews near their seam, which is at x = 0.
 fn at_seam(lines: Str) -> List<Text> {
   source = compiled("sequin -80 0; sequin 80 0; running 9; {lines}")
   into_files(source, square, clearance).map(
-    file => file.sewing.holes
-      .filter(hole => hole.thread != basting and place_of(hole, file).0.abs() < 800)
-      .map(hole => {
-        (x, y) = place_of(hole, file)
-        "{if hole.is_joined { "" } else { ">" }}{x},{y}{if hole.has_sequin { "*" } else { "" }}"
-      })
-      .join(" ")
+    file => sketch_of(
+      sewn_by(file).filter(hole => hole.thread != basting and hole.at.0.abs() < 800)
+    )
   )
 }
 

@@ -1,6 +1,4 @@
-import ./paths
-
-fn compiled(lines: Str) -> Design { paths.compile("thread red; {lines}".replace(";", "\n"), 100) }
+import ./testing/designs { compiled, fan }
 
 test "a mirror image has each stitch and sequin on the other side" {
   source = compiled("move 1 2; line 3 2; sequin -3276.7 5")
@@ -93,10 +91,8 @@ test "a new hole may be just 3 mm from a sequin, even one that's dropped later" 
   expect with_stitches_divided(source, 50).holes.size == count
 }
 
-const fan: [u8] = embed "../examples/fan.paths"
-
 test "dividing the enlarged fan's stitches adds no hole in its sequins" {
-  enlarged = scaled(paths.compile(fan.utf8() else panic("it's text"), 100), 150)
+  enlarged = scaled(fan(), 150)
   before = Set.of(enlarged.holes.map(hole => hole.at))
   added = with_stitches_divided(enlarged, 25).holes.filter(hole => not before.has(hole.at))
   expect not added.is_empty()
