@@ -16,7 +16,8 @@ test "a shape may have as many holes as the limit, and no more" {
   expect pattern.places(square, hole_limit: holes - 1) fails :too_many_holes
 }
 
-// A slow model of the ticket's rules. It tries every row and every place that's in this range.
+// A slow model of the rules for fills in README.md and NOTES.md. It tries every row and every place
+// that's in this range.
 const reach = 100
 
 type Coordinate = Int where -6 <= it <= 6

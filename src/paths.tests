@@ -1,55 +1,8 @@
 import codec
 import ./geometry { in_mm }
-import ./stitch_file
-import ./testing/designs { compile_lines, compiled, sketch }
+import ./testing/designs { Figure, StitchSize, compile_lines, compiled, refusal, sketch }
 
-fn refusal(lines: Str) -> Text? {
-  _ = compile_lines(lines) catch mistake { return "{mistake.line_number else 0}: {mistake.reason}" }
-  none
-}
-
-test "a line is sewn in even stitches, with a hole at each corner" {
-  expect sketch("move 0 0; line 5 0 5 -3") == ">0,0 25,0 50,0 50,-15 50,-30"
-  expect sketch("running 9; move 1 1; line 2 1 2 2; close // a triangle")
-    == ">10,10 20,10 20,20 10,10"
-  expect sketch("running 0.7; move 0 0; line 2.1 0") == ">0,0 7,0 14,0 21,0"
-}
-
-test "a move is a jump, unless it goes nowhere" {
-  expect sketch("move 0 0; line 1 0; move 1 0; line 1 0 2 0; move 9 9; move 3 0; line 4 0")
-    == ">0,0 10,0 20,0 >30,0 40,0"
-}
-
-test "a thread is listed once, however often it's used" {
-  result =
-    compile_lines("thread sun #fc0; move 0 0; line 1 0; thread red; line 2 0; thread sun; line 3 0")
-  expect result.setup.threads
-    == [Thread { name: "sun", rgb: [255, 204, 0] }, Thread { name: "red", rgb: [255, 0, 0] }]
-  expect result.holes.map(hole => hole.thread) == [1, 1, 2, 2, 1, 1]
-}
-
-test "a thread is listed in just the color that it's given, or else refused" (
-  rgb: [u8; 3],
-  drawn_alpha: u8,
-) {
-  alpha = each(drawn_alpha, 0, 254, 255)
-  solid = "#{codec.hex(rgb)}"
-  color =
-    each("{solid}{codec.hex([alpha])}", "rgba({rgb[0]},{rgb[1]},{rgb[2]},{F64(alpha) / 255.0})")
-  lines = "{each("", "thread sun {solid}")}; thread sun {color}; sequin 0 0"
-  if alpha == 255 {
-    expect compile_lines(lines).setup.threads == [Thread { name: "sun", rgb }]
-  } else {
-    expect refusal(lines)?.starts_with("2: {color} isn't opaque") == true
-  }
-}
-
-test "transparent can be a thread's name, but not its color" {
-  expect refusal("thread {each("transparent", "sun transparent")}")
-    == "1: transparent isn't opaque. Give a solid color, such as teal or #d4a017"
-  expect compile_lines("thread transparent #eeeeee; thread transparent; sequin 0 0").setup.threads
-    == [Thread { name: "transparent", rgb: [238, 238, 238] }]
-}
+// ## Reading commands
 
 test "a mistake is reported with its line" {
   expect refusal("thread red; move 1 1") == "0: there's nothing to sew"
@@ -100,6 +53,62 @@ test "a command with the wrong number of values is refused" {
   expect refusal("thread red; move 0 0; {line}") == "3: expected {usage}"
 }
 
+test "a fill's numbers have to be in range" {
+  (values, rule) = each(
+    ("0.19 3", "SPACING has to be from 0.2 to 10"),
+    ("10.01 3", "SPACING has to be from 0.2 to 10"),
+    ("1 0.99", "LENGTH has to be from 1 to 10"),
+    ("1 10.01", "LENGTH has to be from 1 to 10"),
+    ("1 3 -180.1", "ANGLE has to be from -180 to 180"),
+    ("1 3 9999", "ANGLE has to be from -180 to 180"),
+    ("1 3 steep", "steep isn't a number"),
+  )
+
+  expect refusal("thread red; fill {values}") == "2: {rule}"
+  expect refusal("fill 1 3 {each("nan", "inf")}")?.starts_with("1: ") == true
+  expect refusal("thread red; fill {each("0.2 1 -180", "10 10 180")}; circle 0 0 6") is none
+}
+
+test "a sequin fill's numbers have to be in range" {
+  expect refusal("sequin-fill {each("0.99", "12.71", "9999")} 2")
+    == "1: SPACING has to be from 1 to 12.7"
+  expect refusal("sequin-fill 6 {each("0.09", "20.01")}") == "1: MARGIN has to be from 0.1 to 20"
+  expect refusal("thread red; sequin-fill {each("1 0.1", "12.7 20")}; circle 0 0 21") is none
+}
+
+// ## Threads
+
+test "a thread is listed once, however often it's used" {
+  result =
+    compile_lines("thread sun #fc0; move 0 0; line 1 0; thread red; line 2 0; thread sun; line 3 0")
+  expect result.setup.threads
+    == [Thread { name: "sun", rgb: [255, 204, 0] }, Thread { name: "red", rgb: [255, 0, 0] }]
+  expect result.holes.map(hole => hole.thread) == [1, 1, 2, 2, 1, 1]
+}
+
+test "a thread is listed in just the color that it's given, or else refused" (
+  rgb: [u8; 3],
+  drawn_alpha: u8,
+) {
+  alpha = each(drawn_alpha, 0, 254, 255)
+  solid = "#{codec.hex(rgb)}"
+  color =
+    each("{solid}{codec.hex([alpha])}", "rgba({rgb[0]},{rgb[1]},{rgb[2]},{F64(alpha) / 255.0})")
+  lines = "{each("", "thread sun {solid}")}; thread sun {color}; sequin 0 0"
+  if alpha == 255 {
+    expect compile_lines(lines).setup.threads == [Thread { name: "sun", rgb }]
+  } else {
+    expect refusal(lines)?.starts_with("2: {color} isn't opaque") == true
+  }
+}
+
+test "transparent can be a thread's name, but not its color" {
+  expect refusal("thread {each("transparent", "sun transparent")}")
+    == "1: transparent isn't opaque. Give a solid color, such as teal or #d4a017"
+  expect compile_lines("thread transparent #eeeeee; thread transparent; sequin 0 0").setup.threads
+    == [Thread { name: "transparent", rgb: [238, 238, 238] }]
+}
+
 test "a thread's name can't hide a terminal's control codes" {
   expect refusal("thread a\u{1b}b red") == "1: a thread's name can't have control characters"
 }
@@ -112,6 +121,20 @@ test "the last thread that a file can list is accepted, and the next is refused"
     line_number: 2,
     reason: "a file can't list more than 65535 threads",
   }
+}
+
+// ## Running stitch
+
+test "a line is sewn in even stitches, with a hole at each of its points" {
+  expect sketch("move 0 0; line 5 0 5 -3") == ">0,0 25,0 50,0 50,-15 50,-30"
+  expect sketch("running 9; move 1 1; line 2 1 2 2; close // a triangle")
+    == ">10,10 20,10 20,20 10,10"
+  expect sketch("running 0.7; move 0 0; line 2.1 0") == ">0,0 7,0 14,0 21,0"
+}
+
+test "a move is a jump, unless it goes nowhere" {
+  expect sketch("move 0 0; line 1 0; move 1 0; line 1 0 2 0; move 9 9; move 3 0; line 4 0")
+    == ">0,0 10,0 20,0 >30,0 40,0"
 }
 
 test "a curve is sewn from end to end" {
@@ -132,49 +155,7 @@ test "a circle has to have a size, and be in range" {
   expect refusal("thread red; circle 3000 0 300; move 0 0") == "2: this path goes beyond 3276.7 mm"
 }
 
-test "satin zigzags across its path" {
-  expect sketch("satin 4 0.5; move 0 0; line 1.5 0") == ">0,20 5,-20 10,20 15,-20"
-  expect refusal("thread red; satin 4 1; move 0 3276; line 9 3276")
-    == "4: this path goes beyond 3276.7 mm"
-}
-
-test "satin that turns within its last stitch still ends beside its path" {
-  expect sketch("satin 4 6; move 0 0; line 7 0 9.4 0.7") == ">0,20 48,-20 88,26"
-}
-
-test "satin turns on the spot at a corner, and is evenly spaced on each side of it" {
-  expect sketch("satin 4 2; move 0 0; line 4 0 4 3") == ">0,20 20,-20 40,20 54,-14 20,0 60,15 20,30"
-}
-
-test "only a turn of more than 20 degrees is a corner" {
-  (degrees, count) = each((20.0, 12), (-20.0, 12), (20.001, 15), (-20.001, 15))
-  end = vector(55, 0).turned(degrees).plus(vector(55, 0)).times(0.1)
-  expect needle_places("satin 6 1; move 0 0; line 5.5 0 {end.x} {end.y}").size == count
-}
-
-test "satin with no corner is evenly spaced from end to end, however tightly it curves" {
-  (start, up) = (vector(0, 0), vector(0, 2))
-  path = each(
-    [outline.circle(start, 1.0, 1), outline.circle(start, 1.0, 1)],
-    [outline.line(vector(0, -9), start), outline.curve(start, vector(0, 1), vector(90, 0), up, 1)],
-    [outline.line(start, up), outline.line(up, up)],
-  )
-
-  whole = Section {
-    points: path.flat_map(section => section.points),
-    is_curved: true,
-    headings: none,
-  }
-
-  expect satin.places(path, 60.0, 4.0) == satin.places([whole], 60.0, 4.0)
-}
-
-test "satin goes round the corners where a line leaves a circle, and comes back to it" {
-  thread = needle_places("satin 6 0.4; circle 0.11 0 5.22; line 5.33 0 20 0 20 -9 5.33 0")
-  (start, up) = (Vector { x: 53.3, y: 0.0 }, vector(0, 1))
-  expect_covered([start.minus(up), start], [start, vector(200, 0)], thread, 60, 4)
-  expect_covered([vector(200, -90), start], [start, start.plus(up)], thread, 60, 4)
-}
+// ## Rows of sequins
 
 test "sequins are evenly spaced around corners, or dropped one at a time" {
   expect sketch("sequins 5; move 0 0; line 1 0 7 0 7 3") == ">0,0* 50,0* 70,30*"
@@ -193,14 +174,7 @@ test "rows that cross halfway between two holes share one sequin" {
     == ">0,0* 33,27* 66,55* 99,82* 132,109* >0,109* 33,82* 66,55 99,27* 132,0*"
 }
 
-type Near = Int where -400 <= it <= 400
-type Far = Int where -30_000 <= it <= 30_000
-type StitchSize = Int where 1 <= it <= 127
-
-// Four corners or control points, anywhere on the cloth.
-data Figure { center: (Far, Far), offsets: [(Near, Near); 4] }
-
-// Each of them as a paths file gives it.
+// Each of its points as a paths file gives it.
 fn Figure.points(self) -> List<Text> {
   @offsets.map(((x, y)) => "{in_mm(@center.0 + x)} {in_mm(@center.1 + y)}")
 }
@@ -225,182 +199,7 @@ fn path_through(command: Str, points: [Text]) -> Text {
   "move {points[0]}; {command} {points[1..].join(" ")}"
 }
 
-// Where a hole may go that's `distance` along these lines and `aside` to their left. A corner has
-// two such places, one for each of its lines.
-fn places_beside(corners: [Vector], distance: F64, aside: F64) -> List<Vector> {
-  var places = List<Vector>(), along = distance
-  for index in 1..corners.size {
-    line = corners[index].minus(corners[index - 1])
-    length = line.x.hypot(line.y)
-    if length > 0.0 and -1e-6 <= along <= length + 1e-6 {
-      (angle, reach) = (line.y.atan2(line.x) + aside.atan2(along), along.hypot(aside))
-      places.push(corners[index - 1].plus(Vector { x: angle.cos(), y: angle.sin() }.times(reach)))
-    }
-
-    along -= length
-  }
-
-  places
-}
-
-fn rounds_to(place: Vector, at: Point) -> Bool {
-  (place.x - F64(at.x)).abs() < 0.501 and (place.y - F64(at.y)).abs() < 0.501
-}
-
-test "each satin hole is half the width from its path, and square to it" (
-  figure: Figure,
-  width: StitchSize,
-  spacing: StitchSize,
-) {
-  corners = figure.offsets.map(((x, y)) => Vector {
-    x: F64(figure.center.0 + x),
-    y: F64(figure.center.1 + y),
-  })
-
-  lines = List.filled_by(3, index => corners[index + 1].minus(corners[index]))
-  length = lines.sum(line => line.x.hypot(line.y))
-
-  // These stand for the short lines of one curve, so there's no corner between them.
-  curve = Section { points: corners, is_curved: true, headings: none }
-  places = Stroke.satin(F64(width), F64(spacing)).places([curve])
-  expect places.is_empty() == (length == 0.0)
-  for index, place in places {
-    advance = length / F64(places.size - 1)
-    aside = F64(if index % 2 == 0 { width } else { -width }) / 2.0
-    at = place.rounded() else panic("a figure is in range")
-    expect advance <= F64(spacing) + 1e-6
-    expect places_beside(corners, advance * F64(index), aside).any(right => rounds_to(right, at))
-  }
-}
-
-fn vector(x: Int, y: Int) -> Vector { Vector { x: F64(x), y: F64(y) } }
-
-// How far a place is from the nearest of the lines through these points.
-fn distance_to_lines(place: Vector, points: [Vector]) -> F64 {
-  var least = F64.infinity()
-  for index, to in points {
-    from = points[max(index - 1, 0)]
-    (line, away) = (to.minus(from), place.minus(from))
-    square = line.x * line.x + line.y * line.y
-    share = if square == 0.0 { 0.0 } else { (away.x * line.x + away.y * line.y) / square }
-    rest = away.minus(line.times(share.clamp(0.0, 1.0)))
-    least = min(least, rest.x.hypot(rest.y))
-  }
-
-  least
-}
-
-// Where the machine's needle goes down, including the steps of a long stitch.
-fn needle_places(lines: Str) -> List<Vector> {
-  stitch_file.of_design(compiled("{lines}")).sewing.holes.map(hole => vector(hole.at.x, hole.at.y))
-}
-
-test "satin covers the outside of a square corner" {
-  thread = needle_places("satin 6 0.4; move 0 0; line 20 0 20 20")
-  for x in 0..=30 {
-    for y in 0..=30 {
-      expect x * x + y * y > 30 * 30 or distance_to_lines(vector(200 + x, -y), thread) <= 5.0
-    }
-  }
-}
-
-// Points are drawn from a small grid, so that many paths double back, close, or have parts of no
-// length.
-type Peg = Int where -4 <= it <= 4
-type Pegs = (Peg, Peg)
-type Part = line(Pegs) | curve(Pegs, Pegs, Pegs) | close
-type PegSpacing = Int where 1 <= it <= 60
-
-// The lines of a paths file, and the control points of each part that has any length.
-fn pegged_path(parts: [Part], gap: PegSpacing) -> (Text, List<List<Vector>>) {
-  var lines = "move 0 0", at: Pegs = (0, 0), controls = List<List<Vector>>()
-  for part in parts {
-    pegs: List<Pegs> = match part {
-      :line(to) => [to]
-      :curve(first, second, to) => [first, second, to]
-      :close => [(0, 0)]
-    }
-
-    numbers = pegs.map(((x, y)) => "{in_mm(gap * x)} {in_mm(gap * y)}").join(" ")
-    lines.add(match part {
-      :line(_) => "; line {numbers}"
-      :curve(_, _, _) => "; curve {numbers}"
-      :close => "; close"
-    })
-
-    if pegs.any(peg => peg != at) {
-      controls.push(([at] + pegs).map(((x, y)) => vector(gap * x, gap * y)))
-    }
-
-    at = pegs[pegs.size - 1]
-  }
-
-  (lines, controls)
-}
-
-// The direction in which a part leaves its first control point, in degrees.
-fn bearing(controls: [Vector]) -> F64 {
-  toward = controls.first_where(point => point != controls[0]) else panic("it has a length")
-  (toward.y - controls[0].y).atan2(toward.x - controls[0].x).to_degrees()
-}
-
-// The outside of a corner is all that's at least a right angle from both of its parts.
-fn expect_covered(before: [Vector], after: [Vector], thread: [Vector], width: Int, spacing: Int) {
-  (back, on) = (bearing(before.reversed()), bearing(after))
-  sweep = (on - back - 180.0).to_radians()
-  turn = sweep.sin().atan2(sweep.cos()).to_degrees()
-  if turn.abs() <= 20.0 { return }
-  for step in 0..=12 {
-    angle = back + 180.0 - 90.0 * turn / turn.abs() + turn * F64(step) / 12.0
-    for share in [0.0, 0.25, 0.4, 0.5] {
-      place = after[0].plus(vector(width, 0).times(share).turned(angle))
-      expect distance_to_lines(place, thread) <= F64(spacing + 1)
-    }
-  }
-}
-
-fn followed_closely(controls: List<Vector>) -> List<Vector> {
-  [from, first, second, to] = controls else return controls
-  List.filled_by(201, step => {
-    (t, u) = (F64(step) / 200.0, F64(200 - step) / 200.0)
-    from.times(u * u * u)
-      .plus(first.times(3.0 * u * u * t))
-      .plus(second.times(3.0 * u * t * t))
-      .plus(to.times(t * t * t))
-  })
-}
-
-type Fine = Int where 1 <= it <= 12
-
-test "satin covers the outside of every corner, and keeps to its path" (
-  parts: [Part; 4],
-  gap: PegSpacing,
-  width: StitchSize,
-  fine: Fine,
-  coarse: StitchSize?,
-) {
-  spacing = coarse else fine
-  (lines, controls) = pegged_path(parts, gap)
-  last = controls.last() else return
-  thread = needle_places("satin {in_mm(width)} {in_mm(spacing)}; {lines}")
-  for index in 1..controls.size {
-    expect_covered(controls[index - 1], controls[index], thread, width, spacing)
-  }
-
-  if last.last() == controls[0][0] { expect_covered(last, controls[0], thread, width, spacing) }
-  path = controls.flat_map(followed_closely)
-  for hole in thread {
-    expect distance_to_lines(hole, path) <= F64(width) / 2.0 + 1.0
-  }
-}
-
-test "each hole of a satin ring is on its inner or its outer edge" {
-  (radius, spacing) = (each(5, 26, 300), each("0.4", "4", "12.7"))
-  for index, hole in compiled("satin 6 {spacing}; circle 0 0 {radius}").holes {
-    edge = 10 * radius + if index % 2 == 0 { -30 } else { 30 }
-    expect (hole.at.distance_to(geometry.origin) - F64(edge)).abs() < 0.81
-  }
-}
+// ## Fills
 
 test "a fill is sewn back and forth, in rows whose holes are staggered" {
   expect sketch("fill 2 4; move 0 -2; line 6 -2 6 4 0 4{each("", "; close")}")
@@ -426,22 +225,6 @@ test "each path is a shape of its own, and a lone move is none" {
     == ">50,0 60,0 >0,0 10,0 >0,10 0,50"
 }
 
-test "a fill's numbers have to be in range" {
-  (values, rule) = each(
-    ("0.19 3", "SPACING has to be from 0.2 to 10"),
-    ("10.01 3", "SPACING has to be from 0.2 to 10"),
-    ("1 0.99", "LENGTH has to be from 1 to 10"),
-    ("1 10.01", "LENGTH has to be from 1 to 10"),
-    ("1 3 -180.1", "ANGLE has to be from -180 to 180"),
-    ("1 3 9999", "ANGLE has to be from -180 to 180"),
-    ("1 3 steep", "steep isn't a number"),
-  )
-
-  expect refusal("thread red; fill {values}") == "2: {rule}"
-  expect refusal("fill 1 3 {each("nan", "inf")}")?.starts_with("1: ") == true
-  expect refusal("thread red; fill {each("0.2 1 -180", "10 10 180")}; circle 0 0 6") is none
-}
-
 test "a shape that gets no hole is refused" {
   path = each("line 0.49 0 0.49 9 0 9", "line 9 0", "line 9 9", "close", "line 9 -1 0 -1")
   expect refusal("thread red; fill 2 4; circle 0 0 9; move 0 0; {path}; circle 0 0 9")
@@ -453,6 +236,8 @@ test "a shape is refused if it's too large, or has a hole out of range" {
     == "3: this shape needs more than 10,000,000 holes"
   expect refusal("thread red; fill 2 4; circle 3270 0 7") == "3: this path goes beyond 3276.7 mm"
 }
+
+// ## Cutouts
 
 // A box that only row 0 of a coarse fill crosses, as two lines of a paths file.
 fn strip(left: Int, right: Int) -> Text { "move {left} -1; line {right} -1 {right} 1 {left} 1" }
@@ -506,6 +291,13 @@ test "a shape that its cutouts cover is refused, by its own line" {
     == "3: there's nothing to fill in this shape"
 }
 
+test "a row that touches the bottom of a round cutout is broken there" {
+  radius = each(1, 2, 3, 4)
+  expect sketch("fill 5 10; {strip(0, 9)}; cutout; circle 4 {radius} {radius}") == ">0,0 40,0 90,0"
+}
+
+// ## Sequin fills
+
 test "sequins may be exactly MARGIN from a path, and a stitch only goes straight up" {
   expect sketch("sequin-fill 3.3 3.3; move 0 0; line 9.9 0 9.9 9.9 0 9.9")
     == ">33,33* 66,33* 66,66* 33,66*"
@@ -522,13 +314,6 @@ test "a cutout only breaks a run of sequins if it takes one away" {
 
 test "sequins keep their margin from a stroke that's inside the shape" {
   expect sketch("sequin-fill 4 1; {strip(-1, 9)}; line -1 -1 4.5 -1 4.5 1 -1 1") == ">0,0* >80,0*"
-}
-
-test "a sequin fill's numbers have to be in range" {
-  expect refusal("sequin-fill {each("0.99", "12.71", "9999")} 2")
-    == "1: SPACING has to be from 1 to 12.7"
-  expect refusal("sequin-fill 6 {each("0.09", "20.01")}") == "1: MARGIN has to be from 0.1 to 20"
-  expect refusal("thread red; sequin-fill {each("1 0.1", "12.7 20")}; circle 0 0 21") is none
 }
 
 fn filled_with_sequins(lines: Str) -> Set<(Int, Int)> {
@@ -553,9 +338,4 @@ test "sequins keep their margin from the true circle, and not from the lines tha
 test "a row of sequins reaches the start of a rounded corner" {
   expect sketch("sequin-fill 5 5; move 0 0; line 10 0; curve 15.5 0 20 4.5 20 10; line 0 10")
     == ">50,50* 100,50*"
-}
-
-test "a row that touches the bottom of a round cutout is broken there" {
-  radius = each(1, 2, 3, 4)
-  expect sketch("fill 5 10; {strip(0, 9)}; cutout; circle 4 {radius} {radius}") == ">0,0 40,0 90,0"
 }
