@@ -1,38 +1,29 @@
 import ./design { ThreadNumber, basting }
 import ./schedule { OverlapTooSmall }
 import ./testing/designs { compiled, fan }
-import ./testing/sewn { Place, center_of, sewn_by, sketch_of }
+import ./testing/sewn {
+  Deed, Place, Sewn, basted, center_of, crosses_in, deeds_of, embroidery, places_of, sequin_on,
+  sequins_of, sewn_by, sewn_whole, sketch_of, stitch_to,
+}
 
 const square = Hooping { hoop: Hoop { half_width: 500, half_height: 500 }, overlap: 200 }
 const clearance = 30
 
 // What's left on the cloth, in no particular order, once the marks are pulled out.
 data Cloth {
-  stitches: Map<(Point, Point, ThreadNumber), Int> = Map(),
-  sequins: Map<(Point, ThreadNumber), Int> = Map(),
-  holes: Set<(Point, ThreadNumber)> = Set(),  // Both sides of a seam may go down the same one.
+  deeds: Map<Deed, Int>,
+  holes: Set<(Place, ThreadNumber)>,  // Both sides of a seam may go down the same one.
 }
 
-fn Cloth.sew(edit self, holes: [Hole], center: Point) {
-  var last = center
-  for hole in holes {
-    if hole.thread == basting { continue }
-    at = Point { x: center.x + hole.at.x, y: center.y + hole.at.y }
-    if hole.is_joined and at != last { @stitches.increment((last, at, hole.thread)) }
-    if hole.has_sequin { @sequins.increment((at, hole.thread)) }
-    @holes.add((at, hole.thread))
-    last = at
-  }
+fn cloth_of(holes: [Sewn]) -> Cloth {
+  var deeds = Map<Deed, Int>()
+  for deed in deeds_of(holes) { deeds.increment(deed) }
+  Cloth { deeds, holes: Set.of(embroidery(holes).map(hole => (hole.at, hole.thread))) }
 }
 
 fn expect_same_cloth(source: Design, files: [StitchFile]) {
-  var whole = Cloth {}, pieced = Cloth {}
-  whole.sew(source.holes, geometry.origin)
-  for file in files {
-    pieced.sew(stitch_file.decode(file.encode()).sewing.holes, center_of(file))
-  }
-
-  expect pieced == whole
+  pieced = files.flat_map(file => sewn_by(stitch_file.decode(file.encode())))
+  expect cloth_of(pieced) == cloth_of(sewn_whole(source))
 }
 
 type Near = Int where -60 <= it <= 60
@@ -74,8 +65,8 @@ fn Sizes.hooping(self, overlap: Length) -> Hooping {
   Hooping { hoop: Hoop { half_width: overlap + @width, half_height: overlap + @height }, overlap }
 }
 
-// If the overlap is refused, this takes the one that's advised.
-fn workable_hooping(source: Design, sizes: Sizes) -> Hooping {
+// If the overlap is refused, this checks the one that's advised, and takes it.
+fn hooping_or_check_advice(source: Design, sizes: Sizes) -> Hooping {
   _ = into_files(source, sizes.hooping(sizes.overlap), 0) catch OverlapTooSmall(_) {
     enough = longest_stitch_span(source.holes)
     expect sizes.overlap < enough <= 127
@@ -85,14 +76,19 @@ fn workable_hooping(source: Design, sizes: Sizes) -> Hooping {
   sizes.hooping(sizes.overlap)
 }
 
-// If a mark has no clear place, or a sequin is out of reach, this does without a clearance.
-fn split_if_clear(source: Design, hooping: Hooping, wanted: Clearance) -> List<StitchFile> {
-  (split_unless_stranded(source, hooping, wanted) catch NoClearPlace(_) { none })
+// If a mark has no clear place, or a sequin is out of reach, this tries again with no clearance.
+// It first checks such a sequin against the model.
+fn split_or_check_and_retry(
+  source: Design,
+  hooping: Hooping,
+  wanted: Clearance,
+) -> List<StitchFile> {
+  (split_or_check_stranded(source, hooping, wanted) catch NoClearPlace(_) { none })
     else into_files(source, hooping, 0)
 }
 
-fn split_to_fit(source: Design, sizes: Sizes) -> List<StitchFile> {
-  split_if_clear(source, workable_hooping(source, sizes), sizes.clearance)
+fn split_checking_refusals(source: Design, sizes: Sizes) -> List<StitchFile> {
+  split_or_check_and_retry(source, hooping_or_check_advice(source, sizes), sizes.clearance)
 }
 
 test "the files sew each stitch and sequin once, in its color" (
@@ -100,27 +96,18 @@ test "the files sew each stitch and sequin once, in its color" (
   sizes: Sizes,
 ) {
   source = drawn(strokes)
-  expect_same_cloth(source, split_to_fit(source, sizes))
+  expect_same_cloth(source, split_checking_refusals(source, sizes))
 }
 
-// The stitches of these holes in the order that they're sewn, leaving out marks.
-fn stitches_in_order(holes: [Hole], center: Point) -> List<(Int, Int, Int, Int)> {
-  var stitches = List<(Int, Int, Int, Int)>()
-  for index in 1..holes.size {
-    (from, to) = (holes[index - 1].at, holes[index].at)
-    if holes[index].is_joined and holes[index].thread != basting and from != to {
-      stitches.push((center.x + from.x, center.y + from.y, center.x + to.x, center.y + to.y))
-    }
-  }
-
-  stitches
+fn stitches_of(holes: [Sewn]) -> List<Deed> {
+  deeds_of(holes).filter(deed => deed is :stitch(_, _, _))
 }
 
 test "each position keeps the design's order" (strokes: List<Stroke>, sizes: Sizes) {
   source = drawn(strokes)
-  whole = stitches_in_order(source.holes, geometry.origin)
-  for file in split_to_fit(source, sizes) {
-    own = stitches_in_order(file.sewing.holes, center_of(file))
+  whole = stitches_of(sewn_whole(source))
+  for file in split_checking_refusals(source, sizes) {
+    own = stitches_of(sewn_by(file))
     expect whole.filter(stitch => own.has(stitch)) == own
   }
 }
@@ -149,29 +136,21 @@ test "a small overlap is refused only if a stitch reaches across it" {
   expect into_files(across, Hooping { ..square, overlap: 120 }, clearance).size == 2
 }
 
-// The middle of each cross, on the whole design.
-fn crosses_in(holes: [Hole], center: Point) -> List<(Int, Int)> {
-  holes
-    .filter(hole => hole.thread == basting)
-    .chunks(holes_in_a_cross)
-    .map(cross => (center.x + cross[0].at.x, center.y + cross[0].at.y))
-}
-
 fn expect_lined_up(files: [StitchFile]) {
-  var sewn = Map<(Int, Int), Int>()
+  var sewn = Map<Place, Int>()
   for turn, file in files {
     if turn > 0 {
-      first = crosses_in(file.sewing.holes[..12], center_of(file))
+      first = crosses_in(sewn_by(file)[..12])
       expect first.size == 2 and first[0] != first[1] and first.all(mark => sewn.has(mark))
     }
 
     // No stitch leads to a cross, though the needle may be there already.
-    basted = file.sewing.holes.filter(hole => hole.thread == basting)
-    for start in holes_in_a_cross..basted.size by holes_in_a_cross {
-      expect not basted[start].is_joined or basted[start].at == basted[start - 1].at
+    crosses = basted(sewn_by(file))
+    for start in holes_in_a_cross..crosses.size by holes_in_a_cross {
+      expect not crosses[start].is_joined or crosses[start].at == crosses[start - 1].at
     }
 
-    for mark in Set.of(crosses_in(file.sewing.holes, center_of(file))) { sewn.increment(mark) }
+    for mark in Set.of(crosses_in(sewn_by(file))) { sewn.increment(mark) }
   }
 
   expect sewn.all((_, sharing) => sharing >= 2)
@@ -181,13 +160,13 @@ test "each later position starts on two marks that are there, and every mark is 
   strokes: List<Stroke>,
   sizes: Sizes,
 ) {
-  expect_lined_up(split_to_fit(drawn(strokes), sizes))
+  expect_lined_up(split_checking_refusals(drawn(strokes), sizes))
 }
 
 test "odd, even, least and greatest overlaps all keep the stitches and line up" {
   source = compiled("running 4; circle 0 0 30; thread blue; sequins 4; circle 5 0 9; sequin 70 -70")
   sizes = Sizes { overlap: each(40, 41, 127, 150), width: each(0, 1, 83), height: each(0, 1, 83) }
-  files = split_if_clear(source, sizes.hooping(sizes.overlap), each(0, clearance))
+  files = split_or_check_and_retry(source, sizes.hooping(sizes.overlap), each(0, clearance))
   expect_same_cloth(source, files)
   expect_lined_up(files)
 }
@@ -196,10 +175,7 @@ test "positions line up even if one cross ends in the middle of the next" {
   hooping = Hooping { hoop: Hoop { half_width: 40, half_height: 79 }, overlap: 40 }
   files = into_files(compiled("sequin 0 0; sequin 9 16"), hooping, clearance)
   expect files.any(
-    file => file.sewing.holes
-      .filter(hole => hole.thread == basting)
-      .chunks(holes_in_a_cross)
-      .any(cross => cross[0].is_joined)
+    file => basted(sewn_by(file)).chunks(holes_in_a_cross).any(cross => cross[0].is_joined)
   )
   expect_lined_up(files)
 }
@@ -212,12 +188,10 @@ test "a mark is a 4 mm cross" {
 
 test "no mark is basted through one of the fan's sequins" {
   source = fan()
-  sequins = source.holes.filter(hole => hole.has_sequin)
+  sequins = sequins_of(sewn_whole(source))
   for file in into_files(source, Hooping { ..square, overlap: 150 }, clearance) {
-    center = center_of(file)
-    for hole in file.sewing.holes.filter(hole => hole.thread == basting) {
-      at = Point { x: center.x + hole.at.x, y: center.y + hole.at.y }
-      for sequin in sequins { expect at.distance_to(sequin.at) >= 30.0 }
+    for hole in basted(sewn_by(file)) {
+      for sequin in sequins { expect squared_distance(hole.at, sequin) >= 30 * 30 }
     }
   }
 }
@@ -225,8 +199,7 @@ test "no mark is basted through one of the fan's sequins" {
 test "an empty position between two motifs sews only marks" {
   files = into_files(compiled("sequin 0 0; sequin 260 0"), square, clearance)
   expect files.map(file => file.count(:sequin)) == [1, 0, 1]
-  expect crosses_in(files[1].sewing.holes, center_of(files[1]))
-    == [(900, -250), (900, 250), (1700, -250), (1700, 250)]
+  expect crosses_in(sewn_by(files[1])) == [(900, -250), (900, 250), (1700, -250), (1700, 250)]
 }
 
 test "far motifs that are near each other share one bridge" {
@@ -317,10 +290,9 @@ fn Mark.best_place(self, hoop: Hoop, sequins: [Place], wanted: Int) -> Place? {
 
 fn expect_modeled_marks(source: Design, hooping: Hooping, wanted: Clearance) {
   plain = into_files(source, hooping, 0)
-  sequins: List<Place> =
-    source.holes.filter(hole => hole.has_sequin).map(hole => (Int(hole.at.x), Int(hole.at.y)))
+  sequins = sequins_of(sewn_whole(source))
   usual = usual_marks(plain.map(center_of), hooping)
-  split = split_unless_stranded(source, hooping, wanted) catch NoClearPlace(stuck) {
+  split = split_or_check_stranded(source, hooping, wanted) catch NoClearPlace(stuck) {
     place = (stuck.position.x + stuck.usual.x, stuck.position.y + stuck.usual.y)
     expect usual.any(
       own => own.any(
@@ -339,13 +311,8 @@ fn expect_modeled_marks(source: Design, hooping: Hooping, wanted: Clearance) {
 
   expect_modeled_sequins(source, hooping, wanted, files)
   for turn, file in files {
-    expect crosses_in(plain[turn].sewing.holes, center_of(file))
-      == usual[turn].map(mark => mark.usual)
-    center = center_of(file)
-    basted = file.sewing.holes
-      .filter(hole => hole.thread == basting)
-      .map(hole => (center.x + hole.at.x, center.y + hole.at.y))
-    expect basted == usual[turn].flat_map(
+    expect crosses_in(sewn_by(plain[turn])) == usual[turn].map(mark => mark.usual)
+    expect places_of(basted(sewn_by(file))) == usual[turn].flat_map(
       mark => holes_of_cross(
         mark.best_place(hooping.hoop, sequins, wanted) else panic("it should have been refused")
       )
@@ -382,7 +349,7 @@ test "a cross avoids a sequin that a later position drops, and that neither of i
   source = compiled("sequin -10 0; sequin 40 0; sequin 15 30.1; sequin 15 50")
   hooping = Hooping { hoop: Hoop { half_width: 150, half_height: 150 }, overlap: 100 }
   files = into_files(source, hooping, 60)
-  expect crosses_in(files[0].sewing.holes, center_of(files[0])).has((128, 225))
+  expect crosses_in(sewn_by(files[0])).has((128, 225))
   expect_modeled_marks(source, hooping, 60)
 }
 
@@ -437,9 +404,8 @@ fn expect_modeled_positions(source: Design, hooping: Hooping) {
   for file in files {
     center = center_of(file)
     expect columns.has(center.x) and rows.has(center.y)
-    for hole in file.sewing.holes.filter(hole => hole.has_sequin) {
-      expect nearest_center(columns, center.x + hole.at.x) == center.x
-      expect nearest_center(rows, center.y + hole.at.y) == center.y
+    for (x, y) in sequins_of(sewn_by(file)) {
+      expect nearest_center(columns, x) == center.x and nearest_center(rows, y) == center.y
     }
   }
 }
@@ -491,10 +457,10 @@ test "a shift leaves the embroidery where it is, and the positions still line up
 ) {
   source = drawn(strokes)
   hooping = shift.of_grid(sizes.hooping(sizes.overlap))
-  files = split_if_clear(source, hooping, sizes.clearance) catch OverlapTooSmall(_) {
+  files = split_or_check_and_retry(source, hooping, sizes.clearance) catch OverlapTooSmall(_) {
     enough = longest_stitch_span(source.holes)
     expect sizes.overlap < enough
-    split_if_clear(source, shift.of_grid(sizes.hooping(enough)), sizes.clearance)
+    split_or_check_and_retry(source, shift.of_grid(sizes.hooping(enough)), sizes.clearance)
   }
 
   expect_same_cloth(source, files)
@@ -509,27 +475,20 @@ test "the fan's crosses move with a shifted grid, and still keep off its sequins
 
 // ## Sequins near a seam
 
-fn place_of(hole: Hole, file: StitchFile) -> Place {
-  center = center_of(file)
-  (center.x + hole.at.x, center.y + hole.at.y)
-}
-
 fn is_too_near(hole: Place, sequin: Place, centers: Set<Place>, wanted: Clearance) -> Bool {
   squared_distance(hole, sequin) < wanted * wanted and (hole == sequin or not centers.has(hole))
 }
 
 // The sequins that a later file sews too near.
 fn cracked_sequins(files: [StitchFile], wanted: Clearance) -> List<Place> {
-  drops = files.map(
-    file => file.sewing.holes.filter(hole => hole.has_sequin).map(hole => place_of(hole, file))
-  )
+  drops = files.map(file => sequins_of(sewn_by(file)))
   centers = Set.of(drops.flat_map(places => places))
   var cracked = List<Place>(), later = List<Place>()
   for turn, file in reverse files {
     cracked.append(
       drops[turn].filter(sequin => later.any(at => is_too_near(at, sequin, centers, wanted)))
     )
-    later.append(file.sewing.holes.map(hole => place_of(hole, file)))
+    later.append(places_of(sewn_by(file)))
   }
 
   cracked
@@ -559,35 +518,32 @@ test "no file sews near a sequin that an earlier one has dropped" (
 // The turns in which a hole's stitch is sewn, and its sequin is dropped.
 data Turns { stitch: Size, sequin: Size }
 
-fn place_in_design(hole: Hole) -> Place { (Int(hole.at.x), Int(hole.at.y)) }
-
-fn sequin_centers(source: Design) -> Set<Place> {
-  Set.of(source.holes.filter(hole => hole.has_sequin).map(place_in_design))
-}
-
-fn places_sewn(file: StitchFile) -> List<Place> {
-  file.sewing.holes.filter(hole => hole.thread != basting).map(hole => place_of(hole, file))
-}
+fn sequin_centers(source: Design) -> Set<Place> { Set.of(sequins_of(sewn_whole(source))) }
+fn places_sewn(file: StitchFile) -> List<Place> { places_of(embroidery(sewn_by(file))) }
 
 // A slow model, which starts from the files that have no clearance, and so move no sequin.
 fn modeled_turns(source: Design, hooping: Hooping, wanted: Clearance) -> List<Turns> {
   plain = into_files(source, hooping, 0)
+  whole = sewn_whole(source)
   (centers, sewn) = (sequin_centers(source), plain.map(places_sewn))
   layout = grid.covering(bounds_of(source.holes), hooping)
   List.filled_by(source.holes.size, index => {
-    hole = source.holes[index]
+    hole = whole[index]
     center = layout.center(nearest_cell(source.holes, index, layout))
     own = plain.find_where(file => center_of(file) == center) else panic("it has a file")
     if not hole.has_sequin { return Turns { stitch: own, sequin: own } }
-    last = sewn.find_last_where(
-      places => places.any(at => is_too_near(at, place_in_design(hole), centers, wanted))
-    )
+    last =
+      sewn.find_last_where(places => places.any(at => is_too_near(at, hole.at, centers, wanted)))
     Turns { stitch: own, sequin: max(own, last else own) }
   })
 }
 
 // Returns none if a sequin is out of reach, and checks that it's the first that the model finds.
-fn split_unless_stranded(source: Design, hooping: Hooping, wanted: Clearance) -> List<StitchFile>? {
+fn split_or_check_stranded(
+  source: Design,
+  hooping: Hooping,
+  wanted: Clearance,
+) -> List<StitchFile>? {
   into_files(source, hooping, wanted) catch SequinOutOfReach(stranded) {
     centers = into_files(source, hooping, 0).map(center_of)
     var unreached = List<Point>()
@@ -601,20 +557,6 @@ fn split_unless_stranded(source: Design, hooping: Hooping, wanted: Clearance) ->
   }
 }
 
-type Deed = stitch(Place, Place, ThreadNumber) | sequin(Place, ThreadNumber)
-
-fn deeds_of(file: StitchFile) -> List<Deed> {
-  var deeds = List<Deed>(), last: Place = (0, 0)
-  for hole in file.sewing.holes.filter(hole => hole.thread != basting) {
-    at = place_of(hole, file)
-    if hole.is_joined and at != last { deeds.push(:stitch(last, at, hole.thread)) }
-    if hole.has_sequin { deeds.push(:sequin(at, hole.thread)) }
-    last = at
-  }
-
-  deeds
-}
-
 fn expect_modeled_sequins(
   source: Design,
   hooping: Hooping,
@@ -624,18 +566,16 @@ fn expect_modeled_sequins(
   plain = into_files(source, hooping, 0)
   expect files.map(center_of) == plain.map(center_of)
 
-  var deeds = List.filled(files.size, List<Deed>()), last: Place = (0, 0)
+  whole = sewn_whole(source)
+  var deeds = List.filled(files.size, List<Deed>())
   for index, turns in modeled_turns(source, hooping, wanted) {
-    hole = source.holes[index]
-    at = place_in_design(hole)
-    if hole.is_joined and at != last { deeds[turns.stitch].push(:stitch(last, at, hole.thread)) }
-    if hole.has_sequin { deeds[turns.sequin].push(:sequin(at, hole.thread)) }
-    last = at
+    if stitch_to(whole, index) is some(deed) { deeds[turns.stitch].push(deed) }
+    if sequin_on(whole[index]) is some(deed) { deeds[turns.sequin].push(deed) }
   }
 
   centers = sequin_centers(source)
   for turn, file in files {
-    expect deeds_of(file) == deeds[turn]
+    expect deeds_of(sewn_by(file)) == deeds[turn]
     expect places_sewn(file).filter(at => not centers.has(at))
       == places_sewn(plain[turn]).filter(at => not centers.has(at))
   }
@@ -662,8 +602,8 @@ test "each sequin is dropped in the model's file, and in the design's order" (
   })
 
   source = stitch_file.of_design(Design { ..start, holes: start.holes + holes }).to_design()
-  hooping = workable_hooping(source, Sizes { overlap, width: 0, height: 0 })
-  split = split_unless_stranded(source, hooping, 10 * wanted_mm) catch NoClearPlace(_) { none }
+  hooping = hooping_or_check_advice(source, Sizes { overlap, width: 0, height: 0 })
+  split = split_or_check_stranded(source, hooping, 10 * wanted_mm) catch NoClearPlace(_) { none }
   files = split else return
   expect_modeled_sequins(source, hooping, 10 * wanted_mm, files)
   expect cracked_sequins(files, 10 * wanted_mm) == []

@@ -1,6 +1,7 @@
 // Reads what a design or a file leaves on the cloth.
-import ../design { Design, Hole, ThreadNumber }
+import ../design { Design, Hole, ThreadNumber, basting }
 import ../geometry { Point, origin }
+import ../marks { holes_in_a_cross }
 import ../stitch_file { StitchFile }
 
 // A place on the whole design. It isn't a Point, since a mark can lie beyond the format's range.
@@ -23,6 +24,44 @@ fn placed(holes: [Hole], center: Point) -> List<Sewn> {
     is_joined: hole.is_joined,
     has_sequin: hole.has_sequin,
   })
+}
+
+// What's left once the marks are pulled out.
+pub fn embroidery(holes: [Sewn]) -> List<Sewn> { holes.filter(hole => hole.thread != basting) }
+pub fn basted(holes: [Sewn]) -> List<Sewn> { holes.filter(hole => hole.thread == basting) }
+
+pub fn places_of(holes: [Sewn]) -> List<Place> { holes.map(hole => hole.at) }
+
+pub fn sequins_of(holes: [Sewn]) -> List<Place> { places_of(holes.filter(hole => hole.has_sequin)) }
+
+// The middle of each cross.
+pub fn crosses_in(holes: [Sewn]) -> List<Place> {
+  basted(holes).chunks(holes_in_a_cross).map(cross => cross[0].at)
+}
+
+pub type Deed = stitch(Place, Place, ThreadNumber) | sequin(Place, ThreadNumber)
+
+// The embroidery's stitches and sequins, in the order that they're sewn.
+pub fn deeds_of(holes: [Sewn]) -> List<Deed> {
+  kept = embroidery(holes)
+  var deeds = List<Deed>()
+  for index, hole in kept {
+    if stitch_to(kept, index) is some(deed) { deeds.push(deed) }
+    if sequin_on(hole) is some(deed) { deeds.push(deed) }
+  }
+
+  deeds
+}
+
+// A stitch of no length doesn't count.
+pub fn stitch_to(holes: [Sewn], index: Size) -> Deed? {
+  hole = holes[index]
+  if not hole.is_joined or holes[index - 1].at == hole.at { return none }
+  :stitch(holes[index - 1].at, hole.at, hole.thread)
+}
+
+pub fn sequin_on(hole: Sewn) -> Deed? {
+  if hole.has_sequin { :sequin(hole.at, hole.thread) } else { none }
 }
 
 // Each hole comes after > if the needle jumps to it, and before * if it has a sequin.
