@@ -1,30 +1,18 @@
-import ./design { ThreadNumber, basting }
 import ./schedule { OverlapTooSmall }
 import ./testing/designs { compiled, fan }
 import ./testing/sewn {
-  Deed, Place, Sewn, basted, center_of, crosses_in, deeds_of, embroidery, places_of, sequin_on,
-  sequins_of, sewn_by, sewn_whole, sketch_of, stitch_to,
+  Deed, Sewn, basted, center_of, crosses_in, deeds_of, embroidery, sequins_of, sewn_by, sewn_whole,
+  sketch_of, squared_distance,
+}
+import ./testing/split_checks { cracked_sequins, expect_lined_up, expect_same_cloth }
+import ./testing/split_models {
+  expect_modeled_marks, expect_modeled_positions, expect_modeled_sequins, split_or_check_stranded,
 }
 
 const square = Hooping { hoop: Hoop { half_width: 500, half_height: 500 }, overlap: 200 }
 const clearance = 30
 
-// What's left on the cloth, in no particular order, once the marks are pulled out.
-data Cloth {
-  deeds: Map<Deed, Int>,
-  holes: Set<(Place, ThreadNumber)>,  // Both sides of a seam may go down the same one.
-}
-
-fn cloth_of(holes: [Sewn]) -> Cloth {
-  var deeds = Map<Deed, Int>()
-  for deed in deeds_of(holes) { deeds.increment(deed) }
-  Cloth { deeds, holes: Set.of(embroidery(holes).map(hole => (hole.at, hole.thread))) }
-}
-
-fn expect_same_cloth(source: Design, files: [StitchFile]) {
-  pieced = files.flat_map(file => sewn_by(stitch_file.decode(file.encode())))
-  expect cloth_of(pieced) == cloth_of(sewn_whole(source))
-}
+// ## Generated designs and hoops
 
 type Near = Int where -60 <= it <= 60
 
@@ -57,12 +45,23 @@ fn drawn(strokes: [Stroke]) -> Design {
 
 // From the least that's allowed to well over the longest stitch, which is 127.
 type Overlap = Int where 40 <= it <= 300
+type SmallOverlap = Int where 40 <= it <= 90
 
 // The hoop is this much larger than the overlap needs.
 data Sizes { overlap: Overlap, width: Spare, height: Spare, clearance: Clearance = 30 }
 
 fn Sizes.hooping(self, overlap: Length) -> Hooping {
   Hooping { hoop: Hoop { half_width: overlap + @width, half_height: overlap + @height }, overlap }
+}
+
+type Nudge = Int where -5000 <= it <= 5000
+
+// Most of the range takes the whole grid off a small design, so some shifts are scaled down.
+data Shift { x: Nudge, y: Nudge, is_slight: Bool }
+
+fn Shift.of_grid(self, hooping: Hooping) -> Hooping {
+  divisor = if @is_slight { 25 } else { 1 }
+  Hooping { ..hooping, shift: Point { x: @x / divisor, y: @y / divisor } }
 }
 
 // If the overlap is refused, this checks the one that's advised, and takes it.
@@ -90,6 +89,8 @@ fn split_or_check_and_retry(
 fn split_checking_refusals(source: Design, sizes: Sizes) -> List<StitchFile> {
   split_or_check_and_retry(source, hooping_or_check_advice(source, sizes), sizes.clearance)
 }
+
+// ## The embroidery
 
 test "the files sew each stitch and sequin once, in its color" (
   strokes: List<Stroke>,
@@ -119,81 +120,13 @@ test "a sequin where four positions meet is dropped once" {
   expect_same_cloth(source, files)
 }
 
+// ## Where the positions go
+
 test "a design that fits is centered in one hoop" {
   [file] = into_files(compiled("move 200 200; line 300 300"), square, clearance)
     else panic("expected one file")
   expect center_of(file) == Point { x: 2500, y: 2500 }
   expect file.sewing.holes[0].at == Point { x: -500, y: -500 }
-}
-
-test "a small overlap is refused only if a stitch reaches across it" {
-  narrow = Hooping { ..square, overlap: 40 }
-  ends = "sequin 0 0; sequin 180 0; running 12"
-  expect into_files(compiled("{ends}; move 14 0; line 26 0"), narrow, clearance).size == 2
-  across = compiled("{ends}; move 84 0; line 96 0")
-  expect into_files(across, narrow, clearance) fails OverlapTooSmall {}
-  expect longest_stitch_span(across.holes) == 120
-  expect into_files(across, Hooping { ..square, overlap: 120 }, clearance).size == 2
-}
-
-fn expect_lined_up(files: [StitchFile]) {
-  var sewn = Map<Place, Int>()
-  for turn, file in files {
-    if turn > 0 {
-      first = crosses_in(sewn_by(file)[..12])
-      expect first.size == 2 and first[0] != first[1] and first.all(mark => sewn.has(mark))
-    }
-
-    // No stitch leads to a cross, though the needle may be there already.
-    crosses = basted(sewn_by(file))
-    for start in holes_in_a_cross..crosses.size by holes_in_a_cross {
-      expect not crosses[start].is_joined or crosses[start].at == crosses[start - 1].at
-    }
-
-    for mark in Set.of(crosses_in(sewn_by(file))) { sewn.increment(mark) }
-  }
-
-  expect sewn.all((_, sharing) => sharing >= 2)
-}
-
-test "each later position starts on two marks that are there, and every mark is used" (
-  strokes: List<Stroke>,
-  sizes: Sizes,
-) {
-  expect_lined_up(split_checking_refusals(drawn(strokes), sizes))
-}
-
-test "odd, even, least and greatest overlaps all keep the stitches and line up" {
-  source = compiled("running 4; circle 0 0 30; thread blue; sequins 4; circle 5 0 9; sequin 70 -70")
-  sizes = Sizes { overlap: each(40, 41, 127, 150), width: each(0, 1, 83), height: each(0, 1, 83) }
-  files = split_or_check_and_retry(source, sizes.hooping(sizes.overlap), each(0, clearance))
-  expect_same_cloth(source, files)
-  expect_lined_up(files)
-}
-
-test "positions line up even if one cross ends in the middle of the next" {
-  hooping = Hooping { hoop: Hoop { half_width: 40, half_height: 79 }, overlap: 40 }
-  files = into_files(compiled("sequin 0 0; sequin 9 16"), hooping, clearance)
-  expect files.any(
-    file => basted(sewn_by(file)).chunks(holes_in_a_cross).any(cross => cross[0].is_joined)
-  )
-  expect_lined_up(files)
-}
-
-test "a mark is a 4 mm cross" {
-  files = into_files(compiled("sequin 0 0; sequin 180 0"), square, clearance)
-  expect files[1].sewing.holes[1..6].map(hole => (Int(hole.at.x), Int(hole.at.y)))
-    == [(-420, -250), (-380, -250), (-400, -250), (-400, -270), (-400, -230)]
-}
-
-test "no mark is basted through one of the fan's sequins" {
-  source = fan()
-  sequins = sequins_of(sewn_whole(source))
-  for file in into_files(source, Hooping { ..square, overlap: 150 }, clearance) {
-    for hole in basted(sewn_by(file)) {
-      for sequin in sequins { expect squared_distance(hole.at, sequin) >= 30 * 30 }
-    }
-  }
 }
 
 test "an empty position between two motifs sews only marks" {
@@ -215,209 +148,6 @@ test "a design can reach the corners of the format's range" {
   half = each(5000, 32_766, 32_767)
   hooping = Hooping { hoop: Hoop { half_width: half, half_height: half }, overlap: each(40, half) }
   expect_same_cloth(source, into_files(source, hooping, clearance))
-}
-
-// ## A slow model of where the crosses go. All of its places are on the whole design.
-
-fn holes_of_cross(middle: Place) -> List<Place> {
-  (x, y) = middle
-  [(x, y), (x - 20, y), (x + 20, y), (x, y), (x, y - 20), (x, y + 20)]
-}
-
-fn squared_distance(from: Place, to: Place) -> Int {
-  (to.0 - from.0).pow(2) + (to.1 - from.1).pow(2)
-}
-
-// One of the crosses between the hoops at `here` and `there`.
-data Mark { usual: Place, here: Point, there: Point }
-
-// Each file's marks in sewing order, for positions at these centers.
-fn usual_marks(centers: [Point], hooping: Hooping) -> List<List<Mark>> {
-  (width, height) = (hooping.hoop.half_width, hooping.hoop.half_height)
-  (across, up) = (2 * width - hooping.overlap, 2 * height - hooping.overlap)
-  List.filled_by(centers.size, turn => {
-    here = centers[turn]
-    var own = List<Mark>()
-    for (dx, dy) in [(across, 0), (-across, 0), (0, up), (0, -up)] {
-      other = centers.find_where(at => at.x == here.x + dx and at.y == here.y + dy) else continue
-      (x, y) = (here.x + (dx + 1).floor_div(2), here.y + (dy + 1).floor_div(2))
-      pair = [-1, 1].map(sign => Mark {
-        usual: if dy == 0 { (x, y + sign * (height / 2)) } else { (x + sign * (width / 2), y) },
-        here,
-        there: centers[other],
-      })
-
-      own = if other < turn { pair + own } else { own + pair }
-    }
-
-    own
-  })
-}
-
-fn Mark.allows(self, middle: Place, hoop: Hoop) -> Bool {
-  (usual, moved) = if @here.y == @there.y {
-    (@usual.1 - @here.y, middle.1 - @here.y)
-  } else {
-    (@usual.0 - @here.x, middle.0 - @here.x)
-  }
-
-  moved.sign() == usual.sign()
-    and moved.abs() >= usual.abs()
-    and holes_of_cross(middle).all(
-      ((x, y)) => hoop.holds(x - @here.x, y - @here.y) and hoop.holds(x - @there.x, y - @there.y)
-    )
-}
-
-// Tries every place that the two hoops share.
-fn Mark.best_place(self, hoop: Hoop, sequins: [Place], wanted: Int) -> Place? {
-  var best: Place? = none
-  for y in max(@here.y, @there.y) - hoop.half_height..min(@here.y, @there.y) + hoop.half_height {
-    for x in max(@here.x, @there.x) - hoop.half_width..min(@here.x, @there.x) + hoop.half_width {
-      is_nearer = best is none
-        or (best is some(found)
-          and squared_distance(@usual, (x, y)) < squared_distance(@usual, found))
-      if is_nearer
-          and @allows((x, y), hoop)
-          and holes_of_cross((x, y))
-            .all(hole => sequins.all(sequin => squared_distance(hole, sequin) >= wanted * wanted)) {
-        best = (x, y)
-      }
-    }
-  }
-
-  best
-}
-
-fn expect_modeled_marks(source: Design, hooping: Hooping, wanted: Clearance) {
-  plain = into_files(source, hooping, 0)
-  sequins = sequins_of(sewn_whole(source))
-  usual = usual_marks(plain.map(center_of), hooping)
-  split = split_or_check_stranded(source, hooping, wanted) catch NoClearPlace(stuck) {
-    place = (stuck.position.x + stuck.usual.x, stuck.position.y + stuck.usual.y)
-    expect usual.any(
-      own => own.any(
-        mark => mark.usual == place and mark.best_place(hooping.hoop, sequins, wanted) is none
-      )
-    )
-    return
-  }
-
-  files = split else {
-    expect usual.all(
-      own => own.all(mark => mark.best_place(hooping.hoop, sequins, wanted) is not none)
-    )
-    return
-  }
-
-  expect_modeled_sequins(source, hooping, wanted, files)
-  for turn, file in files {
-    expect crosses_in(sewn_by(plain[turn])) == usual[turn].map(mark => mark.usual)
-    expect places_of(basted(sewn_by(file))) == usual[turn].flat_map(
-      mark => holes_of_cross(
-        mark.best_place(hooping.hoop, sequins, wanted) else panic("it should have been refused")
-      )
-    )
-  }
-}
-
-type Close = Int where -15 <= it <= 15
-type SmallOverlap = Int where 40 <= it <= 90
-type SmallSpare = Int where 0 <= it <= 60
-type SmallClearance = Int where 0 <= it <= 50
-
-test "each cross goes where the model puts it, or the model has no place for it either" (
-  sequins: List<(Close, Close)>,
-  overlap: SmallOverlap,
-  spare: (SmallSpare, SmallSpare),
-  wanted: SmallClearance,
-) {
-  source = drawn(sequins.map(((x, y)) => Stroke.sequin(x, y)))
-  expect_modeled_marks(
-    source,
-    Sizes { overlap, width: spare.0, height: spare.1 }.hooping(overlap),
-    wanted,
-  )
-}
-
-test "the fan's crosses go where the model puts them" {
-  source = fan()
-  expect_modeled_marks(source, Hooping { ..square, overlap: each(150, 151) }, each(30, 55, 200))
-}
-
-test "a cross avoids a sequin that a later position drops, and that neither of its hoops holds" {
-  // The lower hoops end at y = 30, and share a cross at (15, 22.5).
-  source = compiled("sequin -10 0; sequin 40 0; sequin 15 30.1; sequin 15 50")
-  hooping = Hooping { hoop: Hoop { half_width: 150, half_height: 150 }, overlap: 100 }
-  files = into_files(source, hooping, 60)
-  expect crosses_in(sewn_by(files[0])).has((128, 225))
-  expect_modeled_marks(source, hooping, 60)
-}
-
-test "a stitch that leaves its hoop is reported before a mark that has no place" {
-  source = compiled("sequin 0 -37; sequin 180 0; sequin 90 37; running 12; move 84 0; line 96 0")
-  expect into_files(source, Hooping { ..square, overlap: 40 }, 200) fails OverlapTooSmall {}
-  expect into_files(source, Hooping { ..square, overlap: 120 }, 200) fails NoClearPlace { .. }
-}
-
-// ## Shifted seams
-
-// A slow model of the centers in one direction, which is none if they can't reach an edge.
-fn modeled_centers(low: Int, high: Int, half: Int, overlap: Int, shift: Int) -> List<Int>? {
-  stride = 2 * half - overlap
-  var span = 0
-  while span + 2 * half < high - low { span += stride }
-  start = (low + high - span).floor_div(2) + shift
-  var centers = List.filled_by(span / stride + 1, index => start + index * stride)
-  while centers[0] > min(low + half, 32_767) { centers.insert(0, centers[0] - stride) }
-  while centers.last() is some(last) and last < max(high - half, -32_767) {
-    centers.push(last + stride)
-  }
-
-  centers.retain(center => center.abs() <= 32_767)
-  if [low, high].all(edge => centers.any(center => (edge - center).abs() <= half)) {
-    centers
-  } else {
-    none
-  }
-}
-
-// A tie goes to the right, or up.
-fn nearest_center(centers: [Int], at: Int) -> Int {
-  centers.min_by(center => ((center - at).abs(), -center)) else panic("there's a position")
-}
-
-// The design has to be of lone sequins.
-fn expect_modeled_positions(source: Design, hooping: Hooping) {
-  Bounds { low, high } = bounds_of(source.holes)
-  Hooping { hoop, overlap, shift } = hooping
-  (some(columns), some(rows)) = (
-    modeled_centers(low.x, high.x, hoop.half_width, overlap, shift.x),
-    modeled_centers(low.y, high.y, hoop.half_height, overlap, shift.y),
-  ) else {
-    expect into_files(source, hooping, 0) fails CenterOutOfRange {}
-    return
-  }
-
-  files = into_files(source, hooping, 0)
-  expect_same_cloth(source, files)
-  expect_lined_up(files)
-  for file in files {
-    center = center_of(file)
-    expect columns.has(center.x) and rows.has(center.y)
-    for (x, y) in sequins_of(sewn_by(file)) {
-      expect nearest_center(columns, x) == center.x and nearest_center(rows, y) == center.y
-    }
-  }
-}
-
-type Nudge = Int where -5000 <= it <= 5000
-
-// Most of the range takes the whole grid off a small design, so some shifts are scaled down.
-data Shift { x: Nudge, y: Nudge, is_slight: Bool }
-
-fn Shift.of_grid(self, hooping: Hooping) -> Hooping {
-  divisor = if @is_slight { 25 } else { 1 }
-  Hooping { ..hooping, shift: Point { x: @x / divisor, y: @y / divisor } }
 }
 
 test "each sequin goes to the nearest of the model's shifted positions" (
@@ -467,32 +197,87 @@ test "a shift leaves the embroidery where it is, and the positions still line up
   expect_lined_up(files)
 }
 
+// ## Marks
+
+test "each later position starts on two marks that are there, and every mark is used" (
+  strokes: List<Stroke>,
+  sizes: Sizes,
+) {
+  expect_lined_up(split_checking_refusals(drawn(strokes), sizes))
+}
+
+test "odd, even, least and greatest overlaps all keep the stitches and line up" {
+  source = compiled("running 4; circle 0 0 30; thread blue; sequins 4; circle 5 0 9; sequin 70 -70")
+  sizes = Sizes { overlap: each(40, 41, 127, 150), width: each(0, 1, 83), height: each(0, 1, 83) }
+  files = split_or_check_and_retry(source, sizes.hooping(sizes.overlap), each(0, clearance))
+  expect_same_cloth(source, files)
+  expect_lined_up(files)
+}
+
+test "positions line up even if one cross ends in the middle of the next" {
+  hooping = Hooping { hoop: Hoop { half_width: 40, half_height: 79 }, overlap: 40 }
+  files = into_files(compiled("sequin 0 0; sequin 9 16"), hooping, clearance)
+  expect files.any(
+    file => basted(sewn_by(file)).chunks(holes_in_a_cross).any(cross => cross[0].is_joined)
+  )
+  expect_lined_up(files)
+}
+
+test "a mark is a 4 mm cross" {
+  files = into_files(compiled("sequin 0 0; sequin 180 0"), square, clearance)
+  expect files[1].sewing.holes[1..6].map(hole => (Int(hole.at.x), Int(hole.at.y)))
+    == [(-420, -250), (-380, -250), (-400, -250), (-400, -270), (-400, -230)]
+}
+
+test "no mark is basted through one of the fan's sequins" {
+  source = fan()
+  sequins = sequins_of(sewn_whole(source))
+  for file in into_files(source, Hooping { ..square, overlap: 150 }, clearance) {
+    for hole in basted(sewn_by(file)) {
+      for sequin in sequins { expect squared_distance(hole.at, sequin) >= 30 * 30 }
+    }
+  }
+}
+
+type Close = Int where -15 <= it <= 15
+type SmallSpare = Int where 0 <= it <= 60
+type SmallClearance = Int where 0 <= it <= 50
+
+test "each cross goes where the model puts it, or the model has no place for it either" (
+  sequins: List<(Close, Close)>,
+  overlap: SmallOverlap,
+  spare: (SmallSpare, SmallSpare),
+  wanted: SmallClearance,
+) {
+  source = drawn(sequins.map(((x, y)) => Stroke.sequin(x, y)))
+  expect_modeled_marks(
+    source,
+    Sizes { overlap, width: spare.0, height: spare.1 }.hooping(overlap),
+    wanted,
+  )
+}
+
+test "the fan's crosses go where the model puts them" {
+  source = fan()
+  expect_modeled_marks(source, Hooping { ..square, overlap: each(150, 151) }, each(30, 55, 200))
+}
+
+test "a cross avoids a sequin that a later position drops, and that neither of its hoops holds" {
+  // The lower hoops end at y = 30, and share a cross at (15, 22.5).
+  source = compiled("sequin -10 0; sequin 40 0; sequin 15 30.1; sequin 15 50")
+  hooping = Hooping { hoop: Hoop { half_width: 150, half_height: 150 }, overlap: 100 }
+  files = into_files(source, hooping, 60)
+  expect crosses_in(sewn_by(files[0])).has((128, 225))
+  expect_modeled_marks(source, hooping, 60)
+}
+
 test "the fan's crosses move with a shifted grid, and still keep off its sequins" {
   source = fan()
   shift = each(Point { x: 200, y: -100 }, Point { x: -4999, y: 333 })
   expect_modeled_marks(source, Hooping { ..square, overlap: 150, shift }, clearance)
 }
 
-// ## Sequins near a seam
-
-fn is_too_near(hole: Place, sequin: Place, centers: Set<Place>, wanted: Clearance) -> Bool {
-  squared_distance(hole, sequin) < wanted * wanted and (hole == sequin or not centers.has(hole))
-}
-
-// The sequins that a later file sews too near.
-fn cracked_sequins(files: [StitchFile], wanted: Clearance) -> List<Place> {
-  drops = files.map(file => sequins_of(sewn_by(file)))
-  centers = Set.of(drops.flat_map(places => places))
-  var cracked = List<Place>(), later = List<Place>()
-  for turn, file in reverse files {
-    cracked.append(
-      drops[turn].filter(sequin => later.any(at => is_too_near(at, sequin, centers, wanted)))
-    )
-    later.append(places_of(sewn_by(file)))
-  }
-
-  cracked
-}
+// ## Which position drops a sequin
 
 test "a circle's background isn't sewn through its sequins" {
   source = compiled("fill 0.4 3; circle 0 0 140; thread gold; sequin-fill 10 3; circle 0 0 140")
@@ -513,72 +298,6 @@ test "no file sews near a sequin that an earlier one has dropped" (
   // Other tests say when a split may be refused.
   files = into_files(source, hooping, sizes.clearance) catch _ { return }
   expect cracked_sequins(files, sizes.clearance) == []
-}
-
-// The turns in which a hole's stitch is sewn, and its sequin is dropped.
-data Turns { stitch: Size, sequin: Size }
-
-fn sequin_centers(source: Design) -> Set<Place> { Set.of(sequins_of(sewn_whole(source))) }
-fn places_sewn(file: StitchFile) -> List<Place> { places_of(embroidery(sewn_by(file))) }
-
-// A slow model, which starts from the files that have no clearance, and so move no sequin.
-fn modeled_turns(source: Design, hooping: Hooping, wanted: Clearance) -> List<Turns> {
-  plain = into_files(source, hooping, 0)
-  whole = sewn_whole(source)
-  (centers, sewn) = (sequin_centers(source), plain.map(places_sewn))
-  layout = grid.covering(bounds_of(source.holes), hooping)
-  List.filled_by(source.holes.size, index => {
-    hole = whole[index]
-    center = layout.center(nearest_cell(source.holes, index, layout))
-    own = plain.find_where(file => center_of(file) == center) else panic("it has a file")
-    if not hole.has_sequin { return Turns { stitch: own, sequin: own } }
-    last =
-      sewn.find_last_where(places => places.any(at => is_too_near(at, hole.at, centers, wanted)))
-    Turns { stitch: own, sequin: max(own, last else own) }
-  })
-}
-
-// Returns none if a sequin is out of reach, and checks that it's the first that the model finds.
-fn split_or_check_stranded(
-  source: Design,
-  hooping: Hooping,
-  wanted: Clearance,
-) -> List<StitchFile>? {
-  into_files(source, hooping, wanted) catch SequinOutOfReach(stranded) {
-    centers = into_files(source, hooping, 0).map(center_of)
-    var unreached = List<Point>()
-    for index, turns in modeled_turns(source, hooping, wanted) {
-      (at, center) = (source.holes[index].at, centers[turns.sequin])
-      if not hooping.hoop.holds(at.x - center.x, at.y - center.y) { unreached.push(at) }
-    }
-
-    expect unreached.first() == stranded.at
-    return none
-  }
-}
-
-fn expect_modeled_sequins(
-  source: Design,
-  hooping: Hooping,
-  wanted: Clearance,
-  files: [StitchFile],
-) {
-  plain = into_files(source, hooping, 0)
-  expect files.map(center_of) == plain.map(center_of)
-
-  whole = sewn_whole(source)
-  var deeds = List.filled(files.size, List<Deed>())
-  for index, turns in modeled_turns(source, hooping, wanted) {
-    if stitch_to(whole, index) is some(deed) { deeds[turns.stitch].push(deed) }
-    if sequin_on(whole[index]) is some(deed) { deeds[turns.sequin].push(deed) }
-  }
-
-  centers = sequin_centers(source)
-  for turn, file in files {
-    expect deeds_of(sewn_by(file)) == deeds[turn]
-    expect places_sewn(file).filter(at => not centers.has(at))
-      == places_sewn(plain[turn]).filter(at => not centers.has(at))
-  }
 }
 
 // These holes are crowded onto whole millimeters, so that many share a place or tie.
@@ -613,11 +332,8 @@ test "each sequin is dropped in the model's file, and in the design's order" (
 // A sketch of what each of two positions sews near their seam, which is at x = 0.
 fn at_seam(lines: Str) -> List<Text> {
   source = compiled("sequin -80 0; sequin 80 0; running 9; {lines}")
-  into_files(source, square, clearance).map(
-    file => sketch_of(
-      sewn_by(file).filter(hole => hole.thread != basting and hole.at.0.abs() < 800)
-    )
-  )
+  into_files(source, square, clearance)
+    .map(file => sketch_of(embroidery(sewn_by(file)).filter(hole => hole.at.0.abs() < 800)))
 }
 
 test "a sequin with no stitch leaves nothing behind, and keeps its place in the order" {
@@ -645,8 +361,26 @@ test "a position keeps its turn and its marks when its only sequin goes to anoth
   source = compiled("sequin -1 0; move 1 0; line 20 0")
   files = into_files(source, Hooping { ..square, shift: Point { x: -495, y: 0 } }, clearance)
   expect files.map(file => file.count(:sequin)) == [0, 1]
-  expect places_sewn(files[0]) == []
+  expect embroidery(sewn_by(files[0])) == []
   expect_lined_up(files)
+}
+
+// ## Refusals, and their order
+
+test "a small overlap is refused only if a stitch reaches across it" {
+  narrow = Hooping { ..square, overlap: 40 }
+  ends = "sequin 0 0; sequin 180 0; running 12"
+  expect into_files(compiled("{ends}; move 14 0; line 26 0"), narrow, clearance).size == 2
+  across = compiled("{ends}; move 84 0; line 96 0")
+  expect into_files(across, narrow, clearance) fails OverlapTooSmall {}
+  expect longest_stitch_span(across.holes) == 120
+  expect into_files(across, Hooping { ..square, overlap: 120 }, clearance).size == 2
+}
+
+test "a stitch that leaves its hoop is reported before a mark that has no place" {
+  source = compiled("sequin 0 -37; sequin 180 0; sequin 90 37; running 12; move 84 0; line 96 0")
+  expect into_files(source, Hooping { ..square, overlap: 40 }, 200) fails OverlapTooSmall {}
+  expect into_files(source, Hooping { ..square, overlap: 120 }, 200) fails NoClearPlace { .. }
 }
 
 test "a sequin that's out of reach is reported after a mark that has no place" {

@@ -7,6 +7,10 @@ import ../stitch_file { StitchFile }
 // A place on the whole design. It isn't a Point, since a mark can lie beyond the format's range.
 pub type Place = (Int, Int)
 
+pub fn squared_distance(from: Place, to: Place) -> Int {
+  (to.0 - from.0).pow(2) + (to.1 - from.1).pow(2)
+}
+
 // A hole, measured on the whole design.
 pub data Sewn { at: Place, thread: ThreadNumber, is_joined: Bool, has_sequin: Bool }
 
