@@ -6,6 +6,11 @@ import server/scenarios {
 }
 
 const ribbon = "thread gold\nrunning 10\nmove 0 0\nline 20 0\nmove 20 8\nline 0 8\n"
+const far_apart = "thread gold\nsequin -100 0\nsequin 100 0\n"
+
+const give_a_folder = "give a new or empty folder by its own name, and not as . or a link"
+const change_the_whole = "it's one position of a split. Change the whole design, and split that"
+const split_ribbon = "split ribbon -o hoops --hoop 16x16 --overlap 4"
 
 // Starts with the ribbon's paths, and its compiled file.
 fn with_tool(scene: fn()) {
@@ -30,6 +35,8 @@ fn refused(message: Str) -> CommandResult {
   CommandResult { exit_code: 1, stderr: "stitches: {message}\n" }
 }
 
+// ## compile and info
+
 test "info describes a compiled file" with scenarios {
   with_tool(() => {
     expect run_command("info ribbon") == printed("""
@@ -43,24 +50,6 @@ test "info describes a compiled file" with scenarios {
       Jump limit     10.0 mm
       Estimated thread
         gold #ffd700  0.09 m
-      """)
-  })
-}
-
-test "a lower jump limit adds a cut" with scenarios {
-  with_tool(() => {
-    expect run_command("compile ribbon.paths -o out --jump-limit 7.9") == CommandResult {}
-    expect run_command("info out --records") == printed("""
-      cut
-      color gold #ffd700
-      stitch 0.0 0.0
-      stitch 10.0 0.0
-      stitch 20.0 0.0
-      cut
-      jump 20.0 8.0
-      stitch 20.0 8.0
-      stitch 10.0 8.0
-      stitch 0.0 8.0
       """)
   })
 }
@@ -244,6 +233,8 @@ test "a color that isn't opaque is refused, though a thread may be named transpa
   })
 }
 
+// ## mirror and scale
+
 test "mirroring twice gives the same file" with scenarios {
   with_tool(() => {
     expect run_command("mirror ribbon -o once --flip vertical") == CommandResult {}
@@ -280,8 +271,6 @@ test "a mirror image keeps a satin corner, its sequins and its cuts" with scenar
       """)
   })
 }
-
-const far_apart = "thread gold\nsequin -100 0\nsequin 100 0\n"
 
 test "a design can't be scaled even 0.1 mm beyond the format's range" with scenarios {
   with_design("apart", far_apart, () => {
@@ -337,6 +326,26 @@ test "a stitch that's too long for the format is divided even beside a sequin" w
   })
 }
 
+// ## Jump limits
+
+test "a lower jump limit adds a cut" with scenarios {
+  with_tool(() => {
+    expect run_command("compile ribbon.paths -o out --jump-limit 7.9") == CommandResult {}
+    expect run_command("info out --records") == printed("""
+      cut
+      color gold #ffd700
+      stitch 0.0 0.0
+      stitch 10.0 0.0
+      stitch 20.0 0.0
+      cut
+      jump 20.0 8.0
+      stitch 20.0 8.0
+      stitch 10.0 8.0
+      stitch 0.0 8.0
+      """)
+  })
+}
+
 // The commands that rewrite a design, each with the file that it makes. All keep the ribbon's size.
 table Rewrite | arguments: Str        | output: Str {
   mirror      | "mirror"              | "out"
@@ -375,9 +384,17 @@ test "a jump limit that a file can't hold is refused" with scenarios {
   })
 }
 
-const give_a_folder = "give a new or empty folder by its own name, and not as . or a link"
-const change_the_whole = "it's one position of a split. Change the whole design, and split that"
-const split_ribbon = "split ribbon -o hoops --hoop 16x16 --overlap 4"
+test "a split's jump limit applies to every position, and to its marks" with scenarios {
+  // Each position sews two rows and two crosses, in two threads.
+  (limit, cuts) = each(("0", 4), ("6553.4", 2))
+  file = each("hoops/hoop-01.stitch", "hoops/hoop-02.stitch")
+  with_tool(() => {
+    expect run_command("{split_ribbon} --jump-limit {limit}").exit_code == 0
+    expect run_command("info {file}").stdout.contains("Cuts           {cuts}\n")
+  })
+}
+
+// ## A split's files
 
 test "split writes a file for each position, and a plan" with scenarios {
   with_tool(() => {
@@ -425,16 +442,6 @@ test "a position that bridges a gap has a file of nothing but marks" with scenar
   })
 }
 
-test "a split's jump limit applies to every position, and to its marks" with scenarios {
-  // Each position sews two rows and two crosses, in two threads.
-  (limit, cuts) = each(("0", 4), ("6553.4", 2))
-  file = each("hoops/hoop-01.stitch", "hoops/hoop-02.stitch")
-  with_tool(() => {
-    expect run_command("{split_ribbon} --jump-limit {limit}").exit_code == 0
-    expect run_command("info {file}").stdout.contains("Cuts           {cuts}\n")
-  })
-}
-
 test "a split's files can't be changed, or mixed with another's" with scenarios {
   with_tool(() => {
     expect run_command(split_ribbon).exit_code == 0
@@ -446,6 +453,8 @@ test "a split's files can't be changed, or mixed with another's" with scenarios 
     }
   })
 }
+
+// ## A split's folder
 
 test "a split into . says what to give instead" with scenarios {
   with_tool(() => {
@@ -540,17 +549,7 @@ test "whatever a split's folder allowed, it allows afterward" (mode: Mode, group
   })
 }
 
-test "a file that's replaced keeps its mode and group too" with scenarios {
-  command = each("compile ribbon.paths", "mirror ribbon", "scale ribbon --percent 50")
-  mode = each(0o600, 0o664)
-  with_tool(() => {
-    write_file("out", "old")
-    file_details.chown("out", none, 50)
-    file_details.chmod("out", mode)
-    expect run_command("{command} -o out") == CommandResult {}
-    expect mode_and_group("out") == (mode, 50)
-  })
-}
+// ## A split's hoop and overlap
 
 const leaves_hoop = "a stitch on a seam would leave its hoop. An overlap of"
 
@@ -576,6 +575,8 @@ test "a refused split's advice works when it's followed" with scenarios {
     expect run_command("split wide -o hoops --overlap 12.1 --hoop 25x25").exit_code == 0
   })
 }
+
+// ## A split's clearance
 
 // The middle sequin is where the upper cross usually goes.
 const three_sequins = "thread gold\nsequin -80 -25\nsequin 0 25\nsequin 80 25\n"
@@ -712,6 +713,8 @@ test "a sequin that its last position can't reach is refused, with advice that w
   })
 }
 
+// ## A split's shift
+
 const band = "thread gold\nrunning 10\nmove -60 0\nline 60 0\nsequin 0 10\nsequin 20 30\n"
 
 test "a shift moves the positions, their seam and its crosses" with scenarios {
@@ -843,6 +846,20 @@ test "a shift that needs a center beyond the format's range is refused" with sce
     expect not io.exists("hoops")
     expect run_command("split far -o hoops --hoop 100x100 --shift 6.7,0").exit_code == 0
     expect run_command("info hoops/hoop-01.stitch").stdout.contains("centered on (3276.7, 0.0)")
+  })
+}
+
+// ## Replacing files, failures and crashes
+
+test "a file that's replaced keeps its mode and group too" with scenarios {
+  command = each("compile ribbon.paths", "mirror ribbon", "scale ribbon --percent 50")
+  mode = each(0o600, 0o664)
+  with_tool(() => {
+    write_file("out", "old")
+    file_details.chown("out", none, 50)
+    file_details.chmod("out", mode)
+    expect run_command("{command} -o out") == CommandResult {}
+    expect mode_and_group("out") == (mode, 50)
   })
 }
 
