@@ -26,11 +26,7 @@ pub fn Order.new(layout: Grid, hooping: Hooping, needed: [Cell]) -> Order {
   cells = route.through(layout, has_work)
   proof pigeonhole_in_range(cells, cell => cell, 0, layout.cell_count())
   var turns: List<Turn?> = List.filled(layout.cell_count(), none)
-  for turn, cell in cells {
-    invariant are_turns_of(turns, cells[..turn])
-
-    turns[cell] = u32(turn)
-  }
+  for turn, cell in cells { turns[cell] = u32(turn) }
 
   Order { layout, hooping, cells, turns }
 }

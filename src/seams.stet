@@ -67,7 +67,6 @@ fn crosses_of(turn: Turn, order: Order, sequins: Sequins) -> Crosses {
   placement = order.placement(turn)
   var crosses = Crosses { placement }
   for tried, side in Side.all {
-    invariant crosses.placement == placement and crosses.miss(sequins)
     invariant crosses.are_for(turn, Side.all[..tried], order, sequins)
 
     neighbor = order.neighbor(turn, side) else continue

@@ -25,16 +25,8 @@ pub type Reach = Int where -100_000 <= it <= 100_000
 pub fn Sequins.new(holes: [Hole], clearance: Clearance) -> Sequins {
   claim result.are_those_of(holes, clearance)
 
-  unsorted = centers_by_band(holes)
-  spec listed = unsorted
   var bands = List<Band>()
-  for done, centers in take unsorted {
-    invariant bands.size == done and every number, band in bands {
-      every at: Point { band.centers.has(at) == listed[number].has(at) }
-    }
-
-    bands.push(Band(centers))
-  }
+  for centers in take centers_by_band(holes) { bands.push(Band(centers)) }
 
   Sequins { bands, clearance }
 }
@@ -43,9 +35,7 @@ fn centers_by_band(holes: [Hole]) -> List<List<Point>> {
   claim lists_centers(result, holes)
 
   var bands = List.filled(band_count, List<Point>())
-  for done, hole in holes {
-    invariant lists_centers(bands, holes[..done])
-
+  for hole in holes {
     if not hole.has_sequin { continue }
     edit centers = bands[band_of(hole.at.y)]
     if centers.last() != hole.at { centers.push(hole.at) }  // A repeat would only slow the sort.
@@ -85,8 +75,6 @@ pub fn Sequins.are_clear_of(self, at: Point) -> Bool {
 
   prove every center: Point {
     if at.span_to(center) > @clearance { is_outside(at.x, at.y, center, @clearance) }
-  } by {
-    gaps.far_is_outside(at.x, at.y, center, @clearance)
   }
 
   true

@@ -127,7 +127,6 @@ pub fn into_files(source: Design, hooping: Hooping, clearance: Clearance) -> Lis
   handover.delay_sequins(edit schedule, sequins)
   spec jobs = schedule.jobs
   proof positions.are_on_their_grid(schedule.order)
-  prove marked.all(crosses => layout.has_position(crosses.placement.center))
   prove schedule.holes() == source.holes
 
   // Each part is given up as its file is made, since a design can have millions of holes.

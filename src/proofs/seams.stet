@@ -46,6 +46,7 @@ proof fn neighbors_line_up(marked: [Crosses], order: Order, sequins: Sequins) {
   prove every turn in 1..marked.size {
     any earlier in 0..turn { marked[turn].follow(marked[earlier]) }
   } by {
+    // The route gives it an earlier neighbor, and it opens with the crosses on such a seam.
     positions.has_an_earlier_neighbor(order, turn)
     if Side.all.first_where(
       side => order.neighbor(turn, side) is some(other)

@@ -145,7 +145,6 @@ proof fn files_spare_sequins(
     }
   } by {
     file_adds_only_clear_holes(file, parts[turn], marked[turn], holes, sequins)
-    file_adds_only_clear_holes(files[earlier], parts[earlier], marked[earlier], holes, sequins)
     files_spare_as_parts_do(
       file,
       parts[turn],
