@@ -235,7 +235,8 @@ The proofs are about a model of the machine, in src/machine.stet, and cover any 
 - In each file the needle stays inside the hoop, including jumps and marks. The split checks each of the design's holes
   on every run, and refuses the design if one is outside.
 - Between them, the files drop each of the design's sequins once and sew each of its stitches once, in its place on the
-  cloth and in its color. They add no stitch but basting. A hand-made design's own basting is sewn at least once.
+  cloth and in its color. They add no sequin, and no stitch but basting.
+  A hand-made design's own basting is sewn at least once.
 - No file makes a hole nearer than the clearance to the center of a sequin that an earlier file dropped, except at the
   center of a sequin elsewhere.
 - Each file is centered on a position of the unshifted grid, moved by the shift, or on one that continues its rows and
