@@ -3,20 +3,16 @@ import codec
 import unicode
 import ./design { Placement, Setup, ThreadNumber, basting, bounds_of }
 import ./geometry { Hoop, in_mm }
-import ./stitch_file { StitchFile }
+import ./stitch_file { Kind, StitchFile }
 
 pub fn summary(file: StitchFile) -> Text {
   bounds = bounds_of(file.sewing.holes)
   var rows: List<List<Text>> = [
     ["Size", size_text(bounds.width(), bounds.height())],
     ["Bounds", "{bounds.low.describe()} to {bounds.high.describe()}"],
-    ["Stitches", "{file.count(:stitch)}"],
-    ["Sequins", "{file.count(:sequin)}"],
-    ["Jump steps", "{file.count(:jump)}"],
-    ["Cuts", "{file.count(:cut)}"],
-    ["Color changes", "{file.count(:color)}"],
-    ["Jump limit", "{in_mm(file.setup.jump_limit)} mm"],
   ]
+  for code, count in file.counts() { rows.push([count_label(Kind.all[code]), "{count}"]) }
+  rows.push(["Jump limit", "{in_mm(file.setup.jump_limit)} mm"])
   if file.setup.placement is some(placement) {
     rows.push(["Hoop", "{hoop_text(placement.hoop)}, centered on {placement.center.describe()}"])
   }
@@ -24,6 +20,14 @@ pub fn summary(file: StitchFile) -> Text {
   unicode.format_table(rows, [])
     + "Estimated thread\n"
     + thread_table(file.setup, file.sewing.thread_mm)
+}
+
+table count_label(kind: Kind) -> Str {
+  :stitch => "Stitches"
+  :sequin => "Sequins"
+  :jump   => "Jump steps"
+  :cut    => "Cuts"
+  :color  => "Color changes"
 }
 
 // Lists each record, with where it leaves the needle.

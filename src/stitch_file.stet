@@ -94,6 +94,15 @@ pub fn StitchFile.count(self, kind: Kind) -> Size {
   @records.count(record => kind_of(record) == kind)
 }
 
+// Counts each kind in one pass, since a file can have millions of records.
+pub fn StitchFile.counts(self) -> List<Int> {
+  claim result.size == Kind.all.size and every kind: Kind { result[Int(kind)] == @count(kind) }
+
+  var counts = List.filled(Kind.all.size, 0)
+  for record in @records { counts[Int(kind_of(record))] += 1 }
+  counts
+}
+
 // ## Writing
 
 pub fn StitchFile.encode(self) -> List<u8> {
@@ -147,7 +156,7 @@ fn StitchFile.summary_bytes(self) -> List<u8> {
   claim result.size == summary_size(@setup)
 
   var out = List<u8>()
-  for kind in Kind.all { out.put_le64(u64(@count(kind))) }
+  for count in @counts() { out.put_le64(u64(count)) }
   bounds = bounds_of(@sewing.holes)
   put_point(edit out, bounds.low)
   put_point(edit out, bounds.high)
