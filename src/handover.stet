@@ -110,6 +110,7 @@ fn Needle.new(schedule: Schedule, sequins: Sequins) -> Needle {
 
   jobs = schedule.jobs
   var needle = Needle { last_at_center: Map(), elsewhere: Visits() }
+  needle.last_at_center.reserve(sequins.center_count())
   for index, job in jobs {
     invariant needle.is_filed_by(sequins) and needle.has_only(jobs, schedule.holes())
     invariant every done in 0..index { needle.has_ends_of(jobs, done) }

@@ -52,6 +52,8 @@ pub fn Sequins.is_empty(self) -> Bool {
   @bands.all(band => band.centers.is_empty())
 }
 
+pub fn Sequins.center_count(self) -> Int { @bands.sum(band => band.centers.size) }
+
 pub fn Sequins.has_center_at(self, at: Point) -> Bool {
   claim result == @has(at)
 

@@ -16,6 +16,7 @@ test "each search finds what a look at every hole does, in the middle or at the 
   gathered = Sequins(holes, clearance)
   centers = holes.filter(hole => hole.has_sequin).map(hole => hole.at)
   expect gathered.is_empty() == centers.is_empty()
+  expect gathered.center_count() == Set.of(centers).size
   for at in holes.map(hole => hole.at) + [Point { x: middle + place.0, y: middle + place.1 }] {
     expect gathered.has_center_at(at) == centers.has(at)
     expect gathered.are_clear_of(at)
